@@ -1,0 +1,41 @@
+# Notes
+
+## Open questions
+The brief is silent on these, so each is a decision that the owner may want to change.
+- **How many rounds may the latecomer ask for?** Six. A right guess scores 10, 7, 5, 3, 2 or 1 peanuts, by the round that it follows, and a wrong one scores none.
+- **Where do the starters come from?** From a built-in deck, dealt without regard to the elephant. The host writes only the topics.
+- **What if an insider never picks?** The tallies never appear, since the brief says so. The host can call the game off, and start another with that person sitting out.
+- **Does the latecomer see a round's starters before its tallies?** Yes, and who has yet to pick. Neither says anything about the elephant.
+- **Does anyone need an email address?** No, since friends join from the sofa. An account is a username and a password, and a forgotten password can't be reset.
+
+## Rules that must always hold
+Who may see what:
+- A stranger to a party sees nothing of it. With its invitation code they see its name, its host's name and how many guests it has, and they can join.
+- A guest sees the guest list, the code, the scores and every game. Only the host sees the pool of topics.
+- Only a game's insiders are shown its elephant before the guess. The latecomer isn't, even if they're the host, and nor is anyone who's just watching.
+- Nobody is shown what someone else picked, even after the game.
+- A round's tallies appear when all of its insiders have picked, and not before.
+- A starter is highlighted exactly when it has the fewest votes, including ties.
+
+Who may do what:
+- Only the host changes the party, removes a guest, starts a game, calls one off or ends the party.
+- Nobody is put on a guest list by someone else, or renamed by someone else.
+- A party has one game going at a time.
+- A game has one latecomer, at least two insiders and eight different candidates, one of which is the elephant. None of those changes once it has begun.
+- Each round has four starters. Each insider has one vote, which only they can cast or change, and only until the tallies appear.
+- Only the latecomer asks for another round or guesses, and only once the round's tallies are in.
+- The latecomer gets one guess. A game that's over never changes.
+- Everyone in a game gets the same score, and an earlier right guess always scores more.
+
+## Other rules that a user would notice
+- A party holds up to 12 guests and 60 topics. A game needs three guests who aren't sitting out, and eight topics.
+- Topics that differ only in capitals or in the spaces around them count as one.
+- Topics that have been a revealed elephant are left out of the candidates while there are eight others. Each candidate is equally likely to be the elephant.
+- A round's starters are on four different themes, and no starter comes twice in a game.
+- The host chooses the latecomer, and is offered whoever has waited longest for a turn.
+- Someone who joins during a game watches it, and plays from the next one.
+- A guest can sit out, or be sat out by the host. That applies from the next game.
+- Nobody leaves or is removed while they're playing in a game. The host has to hand the party over before leaving.
+- Removing a guest changes the invitation code, so that they can't walk back in.
+- A game that's called off scores nothing, and its elephant is never revealed.
+- Peanuts stay with the party when a guest leaves, and are theirs again if they come back.
