@@ -2,10 +2,7 @@
 import server/backend
 import server/http
 import ./account
-import ./account_mail
 import ./parties
-import ./people
-import ./reset
 import ./state { database }
 
 // To keep one user from filling the server, add `calls_per_tenant` (`stet doc OVERLOAD`).
@@ -19,11 +16,7 @@ pub fn config() -> http.Config {
 pub fn add(edit router: backend.Router) {
   account.add_routes(edit router)
   parties.add_routes(edit router)
-  people.add_routes(edit router)
-  reset.add_routes(edit router)
   backend.add_sign_out(edit router, database)
-  router.background(() => account_mail.send_codes(database))
-  router.background(() => account_mail.send_links(database))
 }
 
 // Says who sent each request.

@@ -3,11 +3,10 @@
 import server/members
 import server/saved_state
 import server/store
-import ./roles { Role }
 
 // A form shows the message that follows each `where`.
 pub type UserName = Text
-  where not it.is_blank() and it.char_count() <= 100, "Enter a name of up to 100 characters."
+  where not it.is_blank() and it.char_count() <= 30, "Enter a name of up to 30 characters."
 
 pub type PartyName = Text
   where not it.is_blank() and it.char_count() <= 60, "Name the party, in up to 60 characters."
@@ -15,7 +14,7 @@ pub type PartyName = Text
 pub data Party { name: PartyName, host_id: Text }
 
 pub type State {
-  // By user id. Show these to others, and not email addresses.
+  // By user id. Show these to others, and not usernames.
   pub names: store.Table<Text, UserName> = store.Table(),
   pub parties: store.Table<Text, Party> = store.Table(),  // by id
 }
@@ -24,21 +23,13 @@ pub State is store.Tables
 
 pub const database = saved_state.Database<State>.new()
 
-// Users sign in with an email address that they've shown is theirs. Their session is in a cookie.
+// People sign in with a username, and their session is in a cookie.
 pub const store_options: saved_state.Options = saved_state.Options {
-  members: members.Options {
-    token_transport: :cookie,
-    names: :confirmed_emails,
-    // So that an admin who leaves can be removed by another. Any admin can then demote or disable
-    // the rest, so say that in your README.
-    top_role: Role.admin.rank(),
-  },
+  members: members.Options { token_transport: :cookie, names: :words },
 }
 
 pub State is saved_state.Stored {
   keeps_members = true
-  keeps_jobs = true
-  staff_role = Role.staff.rank()  // The lowest rank for an export that takes `Staff`.
 
   // This runs after every change, whichever mutation, job or sign-up made it. If a rule is broken,
   // nothing is saved. To add a rule, copy one of these, and test it in state.tests.
@@ -47,10 +38,8 @@ pub State is saved_state.Stored {
     State { names, parties } = after
 
     only_own_name = names.all_changes(before.names, (member_id, _, _) => member_id == tx.user_id)
-    tx.guard_rule(
-      "only staff can set someone else's name",
-      only_own_name or tx.role >= Role.staff.rank(),
-    )
+    kept_names = tx.keeps_rule("nobody sets someone else's name", only_own_name)
+    proved require kept_names
 
     is_host = parties.all_old_rows(before.parties, party => party.host_id == tx.user_id)
     kept_parties = tx.keeps_rule("only its host changes a party", is_host)

@@ -5,8 +5,6 @@ import site
 import ./layout { Layout }
 import ./account_screen
 import ./home_screen
-import ./people_screen
-import ./reset_screens
 import ./sign_in { SignInForm }
 
 // The page's settings, which an ordinary app leaves as they are.
