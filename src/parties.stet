@@ -1,11 +1,50 @@
-// Throwing a party.
+// Throwing a party, and looking at one.
 import server/backend { Tx, User }
-import ./state { Party, State }
+import ./access
+import ./account
+import ./invitation_code
+import ./state { Party, Seat, State }
 
 pub type PartyName = state.PartyName
 
+pub data PartyCard { key id: Text, name: Text, host: Text, guest_count: Int }
+
+pub data Guest { key id: Text, name: Text, is_host: Bool, is_me: Bool, is_sitting_out: Bool }
+
+// `guests` is in the order that they arrived.
+pub data PartyView { id: Text, name: PartyName, code: Text, is_host: Bool, guests: List<Guest> }
+
+export query mine(user: User, db: State) -> List<PartyCard> {
+  access.party_ids(db, user).map(id => {
+    party = access.party(db, user, id)
+    host = account.name_of(db, party.host_id)
+    PartyCard { id, name: party.name, host, guest_count: db.seats.count_under(id) }
+  })
+}
+
+export query show(user: User, db: State, id: Text) -> PartyView {
+  party = access.party(db, user, id)
+  guests = db.guest_list(id).map(((guest_id, seat)) => Guest {
+    id: guest_id,
+    name: account.name_of(db, guest_id),
+    is_host: guest_id == party.host_id,
+    is_me: guest_id == user.id,
+    is_sitting_out: seat.is_sitting_out,
+  })
+
+  PartyView { id, name: party.name, code: party.code, is_host: access.is_host(user, party), guests }
+}
+
 export mutation create(user: User, edit db: State, edit tx: Tx, name: PartyName) -> Text {
   id = tx.new_id()
-  db.parties.insert(id, Party { name, host_id: user.id })
+  db.parties.insert(id, Party { name, host_id: user.id, code: unused_code(db) })
+  db.seats.put((id, user.id), Seat { joined_at: tx.now })
   id
+}
+
+pub fn unused_code(db: State) -> Text {
+  loop {
+    code = invitation_code.draw()
+    if db.parties.find(it => it.code, code) is none { return code }
+  }
 }

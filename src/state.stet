@@ -1,8 +1,9 @@
-// What the server saves, and the rules that it follows. Rows are held in memory, and each change is
-// synced to a log on disk before the reply is sent.
+// What the server saves. Rows are held in memory, and each change is synced to a log on disk before
+// the reply is sent. access.stet says who may see a row, and rules.stet how one may change.
 import server/members
 import server/saved_state
 import server/store
+import ./rules
 
 // A form shows the message that follows each `where`.
 pub type UserName = Text
@@ -11,15 +12,39 @@ pub type UserName = Text
 pub type PartyName = Text
   where not it.is_blank() and it.char_count() <= 60, "Name the party, in up to 60 characters."
 
-pub data Party { name: PartyName, host_id: Text }
+// Whoever has `code` may join.
+pub data Party { name: PartyName, host_id: Text, code: Text }
+
+pub data PartyIndexes { code: store.Index<Text> }
+
+pub PartyIndexes is store.Indexes<Text, Party> {
+  fn add_keys(edit self, _id: Text, party: Party) { @code.add_unique(party.code) }
+}
+
+// A place on a party's guest list. The host has one too.
+pub data Seat { joined_at: Moment, is_sitting_out: Bool = false }
+
+pub data SeatIndexes { guest: store.Index<Text> }
+
+pub SeatIndexes is store.Indexes<(Text, Text), Seat> {
+  fn add_keys(edit self, key: (Text, Text), _seat: Seat) { @guest.add(key.1) }
+}
 
 pub type State {
-  // By user id. Show these to others, and not usernames.
-  pub names: store.Table<Text, UserName> = store.Table(),
-  pub parties: store.Table<Text, Party> = store.Table(),  // by id
+  pub names: store.Table<Text, UserName> = store.Table(),  // by user
+  pub parties: store.Table<Text, Party, store.InMemory, PartyIndexes> = store.Table(),
+
+  // By party and user.
+  pub seats: store.Table<(Text, Text), Seat, store.InMemory, SeatIndexes> = store.Table(),
 }
 
 pub State is store.Tables
+
+// Each guest's id and seat, in the order that they arrived.
+pub fn State.guest_list(self, party_id: Str) -> List<(Text, Seat)> {
+  guests = @seats.all().under(party_id).map(row => (row.key().1, row.value()))
+  guests.sorted_by(guest => guest.1.joined_at)
+}
 
 pub const database = saved_state.Database<State>.new()
 
@@ -31,18 +56,9 @@ pub const store_options: saved_state.Options = saved_state.Options {
 pub State is saved_state.Stored {
   keeps_members = true
 
-  // This runs after every change, whichever mutation, job or sign-up made it. If a rule is broken,
-  // nothing is saved. To add a rule, copy one of these, and test it in state.tests.
   fn rules(before: State, after: State, edit tx: saved_state.Tx) {
-    // A new table won't compile until it's listed here. Give it a rule, or write `name: _`.
-    State { names, parties } = after
-
-    only_own_name = names.all_changes(before.names, (member_id, _, _) => member_id == tx.user_id)
-    kept_names = tx.keeps_rule("nobody sets someone else's name", only_own_name)
-    proved require kept_names
-
-    is_host = parties.all_old_rows(before.parties, party => party.host_id == tx.user_id)
-    kept_parties = tx.keeps_rule("only its host changes a party", is_host)
-    proved require kept_parties
+    // A new table won't compile until it's listed here, so give it a rule too.
+    State { names: _, parties: _, seats: _ } = after
+    rules.check_guests(before, after, edit tx)
   }
 }

@@ -1,0 +1,2 @@
+// The sizes that the server enforces and the page explains.
+pub const max_guests = 12

@@ -1,0 +1,69 @@
+// Joining a party, and the changes to its guest list.
+import calls
+import server/backend { Tx, User }
+import ../share/limits { max_guests }
+import ./access
+import ./account
+import ./parties
+import ./state { Party, Seat, State }
+
+pub data Invitation { party_name: Text, host: Text, guest_count: Int, is_accepted: Bool }
+
+export query invitation(user: User, db: State, code: Text) -> Invitation {
+  (id, party) = access.inviting_party(db, code)
+  Invitation {
+    party_name: party.name,
+    host: account.name_of(db, party.host_id),
+    guest_count: db.seats.count_under(id),
+    is_accepted: db.seats.has((id, user.id)),
+  }
+}
+
+// Returns the party's id. Joining again changes nothing.
+export mutation join(user: User, edit db: State, edit tx: Tx, code: Text) -> Text {
+  (id, _) = access.inviting_party(db, code)
+  if db.seats.has((id, user.id)) { return id }
+  if db.seats.count_under(id) >= max_guests {
+    fail calls.invalid("That party is full. It has room for {max_guests}.")
+  }
+
+  db.seats.insert((id, user.id), Seat { joined_at: tx.now })
+  id
+}
+
+export mutation set_sitting_out(
+  user: User,
+  edit db: State,
+  party_id: Text,
+  guest_id: Text,
+  is_sitting_out: Bool,
+) {
+  seat = access.seat(db, user, party_id, guest_id)
+  db.seats.put((party_id, guest_id), Seat { ..seat, is_sitting_out })
+}
+
+export mutation leave(user: User, edit db: State, party_id: Text) {
+  check_may_go(access.party(db, user, party_id), user.id)
+  db.seats.remove((party_id, user.id))
+}
+
+// The guest knows the invitation code, so the party gets a new one.
+export mutation remove(user: User, edit db: State, party_id: Text, guest_id: Text) {
+  party = access.hosted_party(db, user, party_id)
+  _ = access.seat(db, user, party_id, guest_id)
+  check_may_go(party, guest_id)
+  db.seats.remove((party_id, guest_id))
+  db.parties.put(party_id, Party { ..party, code: parties.unused_code(db) })
+}
+
+export mutation make_host(user: User, edit db: State, party_id: Text, guest_id: Text) {
+  party = access.hosted_party(db, user, party_id)
+  _ = access.seat(db, user, party_id, guest_id)
+  db.parties.put(party_id, Party { ..party, host_id: guest_id })
+}
+
+fn check_may_go(party: Party, guest_id: Str) {
+  if guest_id == party.host_id {
+    fail calls.invalid("A party needs its host. Make someone else the host first.")
+  }
+}

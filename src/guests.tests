@@ -1,0 +1,73 @@
+import tasks
+import server/scenarios
+import ./account { joined }
+import ./main { play }
+import ./parties { gather }
+
+test "a code lets someone in once, however it's typed" with scenarios {
+  play(() => {
+    (party, di) = (gather(), joined("Di"))
+    expect di.send(Server.guests.join("AAAA-AAAA")) fails e and e.message.contains("No party has")
+    expect di.send(Server.guests.invitation(party.code))
+      == Invitation { party_name: "Supper", host: "Ann", guest_count: 3, is_accepted: false }
+    expect di.send(Server.guests.join(party.code.lower_ascii())) == party.id
+    expect party.bo.send(Server.guests.join(party.code)) == party.id
+    guests = di.send(Server.parties.show(party.id)).guests
+    expect guests.map(guest => guest.name) == ["Ann", "Bo", "Cy", "Di"]
+  })
+}
+
+test "eleven people race for the last nine seats, and nine get one" with scenarios {
+  play(() => {
+    party = gather()
+    friends = List.filled_by(11, i => joined("friend-{i}"))
+    simulate(only: [], () => {
+      replies = tasks.map_index(11, i => friends[i].post_call(Server.guests.join(party.code)))
+      expect replies.count(reply => reply.status() == 200) == 9
+      expect replies.count(reply => reply.contains("That party is full")) == 2
+    })
+  })
+}
+
+test "a removed guest can't see the party, or come back with the old code" with scenarios {
+  play(() => {
+    party = gather()
+    party.ann.send(Server.guests.remove(party.id, party.guest("Bo").id))
+    expect party.bo.send(Server.parties.show(party.id)) fails e and e.kind is :not_found
+    expect party.bo.send(Server.guests.join(party.code)) fails e and e.kind is :invalid
+  })
+}
+
+test "a guest can sit out, but only the host moves other people" with scenarios {
+  play(() => {
+    party = gather()
+    (bo_id, cy_id) = (party.guest("Bo").id, party.guest("Cy").id)
+    for call in [
+      Server.guests.remove(party.id, cy_id),
+      Server.guests.make_host(party.id, bo_id),
+      Server.guests.set_sitting_out(party.id, cy_id, true),
+    ] {
+      expect party.bo.send(call) fails e and e.message == "Only the host can do that."
+    }
+
+    party.bo.send(Server.guests.set_sitting_out(party.id, bo_id, true))
+    expect party.guest("Bo").is_sitting_out and not party.guest("Cy").is_sitting_out
+    party.ann.send(Server.guests.set_sitting_out(party.id, bo_id, false))
+    expect not party.guest("Bo").is_sitting_out
+  })
+}
+
+test "the host hands over to someone who's still there before leaving" with scenarios {
+  play(() => {
+    party = gather()
+    (bo_id, cy_id) = (party.guest("Bo").id, party.guest("Cy").id)
+    expect party.ann.send(Server.guests.leave(party.id)) fails e
+      and e.message.contains("needs its host")
+    party.cy.send(Server.guests.leave(party.id))
+    expect party.ann.send(Server.guests.make_host(party.id, cy_id)) fails e
+      and e.message.contains("already left")
+    party.ann.send(Server.guests.make_host(party.id, bo_id))
+    party.ann.send(Server.guests.leave(party.id))
+    expect party.bo.send(Server.parties.show(party.id)).is_host
+  })
+}
