@@ -1,7 +1,6 @@
 // Joining a party, and the changes to its guest list.
 import calls
 import server/backend { Tx, User }
-import ../share/limits { max_guests }
 import ./access
 import ./account
 import ./parties
@@ -22,12 +21,7 @@ export query invitation(user: User, db: State, code: Text) -> Invitation {
 // Returns the party's id. Joining again changes nothing.
 export mutation join(user: User, edit db: State, edit tx: Tx, code: Text) -> Text {
   (id, _) = access.inviting_party(db, code)
-  if db.seats.has((id, user.id)) { return id }
-  if db.seats.count_under(id) >= max_guests {
-    fail calls.invalid("That party is full. It has room for {max_guests}.")
-  }
-
-  db.seats.insert((id, user.id), Seat { joined_at: tx.now })
+  if not db.seats.has((id, user.id)) { db.add_guest(id, user.id, tx.now) }
   id
 }
 

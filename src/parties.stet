@@ -3,7 +3,7 @@ import server/backend { Tx, User }
 import ./access
 import ./account
 import ./invitation_code
-import ./state { Party, Seat, State }
+import ./state { Party, State }
 
 pub type PartyName = state.PartyName
 
@@ -38,7 +38,7 @@ export query show(user: User, db: State, id: Text) -> PartyView {
 export mutation create(user: User, edit db: State, edit tx: Tx, name: PartyName) -> Text {
   id = tx.new_id()
   db.parties.insert(id, Party { name, host_id: user.id, code: unused_code(db) })
-  db.seats.put((id, user.id), Seat { joined_at: tx.now })
+  db.add_guest(id, user.id, tx.now)
   id
 }
 

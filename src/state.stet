@@ -1,9 +1,12 @@
 // What the server saves. Rows are held in memory, and each change is synced to a log on disk before
 // the reply is sent. access.stet says who may see a row, and rules.stet how one may change.
+part rules
+
+import calls
 import server/members
 import server/saved_state
 import server/store
-import ./rules
+import ../share/limits { max_guests }
 
 // A form shows the message that follows each `where`.
 pub type UserName = Text
@@ -46,19 +49,17 @@ pub fn State.guest_list(self, party_id: Str) -> List<(Text, Seat)> {
   guests.sorted_by(guest => guest.1.joined_at)
 }
 
+pub fn State.add_guest(edit self, party_id: Str, guest_id: Str, now: Moment) {
+  if @seats.count_under(party_id) >= max_guests {
+    fail calls.invalid("That party is full. It has room for {max_guests}.")
+  }
+
+  @seats.insert((party_id, guest_id), Seat { joined_at: now })
+}
+
 pub const database = saved_state.Database<State>.new()
 
 // People sign in with a username, and their session is in a cookie.
 pub const store_options: saved_state.Options = saved_state.Options {
   members: members.Options { token_transport: :cookie, names: :words },
-}
-
-pub State is saved_state.Stored {
-  keeps_members = true
-
-  fn rules(before: State, after: State, edit tx: saved_state.Tx) {
-    // A new table won't compile until it's listed here, so give it a rule too.
-    State { names: _, parties: _, seats: _ } = after
-    rules.check_guests(before, after, edit tx)
-  }
 }

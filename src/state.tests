@@ -1,7 +1,5 @@
 // These tests break each rule on purpose. The mutations never do, so nothing else would notice if a
 // rule were weakened or removed.
-import server/saved_state
-import ./state { Party, Seat }
 
 const seat = Seat { joined_at: Moment.epoch() }
 
@@ -34,7 +32,7 @@ test "only its host changes a party" {
   expect not is_allowed("bo", supper(), db => db.parties.put("q", party_of("cy")))
 }
 
-test "guests join by themselves, and only the host moves another" {
+test "guests join by themselves, and only the host moves one" {
   expect is_allowed("di", supper(), db => db.seats.put(("p", "di"), seat))
   expect not is_allowed("ann", supper(), db => db.seats.put(("p", "di"), seat))
   expect is_allowed(each("ann", "bo"), supper(), db => db.seats.remove(("p", "bo")))
