@@ -4,6 +4,7 @@ import ./account { joined }
 import ./main { play }
 import ./parties
 import ./guests
+import ./topics
 
 // This fails if anyone can see or change another party. It finds each export by itself.
 test "each route keeps parties apart" with scenarios {
@@ -23,6 +24,7 @@ fn set_up_party(name: Str) -> Customer {
   expect signed_out.post("/_calls/sign_out", "").status() == 204
 
   id = host.send(Server.parties.create("Party of {name}"))
+  host.send(Server.topics.change(id, List.filled_by(8, i => "Topic {i} of {name}"), []))
   code = host.send(Server.parties.show(id)).code
   for friend in [copy guest, copy leaver] { _ = friend.send(Server.guests.join(code)) }
   guests = host.send(Server.parties.show(id)).guests

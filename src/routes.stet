@@ -5,6 +5,7 @@ import ./account
 import ./guests
 import ./parties
 import ./state { database }
+import ./topics
 
 // To keep one user from filling the server, add `calls_per_tenant` (`stet doc OVERLOAD`).
 pub fn config() -> http.Config {
@@ -18,6 +19,7 @@ pub fn add(edit router: backend.Router) {
   account.add_routes(edit router)
   guests.add_routes(edit router)
   parties.add_routes(edit router)
+  topics.add_routes(edit router)
   backend.add_sign_out(edit router, database)
 }
 

@@ -6,7 +6,7 @@ import calls
 import server/members
 import server/saved_state
 import server/store
-import ../share/limits { max_guests }
+import ../share/limits { max_guests, max_topic_length }
 
 // A form shows the message that follows each `where`.
 pub type UserName = Text
@@ -15,8 +15,10 @@ pub type UserName = Text
 pub type PartyName = Text
   where not it.is_blank() and it.char_count() <= 60, "Name the party, in up to 60 characters."
 
+pub type Topic = Text where not it.is_blank() and it.char_count() <= max_topic_length
+
 // Whoever has `code` may join.
-pub data Party { name: PartyName, host_id: Text, code: Text }
+pub data Party { name: PartyName, host_id: Text, code: Text, topics: List<Topic> = [] }
 
 pub data PartyIndexes { code: store.Index<Text> }
 

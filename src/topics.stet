@@ -1,0 +1,39 @@
+// The host's pool of topics, from which each game's candidates are drawn.
+import calls
+import unicode
+import server/backend { User }
+import ../share/limits { max_topic_length, max_topics }
+import ./access
+import ./state { Party, State, Topic }
+
+export query pool(user: User, db: State, party_id: Text) -> List<Topic> {
+  access.hosted_party(db, user, party_id).topics
+}
+
+// This takes what was added and removed, and not the whole pool, so a screen that's out of date
+// can't undo what was done on another.
+export mutation change(
+  user: User,
+  edit db: State,
+  party_id: Text,
+  added: List<Text>,
+  removed: List<Text>,
+) {
+  party = access.hosted_party(db, user, party_id)
+  var topics = party.topics.filter(topic => not removed.has(topic))
+  for typed in added { add_topic(edit topics, typed) }
+  db.parties.put(party_id, Party { ..party, topics })
+}
+
+// Two candidates that read the same would make a guess a coin toss, so a repeat is skipped.
+fn add_topic(edit topics: List<Topic>, typed: Str) {
+  topic = Topic.of(unicode.trim(typed))
+    else fail calls.invalid("Write each topic in up to {max_topic_length} characters.")
+  key = unicode.name_key(topic)
+  if topics.any(other => unicode.name_key(other) == key) { return }
+  if topics.size >= max_topics {
+    fail calls.invalid("The pool holds {max_topics} topics. Remove some to make room.")
+  }
+
+  topics.push(topic)
+}
