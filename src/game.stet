@@ -1,0 +1,105 @@
+// One game and its moves. A Game doesn't hold its elephant, so nothing here can give that away.
+// access.stet says who may make each move.
+import calls
+import ../share/limits { candidate_count, min_players }
+import ../share/scoring { RoundNumber, max_rounds, prize }
+import ./round { Choice, Round }
+
+// A candidate's position in its game.
+pub type Candidate = Int where 0 <= it < candidate_count
+
+pub type Status = playing | guessed(Candidate) | called_off
+
+// `round` is the latest one, and `earlier` has those before it.
+pub data Game {
+  latecomer_id: Text,
+  insider_ids: List<Text>,
+  candidates: List<Text>,
+  earlier: List<Round> = [],
+  round: Round,
+  status: Status = :playing,
+}
+  where insider_ids.size >= min_players - 1
+    and not insider_ids.has(latecomer_id)
+    and candidates.size == candidate_count
+    and earlier.size < max_rounds
+
+pub fn Game.round_number(self) -> RoundNumber { @earlier.size + 1 }
+
+pub fn Game.is_tallied(self) -> Bool { @round.is_complete(@insider_ids) }
+
+pub fn Game.has_player(self, id: Str) -> Bool { id == @latecomer_id or @insider_ids.has(id) }
+
+// What each of the game's players scores.
+pub fn Game.peanuts(self, elephant: Candidate) -> Int {
+  claim result == if @status == :guessed(elephant) { prize(@earlier.size + 1) } else { 0 }
+
+  if @status is :guessed(guess) and guess == elephant { prize(@round_number()) } else { 0 }
+}
+
+// ## Moves
+// A move names the round that its player was looking at, so a late one can't land in the next. The
+// rules in rules.stet would all hold if every move were refused, so each claims when it's accepted.
+
+pub fn Game.with_pick(self, seen_round: Int, insider_id: Str, choice: Choice) -> Game {
+  claim succeeds == (@status is :playing and seen_round == @round_number() and not @is_tallied())
+  claim if succeeds { result.round.picks.get(insider_id) == choice }
+
+  @check_current(seen_round)
+  if @is_tallied() {
+    fail calls.invalid("The tallies are in, so it's too late to change your pick.")
+  }
+
+  var round = copy @round
+  round.picks[insider_id] = choice
+  Game { ..self, round }
+}
+
+pub fn Game.with_another_round(self, seen_round: Int, starters: [Text; 4]) -> Game {
+  claim succeeds
+    == (@status is :playing
+      and seen_round == @round_number()
+      and seen_round < max_rounds
+      and @is_tallied())
+  claim if succeeds { result.round_number() == seen_round + 1 }
+
+  @check_latecomer_may_move(seen_round)
+  if @round_number() == max_rounds {
+    fail calls.invalid("That was the last round. It's time to name the elephant.")
+  }
+
+  Game { ..self, earlier: @earlier + [copy @round], round: Round { starters } }
+}
+
+pub fn Game.with_guess(self, seen_round: Int, guess: Candidate) -> Game {
+  claim succeeds == (@status is :playing and seen_round == @round_number() and @is_tallied())
+  claim if succeeds { result.status == :guessed(guess) }
+
+  @check_latecomer_may_move(seen_round)
+  Game { ..self, status: :guessed(guess) }
+}
+
+pub fn Game.called_off(self) -> Game {
+  @check_playing()
+  Game { ..self, status: :called_off }
+}
+
+fn Game.check_playing(self) {
+  match @status {
+    :playing => {}
+    :guessed(_) => fail calls.invalid("The one guess has been made, so this game is over.")
+    :called_off => fail calls.invalid("The host has called this game off.")
+  }
+}
+
+fn Game.check_current(self, seen_round: Int) {
+  @check_playing()
+  if seen_round != @round_number() {
+    fail calls.invalid("The conversation has moved on. This is round {@round_number()}.")
+  }
+}
+
+fn Game.check_latecomer_may_move(self, seen_round: Int) {
+  @check_current(seen_round)
+  if not @is_tallied() { fail calls.invalid("Wait until everyone has picked.") }
+}

@@ -1,0 +1,52 @@
+const starters: [Text; 4] = ["a", "b", "c", "d"]
+
+// Cy is late, and Ann and Bo are in the know.
+pub fn new_game() -> Game {
+  Game {
+    latecomer_id: "cy",
+    insider_ids: ["ann", "bo"],
+    candidates: List.filled_by(8, i => "Topic {i}"),
+    round: Round { starters },
+  }
+}
+
+// Returns a game that's waiting for its latecomer after this many rounds.
+pub fn after_rounds(count: Int) -> Game {
+  var game = new_game()
+  for number in 1..=count {
+    if number > 1 { game = game.with_another_round(number - 1, starters) }
+    game = game.with_pick(number, "ann", 0).with_pick(number, "bo", 1)
+  }
+
+  game
+}
+
+test "a right guess scores by its round, and anything else scores nothing" {
+  for index, expected in [10, 7, 5, 3, 2, 1] {
+    game = after_rounds(index + 1)
+    expect game.with_guess(index + 1, 5).peanuts(5) == expected
+    expect game.with_guess(index + 1, 4).peanuts(5) == 0
+    expect game.called_off().peanuts(5) == 0
+  }
+}
+
+test "a pick can be changed until the tallies are in" {
+  game = new_game().with_pick(1, "ann", 0).with_pick(1, "ann", 3)
+  expect game.round.picks.get("ann") == 3 and not game.is_tallied()
+  expect game.with_pick(1, "bo", 0).with_pick(1, "ann", 2) fails e
+    and e.message.contains("too late")
+}
+
+test "the latecomer waits for the tallies, has six rounds at most, and guesses once" {
+  expect new_game().with_guess(1, 0) fails e and e.message == "Wait until everyone has picked."
+  expect new_game().with_another_round(1, starters) fails e and e.message.contains("Wait until")
+  expect after_rounds(6).with_another_round(6, starters) fails e
+    and e.message.contains("last round")
+  expect after_rounds(1).with_guess(1, 0).with_guess(1, 1) fails e
+    and e.message.contains("one guess")
+}
+
+test "a move that was meant for an earlier round is refused" {
+  expect after_rounds(2).with_guess(1, 0) fails e and e.message.contains("This is round 2.")
+  expect after_rounds(1).with_another_round(1, starters).with_pick(1, "ann", 0) fails _
+}
