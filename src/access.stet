@@ -2,8 +2,12 @@
 // test the user themselves.
 import calls
 import server/backend { User }
+import server/private_rows
+import ./game { Candidate, Game }
 import ./invitation_code
 import ./state { Party, Seat, State }
+
+// ## Parties
 
 // A stranger gets the same answer as they would if there were no such party.
 pub fn party(db: State, user: User, party_id: Str) -> Party {
@@ -36,4 +40,61 @@ pub fn inviting_party(db: State, typed_code: Str) -> (Text, Party) {
 pub fn seat(db: State, user: User, party_id: Str, guest_id: Str) -> Seat {
   _ = if guest_id == user.id { party(db, user, party_id) } else { hosted_party(db, user, party_id) }
   db.seats.get((party_id, guest_id)) else fail calls.invalid("They've already left the party.")
+}
+
+// ## Games
+
+// An onlooker joined after the game began, or is sitting it out.
+pub type Role = insider | latecomer | onlooker
+pub type Move = pick | ask_for_more | guess
+
+pub fn role(user: User, of_game: Game) -> Role {
+  if user.id == of_game.latecomer_id { return :latecomer }
+  if of_game.insider_ids.has(user.id) { :insider } else { :onlooker }
+}
+
+table move_refusal(move: Move, mover: Role) -> Str? {
+  :pick                   | :insider   => none
+  :pick                   | _          => "Only this game's insiders can pick."
+  :ask_for_more or :guess | :latecomer => none
+  :ask_for_more           | _          => "Only the latecomer can ask for another round."
+  :guess                  | _          => "Only the latecomer can name the elephant."
+}
+
+// Each of the party's games with its number, oldest first.
+pub fn games(db: State, user: User, party_id: Str) -> List<(Int, Game)> {
+  _ = party(db, user, party_id)
+  db.games.all().under(party_id).map(row => (row.key().1, row.value()))
+}
+
+pub fn game(db: State, user: User, party_id: Str, number: Int) -> Game {
+  _ = party(db, user, party_id)
+  db.games.get((party_id, number)) else fail calls.not_found("This party has had no such game.")
+}
+
+pub fn game_to_move_in(db: State, user: User, party_id: Str, number: Int, move: Move) -> Game {
+  found = game(db, user, party_id, number)
+  if move_refusal(move, role(user, found)) is some(reason) { fail calls.forbidden(reason) }
+  found
+}
+
+// Returns none if this user may not know the elephant yet. An onlooker may not, or the latecomer
+// could join again under another name.
+pub fn elephant(db: State, user: User, party_id: Str, number: Int) -> Candidate? {
+  claim if result is not none {
+    db.seats.row((party_id, user.id)) is not none
+      and db.games.row((party_id, number)) is some(saved)
+      and (saved.insider_ids.has(user.id) or saved.status is :guessed(_))
+  }
+
+  // Whatever else is true of them, the latecomer isn't shown the elephant before they've guessed.
+  claim if db.games.row((party_id, number)) is some(saved) and saved.latecomer_id == user.id {
+    result is none or saved.status is :guessed(_)
+  }
+
+  if not db.seats.has((party_id, user.id)) { return none }
+  found = try db.games.get((party_id, number))
+  if role(user, found) is not :insider and found.status is not :guessed(_) { return none }
+  stored = try db.elephants.get((party_id, number))
+  stored.read(private_rows.read_as(party_id))
 }

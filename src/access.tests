@@ -1,10 +1,11 @@
 import server/access_test { Customer }
-import server/scenarios
+import server/scenarios { TestClient }
 import ./account { joined }
 import ./main { play }
 import ./parties
 import ./guests
 import ./topics
+import ./moves
 
 // This fails if anyone can see or change another party. It finds each export by itself.
 test "each route keeps parties apart" with scenarios {
@@ -19,18 +20,37 @@ test "each route keeps parties apart" with scenarios {
 
 // This is called for each of two parties, on one server.
 fn set_up_party(name: Str) -> Customer {
-  (host, guest, leaver) = (joined(name), joined("guest-{name}"), joined("left-{name}"))
+  (host, bo, cy) = (joined(name), joined("bo-{name}"), joined("cy-{name}"))
+  leaver = joined("left-{name}")
   signed_out = joined("old-{name}")
   expect signed_out.post("/_calls/sign_out", "").status() == 204
 
   id = host.send(Server.parties.create("Party of {name}"))
   host.send(Server.topics.change(id, List.filled_by(8, i => "Topic {i} of {name}"), []))
   code = host.send(Server.parties.show(id)).code
-  for friend in [copy guest, copy leaver] { _ = friend.send(Server.guests.join(code)) }
-  guests = host.send(Server.parties.show(id)).guests
+  for friend in [copy bo, copy cy] { _ = friend.send(Server.guests.join(code)) }
+  play_games(host, bo, cy, id)
+
+  _ = leaver.send(Server.guests.join(code))
+  leaver_id = copy host.send(Server.parties.show(id)).guests[3].id
   Customer {
-    people: [copy host, guest],
+    people: [copy host, bo, cy],
     refused: [(signed_out, "/_calls/account/my_name")],
-    leavers: [(leaver, host.new_call(Server.guests.remove(id, guests[2].id)))],
+    leavers: [(leaver, host.new_call(Server.guests.remove(id, leaver_id)))],
   }
+}
+
+// The host is the latecomer in one game that's guessed, and one that's called off.
+fn play_games(host: TestClient, bo: TestClient, cy: TestClient, id: Str) {
+  host_id = copy host.send(Server.parties.show(id)).guests[0].id
+  host.send(Server.moves.start(id, host_id))
+  for round in 1..=2 {
+    if round > 1 { host.send(Server.moves.ask_for_more(id, 1, round - 1)) }
+    bo.send(Server.moves.pick(id, 1, round, 0))
+    cy.send(Server.moves.pick(id, 1, round, 1))
+  }
+
+  host.send(Server.moves.guess(id, 1, 2, 0))
+  host.send(Server.moves.start(id, host_id))
+  host.send(Server.moves.call_off(id, 2))
 }

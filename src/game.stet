@@ -26,6 +26,8 @@ pub data Game {
 
 pub fn Game.round_number(self) -> RoundNumber { @earlier.size + 1 }
 
+pub fn Game.rounds(self) -> List<Round> { @earlier + [copy @round] }
+
 pub fn Game.is_tallied(self) -> Bool { @round.is_complete(@insider_ids) }
 
 pub fn Game.has_player(self, id: Str) -> Bool { id == @latecomer_id or @insider_ids.has(id) }
@@ -68,7 +70,7 @@ pub fn Game.with_another_round(self, seen_round: Int, starters: [Text; 4]) -> Ga
     fail calls.invalid("That was the last round. It's time to name the elephant.")
   }
 
-  Game { ..self, earlier: @earlier + [copy @round], round: Round { starters } }
+  Game { ..self, earlier: @rounds(), round: Round { starters } }
 }
 
 pub fn Game.with_guess(self, seen_round: Int, guess: Candidate) -> Game {

@@ -37,7 +37,7 @@ export mutation set_sitting_out(
 }
 
 export mutation leave(user: User, edit db: State, party_id: Text) {
-  check_may_go(access.party(db, user, party_id), user.id)
+  check_may_go(db, party_id, access.party(db, user, party_id), user.id)
   db.seats.remove((party_id, user.id))
 }
 
@@ -45,7 +45,7 @@ export mutation leave(user: User, edit db: State, party_id: Text) {
 export mutation remove(user: User, edit db: State, party_id: Text, guest_id: Text) {
   party = access.hosted_party(db, user, party_id)
   _ = access.seat(db, user, party_id, guest_id)
-  check_may_go(party, guest_id)
+  check_may_go(db, party_id, party, guest_id)
   db.seats.remove((party_id, guest_id))
   db.parties.put(party_id, Party { ..party, code: parties.unused_code(db) })
 }
@@ -56,8 +56,12 @@ export mutation make_host(user: User, edit db: State, party_id: Text, guest_id: 
   db.parties.put(party_id, Party { ..party, host_id: guest_id })
 }
 
-fn check_may_go(party: Party, guest_id: Str) {
+fn check_may_go(db: State, party_id: Str, party: Party, guest_id: Str) {
   if guest_id == party.host_id {
     fail calls.invalid("A party needs its host. Make someone else the host first.")
+  }
+
+  if db.game_in_progress(party_id) is some(current) and current.has_player(guest_id) {
+    fail calls.invalid("Nobody leaves in the middle of their game. The host can call it off.")
   }
 }

@@ -10,9 +10,14 @@ import server/compression
 import server/config
 import server/earlier_pages
 import server/http
+import server/private_rows
 import server/saved_state
+import ./access
 import ./routes
 import ./state { database }
+
+// Only access.elephant can look at a saved elephant, and it claims whom it shows one to.
+claim never uses private_rows.read_as except [access.elephant]
 
 fn main() {
   system.private_file_modes()  // so that this machine's other users can't read what it saves

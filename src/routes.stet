@@ -2,7 +2,9 @@
 import server/backend
 import server/http
 import ./account
+import ./games
 import ./guests
+import ./moves
 import ./parties
 import ./state { database }
 import ./topics
@@ -17,7 +19,9 @@ pub fn config() -> http.Config {
 // A file's add_routes serves its queries and mutations.
 pub fn add(edit router: backend.Router) {
   account.add_routes(edit router)
+  games.add_routes(edit router)
   guests.add_routes(edit router)
+  moves.add_routes(edit router)
   parties.add_routes(edit router)
   topics.add_routes(edit router)
   backend.add_sign_out(edit router, database)

@@ -7,7 +7,7 @@ pub State is saved_state.Stored {
 
   fn rules(before: State, after: State, edit tx: saved_state.Tx) {
     // A new table won't compile until it's listed here, so give it a rule too.
-    State { names, parties, seats } = after
+    State { names, parties, seats, games: _, elephants: _ } = after
     user_id = tx.user_id
 
     own_name = names.all_changes(before.names, (id, _, _) => id == user_id)

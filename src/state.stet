@@ -4,9 +4,11 @@ part rules
 
 import calls
 import server/members
+import server/private_rows { Private }
 import server/saved_state
 import server/store
 import ../share/limits { max_guests, max_topic_length }
+import ./game { Candidate, Game }
 
 // A form shows the message that follows each `where`.
 pub type UserName = Text
@@ -41,6 +43,10 @@ pub type State {
 
   // By party and user.
   pub seats: store.Table<(Text, Text), Seat, store.InMemory, SeatIndexes> = store.Table(),
+
+  // Both are by party and number. Only `access.elephant` can look inside an elephant's row.
+  pub games: store.Table<(Text, Int), Game> = store.Table(),
+  pub elephants: store.Table<(Text, Int), Private<Candidate>> = store.Table(),
 }
 
 pub State is store.Tables
@@ -49,6 +55,16 @@ pub State is store.Tables
 pub fn State.guest_list(self, party_id: Str) -> List<(Text, Seat)> {
   guests = @seats.all().under(party_id).map(row => (row.key().1, row.value()))
   guests.sorted_by(guest => guest.1.joined_at)
+}
+
+// The guests who would be in a game that started now.
+pub fn State.player_ids(self, party_id: Str) -> List<Text> {
+  @guest_list(party_id).filter(guest => not guest.1.is_sitting_out).map(guest => guest.0)
+}
+
+pub fn State.game_in_progress(self, party_id: Str) -> Game? {
+  latest = try @games.get((party_id, @games.count_under(party_id)))
+  if latest.status is :playing { latest } else { none }
 }
 
 pub fn State.add_guest(edit self, party_id: Str, guest_id: Str, now: Moment) {

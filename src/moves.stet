@@ -1,0 +1,92 @@
+// Starting a game and playing it. A game is known by its party and its number, which starts at 1.
+import calls
+import server/backend { User }
+import server/private_rows { Private }
+import ../share/limits { candidate_count, min_players }
+import ./access
+import ./dealer
+import ./game { Candidate, Game }
+import ./round { Choice, Round }
+import ./state { State }
+
+// Everyone else who isn't sitting out becomes an insider.
+export mutation start(user: User, edit db: State, party_id: Text, latecomer_id: Text) {
+  party = access.hosted_party(db, user, party_id)
+  if db.game_in_progress(party_id) is not none { fail calls.invalid("A game is already going.") }
+  if party.topics.size < candidate_count {
+    fail calls.invalid("A game needs a pool of at least {candidate_count} topics.")
+  }
+
+  var rng = dealer.shuffler()
+  new_game = Game {
+    latecomer_id,
+    insider_ids: insiders_for(db, party_id, latecomer_id),
+    candidates: dealer.candidates(edit rng, party.topics, past_elephants(db, user, party_id)),
+    round: Round { starters: dealer.starters(edit rng, []) },
+  }
+
+  number = db.games.count_under(party_id) + 1
+  elephant: Candidate = Random.below(candidate_count)
+  db.games.insert((party_id, number), new_game)
+  db.elephants.insert((party_id, number), Private(party_id, elephant))
+}
+
+fn insiders_for(db: State, party_id: Str, latecomer_id: Str) -> List<Text> {
+  player_ids = db.player_ids(party_id)
+  if not player_ids.has(latecomer_id) {
+    fail calls.invalid("That guest has left or is sitting out. Choose another latecomer.")
+  }
+
+  if player_ids.size < min_players { fail calls.invalid("A game needs {min_players} players.") }
+  player_ids.filter(id => id != latecomer_id)
+}
+
+// A game that was called off keeps its secret, so it mustn't affect the next deal.
+fn past_elephants(db: State, user: User, party_id: Str) -> List<Text> {
+  access.games(db, user, party_id).filter_map(((number, past)) => {
+    if past.status is not :guessed(_) { return none }
+    some(copy past.candidates[try access.elephant(db, user, party_id, number)])
+  })
+}
+
+export mutation pick(
+  user: User,
+  edit db: State,
+  party_id: Text,
+  number: Int,
+  round_number: Int,
+  choice: Choice,
+) {
+  saved = access.game_to_move_in(db, user, party_id, number, :pick)
+  db.games.put((party_id, number), saved.with_pick(round_number, user.id, choice))
+}
+
+export mutation ask_for_more(
+  user: User,
+  edit db: State,
+  party_id: Text,
+  number: Int,
+  round_number: Int,
+) {
+  saved = access.game_to_move_in(db, user, party_id, number, :ask_for_more)
+  var rng = dealer.shuffler()
+  starters = dealer.starters(edit rng, saved.rounds().flat_map(past => past.starters))
+  db.games.put((party_id, number), saved.with_another_round(round_number, starters))
+}
+
+export mutation guess(
+  user: User,
+  edit db: State,
+  party_id: Text,
+  number: Int,
+  round_number: Int,
+  candidate: Candidate,
+) {
+  saved = access.game_to_move_in(db, user, party_id, number, :guess)
+  db.games.put((party_id, number), saved.with_guess(round_number, candidate))
+}
+
+export mutation call_off(user: User, edit db: State, party_id: Text, number: Int) {
+  _ = access.hosted_party(db, user, party_id)
+  db.games.put((party_id, number), access.game(db, user, party_id, number).called_off())
+}

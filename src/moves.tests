@@ -1,0 +1,129 @@
+import server/scenarios { TestClient }
+import ./account { joined }
+import ./games { GameView }
+import ./main { play }
+import ./parties { Gathering, gather }
+import ./topics
+import ./guests
+
+// Returns a party that has enough guests and topics for a game.
+pub fn ready_party(topic_count: Int = 12) -> Gathering {
+  party = gather()
+  party.ann.send(Server.topics.change(party.id, List.filled_by(topic_count, i => "Topic {i}"), []))
+  party
+}
+
+pub fn start_game(party: Gathering, latecomer: Str) {
+  party.ann.send(Server.moves.start(party.id, party.guest(latecomer).id))
+}
+
+// Returns a party in the first round of its first game, at which Cy is late.
+pub fn party_in_play() -> Gathering {
+  party = ready_party()
+  start_game(party, "Cy")
+  party
+}
+
+pub fn seen_by(guest: TestClient, party: Gathering) -> GameView {
+  guest.send(Server.games.latest(party.id)) else panic("there's been no game")
+}
+
+// Has the guest pick in the latest round.
+pub fn picks(guest: TestClient, party: Gathering, choice: Choice) {
+  seen = seen_by(guest, party)
+  guest.send(Server.moves.pick(party.id, seen.number, seen.rounds.size, choice))
+}
+
+pub fn elephant_known_to(guest: TestClient, party: Gathering) -> Candidate {
+  seen_by(guest, party).elephant else panic("they aren't in the know")
+}
+
+test "a game needs its host, eight topics, three players and no other game" with scenarios {
+  play(() => {
+    party = ready_party(topic_count: 7)
+    expect start_game(party, "Cy") fails e and e.message.contains("at least 8 topics")
+    party.ann.send(Server.topics.change(party.id, ["Eighth"], []))
+
+    bo_id = party.guest("Bo").id
+    party.bo.send(Server.guests.set_sitting_out(party.id, bo_id, true))
+    expect start_game(party, "Cy") fails e and e.message == "A game needs 3 players."
+    expect start_game(party, "Bo") fails e and e.message.contains("is sitting out")
+    party.bo.send(Server.guests.set_sitting_out(party.id, bo_id, false))
+
+    expect party.bo.send(Server.moves.start(party.id, bo_id)) fails e and e.kind is :forbidden
+    start_game(party, "Cy")
+    expect start_game(party, "Bo") fails e and e.message == "A game is already going."
+  })
+}
+
+test "the latecomer hears two rounds, names the elephant, and everyone scores" with scenarios {
+  play(() => {
+    party = party_in_play()
+    elephant = elephant_known_to(party.ann, party)
+    expect elephant == elephant_known_to(party.bo, party)
+    for round in 1..=2 {
+      if round == 2 { party.cy.send(Server.moves.ask_for_more(party.id, 1, 1)) }
+      picks(party.ann, party, 2)
+      expect seen_by(party.cy, party).rounds[round - 1].tallies is none
+      picks(party.bo, party, round)
+    }
+
+    heard = seen_by(party.cy, party)
+    expect heard.rounds.map(round => (round.tallies else []).map(tally => tally.votes))
+      == [[0, 1, 1, 0], [0, 0, 2, 0]]
+    expect heard.elephant is none and heard.peanuts == 0
+    party.cy.send(Server.moves.guess(party.id, 1, 2, elephant))
+    for guest in [copy party.ann, copy party.bo, copy party.cy] {
+      expect seen_by(guest, party).elephant == elephant and seen_by(guest, party).peanuts == 7
+    }
+  })
+}
+
+test "each move is refused to those whose move it isn't" with scenarios {
+  play(() => {
+    (party, onlooker, stranger) = (party_in_play(), joined("Di"), joined("Ed"))
+    _ = onlooker.send(Server.guests.join(party.code))
+    for guest in [copy party.cy, copy onlooker] {
+      expect picks(guest, party, 0) fails e and e.message == "Only this game's insiders can pick."
+    }
+
+    picks(party.ann, party, 0)
+    picks(party.bo, party, 0)
+    for call in [Server.moves.guess(party.id, 1, 1, 0), Server.moves.ask_for_more(party.id, 1, 1)] {
+      expect party.ann.send(call) fails e and e.message.contains("Only the latecomer")
+      expect onlooker.send(call) fails e and e.message.contains("Only the latecomer")
+      expect stranger.send(call) fails e and e.kind is :not_found
+    }
+
+    expect party.cy.send(Server.moves.call_off(party.id, 1)) fails e and e.kind is :forbidden
+  })
+}
+
+test "a player can't leave or be removed until the game is called off" with scenarios {
+  play(() => {
+    party = party_in_play()
+    leaving = Server.guests.leave(party.id)
+    expect party.cy.send(leaving) fails e and e.message.contains("middle of their game")
+    expect party.ann.send(Server.guests.remove(party.id, party.guest("Bo").id)) fails _
+    party.ann.send(Server.moves.call_off(party.id, 1))
+    expect picks(party.bo, party, 0) fails e and e.message == "The host has called this game off."
+    party.cy.send(leaving)
+  })
+}
+
+test "a removed guest can't look at a game that they played, or move in it" with scenarios {
+  play(() => {
+    party = party_in_play()
+    party.ann.send(Server.moves.call_off(party.id, 1))
+    party.ann.send(Server.guests.remove(party.id, party.guest("Bo").id))
+    expect party.bo.send(Server.games.show(party.id, 1)) fails e and e.kind is :not_found
+    for call in [
+      Server.moves.pick(party.id, 1, 1, 0),
+      Server.moves.ask_for_more(party.id, 1, 1),
+      Server.moves.guess(party.id, 1, 1, 0),
+      Server.moves.call_off(party.id, 1),
+    ] {
+      expect party.bo.send(call) fails e and e.kind is :not_found
+    }
+  })
+}
