@@ -7,7 +7,7 @@ pub State is saved_state.Stored {
 
   fn rules(before: State, after: State, edit tx: saved_state.Tx) {
     // A new table won't compile until it's listed here, so give it a rule too.
-    State { names, parties, seats, games: _, elephants: _ } = after
+    State { names, parties, seats, games, elephants } = after
     user_id = tx.user_id
 
     own_name = names.all_changes(before.names, (id, _, _) => id == user_id)
@@ -38,9 +38,97 @@ pub State is saved_state.Stored {
 
     kept_room = tx.keeps_rule("nobody joins a party that's full", has_room)
     proved require kept_room
+
+    fair_start = games.all_changes(before.games, (key, old_game, new_game) => {
+      old_game is not none
+        or new_game is not some(started)
+        or before.may_start(key, started, user_id)
+    })
+
+    kept_starts = tx.keeps_rule("the host starts a fresh game once the last is over", fair_start)
+    proved require kept_starts
+
+    is_kept = games.all_changes(before.games, ((party_id, _), old_game, new_game) => {
+      old_game is not some(was)
+        or was.status is :playing and new_game is not none
+        or new_game == was
+        or new_game is none and not parties.has(party_id)
+    })
+
+    kept_results = tx.keeps_rule("a game that's over never changes, so there's one guess", is_kept)
+    proved require kept_results
+
+    same_cast = all_moves(before, after, (_, was, now) => has_same_cast(was, now))
+    kept_cast = tx.keeps_rule("a game's players and candidates never change", same_cast)
+    proved require kept_cast
+
+    fair_votes = all_moves(before, after, (_, was, now) => has_fair_votes(was, now, user_id))
+    kept_votes = tx.keeps_rule("a pick is its insider's own, and final once tallied", fair_votes)
+    proved require kept_votes
+
+    in_turn = all_moves(before, after, (_, was, now) => is_in_turn(was, now, user_id))
+    kept_turns = tx.keeps_rule("only the latecomer asks or guesses, after the tallies", in_turn)
+    proved require kept_turns
+
+    by_host = all_moves(before, after, (party_id, _, now) => {
+      now.status is not :called_off or before.is_host(party_id, user_id)
+    })
+
+    kept_call_offs = tx.keeps_rule("only the host calls a game off", by_host)
+    proved require kept_call_offs
+
+    same_elephant = elephants.all_changes(before.elephants, (key, old_row, new_row) => {
+      match (old_row, new_row) {
+        (none, _) => not before.games.has(key)
+        (_, none) => not parties.has(key.0)
+        else => old_row == new_row
+      }
+    })
+
+    kept_elephants = tx.keeps_rule("a game's elephant never changes", same_elephant)
+    proved require kept_elephants
   }
 }
 
 fn State.is_host(self, party_id: Str, user_id: Str) -> Bool {
   @parties.get(party_id) is some(party) and party.host_id == user_id
+}
+
+fn State.may_start(self, key: (Text, Int), started: Game, user_id: Str) -> Bool {
+  (party_id, number) = key
+  @is_host(party_id, user_id)
+    and number == @games.count_under(party_id) + 1
+    and @games.get((party_id, number - 1))?.status != :playing
+    and started.status is :playing
+    and started.earlier.is_empty()
+    and started.round.picks.size == 0
+}
+
+// Tests each game that was edited, given its party's id, and the game as it was and as it is now.
+fn all_moves(before: State, after: State, is_fair: pure fn(Str, Game, Game) -> Bool) -> Bool {
+  after.games.all_changes(before.games, ((party_id, _), old_game, new_game) => {
+    old_game is not some(was) or new_game is not some(now) or is_fair(party_id, was, now)
+  })
+}
+
+fn has_same_cast(was: Game, now: Game) -> Bool {
+  now.latecomer_id == was.latecomer_id
+    and now.insider_ids == was.insider_ids
+    and now.candidates == was.candidates
+}
+
+fn has_fair_votes(was: Game, now: Game, user_id: Str) -> Bool {
+  if now.earlier != was.earlier {
+    return now.earlier == was.rounds() and now.round.picks.size == 0
+  }
+
+  now.round.starters == was.round.starters and was.insider_ids.all(id => {
+    now.round.picks.get(id) == was.round.picks.get(id) or (id == user_id and not was.is_tallied())
+  })
+}
+
+fn is_in_turn(was: Game, now: Game, user_id: Str) -> Bool {
+  has_asked = now.earlier != was.earlier
+  has_guessed = now.status is :guessed(_)
+  not (has_asked or has_guessed) or (user_id == was.latecomer_id and was.is_tallied())
 }

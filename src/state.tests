@@ -1,6 +1,9 @@
 // These tests break each rule on purpose. The mutations never do, so nothing else would notice if a
 // rule were weakened or removed.
 
+import ./game { after_rounds, new_game }
+import ./round { Round }
+
 const seat = Seat { joined_at: Moment.epoch() }
 
 fn party_of(host_id: Str) -> Party { Party { name: "Supper", host_id, code: "code-{host_id}" } }
@@ -45,4 +48,80 @@ test "nobody joins a party that's full" {
   expect is_allowed("di", before, db => db.seats.put(("p", "di"), seat))
   before.seats.insert(("p", "guest-12"), seat)
   expect not is_allowed("di", before, db => db.seats.put(("p", "di"), seat))
+}
+
+// ## Games
+
+fn with_game(first: Game) -> State {
+  var db = supper()
+  db.games.insert(("p", 1), first)
+  db.elephants.insert(("p", 1), Private("p", Candidate(3)))
+  db
+}
+
+fn may_move(user_id: Str, was: Game, now: Game) -> Bool {
+  is_allowed(user_id, with_game(was), db => db.games.put(("p", 1), now))
+}
+
+test "the host starts a fresh game once the last is over" {
+  over = with_game(new_game().called_off())
+  expect is_allowed("ann", over, db => db.games.put(("p", 2), new_game()))
+  expect not is_allowed("bo", over, db => db.games.put(("p", 2), new_game()))
+  expect not is_allowed("ann", over, db => db.games.put(("p", 3), new_game()))
+  expect not is_allowed("ann", over, db => db.games.put(("p", 2), after_rounds(1)))
+  expect not is_allowed("ann", with_game(new_game()), db => db.games.put(("p", 2), new_game()))
+}
+
+test "a game that's over never changes, so there's one guess" {
+  guessed = after_rounds(1).with_guess(1, 0)
+  expect not may_move("cy", guessed, after_rounds(1).with_guess(1, 3))
+  expect not may_move(each("ann", "cy"), guessed, after_rounds(1))
+  expect not is_allowed(
+    "ann",
+    with_game(each(guessed, new_game())),
+    db => db.games.remove(("p", 1)),
+  )
+}
+
+test "a game's players and candidates never change" {
+  was = new_game()
+  expect not may_move("ann", was, Game { ..was, latecomer_id: "di" })
+  expect not may_move("ann", was, Game { ..was, insider_ids: ["ann", "di"] })
+  expect not may_move("ann", was, Game { ..was, candidates: was.candidates.reversed() })
+}
+
+test "a pick is its insider's own, and final once tallied" {
+  picked = new_game().with_pick(1, "bo", 0)
+  expect may_move("bo", new_game(), picked)
+  expect not may_move(each("ann", "cy"), new_game(), picked)
+  expect not may_move(
+    "bo",
+    after_rounds(1),
+    new_game().with_pick(1, "ann", 0).with_pick(1, "bo", 2),
+  )
+
+  // The latecomer can't win back a bigger prize by forgetting a round.
+  expect not may_move("cy", after_rounds(2), new_game())
+}
+
+test "only the latecomer asks or guesses, after the tallies" {
+  tallied = after_rounds(1)
+  moved = each(tallied.with_guess(1, 0), tallied.with_another_round(1, ["e", "f", "g", "h"]))
+  expect may_move("cy", tallied, moved)
+  expect not may_move(each("ann", "bo"), tallied, moved)
+
+  untallied = new_game()
+  expect not may_move("cy", untallied, Game { ..untallied, status: :guessed(0) })
+  expect not may_move("cy", untallied, Game { ..untallied, earlier: untallied.rounds() })
+}
+
+test "only the host calls a game off" {
+  expect may_move("ann", new_game(), new_game().called_off())
+  expect not may_move("cy", new_game(), new_game().called_off())
+}
+
+test "a game's elephant never changes" {
+  before = with_game(new_game())
+  expect not is_allowed("ann", before, db => db.elephants.put(("p", 1), Private("p", Candidate(4))))
+  expect not is_allowed("ann", before, db => db.elephants.remove(("p", 1)))
 }
