@@ -7,6 +7,7 @@ import ./access
 import ./dealer
 import ./game { Candidate, Game }
 import ./round { Choice, Round }
+import ./scores
 import ./state { State }
 
 // Everyone else who isn't sitting out becomes an insider.
@@ -44,8 +45,7 @@ fn insiders_for(db: State, party_id: Str, latecomer_id: Str) -> List<Text> {
 // A game that was called off keeps its secret, so it mustn't affect the next deal.
 fn past_elephants(db: State, user: User, party_id: Str) -> List<Text> {
   access.games(db, user, party_id).filter_map(((number, past)) => {
-    if past.status is not :guessed(_) { return none }
-    some(copy past.candidates[try access.elephant(db, user, party_id, number)])
+    scores.result_of(db, user, party_id, number, past)?.elephant
   })
 }
 

@@ -6,6 +6,7 @@ import ./games
 import ./guests
 import ./moves
 import ./parties
+import ./scores
 import ./state { database }
 import ./topics
 
@@ -23,6 +24,7 @@ pub fn add(edit router: backend.Router) {
   guests.add_routes(edit router)
   moves.add_routes(edit router)
   parties.add_routes(edit router)
+  scores.add_routes(edit router)
   topics.add_routes(edit router)
   backend.add_sign_out(edit router, database)
 }

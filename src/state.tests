@@ -2,7 +2,6 @@
 // rule were weakened or removed.
 
 import ./game { after_rounds, new_game }
-import ./round { Round }
 
 const seat = Seat { joined_at: Moment.epoch() }
 
