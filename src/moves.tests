@@ -1,4 +1,5 @@
-import server/scenarios { TestClient }
+import tasks
+import server/scenarios { TestClient, kill, wait }
 import ./account { joined }
 import ./games { GameView }
 import ./main { play }
@@ -125,5 +126,62 @@ test "a removed guest can't look at a game that they played, or move in it" with
     ] {
       expect party.bo.send(call) fails e and e.kind is :not_found
     }
+  })
+}
+
+// ## Races and failures
+
+test "of eight guesses that are sent at once, only one counts" with scenarios {
+  play(() => {
+    party = party_in_play()
+    picks(party.ann, party, 0)
+    picks(party.bo, party, 0)
+    simulate(only: [], () => {
+      replies = tasks.map_index(8, i => party.cy.post_call(Server.moves.guess(party.id, 1, 1, i)))
+      accepted = replies.find_where(reply => reply.status() == 200) else panic("all were refused")
+      expect replies.count(reply => reply.contains("The one guess has been made")) == 7
+      expect seen_by(party.cy, party).status == :guessed(accepted)
+    })
+  })
+}
+
+test "picks that are sent at once both count, and two asks bring one round" with scenarios {
+  play(() => {
+    party = party_in_play()
+    insiders = [copy party.ann, copy party.bo]
+    simulate(only: [], () => {
+      _ = tasks.map_index(2, i => insiders[i].post_call(Server.moves.pick(party.id, 1, 1, i)))
+      _ = tasks.map_index(2, _ => party.cy.post_call(Server.moves.ask_for_more(party.id, 1, 1)))
+      rounds = seen_by(party.cy, party).rounds
+      expect rounds.size == 2
+      expect (rounds[0].tallies else []).map(tally => tally.votes) == [1, 1, 0, 0]
+    })
+  })
+}
+
+test "a guess is saved once, even if the server crashes or its disk fails" with scenarios {
+  play(() => {
+    party = party_in_play()
+    picks(party.ann, party, 0)
+    picks(party.bo, party, 0)
+    right_guess = Server.moves.guess(party.id, 1, 1, elephant_known_to(party.ann, party))
+    same_call = party.cy.with_header("idempotency-key", "the-guess")
+    _ = simulate(() => same_call.post_call(right_guess))
+    same_call.send(right_guess)
+    expect seen_by(party.bo, party).peanuts == 10
+  })
+}
+
+test "a game carries on where it was after a restart, a day later" with scenarios {
+  play(() => {
+    party = party_in_play()
+    picks(party.ann, party, 3)
+    as_it_was = seen_by(party.ann, party)
+    kill()
+    wait(24h)
+    scenarios.start([])
+    expect seen_by(party.ann, party) == as_it_was
+    picks(party.bo, party, 3)
+    expect seen_by(party.cy, party).rounds[0].tallies is not none
   })
 }
