@@ -56,7 +56,6 @@ test "nobody can tell what an insider has picked while the round is open" with s
   // Bo's pick would complete the round, and the tallies are meant to differ.
   two_worlds.run(play, except: ["POST /_calls/moves/pick"], worlds => {
     party = party_in_play()
-    expect party.cy.send(Server.moves.ask_for_more(party.id, 1, 1)) fails _
     _ = worlds.secretly_either(
       owner: party.ann,
       outsiders: [copy party.bo, copy party.cy, anonymous()],

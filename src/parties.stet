@@ -1,4 +1,5 @@
-// Throwing a party, and looking at one.
+// Throwing a party, looking at one, and ending it.
+import calls { Edit }
 import server/backend { Tx, User }
 import ./access
 import ./account
@@ -40,6 +41,22 @@ export mutation create(user: User, edit db: State, edit tx: Tx, name: PartyName)
   db.parties.insert(id, Party { name, host_id: user.id, code: unused_code(db) })
   db.add_guest(id, user.id, tx.now)
   id
+}
+
+export mutation rename(user: User, edit db: State, id: Text, name: Edit<PartyName>) -> PartyName {
+  party = access.hosted_party(db, user, id)
+  new_name = name.over(party.name)
+  db.parties.put(id, Party { ..party, name: new_name })
+  new_name
+}
+
+// Deletes the party for everyone, with its games and scores.
+export mutation end(user: User, edit db: State, id: Text) {
+  _ = access.hosted_party(db, user, id)
+  db.parties.remove(id)
+  for key in db.seats.all().under(id).keys() { db.seats.remove(key) }
+  for key in db.games.all().under(id).keys() { db.games.remove(key) }
+  for key in db.elephants.all().under(id).keys() { db.elephants.remove(key) }
 }
 
 pub fn unused_code(db: State) -> Text {

@@ -1,6 +1,7 @@
 import server/scenarios { TestClient, anonymous }
 import ./account { joined }
 import ./main { play }
+import ./moves { party_in_play }
 import ./guests
 
 // Ann hosts, and Bo and Cy are her guests.
@@ -35,5 +36,22 @@ test "people see the parties that they're in, newest first, and no others" with 
       == ["Brunch Bo 1", "Supper Ann 3"]
     expect party.cy.send(Server.parties.mine()).size == 1
     expect joined("Di").send(Server.parties.show(party.id)) fails e and e.kind is :not_found
+  })
+}
+
+test "only the host renames a party or ends it, which leaves other parties alone" with scenarios {
+  play(() => {
+    party = party_in_play()
+    _ = party.bo.send(Server.parties.create("Brunch"))
+    renaming = Server.parties.rename(party.id, Edit.of("Supper", "Dinner"))
+    expect party.bo.send(renaming) fails e and e.kind is :forbidden
+    expect party.ann.send(renaming) == "Dinner"
+
+    expect party.bo.send(Server.parties.end(party.id)) fails e and e.kind is :forbidden
+    party.ann.send(Server.parties.end(party.id))
+    expect party.bo.send(Server.parties.mine()).map(card => card.name) == ["Brunch"]
+    expect party.bo.send(Server.guests.join(party.code)) fails e and e.kind is :invalid
+    expect party.bo.send(Server.moves.pick(party.id, 1, 1, 0)) fails e
+      and e.message.contains("This party has ended")
   })
 }
