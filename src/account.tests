@@ -56,3 +56,11 @@ test "someone can change what they're called" with scenarios, test_tabs {
     expect tab.has_text(css("h1"), "Hello, Annie")
   })
 }
+
+test "the rules show what each round is worth" with scenarios, test_tabs {
+  play(() => {
+    tab = joined("Ann").open_tab("/")
+    tab.click("How to play")
+    expect tab.texts(css(".stats dd")) == ["10", "7", "5", "3", "2", "1"]
+  })
+}

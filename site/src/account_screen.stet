@@ -1,18 +1,20 @@
 // A user's own account.
 import editing { Draft }
 import ../../src/account
-import ./layout { Field, Layout }
+import ./layout { Field, Shell }
 
-view AccountScreen() at "/account" in Layout {
+view AccountScreen() at "/account" in Shell {
   live name = await Server.account.my_name()
 
   <title>"Your account"</title>
-  <header>
-    <h1>"Your account"</h1>
-    <button on.click={Server.sign_out("/")}>"Sign out"</button>
-  </header>
-  <NameForm name={@name}/>
-  <PasswordForm/>
+  <main class="flow narrow">
+    <header>
+      <h1>"Your account"</h1>
+      <button on.click={Server.sign_out("/")}>"Sign out"</button>
+    </header>
+    <NameForm name={@name}/>
+    <PasswordForm/>
+  </main>
 }
 
 view NameForm(name: account.UserName) {

@@ -1,13 +1,12 @@
-// The page. Each screen is a view with an address. To add one, write it in a file of its own and
-// import that file here.
+// The page. Each screen is a view with an address, in one of the files that's imported here.
 import calls { CallError }
 import site
+import ./elephant { Elephant }
 import ./layout { Layout }
 import ./account_screen
 import ./home_screen
-import ./sign_in { SignInForm }
+import ./welcome { Welcome }
 
-// The page's settings, which an ordinary app leaves as they are.
 const config = site.Config {}
 
 // This takes a screen's place if there's no such address, or if a query that the screen awaits is
@@ -15,9 +14,15 @@ const config = site.Config {}
 view ErrorPage(error: CallError) at else in Layout {
   // If a session has just ended, the layout is already offering a sign-in.
   if error.kind is :signed_out and not Server.session_ended {
-    <SignInForm/>
+    <Welcome/>
   } else {
-    <h1>{error.message}</h1>
-    <a href="/">"Go to your parties"</a>
+    <main class="flow narrow">
+      <div class="empty">
+        <Elephant width="160"/>
+        <h1>"Well, this is awkward"</h1>
+        <p>{error.message}</p>
+        <a class="button" href="/">"Go to your parties"</a>
+      </div>
+    </main>
   }
 }

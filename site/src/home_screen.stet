@@ -1,9 +1,9 @@
 // The first screen, where someone throws a party.
 import ../../src/account
 import ../../src/parties
-import ./layout { Field, Layout }
+import ./layout { Field, Shell }
 
-view HomeScreen() at "/" in Layout {
+view HomeScreen() at "/" in Shell {
   live name = await Server.account.my_name()
 
   <h1>"Hello, {@name}"</h1>

@@ -1,18 +1,48 @@
 // What the screens share.
+import avatar { Avatar }
+import icons { Icon }
+import widgets/dialog
+import widgets/toasts
+import ../../src/account
 import ./sign_in { SignInAgain }
 
-// Goes around every screen.
+// Goes around every screen, including the sign-in form.
 pub view Layout(children: view()) {
   <title>"Don't Mention the Elephant"</title>
   if Server.session_ended { <SignInAgain/> }
 
-  // Put any header in here too. An invisible screen keeps its typing and its scroll position.
-  <div class.signed-out={Server.session_ended}>
-    <main class="flow narrow">children()</main>
-  </div>
+  // An invisible screen keeps its typing and its scroll position.
+  <div class.signed-out={Server.session_ended}>children()</div>
+  <dialog.ConfirmDialog/>
+  <toasts.ToastList/>
 
   // The last title wins, and the screen's may be private.
   if Server.session_ended { <title>"Sign in again"</title> }
+}
+
+// Goes around the screens that need an account.
+pub view Shell(children: view()) in Layout {
+  live name = await Server.account.my_name()
+
+  // Shows what the other guests do as they do it.
+  task live { await Server.follow_changes() }
+
+  <div class="shell">
+    <header>
+      <a class="brand" href="/">
+        <img src="/icon.svg" alt="" width="28" height="28"/>
+        "Don't Mention the Elephant"
+      </a>
+      <div class="row end">
+        <a class="button ghost" href="/how-to-play" aria-label="How to play">
+          <Icon name={icons.circle_question_mark}/>
+          <span class="wide-only">"How to play"</span>
+        </a>
+        <a href="/account" aria-label="Your account"><Avatar name={@name}/></a>
+      </div>
+    </header>
+    children()
+  </div>
 }
 
 // An input and its label. If what's typed is refused, Stet puts the reason after the label, inside

@@ -3,11 +3,13 @@ import calls
 import ../../src/account
 import ./layout { Field }
 
-pub view SignInForm() {
-  var is_joining = false
+pub view SignInForm(is_new: Bool = false) {
+  var is_joining = is_new
 
   <div class="card stack sign-in">
-    <h1>"Welcome"</h1>
+    <h2>
+      if @is_joining { "Come on in" } else { "Welcome back" }
+    </h2>
     if @is_joining {
       <JoinForm/>
     } else {
