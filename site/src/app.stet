@@ -5,6 +5,7 @@ import ./elephant { Elephant }
 import ./layout { Layout }
 import ./account_screen
 import ./home_screen
+import ./party_screen
 import ./welcome { Welcome }
 
 const config = site.Config {}

@@ -1,20 +1,79 @@
-// The first screen, where someone throws a party.
+// The first screen, which lists someone's parties and lets them throw or join another.
+import router
 import ../../src/account
-import ../../src/parties
+import ../../src/guests
+import ../../src/parties { PartyCard }
+import ./elephant { Elephant }
 import ./layout { Field, Shell }
 
 view HomeScreen() at "/" in Shell {
   live name = await Server.account.my_name()
+  live cards = await Server.parties.mine()
 
-  <h1>"Hello, {@name}"</h1>
-  <button on.click={Server.sign_out("/")}>"Sign out"</button>
+  <main class="flow">
+    <div class="wallpaper greeting">
+      <hgroup>
+        <h1>"Hello, {@name}"</h1>
+        <p>"Lovely to see you. Pay no attention to the lamp."</p>
+      </hgroup>
+      <Elephant class="mascot"/>
+    </div>
+    <div class="columns">
+      <ThrowForm/>
+      <CodeForm/>
+    </div>
+    <h2>"Your parties"</h2>
+    if @cards.is_empty() {
+      <p class="empty">"None yet. Throw one, or ask a friend for their code."</p>
+    }
+    <ul class="parties">
+      for card in @cards { <PartyLink card={card}/> }
+    </ul>
+  </main>
+}
+
+view ThrowForm() {
   <form
+    class="card"
     on.submit={
-      _ = await Server.parties.create(form)
+      id = await Server.parties.create(form)
       form.reset()
+      router.push("/parties/{id}")
     }
   >
-    <Field label="Party name" name="name" required/>
+    <h2>"Be the host"</h2>
+    <Field label="Party name" name="name" placeholder="Friday at mine" required autocomplete="off"/>
     <button class="primary">"Throw a party"</button>
   </form>
+}
+
+view CodeForm() {
+  <form
+    class="card"
+    on.submit={
+      id = await Server.guests.join(form)
+      form.reset()
+      router.push("/parties/{id}")
+    }
+  >
+    <h2>"Be a guest"</h2>
+    <Field
+      label="Invitation code"
+      name="code"
+      placeholder="KWZP-BRTM"
+      required
+      autocomplete="off"
+      autocapitalize="characters"
+    />
+    <button>"Join"</button>
+  </form>
+}
+
+view PartyLink(card: PartyCard) {
+  <li>
+    <a class="card" href="/parties/{card.id}" aria-label={card.name}>
+      <h3>{card.name}</h3>
+      <p class="muted">"Hosted by {card.host} · {card.guest_count.with_noun("guest", "guests")}"</p>
+    </a>
+  </li>
 }

@@ -1,0 +1,13 @@
+.code {
+  padding: .6rem;
+  border: 2px dashed var(--border);
+  border-radius: var(--radius);
+  font: 700 1.7rem ui-monospace, monospace;
+  letter-spacing: .1em;
+  text-align: center;
+  color: var(--primary-text);
+  user-select: all;
+}
+
+.invitation { display: grid; justify-items: center; gap: .75rem; padding: 2.5rem 1.5rem; text-align: center }
+.invitation > * { margin: 0 }

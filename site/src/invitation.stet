@@ -1,0 +1,49 @@
+// Inviting friends, and the screen that an invitation's link opens.
+import browser
+import icons { Icon }
+import router
+import widgets/toasts
+import ../../src/guests
+import ./elephant { Elephant }
+import ./layout { Shell }
+
+pub view InviteCard(code: Str) {
+  <section class="card stack">
+    <h2>"Invite your friends"</h2>
+    <p class="muted">"Send them the link, or read out this code."</p>
+    <p class="code">{code}</p>
+    <button on.click={await copy_link(code)}><Icon name={icons.link}/>"Copy the link"</button>
+  </section>
+}
+
+fn copy_link(code: Text) {
+  link: Text = "{window.origin}/join/{code}"
+  if await Clipboard.write(link) {
+    toasts.show("The link is copied.", kind: :success)
+  } else {
+    toasts.show("Your browser wouldn't copy it. The link is {link}", duration: 0s)
+  }
+}
+
+view InvitationScreen(code: Text) at "/join/{code}" in Shell {
+  live invitation = await Server.guests.invitation(code)
+
+  <title>"You're invited"</title>
+  <main class="flow narrow">
+    <div class="wallpaper invitation">
+      <Elephant width="170"/>
+      <p class="eyebrow">"{@invitation.host} invites you to"</p>
+      <h1>{@invitation.party_name}</h1>
+      <p>"{@invitation.guest_count.with_noun("guest", "guests")} so far, and one elephant."</p>
+      <button
+        class="cheerful"
+        on.click={
+          id = await Server.guests.join(code)
+          router.replace("/parties/{id}")
+        }
+      >
+        if @invitation.is_accepted { "Back to the party" } else { "Join the party" }
+      </button>
+    </div>
+  </main>
+}
