@@ -13,7 +13,14 @@ pub data PartyCard { key id: Text, name: Text, host: Text, guest_count: Int }
 pub data Guest { key id: Text, name: Text, is_host: Bool, is_me: Bool, is_sitting_out: Bool }
 
 // `guests` is in the order that they arrived.
-pub data PartyView { id: Text, name: PartyName, code: Text, is_host: Bool, guests: List<Guest> }
+pub data PartyView {
+  id: Text,
+  name: PartyName,
+  code: Text,
+  is_host: Bool,
+  topic_count: Int,
+  guests: List<Guest>,
+}
 
 export query mine(user: User, db: State) -> List<PartyCard> {
   access.party_ids(db, user).map(id => {
@@ -33,7 +40,14 @@ export query show(user: User, db: State, id: Text) -> PartyView {
     is_sitting_out: seat.is_sitting_out,
   })
 
-  PartyView { id, name: party.name, code: party.code, is_host: access.is_host(user, party), guests }
+  PartyView {
+    id,
+    name: party.name,
+    code: party.code,
+    is_host: access.is_host(user, party),
+    topic_count: party.topics.size,
+    guests,
+  }
 }
 
 export mutation create(user: User, edit db: State, edit tx: Tx, name: PartyName) -> Text {

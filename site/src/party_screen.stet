@@ -1,14 +1,29 @@
 // A party, with a tab for each of its parts.
-import ../../src/parties
-import ../../src/scores
+import widgets/tabs
+import ../../src/games { GameView }
+import ../../src/parties { PartyView }
+import ../../src/scores { Scoreboard }
+import ../../src/topics
+import ./game_board { GameBoard }
 import ./guest_list { GuestList }
 import ./invitation { InviteCard }
 import ./layout { Shell }
+import ./lobby { Lobby }
 import ./party_menu { PartyMenu }
+import ./topic_pool { TopicPool }
 
-view PartyScreen(id: Text) at "/parties/{id}" in Shell {
+table Tab | title: Str {
+  game    | "Game"
+  guests  | "Guests"
+  topics  | "Topics"
+}
+
+view PartyScreen(id: Text, edit tab: Tab = :game) at "/parties/{id}" in Shell {
   live party = await Server.parties.show(id)
   live board = await Server.scores.board(id)
+  live latest = await Server.games.latest(id)
+  live offered = Tab.all.filter(it => it is not :topics or @party.is_host)
+  live shown: Tab = if @offered.has(@tab) { @tab } else { :game }
 
   <title>{@party.name}</title>
   <main class="flow">
@@ -16,9 +31,42 @@ view PartyScreen(id: Text) at "/parties/{id}" in Shell {
       <h1>{@party.name}</h1>
       <PartyMenu party={@party}/>
     </header>
-    <div class="columns">
-      <GuestList party={@party} board={@board}/>
-      <InviteCard code={@party.code}/>
-    </div>
+    <tabs.Tabs
+      id="party"
+      aria-label="Parts of the party"
+      items={@offered}
+      selected={@shown}
+      on.select={@tab = value}
+    >
+      view label(item) { {item.title} }
+    </tabs.Tabs>
+    <tabs.Panel id="party">
+      match @shown {
+        :game => <GameTab party={@party} board={@board} latest={@latest}/>
+        :guests => <div class="columns">
+          <GuestList party={@party} board={@board}/>
+          <InviteCard code={@party.code}/>
+        </div>
+        :topics => <TopicsTab party_id={id}/>
+      }
+    </tabs.Panel>
   </main>
+}
+
+view GameTab(party: PartyView, board: Scoreboard, latest: GameView?) {
+  if latest is some(game) and game.status is :playing {
+    <GameBoard game={game} is_host={party.is_host} key={game.number}/>
+  } else {
+    <div class="columns">
+      <Lobby party={party} next_latecomer_id={board.next_latecomer_id}/>
+      <InviteCard code={party.code}/>
+    </div>
+  }
+}
+
+// Only the host may ask for the pool, so the screen doesn't wait for it.
+view TopicsTab(party_id: Text) {
+  live pool = Server.topics.pool(party_id)
+
+  if @pool is some(saved) { <TopicPool party_id={party_id} pool={saved}/> }
 }

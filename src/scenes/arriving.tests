@@ -15,6 +15,7 @@ test "a host throws a party, and a new friend follows its link" {
     expect host.is_visible("None yet. Throw one, or ask a friend for their code.")
     host.type("Party name", "Supper")
     host.click("Throw a party")
+    host.click("Guests")
     host.click("Copy the link")
     code = copy host.texts(css(".code"))[0]
     expect (host.copied() else "").ends_with("/join/{code}")
@@ -25,6 +26,7 @@ test "a host throws a party, and a new friend follows its link" {
     expect friend.is_visible("Ann invites you to") and friend.is_visible("Supper")
     expect friend.is_visible("1 guest so far, and one elephant.")
     friend.click("Join the party")
+    friend.click("Guests")
     expect guest_names(friend) == ["Ann", "Bo (you)"]
     expect becomes_true(5s, () => guest_names(host) == ["Ann (you)", "Bo"])
   })
@@ -47,7 +49,7 @@ test "a wrong code is explained, and the right one lists the party" {
 test "a guest sits out and leaves, and is offered nothing that's the host's" {
   play(() => {
     party = gather()
-    tab = party.bo.open_tab("/parties/{party.id}")
+    tab = party.bo.open_tab("/parties/{party.id}?tab=guests")
     expect not tab.is_visible("Options for Cy")
     tab.click("Options for Bo")
     expect not tab.is_visible("Make them the host")
@@ -65,8 +67,10 @@ test "a guest sits out and leaves, and is offered nothing that's the host's" {
 test "the host removes a guest, who is told, and hands the party to another" {
   play(() => {
     party = gather()
-    (ann, bo) =
-      (party.ann.open_tab("/parties/{party.id}"), party.bo.open_tab("/parties/{party.id}"))
+    (ann, bo) = (
+      party.ann.open_tab("/parties/{party.id}?tab=guests"),
+      party.bo.open_tab("/parties/{party.id}?tab=guests"),
+    )
     ann.click("Options for Bo")
     ann.click("Remove from the party")
     ann.click("Remove")
@@ -83,7 +87,7 @@ test "the host removes a guest, who is told, and hands the party to another" {
 test "the host renames the party, and ends it" {
   play(() => {
     party = gather()
-    tab = party.ann.open_tab("/parties/{party.id}")
+    tab = party.ann.open_tab("/parties/{party.id}?tab=guests")
     tab.click("Party options")
     tab.click("Rename the party")
     tab.type("Party name", "Dinner")

@@ -1,0 +1,43 @@
+// A game that's going.
+import widgets/dialog
+import ../../src/games { GameView }
+import ../../src/moves
+import ./banner { Banner }
+import ./rounds { OpenRound, TalliedRounds }
+
+pub view GameBoard(game: GameView, is_host: Bool) {
+  latest = game.rounds.last() else return
+
+  <div class="stack">
+    <Banner game={game}/>
+    <div class="board">
+      <div class="latest">
+        if latest.tallies is none {
+          <OpenRound game={game} round={latest} key={latest.number}/>
+        } else {
+          <TalliedRounds game={game} rounds={[copy latest]}/>
+        }
+      </div>
+      <div class="earlier stack">
+        <TalliedRounds game={game} rounds={game.rounds[..latest.number - 1]}/>
+      </div>
+    </div>
+    if is_host {
+      <button class="ghost end" on.click={await call_off(game.party_id, game.number)}>
+        "Call this game off"
+      </button>
+    }
+  </div>
+}
+
+fn call_off(party_id: Text, number: Int) {
+  if await dialog.confirm(
+    "Call this game off?",
+    detail: "Nobody scores, and the elephant isn't revealed.",
+    accept: "Call it off",
+    decline: "Play on",
+    is_destructive: true,
+  ) {
+    await Server.moves.call_off(party_id, number)
+  }
+}

@@ -1,0 +1,70 @@
+// Between games: who's playing, what's still needed, and the host's button to start.
+import avatar { Avatar }
+import icons { Icon }
+import ../../share/limits { candidate_count, min_players }
+import ../../src/moves
+import ../../src/parties { Guest, PartyView }
+
+pub view Lobby(party: PartyView, next_latecomer_id: Text?) {
+  live players = party.guests.filter(guest => not guest.is_sitting_out)
+  live has_players = @players.size >= min_players
+  live has_topics = party.topic_count >= candidate_count
+  live host = party.guests.first_where(guest => guest.is_host)?.name else "the host"
+
+  <section class="card stack wide">
+    <h2>"The next game"</h2>
+    <ul class="players">
+      for player in @players {
+        <li><Avatar name={player.name}/><span>{player.name}</span></li>
+      }
+    </ul>
+    <ul class="needs">
+      <Need is_met={@has_players}>{progress(@players.size, min_players, "player", "players")}</Need>
+      <Need is_met={@has_topics}>
+        {progress(party.topic_count, candidate_count, "topic", "topics")}
+      </Need>
+    </ul>
+    if not party.is_host {
+      <p class="muted">"Waiting for {@host} to start the game."</p>
+    } else if not @has_topics {
+      <a class="button primary" href="/parties/{party.id}?tab=topics">"Add topics"</a>
+    } else if @has_players {
+      <StartForm party_id={party.id} players={@players} suggested_id={next_latecomer_id else ""}/>
+    } else {
+      <p class="muted">"You can start as soon as there are {min_players} of you."</p>
+    }
+  </section>
+}
+
+fn progress(count: Int, needed: Int, one: Str, many: Str) -> Text {
+  so_far = count.with_noun(one, many)
+  if count >= needed { so_far } else { "{so_far}, and it takes {needed}" }
+}
+
+view Need(is_met: Bool, children: view()) {
+  <li class.met={is_met}>
+    <Icon name={if is_met { icons.circle_check } else { icons.circle_dashed }}/>
+    children()
+  </li>
+}
+
+view StartForm(party_id: Text, players: List<Guest>, suggested_id: Text) {
+  var chosen_id = ""
+
+  // The suggestion follows the guest list until the host chooses someone who's still playing.
+  live latecomer_id = if players.any(player => player.id == @chosen_id) {
+    @chosen_id
+  } else {
+    suggested_id
+  }
+
+  <form class="row" on.submit={await Server.moves.start(party_id, @latecomer_id)}>
+    <label>
+      "Who's late?"
+      <select value={@latecomer_id} on.change={@chosen_id = value}>
+        for player in players { <option value={player.id}>{player.name}</option> }
+      </select>
+    </label>
+    <button class="primary">"Start the game"</button>
+  </form>
+}

@@ -1,0 +1,109 @@
+// What the host does to get a game going, through the page.
+import test_tabs { BrowserTab, css }
+import server/scenarios { wait }
+import ../account { joined }
+import ../guests
+import ../main { play }
+import ../moves { party_in_play, ready_party, seen_by }
+import ../parties { Gathering, gather }
+import ../topics
+
+with scenarios, test_tabs
+
+fn open_topics(party: Gathering) -> BrowserTab {
+  party.ann.open_tab("/parties/{party.id}?tab=topics")
+}
+
+fn enter_topic(tab: BrowserTab, topic: Str) {
+  tab.type(css("input"), topic)
+  tab.press("enter")
+}
+
+fn saved_pool(party: Gathering) -> List<Text> { party.ann.send(Server.topics.pool(party.id)) }
+
+test "the host types topics, removes one and adds a pack" {
+  play(() => {
+    party = gather()
+    tab = open_topics(party)
+    for topic in ["The toupee", "The will", "the TOUPEE"] { enter_topic(tab, topic) }
+    expect tab.texts(css(".topic")) == ["The toupee", "The will"]
+    tab.click(css(".chip:nth-of-type(2) .chip-remove"))
+    expect saved_pool(party) == ["The toupee"]
+    tab.click(each("Dinner party", "Family wedding", "Office party"))
+    expect tab.is_visible("13 of 60")
+  })
+}
+
+test "a topic that's too long stays on the screen, and isn't saved" {
+  play(() => {
+    party = gather()
+    tab = open_topics(party)
+    enter_topic(tab, "x".repeat(81))
+    enter_topic(tab, "The will")
+    expect tab.count(css(".chip")) == 2 and tab.has_text(css(".alert"), "isn't saved yet")
+    expect saved_pool(party) == ["The will"]
+  })
+}
+
+test "topics that are typed on a bad connection are all saved" {
+  play(() => {
+    party = gather()
+    tab = open_topics(party)
+    tab.set_network(each(:late_request(3s), :lost_reply(1)))
+    for topic in ["One", "Two", "Three"] { enter_topic(tab, topic) }
+    expect tab.count(css(".chip")) == 3
+    wait(30s)
+    expect saved_pool(party).sorted() == ["One", "Three", "Two"]
+  })
+}
+
+test "a guest has no tab of topics, even by its address" {
+  play(() => {
+    party = gather()
+    tab = party.bo.open_tab("/parties/{party.id}?tab=topics")
+    expect not tab.is_visible("Topics") and not tab.is_visible("The pool of topics")
+  })
+}
+
+test "the lobby says what a game still needs, and only the host is offered the start" {
+  play(() => {
+    party = gather()
+    party.cy.send(Server.guests.set_sitting_out(party.id, party.guest("Cy").id, true))
+    (ann, bo) =
+      (party.ann.open_tab("/parties/{party.id}"), party.bo.open_tab("/parties/{party.id}"))
+    expect ann.texts(css(".needs li")) == ["2 players, and it takes 3", "0 topics, and it takes 8"]
+    ann.click("Add topics")
+    ann.click("Office party")
+    ann.click("Game")
+    expect not ann.is_visible("Start the game")
+
+    _ = joined("Di").send(Server.guests.join(party.code))
+    wait(2s)
+    expect bo.texts(css(".needs li")) == ["3 players", "12 topics"]
+    expect bo.is_visible("Waiting for Ann to start the game.")
+      and not bo.is_visible("Start the game")
+    ann.click("Start the game")
+    expect seen_by(party.ann, party).latecomer == "Di"
+  })
+}
+
+test "the host chooses another latecomer" {
+  play(() => {
+    party = ready_party()
+    tab = party.ann.open_tab("/parties/{party.id}")
+    tab.type("Who's late?", "Ann")
+    tab.click("Start the game")
+    expect tab.is_visible("You're late")
+  })
+}
+
+test "only the host is offered to call a game off" {
+  play(() => {
+    party = party_in_play()
+    expect not party.bo.open_tab("/parties/{party.id}").is_visible("Call this game off")
+    tab = party.ann.open_tab("/parties/{party.id}")
+    tab.click("Call this game off")
+    tab.click("Call it off")
+    expect tab.is_visible("Start the game")
+  })
+}

@@ -1,0 +1,94 @@
+// A game, as each of its players sees it.
+import test_tabs { BrowserTab, css }
+import server/scenarios { TestClient, wait }
+import ../account { joined }
+import ../guests
+import ../main { play }
+import ../moves { elephant_known_to, party_in_play, picks, ready_party, seen_by, start_game }
+import ../parties { Gathering }
+
+with scenarios, test_tabs
+
+pub fn at_party(guest: TestClient, party: Gathering) -> BrowserTab {
+  guest.open_tab("/parties/{party.id}")
+}
+
+pub fn elephant_topic(party: Gathering) -> Text {
+  copy seen_by(party.ann, party).candidates[elephant_known_to(party.ann, party)]
+}
+
+fn latest_starters(party: Gathering) -> List<Text> {
+  copy (seen_by(party.ann, party).rounds.last() else never).starters
+}
+
+test "an insider peeks at the elephant, and nobody else can" {
+  play(() => {
+    (party, onlooker) = (party_in_play(), joined("Di"))
+    _ = onlooker.send(Server.guests.join(party.code))
+    (bo, topic) = (at_party(party.bo, party), elephant_topic(party))
+    expect bo.is_visible("Don't tell Cy") and bo.texts(css(".secret")) != [copy topic]
+    bo.click("Peek at the elephant")
+    expect bo.texts(css(".secret")) == [copy topic]
+    bo.click("Hide the elephant")
+    expect bo.texts(css(".secret")) != [copy topic]
+
+    for tab in [at_party(party.cy, party), at_party(onlooker, party)] {
+      expect not tab.is_visible("Peek at the elephant") and tab.count(css("button.starter")) == 0
+    }
+  })
+}
+
+test "the tallies appear with the last pick, and the least picked are highlighted" {
+  play(() => {
+    (party, di) = (ready_party(), joined("Di"))
+    _ = di.send(Server.guests.join(party.code))
+    start_game(party, "Cy")
+    (ann, cy, starters) =
+      (at_party(party.ann, party), at_party(party.cy, party), latest_starters(party))
+    ann.click(starters[0])
+    ann.click(starters[3])
+    expect ann.texts(css("[aria-pressed=true]")) == [copy starters[3]]
+    picks(party.bo, party, 1)
+    wait(2s)
+    expect cy.is_visible("Still to pick: Di.") and cy.count(css(".votes")) == 0
+
+    picks(di, party, 3)
+    wait(2s)
+    for tab in [ann, cy] {
+      expect tab.texts(css(".words")) == starters
+      expect tab.texts(css(".votes")) == ["0 votes", "1 vote", "0 votes", "2 votes"]
+      expect tab.texts(css(".neglected .words")) == [copy starters[0], copy starters[2]]
+    }
+
+    expect (cy.attribute(css("li:nth-child(4) .bar"), "style") else "").contains("66%")
+    expect ann.count(css("li:nth-child(4) .mine")) == 1 and ann.count(css(".mine")) == 1
+    expect cy.count(css(".mine")) == 0
+  })
+}
+
+test "a pick that can't be sent goes back, and the insider is told" {
+  play(() => {
+    party = party_in_play()
+    tab = at_party(party.bo, party)
+    tab.set_network(:offline)
+    tab.click(latest_starters(party)[0])
+    expect tab.count(css("[aria-pressed=true]")) == 1
+    wait(1m)
+    expect tab.count(css("[aria-pressed=true]")) == 0
+    expect tab.has_text(css("body"), "The server can't be reached")
+  })
+}
+
+test "a change of mind that arrives after the tallies doesn't change them" {
+  play(() => {
+    party = party_in_play()
+    (bo, starters) = (at_party(party.bo, party), latest_starters(party))
+    bo.click(starters[0])
+    bo.set_network(:late_request(3s))
+    bo.click(starters[1])
+    picks(party.ann, party, 0)
+    wait(5s)
+    expect bo.has_text(css("body"), "it's too late to change your pick")
+    expect bo.texts(css(".votes")) == ["2 votes", "0 votes", "0 votes", "0 votes"]
+  })
+}
