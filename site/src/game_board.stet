@@ -3,6 +3,7 @@ import widgets/dialog
 import ../../src/games { GameView }
 import ../../src/moves
 import ./banner { Banner }
+import ./candidates { CandidateList, GuessPanel }
 import ./rounds { OpenRound, TalliedRounds }
 
 pub view GameBoard(game: GameView, is_host: Bool) {
@@ -11,16 +12,25 @@ pub view GameBoard(game: GameView, is_host: Bool) {
   <div class="stack">
     <Banner game={game}/>
     <div class="board">
-      <div class="latest">
+      <div>
         if latest.tallies is none {
           <OpenRound game={game} round={latest} key={latest.number}/>
         } else {
           <TalliedRounds game={game} rounds={[copy latest]}/>
         }
       </div>
-      <div class="earlier stack">
-        <TalliedRounds game={game} rounds={game.rounds[..latest.number - 1]}/>
+      <div class="suspects">
+        if game.role is :latecomer {
+          <GuessPanel game={game} is_tallied={latest.tallies is not none}/>
+        } else {
+          <CandidateList game={game} is_tallied={latest.tallies is not none}/>
+        }
       </div>
+      if latest.number > 1 {
+        <div class="stack">
+          <TalliedRounds game={game} rounds={game.rounds[..latest.number - 1]}/>
+        </div>
+      }
     </div>
     if is_host {
       <button class="ghost end" on.click={await call_off(game.party_id, game.number)}>

@@ -10,6 +10,7 @@ import ./invitation { InviteCard }
 import ./layout { Shell }
 import ./lobby { Lobby }
 import ./party_menu { PartyMenu }
+import ./reveal { Reveal }
 import ./topic_pool { TopicPool }
 
 table Tab | title: Str {
@@ -57,9 +58,12 @@ view GameTab(party: PartyView, board: Scoreboard, latest: GameView?) {
   if latest is some(game) and game.status is :playing {
     <GameBoard game={game} is_host={party.is_host} key={game.number}/>
   } else {
-    <div class="columns">
-      <Lobby party={party} next_latecomer_id={board.next_latecomer_id}/>
-      <InviteCard code={party.code}/>
+    <div class="stack">
+      if latest is some(last) { <Reveal game={last}/> }
+      <div class="columns">
+        <Lobby party={party} next_latecomer_id={board.next_latecomer_id}/>
+        <InviteCard code={party.code}/>
+      </div>
     </div>
   }
 }
