@@ -31,7 +31,7 @@ h1, h2, h3 { font-family: var(--font-heading); overflow-wrap: anywhere }
 }
 
 .eyebrow { font-size: .75rem; font-weight: 700; letter-spacing: .09em; text-transform: uppercase }
-.wallpaper .eyebrow { color: var(--mustard) }
+.wallpaper :is(.eyebrow, a) { color: var(--mustard) }
 
 button.cheerful { border-color: transparent; font-weight: 700; color: var(--plum); background: var(--mustard) }
 button.cheerful:hover { background: #ffca5c }

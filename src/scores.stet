@@ -1,4 +1,5 @@
 // A party's results. Scores aren't saved, but worked out from the games, so they can't drift.
+import fields
 import server/backend { User }
 import ./access
 import ./account
@@ -14,6 +15,8 @@ pub data GameResult {
   rounds: Int,
   peanuts: Int,
 }
+
+pub GameResult is fields.Fields
 
 // `results` has the newest first. `next_latecomer_id` is whoever has waited longest for a turn.
 pub data Scoreboard {

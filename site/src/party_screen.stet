@@ -11,12 +11,14 @@ import ./layout { Shell }
 import ./lobby { Lobby }
 import ./party_menu { PartyMenu }
 import ./reveal { Reveal }
+import ./score_sheet { ScoreSheet }
 import ./topic_pool { TopicPool }
 
 table Tab | title: Str {
   game    | "Game"
   guests  | "Guests"
   topics  | "Topics"
+  scores  | "Scores"
 }
 
 view PartyScreen(id: Text, edit tab: Tab = :game) at "/parties/{id}" in Shell {
@@ -25,8 +27,9 @@ view PartyScreen(id: Text, edit tab: Tab = :game) at "/parties/{id}" in Shell {
   live latest = await Server.games.latest(id)
   live offered = Tab.all.filter(it => it is not :topics or @party.is_host)
   live shown: Tab = if @offered.has(@tab) { @tab } else { :game }
+  live is_my_move = @latest is some(game) and is_waiting_for_me(game)
 
-  <title>{@party.name}</title>
+  <title>"{if @is_my_move { "Your move · " } else { "" }}{@party.name}"</title>
   <main class="flow">
     <header>
       <h1>{@party.name}</h1>
@@ -39,7 +42,12 @@ view PartyScreen(id: Text, edit tab: Tab = :game) at "/parties/{id}" in Shell {
       selected={@shown}
       on.select={@tab = value}
     >
-      view label(item) { {item.title} }
+      view label(item) {
+        {item.title}
+        if item is :game and @shown is not :game and @is_my_move {
+          <span class="badge primary">"Your move"</span>
+        }
+      }
     </tabs.Tabs>
     <tabs.Panel id="party">
       match @shown {
@@ -48,10 +56,20 @@ view PartyScreen(id: Text, edit tab: Tab = :game) at "/parties/{id}" in Shell {
           <GuestList party={@party} board={@board}/>
           <InviteCard code={@party.code}/>
         </div>
+        :scores => <ScoreSheet party_id={id} results={@board.results}/>
         :topics => <TopicsTab party_id={id}/>
       }
     </tabs.Panel>
   </main>
+}
+
+fn is_waiting_for_me(game: GameView) -> Bool {
+  round = game.rounds.last() else return false
+  game.status is :playing and match game.role {
+    :insider => round.my_pick is none
+    :latecomer => round.tallies is not none
+    :onlooker => false
+  }
 }
 
 view GameTab(party: PartyView, board: Scoreboard, latest: GameView?) {
@@ -59,7 +77,11 @@ view GameTab(party: PartyView, board: Scoreboard, latest: GameView?) {
     <GameBoard game={game} is_host={party.is_host} key={game.number}/>
   } else {
     <div class="stack">
-      if latest is some(last) { <Reveal game={last}/> }
+      if latest is some(last) {
+        <Reveal game={last}>
+          <a href="/parties/{party.id}/games/{last.number}">"Look back at the tallies"</a>
+        </Reveal>
+      }
       <div class="columns">
         <Lobby party={party} next_latecomer_id={board.next_latecomer_id}/>
         <InviteCard code={party.code}/>

@@ -73,7 +73,7 @@ test "ruling a candidate out unchooses it, and Not yet keeps the guess" {
     cy.click("Rule out {wrong}")
     expect cy.is_disabled("Name it for 10")
     cy.click("Guests")
-    cy.click("Game")
+    cy.click("Game Your move")
     expect cy.texts(css(".ruled-out .candidate")) == [copy wrong]
     cy.click("Bring back {wrong}")
     expect cy.count(css(".ruled-out")) == 0

@@ -92,3 +92,17 @@ test "a change of mind that arrives after the tallies doesn't change them" {
     expect bo.texts(css(".votes")) == ["2 votes", "0 votes", "0 votes", "0 votes"]
   })
 }
+
+test "someone who is on another tab is told when the game is waiting for them" {
+  play(() => {
+    party = party_in_play()
+    (bo, cy) = (at_party(party.bo, party), at_party(party.cy, party))
+    for tab in [bo, cy] { tab.click("Guests") }
+    expect bo.is_visible("Your move") and not cy.is_visible("Your move")
+    picks(party.ann, party, 0)
+    picks(party.bo, party, 0)
+    wait(2s)
+    expect cy.is_visible("Your move") and not bo.is_visible("Your move")
+    expect cy.title() == "Your move · Supper" and bo.title() == "Supper"
+  })
+}

@@ -1,0 +1,59 @@
+// The scores and past games, as the page shows them.
+import test_tabs { css }
+import server/scenarios
+import ../account { joined }
+import ../guests
+import ../main { play }
+import ../moves { ready_party, seen_by, start_game }
+import ../scores { finish_game }
+import ./playing { at_party }
+
+with scenarios, test_tabs
+
+test "the score sheet and the guest list add up three games" {
+  play(() => {
+    (party, di) = (ready_party(), joined("Di"))
+    start_game(party, "Cy")
+    finish_game(party, party.cy, [copy party.ann, copy party.bo], 4, true)
+    _ = di.send(Server.guests.join(party.code))
+    start_game(party, "Di")
+    finish_game(party, di, [copy party.ann, copy party.bo, copy party.cy], 2, true)
+    start_game(party, "Bo")
+    finish_game(party, party.bo, [copy party.ann, copy party.cy, copy di], 1, false)
+    lost = seen_by(party.ann, party)
+    :guessed(guess) = lost.status else panic("Bo has guessed")
+    elephant = copy lost.candidates[lost.elephant else never]
+
+    tab = at_party(party.ann, party)
+    expect tab.value("Who's late?") == party.guest("Ann").id
+    tab.click("Guests")
+    expect tab.texts(css(".guests small"))
+      == ["10 peanuts", "10 peanuts", "10 peanuts", "7 peanuts"]
+
+    tab.click("Scores")
+    expect tab.texts(css(".stats dd")) == ["10", "2 of 3", "Di", "After 2 rounds"]
+    cells = tab.texts(css("tbody td"))
+    expect cells[..6] == ["3", copy elephant, "Bo", copy lost.candidates[guess], "1", "0"]
+    expect cells[8..12] == ["Di", "Spot on", "2", "7"]
+      and cells[14..] == ["Cy", "Spot on", "4", "3"]
+
+    tab.click(cells[13])
+    expect tab.is_visible("Cy got it after 4 rounds! Every player gets 3 peanuts.")
+    expect tab.count(css(".tallies")) == 4
+  })
+}
+
+test "a game that's going or was called off has no result, and its replay no elephant" {
+  play(() => {
+    party = ready_party()
+    start_game(party, "Cy")
+    tab = party.cy.open_tab("/parties/{party.id}/games/1")
+    expect tab.texts(css(".verdict h2")) == ["Nobody has mentioned it yet"]
+    party.ann.send(Server.moves.call_off(party.id, 1))
+    tab.reload()
+    expect tab.texts(css(".verdict h2")) == ["Let's never speak of it"]
+    tab.click("Back to the party")
+    tab.click("Scores")
+    expect tab.has_text(css(".empty"), "No elephant has been revealed yet.")
+  })
+}
