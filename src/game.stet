@@ -22,6 +22,7 @@ pub data Game {
   where insider_ids.size >= min_players - 1
     and not insider_ids.has(latecomer_id)
     and candidates.size == candidate_count
+    and Set.of(candidates).size == candidate_count
     and earlier.size < max_rounds
 
 pub fn Game.round_number(self) -> RoundNumber { @earlier.size + 1 }

@@ -43,6 +43,12 @@ export query show(user: User, db: State, party_id: Text, number: Int) -> GameVie
 }
 
 fn view_of(db: State, user: User, party_id: Str, number: Int) -> GameView {
+  claim if succeeds and db.games.row((party_id, number)) is some(stored) {
+    if stored.latecomer_id == user.id and stored.status is not :guessed(_) {
+      result.elephant is none and result.peanuts == 0
+    }
+  }
+
   saved = access.game(db, user, party_id, number)
   elephant = access.elephant(db, user, party_id, number)
   GameView {
@@ -68,6 +74,14 @@ fn insiders(db: State, saved: Game) -> List<Insider> {
 }
 
 fn rounds_seen_by(user: User, saved: Game) -> List<RoundView> {
+  claim result.size == saved.earlier.size + 1
+  claim every index in 0..result.size {
+    round = saved.rounds()[index]
+    result[index].starters == round.starters
+      and result[index].my_pick == round.picks.get(user.id)
+      and result[index].tallies == round.tallies(saved.insider_ids)
+  }
+
   rounds = saved.rounds()
   List.filled_by(rounds.size, index => RoundView {
     number: index + 1,

@@ -69,8 +69,10 @@ export mutation end(user: User, edit db: State, id: Text) {
   _ = access.hosted_party(db, user, id)
   db.parties.remove(id)
   for key in db.seats.all().under(id).keys() { db.seats.remove(key) }
-  for key in db.games.all().under(id).keys() { db.games.remove(key) }
-  for key in db.elephants.all().under(id).keys() { db.elephants.remove(key) }
+  for number in 1..=db.games.count_under(id) {
+    db.games.remove((id, number))
+    db.elephants.remove((id, number))
+  }
 }
 
 pub fn unused_code(db: State) -> Text {

@@ -49,10 +49,11 @@ pub State is saved_state.Stored {
     proved require kept_starts
 
     is_kept = games.all_changes(before.games, ((party_id, _), old_game, new_game) => {
-      old_game is not some(was)
-        or was.status is :playing and new_game is not none
-        or new_game == was
-        or new_game is none and not parties.has(party_id)
+      match (old_game, new_game) {
+        (none, _) => true
+        (_, none) => not parties.has(party_id)
+        (some(was), some(now)) => was.status is :playing or now == was
+      }
     })
 
     kept_results = tx.keeps_rule("a game that's over never changes, so there's one guess", is_kept)
@@ -87,6 +88,30 @@ pub State is saved_state.Stored {
 
     kept_elephants = tx.keeps_rule("a game's elephant never changes", same_elephant)
     proved require kept_elephants
+  }
+
+  // A release also tests these on the rows that it starts with.
+  fn invariants(before: State, after: State, edit checks: saved_state.Checks) {
+    State { parties, seats, games, elephants, .. } = after
+
+    host_is_seated = parties.all_changes(before.parties, (id, old_party, new_party) => {
+      new_party is not some(party)
+        or old_party?.host_id == party.host_id
+        or seats.has((id, party.host_id))
+    })
+      and seats.all_changes(before.seats, ((party_id, guest_id), _, new_seat) => {
+        new_seat is not none or not after.is_host(party_id, guest_id)
+      })
+
+    kept_hosts = checks.keeps_rule("a party's host is on its guest list", host_is_seated)
+    proved require kept_hosts
+
+    has_elephant = games.all_changes(before.games, (key, old_game, _) => {
+      old_game is not none or elephants.has(key)
+    })
+
+    kept_draws = checks.keeps_rule("a game starts with an elephant", has_elephant)
+    proved require kept_draws
   }
 }
 

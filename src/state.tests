@@ -31,7 +31,11 @@ test "only its host changes a party" {
   expect is_allowed("ann", supper(), db => db.parties.put("p", party_of("bo")))
   expect not is_allowed("bo", supper(), db => db.parties.put("p", party_of("bo")))
   expect not is_allowed("bo", supper(), db => db.parties.remove("p"))
-  expect not is_allowed("bo", supper(), db => db.parties.put("q", party_of("cy")))
+
+  var before = supper()
+  before.seats.insert(("q", "cy"), seat)
+  expect is_allowed("cy", before, db => db.parties.put("q", party_of("cy")))
+  expect not is_allowed("bo", before, db => db.parties.put("q", party_of("cy")))
 }
 
 test "guests join by themselves, and only the host moves one" {
@@ -49,12 +53,21 @@ test "nobody joins a party that's full" {
   expect not is_allowed("di", before, db => db.seats.put(("p", "di"), seat))
 }
 
+test "a party's host is on its guest list" {
+  expect not is_allowed("ann", supper(), db => db.seats.remove(("p", "ann")))
+  expect not is_allowed("ann", supper(), db => db.parties.put("p", party_of("di")))
+}
+
 // ## Games
+
+fn add_game(edit db: State, number: Int, added: Game) {
+  db.games.insert(("p", number), added)
+  db.elephants.insert(("p", number), Private("p", Candidate(3)))
+}
 
 fn with_game(first: Game) -> State {
   var db = supper()
-  db.games.insert(("p", 1), first)
-  db.elephants.insert(("p", 1), Private("p", Candidate(3)))
+  add_game(edit db, 1, first)
   db
 }
 
@@ -64,11 +77,11 @@ fn may_move(user_id: Str, was: Game, now: Game) -> Bool {
 
 test "the host starts a fresh game once the last is over" {
   over = with_game(new_game().called_off())
-  expect is_allowed("ann", over, db => db.games.put(("p", 2), new_game()))
-  expect not is_allowed("bo", over, db => db.games.put(("p", 2), new_game()))
-  expect not is_allowed("ann", over, db => db.games.put(("p", 3), new_game()))
-  expect not is_allowed("ann", over, db => db.games.put(("p", 2), after_rounds(1)))
-  expect not is_allowed("ann", with_game(new_game()), db => db.games.put(("p", 2), new_game()))
+  expect is_allowed("ann", over, db => add_game(edit db, 2, new_game()))
+  expect not is_allowed("bo", over, db => add_game(edit db, 2, new_game()))
+  expect not is_allowed("ann", over, db => add_game(edit db, 3, new_game()))
+  expect not is_allowed("ann", over, db => add_game(edit db, 2, after_rounds(1)))
+  expect not is_allowed("ann", with_game(new_game()), db => add_game(edit db, 2, new_game()))
 }
 
 test "a game that's over never changes, so there's one guess" {
@@ -123,4 +136,8 @@ test "a game's elephant never changes" {
   before = with_game(new_game())
   expect not is_allowed("ann", before, db => db.elephants.put(("p", 1), Private("p", Candidate(4))))
   expect not is_allowed("ann", before, db => db.elephants.remove(("p", 1)))
+}
+
+test "a game starts with an elephant" {
+  expect not is_allowed("ann", supper(), db => db.games.put(("p", 1), new_game()))
 }

@@ -1,5 +1,6 @@
 // A user's own account.
 import editing { Draft }
+import widgets/toasts
 import ../../src/account
 import ./layout { Field, Shell }
 
@@ -20,7 +21,15 @@ view AccountScreen() at "/account" in Shell {
 view NameForm(name: account.UserName) {
   var draft = Draft.of(name)
 
-  <form class="card" edits={edit @draft} key={1} on.submit={await Server.account.rename(form)}>
+  <form
+    class="card"
+    edits={edit @draft}
+    key={1}
+    on.submit={
+      await Server.account.rename(form)
+      toasts.show("Your name has been changed.", kind: :success)
+    }
+  >
     <Field label="What your friends call you" value={edit @draft} required/>
     <footer><button>"Change name"</button></footer>
   </form>

@@ -10,17 +10,12 @@ import ../../src/moves
 var ruled_out = Set<(Text, Int, Int)>()
 
 // Everyone but the latecomer gets this. It never marks the elephant, so it's safe to be seen.
-pub view CandidateList(game: GameView, is_tallied: Bool) {
+pub view CandidateList(game: GameView) {
   <section class="card stack">
     <h2>"{game.latecomer}'s eight candidates"</h2>
     <ul class="candidates">
       for topic in game.candidates { <li><span class="candidate">{topic}</span></li> }
     </ul>
-    if is_tallied {
-      <p class="muted" role="status">
-        "{game.latecomer} is thinking it over. Keep a straight face."
-      </p>
-    }
   </section>
 }
 

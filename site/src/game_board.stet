@@ -12,23 +12,26 @@ pub view GameBoard(game: GameView, is_host: Bool) {
   <div class="stack">
     <Banner game={game}/>
     <div class="board">
-      <div>
+      <div class="stack">
         if latest.tallies is none {
           <OpenRound game={game} round={latest} key={latest.number}/>
         } else {
           <TalliedRounds game={game} rounds={[copy latest]}/>
+          if game.role is not :latecomer {
+            <p class="muted" role="status">"{game.latecomer} is thinking. Keep a straight face."</p>
+          }
         }
       </div>
       <div class="suspects">
         if game.role is :latecomer {
           <GuessPanel game={game} is_tallied={latest.tallies is not none}/>
         } else {
-          <CandidateList game={game} is_tallied={latest.tallies is not none}/>
+          <CandidateList game={game}/>
         }
       </div>
       if latest.number > 1 {
         <div class="stack">
-          <TalliedRounds game={game} rounds={game.rounds[..latest.number - 1]}/>
+          <TalliedRounds game={game} rounds={game.rounds[..latest.number - 1].reversed()}/>
         </div>
       }
     </div>

@@ -18,17 +18,16 @@ view HomeScreen() at "/" in Shell {
       </hgroup>
       <Elephant class="mascot"/>
     </div>
+    if not @cards.is_empty() {
+      <h2>"Your parties"</h2>
+      <ul class="parties">
+        for card in @cards { <PartyLink card={card}/> }
+      </ul>
+    }
     <div class="columns">
       <ThrowForm/>
       <CodeForm/>
     </div>
-    <h2>"Your parties"</h2>
-    if @cards.is_empty() {
-      <p class="empty">"None yet. Throw one, or ask a friend for their code."</p>
-    }
-    <ul class="parties">
-      for card in @cards { <PartyLink card={card}/> }
-    </ul>
   </main>
 }
 

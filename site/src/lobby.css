@@ -8,4 +8,5 @@ li { margin: 0 }
 .needs li { display: flex; align-items: center; gap: .4rem; color: var(--muted-foreground) }
 .needs .met { color: var(--success) }
 
-form { align-items: end }
+form { max-width: 28rem; margin-top: 0 }
+form button { align-self: end }

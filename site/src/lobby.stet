@@ -27,7 +27,7 @@ pub view Lobby(party: PartyView, next_latecomer_id: Text?) {
     if not party.is_host {
       <p class="muted">"Waiting for {@host} to start the game."</p>
     } else if not @has_topics {
-      <a class="button primary" href="/parties/{party.id}?tab=topics">"Add topics"</a>
+      <div><a class="button primary" href="/parties/{party.id}?tab=topics">"Add topics"</a></div>
     } else if @has_players {
       <StartForm party_id={party.id} players={@players} suggested_id={next_latecomer_id else ""}/>
     } else {

@@ -32,7 +32,7 @@ view PartyScreen(id: Text, edit tab: Tab = :game) at "/parties/{id}" in Shell {
   <title>"{if @is_my_move { "Your move · " } else { "" }}{@party.name}"</title>
   <main class="flow">
     <header>
-      <h1>{@party.name}</h1>
+      <h1 id="party-name">{@party.name}</h1>
       <PartyMenu party={@party}/>
     </header>
     <tabs.Tabs
@@ -73,6 +73,15 @@ fn is_waiting_for_me(game: GameView) -> Bool {
 }
 
 view GameTab(party: PartyView, board: Scoreboard, latest: GameView?) {
+  live stage = latest.map(game => (game.number, game.rounds.size, game.status))
+
+  // On a phone, a new round or the reveal would otherwise appear above what's being looked at.
+  task show_stage {
+    restart on @stage
+
+    Window.scroll_into_view("party-name")
+  }
+
   if latest is some(game) and game.status is :playing {
     <GameBoard game={game} is_host={party.is_host} key={game.number}/>
   } else {

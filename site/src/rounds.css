@@ -40,8 +40,10 @@ button.starter[aria-pressed=true] { border-color: var(--primary); color: var(--p
   background: var(--muted) padding-box;
 }
 
-.bar { position: absolute; inset: 0 auto 0 0; z-index: -1; background: color-mix(in srgb, var(--primary) 20%, transparent) }
-.words { flex: 1; font: 1.1rem/1.2 var(--font-heading) }
+.bar { position: absolute; inset: 0 auto 0 0; z-index: -1; background: color-mix(in srgb, var(--primary-text) 22%, transparent) }
+.tallies li > div { flex: 1 }
+.mine { margin: 0; font-size: .8rem; font-weight: 700; color: var(--primary-text) }
+.words { font: 1.1rem/1.2 var(--font-heading) }
 .votes { min-width: 3.2rem; font-size: .875rem; text-align: end; white-space: nowrap; color: var(--muted-foreground) }
 
 .tallies .neglected { border-color: var(--mustard); background: var(--highlight) }

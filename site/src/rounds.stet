@@ -51,13 +51,13 @@ view Ballot(game: GameView, round: RoundView) {
 
 fn waiting_for(game: GameView, round: RoundView) -> Text {
   names = game.insiders.filter(insider => not insider.has_picked).map(insider => insider.name)
-  hint = if round.my_pick is none { "" } else { " Until then you can change your mind." }
+  hint = if round.my_pick is none { "" } else { " You can change your mind until everyone has." }
   "Still to pick: {names.join(", ")}.{hint}"
 }
 
-// Draws each of these rounds that has its tallies, newest first.
+// Draws each of these rounds that has its tallies.
 pub view TalliedRounds(game: GameView, rounds: List<RoundView>) {
-  for round in rounds.reversed() {
+  for round in rounds {
     tallies = round.tallies else continue
     <section class="card stack tallies" data-round={round.number}>
       <h3 class="eyebrow muted">"Round {round.number}"</h3>
@@ -78,8 +78,10 @@ pub view TalliedRounds(game: GameView, rounds: List<RoundView>) {
 view TallyRow(starter: Str, tally: Tally, voter_count: Int, is_mine: Bool) {
   <li class.neglected={tally.is_neglected}>
     <span class="bar" style.width="{tally.votes * 100 / max(voter_count, 1)}%"></span>
-    <span class="words">{starter}</span>
-    if is_mine { <span class="badge mine">"Your pick"</span> }
+    <div>
+      <p class="words">{starter}</p>
+      if is_mine { <p class="mine">"Your pick"</p> }
+    </div>
     if tally.is_neglected { <span class="badge avoided">"Avoided"</span> }
     <span class="votes">{tally.votes.with_noun("vote", "votes")}</span>
   </li>

@@ -8,12 +8,11 @@ import ./reveal { Reveal }
 import ./rounds { TalliedRounds }
 
 const columns = [
-  data_table.column("number", "Game"),
-  data_table.column("elephant", "The elephant", cell_class: "wrap"),
-  data_table.column("latecomer", "Latecomer"),
-  data_table.column("guess", "Their guess", cell_class: "wrap"),
-  data_table.column("rounds", "Rounds"),
-  data_table.column("peanuts", "Peanuts"),
+  data_table.column("elephant", "The elephant", width: 320, cell_class: "wrap"),
+  data_table.column("latecomer", "Latecomer", cell_class: "wrap"),
+  data_table.column("guess", "Their guess", width: 300, cell_class: "wrap"),
+  data_table.column("rounds", "Rounds", width: 110),
+  data_table.column("peanuts", "Peanuts", width: 110),
 ]
 
 pub view ScoreSheet(party_id: Text, results: List<GameResult>) {

@@ -27,13 +27,13 @@ pub view TopicPool(party_id: Text, pool: List<Text>) {
     if added.size + removed.size > 0 { Server.topics.change(party_id, added, removed) }
   }
 
-  <section class="card stack">
-    <header>
+  <div class="card stack pool">
+    <div class="row">
       <h2>"The pool of topics"</h2>
-      <span class="badge count">"{pool.size} of {max_topics}"</span>
-    </header>
+      <span class="badge end">"{pool.size} of {max_topics}"</span>
+    </div>
     <p class="muted">
-      "Write things that nobody would want brought up. Each game draws {candidate_count} of them, and one is the elephant. Only you can see the whole pool."
+      "Write things that nobody would want brought up. Each game draws {candidate_count} of them, and one is the elephant. Only you can see the whole pool. You can paste a list, with a comma or a line break after each."
     </p>
     <MultiSelect
       aria-label="Topics"
@@ -54,7 +54,10 @@ pub view TopicPool(party_id: Text, pool: List<Text>) {
       </p>
     }
     <Packs party_id={party_id} pool={pool}/>
-  </section>
+    if pool.size >= candidate_count {
+      <div><a class="button primary" href="/parties/{party_id}">"On to the game"</a></div>
+    }
+  </div>
 }
 
 fn fits(topic: Str) -> Bool { topic.char_count() <= max_topic_length }

@@ -12,7 +12,7 @@ fn guest_names(tab: BrowserTab) -> List<Text> { tab.texts(css(".guests strong"))
 test "a host throws a party, and a new friend follows its link" {
   play(() => {
     host = joined("Ann").open_tab("/")
-    expect host.is_visible("None yet. Throw one, or ask a friend for their code.")
+    expect not host.is_visible("Your parties")
     host.type("Party name", "Supper")
     host.click("Throw a party")
     host.click("Guests")

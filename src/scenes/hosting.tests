@@ -74,7 +74,7 @@ test "the lobby says what a game still needs, and only the host is offered the s
     expect ann.texts(css(".needs li")) == ["2 players, and it takes 3", "0 topics, and it takes 8"]
     ann.click("Add topics")
     ann.click("Office party")
-    ann.click("Game")
+    ann.click("On to the game")
     expect not ann.is_visible("Start the game")
 
     _ = joined("Di").send(Server.guests.join(party.code))

@@ -33,13 +33,13 @@ test "the score sheet and the guest list add up three games" {
     tab.click("Scores")
     expect tab.texts(css(".stats dd")) == ["10", "2 of 3", "Di", "After 2 rounds"]
     cells = tab.texts(css("tbody td"))
-    expect cells[..6] == ["3", copy elephant, "Bo", copy lost.candidates[guess], "1", "0"]
-    expect cells[8..12] == ["Di", "Spot on", "2", "7"]
-      and cells[14..] == ["Cy", "Spot on", "4", "3"]
+    expect cells[..5] == [copy elephant, "Bo", copy lost.candidates[guess], "1", "0"]
+    expect cells[6..10] == ["Di", "Spot on", "2", "7"]
+    expect cells[11..] == ["Cy", "Spot on", "4", "3"]
 
-    tab.click(cells[13])
+    tab.click(cells[10])
     expect tab.is_visible("Cy got it after 4 rounds! Every player gets 3 peanuts.")
-    expect tab.count(css(".tallies")) == 4
+    expect tab.texts(css(".tallies h3")) == ["Round 1", "Round 2", "Round 3", "Round 4"]
   })
 }
 
