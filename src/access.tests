@@ -1,4 +1,5 @@
 import server/access_test { Customer }
+import server/request_search
 import server/scenarios { TestClient }
 import ./account { joined }
 import ./main { play }
@@ -18,6 +19,12 @@ test "each route keeps parties apart" with scenarios {
   ])
 }
 
+// This sends generated requests in any order, and fails if one panics or breaks a rule.
+test "no request breaks a rule" (seed: request_search.Seed) with scenarios {
+  set_time_limit(10m)
+  request_search.run(play, seed, set_up_party)
+}
+
 // This is called for each of two parties, on one server.
 fn set_up_party(name: Str) -> Customer {
   (host, bo, cy) = (joined(name), joined("bo-{name}"), joined("cy-{name}"))
@@ -30,6 +37,7 @@ fn set_up_party(name: Str) -> Customer {
   code = host.send(Server.parties.show(id)).code
   for friend in [copy bo, copy cy] { _ = friend.send(Server.guests.join(code)) }
   play_games(host, bo, cy, id)
+  shuffle_guests(host, bo, id)
 
   _ = leaver.send(Server.guests.join(code))
   leaver_id = copy host.send(Server.parties.show(id)).guests[3].id
@@ -53,4 +61,15 @@ fn play_games(host: TestClient, bo: TestClient, cy: TestClient, id: Str) {
   host.send(Server.moves.guess(id, 1, 2, 0))
   host.send(Server.moves.start(id, host_id))
   host.send(Server.moves.call_off(id, 2))
+}
+
+// Bo sits out and hosts for a moment, and everything is then as it was.
+fn shuffle_guests(host: TestClient, bo: TestClient, id: Str) {
+  everyone = host.send(Server.parties.show(id)).guests
+  for is_sitting_out in [true, false] {
+    bo.send(Server.guests.set_sitting_out(id, everyone[1].id, is_sitting_out))
+  }
+
+  host.send(Server.guests.make_host(id, everyone[1].id))
+  bo.send(Server.guests.make_host(id, everyone[0].id))
 }

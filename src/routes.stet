@@ -10,9 +10,9 @@ import ./scores
 import ./state { database }
 import ./topics
 
-// To keep one user from filling the server, add `calls_per_tenant` (`stet doc OVERLOAD`).
 pub fn config() -> http.Config {
   http.Config {
+    calls_per_tenant: 32,   // so that one user can't keep the server busy
     logged_params: ["id"],  // The log shows each mutation's id, so it mustn't be a secret.
   }
 }

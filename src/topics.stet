@@ -20,20 +20,21 @@ export mutation change(
   removed: List<Text>,
 ) {
   party = access.hosted_party(db, user, party_id)
-  var topics = party.topics.filter(topic => not removed.has(topic))
-  for typed in added { add_topic(edit topics, typed) }
-  db.parties.put(party_id, Party { ..party, topics })
+  kept = party.topics.filter(topic => not removed.has(topic))
+  db.parties.put(party_id, Party { ..party, topics: with_added(kept, added) })
 }
 
 // Two candidates that read the same would make a guess a coin toss, so a repeat is skipped.
-fn add_topic(edit topics: List<Topic>, typed: Str) {
-  topic = Topic.of(unicode.trim(typed))
-    else fail calls.invalid("Write each topic in up to {max_topic_length} characters.")
-  key = unicode.name_key(topic)
-  if topics.any(other => unicode.name_key(other) == key) { return }
-  if topics.size >= max_topics {
-    fail calls.invalid("The pool holds {max_topics} topics. Remove some to make room.")
+fn with_added(take topics: List<Topic>, added: [Text]) -> List<Topic> {
+  var keys = Set.of(topics.map(topic => unicode.name_key(topic)))
+  for typed in added {
+    topic = Topic.of(unicode.trim(typed))
+      else fail calls.invalid("Write each topic in up to {max_topic_length} characters.")
+    if keys.add(unicode.name_key(topic)) { topics.push(topic) }
+    if topics.size > max_topics {
+      fail calls.invalid("The pool holds {max_topics} topics. Remove some to make room.")
+    }
   }
 
-  topics.push(topic)
+  topics
 }
