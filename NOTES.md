@@ -39,3 +39,6 @@ Who may do what:
 - Removing a guest changes the invitation code, so that they can't walk back in.
 - A game that's called off scores nothing, and its elephant is never revealed.
 - Peanuts stay with the party when a guest leaves, and are theirs again if they come back.
+- An insider's screen keeps the elephant covered until they peek.
+- The candidates that the latecomer rules out are only notes on their own screen, and a reload clears them.
+- Ending a party deletes its topics, games and scores for everyone, even during a game.
