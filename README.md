@@ -13,7 +13,7 @@ NOTES.md has the rules, and the decisions that the brief left open. To read the 
 ## What's proved
 - **The secret.** Only one function can read a saved elephant. It gives one only to a guest of that party, and only if they're an insider of that game or the guess has been made. So the latecomer isn't shown it before guessing.
 - **The tallies.** A round has tallies exactly when all of its insiders have picked. Each is the count of that starter's picks, and a starter is marked as neglected exactly when none has fewer.
-- **One guess.** No mutation changes a game that's over, or any game's elephant, players or candidates. Only the latecomer guesses or asks for a round, and only after the tallies.
+- **One guess.** No mutation changes a game that's over, or any game's elephant, players or candidates, except to delete it with its party. Only the latecomer guesses or asks for a round, and only after the tallies.
 - **The picks.** No mutation changes another insider's pick, or any pick once the tallies are in.
 - **The score.** A game is worth its round's prize if the guess was right, and otherwise nothing. An earlier round's prize is always larger.
 - **The party.** Only the host changes it, removes another guest, or starts or calls off a game. A game starts only once the last is over. Nobody is added or renamed by someone else, or joins a full party.

@@ -123,6 +123,8 @@ test "a removed guest can't look at a game that they played, or move in it" with
       Server.moves.ask_for_more(party.id, 1, 1),
       Server.moves.guess(party.id, 1, 1, 0),
       Server.moves.call_off(party.id, 1),
+      Server.guests.leave(party.id),
+      Server.guests.make_host(party.id, party.guest("Cy").id),
     ] {
       expect party.bo.send(call) fails e and e.kind is :not_found
     }
