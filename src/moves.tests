@@ -100,10 +100,12 @@ test "each move is refused to those whose move it isn't" with scenarios {
   })
 }
 
-test "a player can't leave or be removed until the game is called off" with scenarios {
+test "an onlooker can leave a game, but a player can't until it's called off" with scenarios {
   play(() => {
     party = party_in_play()
-    leaving = Server.guests.leave(party.id)
+    (leaving, onlooker) = (Server.guests.leave(party.id), joined("Di"))
+    _ = onlooker.send(Server.guests.join(party.code))
+    onlooker.send(leaving)
     expect party.cy.send(leaving) fails e and e.message.contains("middle of their game")
     expect party.ann.send(Server.guests.remove(party.id, party.guest("Bo").id)) fails _
     party.ann.send(Server.moves.call_off(party.id, 1))

@@ -37,6 +37,7 @@ test "the latecomer asks for a second round, guesses right, and everyone sees it
     expect cy.is_disabled("Name it for 10") and bo.count(css(".decision")) == 0
     cy.click("Another round, for 7")
     expect cy.is_visible("Playing for 7 peanuts each") and cy.count(css(".decision")) == 0
+    expect cy.texts(css(".stakes .lost")) == ["10"] and cy.texts(css(".stakes .current")) == ["7"]
 
     tally(party, 1, 2)
     expect cy.texts(css(".tallies h3")) == ["Round 2", "Round 1"]
@@ -91,6 +92,7 @@ test "after the sixth round, the latecomer can only guess" {
 
     tally(party, 0, 1)
     expect cy.texts(css(".decision button")) == ["Name it for 1"]
+    expect Set.of(cy.texts(css(".words"))).size == 24
     expect party.cy.send(Server.moves.ask_for_more(party.id, 1, 6)) fails e
       and e.message.contains("last round")
   })

@@ -66,6 +66,22 @@ test "the tallies appear with the last pick, and the least picked are highlighte
   })
 }
 
+test "when every starter has a vote, those with the fewest are still highlighted" {
+  play(() => {
+    party = ready_party()
+    friends = ["Di", "Ed", "Flo", "Gus"].map(name => joined(name))
+    for friend in friends { _ = friend.send(Server.guests.join(party.code)) }
+    start_game(party, "Cy")
+    for insider in [copy party.ann, copy party.bo] { picks(insider, party, 1) }
+    for i, choice in [0, 2, 2, 3] { picks(friends[i], party, choice) }
+
+    (tab, starters) = (at_party(party.cy, party), latest_starters(party))
+    expect tab.texts(css(".votes")) == ["1 vote", "2 votes", "2 votes", "1 vote"]
+    expect tab.texts(css(".neglected .words")) == [copy starters[0], copy starters[3]]
+    expect tab.count(css(".neglected .avoided")) == 2 and tab.count(css(".avoided")) == 2
+  })
+}
+
 test "a pick that can't be sent goes back, and the insider is told" {
   play(() => {
     party = party_in_play()
