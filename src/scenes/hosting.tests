@@ -10,16 +10,16 @@ import ../topics
 
 with scenarios, test_tabs
 
-fn open_topics(party: Gathering) -> BrowserTab {
+pub fn open_topics(party: Gathering) -> BrowserTab {
   party.ann.open_tab("/parties/{party.id}?tab=topics")
 }
 
-fn enter_topic(tab: BrowserTab, topic: Str) {
+pub fn enter_topic(tab: BrowserTab, topic: Str) {
   tab.type(css("input"), topic)
   tab.press("enter")
 }
 
-fn saved_pool(party: Gathering) -> List<Text> { party.ann.send(Server.topics.pool(party.id)) }
+pub fn saved_pool(party: Gathering) -> List<Text> { party.ann.send(Server.topics.pool(party.id)) }
 
 test "the host types topics, removes one and adds a pack" {
   play(() => {

@@ -1,0 +1,93 @@
+// The keys and clicks of the field that the host writes topics in.
+import test_tabs { BrowserTab, css }
+import server/scenarios
+import ../main { play }
+import ../parties { Gathering, gather }
+import ./hosting { enter_topic, open_topics, saved_pool }
+
+with scenarios, test_tabs
+
+fn three_topics() -> (Gathering, BrowserTab) {
+  party = gather()
+  tab = open_topics(party)
+  for topic in ["One", "Two", "Three"] { enter_topic(tab, topic) }
+  (party, tab)
+}
+
+test "a topic that's being corrected stays saved, and Escape puts it back" {
+  play(() => {
+    (party, tab) = three_topics()
+    tab.click(css(".topic", text: "Two"))
+    expect tab.value(css("input")) == "Two" and tab.is_focused(css("input"))
+    expect tab.texts(css(".topic")) == ["One", "Three"]
+    tab.type(css("input"), "Deux")
+    expect saved_pool(party) == ["One", "Two", "Three"]
+
+    tab.press("escape")
+    expect tab.value(css("input")) == "" and tab.texts(css(".topic")) == ["One", "Two", "Three"]
+    expect saved_pool(party) == ["One", "Two", "Three"]
+  })
+}
+
+test "a topic that's corrected to nothing, or to a repeat, is removed" {
+  play(() => {
+    (party, tab) = three_topics()
+    tab.click(css(".topic", text: "Two"))
+    enter_topic(tab, each("", "One", "ONE"))
+    expect saved_pool(party) == ["One", "Three"] and tab.texts(css(".topic")) == ["One", "Three"]
+  })
+}
+
+test "leaving the field enters what's in it, but going to another window doesn't" {
+  play(() => {
+    (party, tab) = three_topics()
+    tab.type(css("input"), "Four")
+    tab.fire_event(css("input"), "blur")  // The field is still the page's focused element.
+    expect saved_pool(party).size == 3
+
+    tab.click(each(css("h2"), "Guests", css(".topic", text: "One")))
+    expect saved_pool(party) == ["One", "Two", "Three", "Four"]
+  })
+}
+
+test "removing one topic keeps the correction of another" {
+  play(() => {
+    (party, tab) = three_topics()
+    tab.click(css(".topic", text: "Three"))
+    tab.type(css("input"), "Trois")
+    tab.click("Remove: One")
+    expect saved_pool(party) == ["Two", "Trois"] and tab.is_focused(css("input"))
+  })
+}
+
+test "Backspace in the empty field takes back the last topic, unless it's being held down" {
+  play(() => {
+    (party, tab) = three_topics()
+    tab.type(css("input"), "x")
+    tab.key_down("backspace")
+    tab.key_repeat("backspace")
+    tab.key_up("backspace")
+    expect tab.value(css("input")) == ""
+
+    tab.press("backspace")
+    expect tab.value(css("input")) == "Three"
+    tab.press("s")
+    tab.press("enter")
+    expect saved_pool(party) == ["One", "Two", "Threes"]
+  })
+}
+
+test "the arrows go through the topics, where Delete removes one and Backspace corrects it" {
+  play(() => {
+    (party, tab) = three_topics()
+    for key in ["left", "left", "right", "right"] { tab.press(key) }
+    expect tab.is_focused(css("input"))
+
+    for key in ["left", "left", each("delete", "enter")] { tab.press(key) }
+    expect saved_pool(party) == ["One", "Three"] and tab.is_focused(css("input"))
+    expect tab.has_text(css(".pool"), "Removed: Two")
+
+    for key in ["left", "home", "left", "backspace"] { tab.press(key) }
+    expect tab.value(css("input")) == "One" and tab.is_focused(css("input"))
+  })
+}
