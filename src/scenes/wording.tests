@@ -1,0 +1,115 @@
+// A topic keeps its wording, from the host's keyboard to the reveal.
+import test_tabs { BrowserTab, css }
+import server/scenarios { wait }
+import ../main { play }
+import ../moves { picks, start_game }
+import ../parties { Gathering, gather }
+import ./hosting { enter_topic, open_topics, saved_pool }
+import ./playing { at_party, elephant_topic }
+
+with scenarios, test_tabs
+
+fn paste_topics(tab: BrowserTab, text: Str) {
+  tab.paste(css("input"), text)
+  tab.press("enter")
+}
+
+test "a typed topic isn't ended by its commas, but by Enter" {
+  play(() => {
+    party = gather()
+    tab = open_topics(party)
+    tab.type(css("input"), "Martin, the best man, is drunk")
+    expect saved_pool(party).is_empty()
+
+    tab.press("enter")
+    expect saved_pool(party) == ["Martin, the best man, is drunk"] and tab.is_visible("1 of 60")
+    tab.reload()
+    expect tab.texts(css(".topic")) == ["Martin, the best man, is drunk"]
+    expect tab.is_visible("1 of 60") and tab.value(css("input")) == ""
+  })
+}
+
+test "commas, semicolons and quotation marks are part of a topic" {
+  play(() => {
+    party = gather()
+    tab = open_topics(party)
+    written: List<Text> = [
+      "Sam owes Jo $1,000",
+      "Jo quit; nobody noticed",
+      `"Doctor" Dana, who isn't one`,
+    ]
+    for topic in written { enter_topic(tab, topic) }
+    expect saved_pool(party) == written and tab.texts(css(".topic")) == written
+  })
+}
+
+test "a pasted list has a topic on each line, apart from blanks and repeats" {
+  play(() => {
+    party = gather()
+    lines = ["Yes, the toupee", "", "The will; the other will", "  yes, THE toupee  "]
+    paste_topics(open_topics(party), lines.join(each("\n", "\r\n", "\r")))
+    expect saved_pool(party) == ["Yes, the toupee", "The will; the other will"]
+  })
+}
+
+test "a pasted line is one topic, however many commas it has" {
+  play(() => {
+    party = gather()
+    paste_topics(open_topics(party), "Cats, dogs, hamsters")
+    expect saved_pool(party) == ["Cats, dogs, hamsters"]
+  })
+}
+
+test "a topic with a comma that's too long stays whole, until it's shortened" {
+  play(() => {
+    party = gather()
+    tab = open_topics(party)
+    too_long = "a".repeat(40) + "," + "b".repeat(40)
+    enter_topic(tab, too_long)
+    expect saved_pool(party).is_empty() and tab.texts(css(".topic.danger")) == [copy too_long]
+    expect tab.has_text(css(".alert"), "isn't saved yet")
+
+    tab.click(css(".topic"))
+    tab.press("backspace")
+    tab.press("enter")
+    expect saved_pool(party) == ["a".repeat(40) + "," + "b".repeat(39)]
+    expect tab.count(css(".topic")) == 1 and tab.count(css(".danger")) == 0
+  })
+}
+
+test "a correction can add a comma" {
+  play(() => {
+    party = gather()
+    tab = open_topics(party)
+    enter_topic(tab, "Lee is out on bail")
+    tab.click(css(".topic"))
+    enter_topic(tab, "Lee is out on bail, again")
+    expect saved_pool(party) == ["Lee is out on bail, again"]
+  })
+}
+
+// Plays a game with a pool of eight, and compares what the latecomer is shown with `written`.
+fn expect_played_whole(party: Gathering, written: List<Text>) {
+  start_game(party, "Cy")
+  cy = at_party(party.cy, party)
+  expect cy.texts(css(".candidate")).sorted() == written.sorted()
+
+  picks(party.ann, party, 0)
+  picks(party.bo, party, 1)
+  wait(2s)
+  elephant = elephant_topic(party)
+  cy.click(css(".candidate", text: elephant))
+  cy.click("Name it for 10")
+  cy.click("Say it out loud")
+  expect written.has(elephant) and cy.texts(css(".verdict h2")) == [elephant]
+}
+
+test "topics with commas are whole among the candidates and at the reveal" {
+  play(() => {
+    party = gather()
+    tab = open_topics(party)
+    written = List.filled_by(8, i => "Secret {i + 1}, part two")
+    for topic in written { enter_topic(tab, topic) }
+    expect_played_whole(party, written)
+  })
+}
