@@ -113,3 +113,55 @@ test "topics with commas are whole among the candidates and at the reveal" {
     expect_played_whole(party, written)
   })
 }
+
+// Every ASCII mark, and some that a phone or another language puts in their place.
+const marks = `,;"' !#$%&()*+-./:<=>?@[\]^_{|}~a“”’«»，、；…é🐘` + "`"
+
+type Mark = Int where 0 <= it < marks.char_count()
+type Marks = List<Mark> where it.size <= 12
+type Way = typed | pasted | pasted_in_a_list | corrected | reopened
+data Writing { before: Marks, after: Marks, way: Way }
+
+// The number keeps it from being blank or a repeat.
+fn Writing.text(self, number: Int) -> Text {
+  all = marks.chars.list()
+  spell(all, @before) + "{number}" + spell(all, @after)
+}
+
+fn spell(all: [Char], chosen: [Mark]) -> Text { chosen.map(mark => "{all[mark]}").join("") }
+
+test "whatever a topic says, and however it's entered, it's saved and played as written" (
+  writings: [Writing; 8],
+  has_windows_endings: Bool,
+) {
+  set_time_limit(120s)
+  play(() => {
+    party = gather()
+    tab = open_topics(party)
+    var written: List<Text> = [], list = ""
+    for number, writing in writings {
+      text = writing.text(number)
+      written.push(text.trim())
+      match writing.way {
+        :typed => enter_topic(tab, text)
+        :pasted => paste_topics(tab, text)
+        :pasted_in_a_list => list.add(text + if has_windows_endings { "\r\n" } else { "\n" })
+        :corrected => {
+          enter_topic(tab, "A draft")
+          tab.click(css(".topic", text: "A draft"))
+          enter_topic(tab, text)
+        }
+        :reopened => {
+          enter_topic(tab, text)
+          for key in ["backspace", "enter"] { tab.press(key) }
+        }
+      }
+    }
+
+    if not list.is_empty() { paste_topics(tab, list) }
+    expect saved_pool(party).sorted() == written.sorted()
+
+    // A browser shows a run of spaces as one.
+    expect_played_whole(party, written.map(topic => topic.words().list().join(" ")))
+  })
+}
