@@ -27,8 +27,15 @@ Who may do what:
 - The latecomer gets one guess. A game that's over never changes.
 - Everyone in a game gets the same score, and an earlier right guess always scores more.
 
+Topics:
+- What the host enters as one topic is one topic, with its wording and punctuation intact, in the pool, among the candidates and at the reveal. That's so whether it's typed, pasted or corrected. Only the spaces around it are dropped.
+- A pasted list never gives more topics than it has lines.
+
 ## Other rules that a user would notice
 - A party holds up to 12 guests and 60 topics. A game needs three guests who aren't sitting out, and eight topics.
+- Enter ends a typed topic, and so does moving to something else on the page.
+- A pasted list is saved at once, without its blank lines. A line is one topic however many commas or tabs it has. Whatever was being typed stays in the field, and only a paste of a single line joins it.
+- A topic of over 80 characters isn't saved, and stays on the screen whole, to be shortened.
 - Topics that differ only in capitals or in the spaces around them count as one.
 - Topics that have been a revealed elephant are left out of the candidates while there are eight others. Each candidate is equally likely to be the elephant.
 - A round's starters are on four different themes, and no starter comes twice in a game.

@@ -6,7 +6,7 @@ A party game for 3 to 12 friends, each on their own phone. One arrives late, and
     stet test           # runs the tests; add --scripts to play on the built server too
     stet prove          # proves the claims
 
-Create an account, throw a party, add topics and share the link. To try it alone, use three browser profiles. The tests and `stet run --watch` need Node 22.15 or later.
+Create an account, throw a party, add topics and share the link. Type a topic and press Enter, or paste a list with one topic to a line. To try it alone, use three browser profiles. The tests and `stet run --watch` need Node 22.15 or later.
 
 NOTES.md has the rules, and the decisions that the brief left open. To read the code, start at src/round.stet and src/game.stet, which are the game, and then src/access.stet and src/rules.stet, which say who may see and change what. The page starts in site/src/app.stet.
 
@@ -25,13 +25,14 @@ The rules about changes are also checked on every save. The proofs take Stet's s
 - That a fair move gets through the server, and that insiders are shown the elephant.
 - That strangers see nothing of a party, and that no reply shows another person's pick. The tallies can still give one away, as when everyone agrees.
 - The deal: which candidates and starters come up, and that any of the eight can be the elephant. That a game's eight are different is checked whenever one is made.
+- That a topic keeps its wording in the pool, among the candidates and at the reveal, and that a pasted list gives no more topics than it has lines.
 - Each guest's total, whose turn it is to be late, the pool of topics and the invitation codes.
 - Races, lost replies, crashes and restarts.
 
 Nothing stops an insider from telling, or a latecomer from seating a second account before the game starts.
 
 ## Stet's parts
-The page uses the starter's look, data_table, tabs, menus, dialog, toasts, avatar, icons, and combobox's MultiSelect for the topics. It has nothing to drag, upload or zoom, so it leaves out the parts for those.
+The page uses the starter's look, data_table, tabs, menus, dialog, toasts, avatar, icons and list_keys. It leaves out combobox's MultiSelect for the topics, since that ends an entry at every comma, semicolon or tab, and has no setting to stop it. So site/src/topic_field.stet draws the chips itself. It has nothing to drag, upload or zoom, so it leaves out the parts for those.
 
 ## Putting it online
 Stet's pages are experimental. Run `stet accept` after any change to the saved types, and `stet release` to write the server, with the page in it, to out/.

@@ -1,8 +1,8 @@
 // Where the host writes the topics. Each one is saved as it's entered.
 import icons { Icon }
-import widgets/combobox { MultiSelect, Option }
 import ../../share/limits { candidate_count, max_topic_length, max_topics }
 import ../../src/topics
+import ./topic_field { TopicField }
 import ./topic_packs { Pack }
 
 pub view TopicPool(party_id: Text, pool: List<Text>) {
@@ -33,21 +33,13 @@ pub view TopicPool(party_id: Text, pool: List<Text>) {
       <span class="badge end">"{pool.size} of {max_topics}"</span>
     </div>
     <p class="muted">
-      "Write things that nobody would want brought up. Each game draws {candidate_count} of them, and one is the elephant. Only you can see the whole pool. You can paste a list, with a comma or a line break after each."
+      "Write things that nobody would want brought up. Each game draws {candidate_count} of them, and one is the elephant. Only you can see the whole pool. You can paste a list, with one topic to a line."
     </p>
-    <MultiSelect
-      aria-label="Topics"
-      placeholder="Type a topic and press Enter"
-      allows_custom={true}
-      options={[]}
-      no_options=""
-      chosen={(@expected + @too_long).map(topic => Option { value: topic, label: topic })}
-      on.change={choose(value.map(option => option.label))}
-    >
-      view chip(option) {
-        <span class="topic" class.danger={not fits(option.label)}>{option.label}</span>
+    <TopicField topics={@expected + @too_long} on.change={choose(value)}>
+      view chip(topic) {
+        <span class="topic" class.danger={not fits(topic)}>{topic}</span>
       }
-    </MultiSelect>
+    </TopicField>
     if not @too_long.is_empty() {
       <p class="alert danger" role="alert">
         "A topic can have {max_topic_length} characters. Click a red one to shorten it, since it isn't saved yet."

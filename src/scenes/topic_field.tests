@@ -91,3 +91,13 @@ test "the arrows go through the topics, where Delete removes one and Backspace c
     expect tab.value(css("input")) == "One" and tab.is_focused(css("input"))
   })
 }
+
+test "a long topic wraps on a phone" {
+  play(() => {
+    tab = open_topics(gather())
+    tab.resize(390, 800)
+    for topic in ["Yes, ".repeat(16), "x".repeat(81)] { enter_topic(tab, topic) }
+    expect not tab.overflows_horizontally(css(".chip"))
+    expect not tab.overflows_horizontally(css("html"))
+  })
+}

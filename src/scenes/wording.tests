@@ -19,7 +19,7 @@ test "a typed topic isn't ended by its commas, but by Enter" {
     party = gather()
     tab = open_topics(party)
     tab.type(css("input"), "Martin, the best man, is drunk")
-    expect saved_pool(party).is_empty()
+    expect saved_pool(party).is_empty() and tab.has_text(css(".pool"), "one topic to a line")
 
     tab.press("enter")
     expect saved_pool(party) == ["Martin, the best man, is drunk"] and tab.is_visible("1 of 60")
@@ -57,6 +57,45 @@ test "a pasted line is one topic, however many commas it has" {
     party = gather()
     paste_topics(open_topics(party), "Cats, dogs, hamsters")
     expect saved_pool(party) == ["Cats, dogs, hamsters"]
+  })
+}
+
+test "a pasted list is saved at once, and isn't run together with what's being typed" {
+  play(() => {
+    party = gather()
+    tab = open_topics(party)
+    tab.paste(css("input"), "One line,\twith its ending\r\n")
+    expect saved_pool(party) == ["One line,\twith its ending"]
+
+    tab.type(css("input"), "Sam owes Jo ")
+    tab.paste(css("input"), "\"The will\nThe toupee\"\n\"The will\n")
+    expect saved_pool(party)[1..] == ["\"The will", "The toupee\""]
+    paste_topics(tab, each("$1,000", "$1,000\n"))
+    expect saved_pool(party)[3..] == ["Sam owes Jo $1,000"]
+  })
+}
+
+test "a list that's pasted over a topic takes its place" {
+  play(() => {
+    party = gather()
+    tab = open_topics(party)
+    enter_topic(tab, "Café 🐘")
+    tab.click(css(".topic"))
+    tab.press("ctrl+a")
+    tab.paste(css("input"), "Yes, tea\nNo, coffee")
+    expect saved_pool(party) == ["Yes, tea", "No, coffee"] and tab.value(css("input")) == ""
+  })
+}
+
+test "a pasted list can fill the pool, and a line that's too long waits to be shortened" {
+  play(() => {
+    party = gather()
+    tab = open_topics(party)
+    (longest, too_long) =
+      (List.filled_by(60, i => "{i.zero_pad(2)}," + "🐘".repeat(77)), ",".repeat(81))
+    paste_topics(tab, "{too_long}\n  {longest.join("  \n  ")}")
+    expect saved_pool(party) == longest and tab.is_visible("60 of 60")
+    expect tab.texts(css(".topic.danger")) == [too_long]
   })
 }
 

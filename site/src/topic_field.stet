@@ -1,0 +1,144 @@
+// The topics as chips, and a field to write another in. This isn't combobox's MultiSelect, since
+// that ends an entry at each comma or semicolon, and a topic is a sentence.
+import unicode
+import widgets/list_keys
+
+const field_id = "topic-field"
+const chip_selector = ".multi-select .chip-remove"
+
+// `on.change` is given all the topics as they should now be.
+pub view TopicField(topics: List<Text>, on.change: List<Text>, chip: view(Text)) {
+  var typed = ""
+  var correcting: Text? = none  // It's still one of `topics` until its correction is entered.
+  var announcement = ""
+  live shown = topics.filter(topic => @correcting != topic)
+
+  fn change(added: [Text], removed: [Text]) {
+    var chosen = topics.filter(topic => not removed.has(topic))
+    for topic in added {
+      if not chosen.has(topic) { chosen.push(topic) }
+    }
+
+    new = chosen.filter(topic => not topics.has(topic))
+    gone = topics.filter(topic => not chosen.has(topic))
+    if not gone.is_empty() { @announcement = "Removed: {gone.join(". ")}" }
+    if not new.is_empty() { @announcement = "Added: {new.join(". ")}" }
+    on.change(chosen)
+  }
+
+  // Enters what's in the field, in the same change as anything else that's added or removed.
+  fn enter(take added: List<Text> = [], take removed: List<Text> = []) {
+    written = unicode.trim(@typed)
+    if not written.is_empty() { added.push(written) }
+    if @correcting is some(original) { removed.push(original) }
+    change(added, removed)
+    clear()
+  }
+
+  fn clear() {
+    @typed = ""
+    @correcting = none
+  }
+
+  fn correct(topic: Text) {
+    enter()
+    @typed = topic
+    @correcting = topic
+    @announcement = "Editing: {topic}"
+    Window.focus(field_id)
+    Window.place_caret(field_id, topic)
+  }
+
+  fn remove(topic: Text) {
+    enter(removed: [topic])
+    Window.focus(field_id)
+  }
+
+  // The browser would run a list's lines together, so it's only left to paste part of one topic.
+  fn paste(event: TextEvent) {
+    text = event.text.replace("\r", "\n")
+    lines = text.lines().map(line => Text(unicode.trim(line))).filter(line => not line.is_empty())
+    (start, end) = event.selection else (@typed.size, @typed.size)
+    unselected = "{@typed[..start]}{@typed[end..]}"
+    is_alone = unselected.is_blank()
+    if lines.size > 1 or (is_alone and text.has('\n')) {
+      event.prevent_default()
+      @typed = unselected
+      if is_alone { enter(added: lines) } else { change(lines, []) }
+    }
+  }
+
+  fn press_in_field(event: KeyEvent) {
+    match event.key {
+      "Enter" => enter()
+      "Escape" if @correcting is not none => clear()
+      "Backspace" if @typed.is_empty() and not event.repeat => {
+        if @correcting is none and @shown.last() is some(last) { correct(last) } else { enter() }
+      }
+      "ArrowLeft" if @typed.is_empty() and not @shown.is_empty() => focus_place(@shown.size - 1)
+      else => return
+    }
+
+    event.prevent_default()
+  }
+
+  fn press_on_chip(event: KeyEvent, position: Size, topic: Text) {
+    if list_keys.move_for(event.key, :row) is some(move) {
+      focus_place(
+        list_keys.item_after(move, position, @shown.size + 1, :stop, _ => true) else position
+      )
+    } else {
+      match event.key {
+        "Backspace" => correct(topic)
+        "Delete" => remove(topic)
+        else => return
+      }
+    }
+
+    event.prevent_default()
+  }
+
+  // The field's place is after the last chip's.
+  fn focus_place(position: Int) {
+    if position < @shown.size {
+      Window.focus_match(chip_selector, position)
+    } else {
+      Window.focus(field_id)
+    }
+  }
+
+  // A field that's blurred and still has the focus was left for another window, perhaps to copy the
+  // rest of the topic.
+  fn leave() {
+    if not Window.find("#{field_id}", "id").any(found => found.1) { enter() }
+  }
+
+  <div class="multi-select" on.click={Window.focus(field_id)}>
+    for position, topic in @shown key topic {
+      // A press keeps the focus in the field, or entering its text would move the chips mid-click.
+      <span class="chip" on.mousedown={event.prevent_default()}>
+        <button class="plain" tabindex="-1" on.click={correct(topic)}>chip(topic)</button>
+        <button
+          class="chip-remove"
+          tabindex="-1"
+          aria-label="Remove: {topic}"
+          on.click={remove(topic)}
+          on.keydown={press_on_chip(event, position, topic)}
+        >
+          "×"
+        </button>
+      </span>
+    }
+    <input
+      id={field_id}
+      aria-label="Topics"
+      placeholder="Type a topic and press Enter"
+      autocomplete="off"
+      value={edit @typed}
+      on.keydown={press_in_field(event)}
+      on.paste={paste(event)}
+      on.blur={leave()}
+    />
+    <span class="sr-only" role="status">{@announcement}</span>
+  </div>
+}
