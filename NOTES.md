@@ -1,12 +1,7 @@
 # Notes
 
 ## Open questions
-The brief is silent on these, so each is a decision that the owner may want to change.
-- **How many rounds may the latecomer ask for?** Six. A right guess scores 10, 7, 5, 3, 2 or 1 peanuts, by the round that it follows, and a wrong one scores none.
-- **Where do the starters come from?** From a built-in deck, dealt without regard to the elephant. The host writes only the topics.
-- **What if an insider never picks?** The tallies never appear, since the brief says so. The host can call the game off, and start another with that person sitting out.
-- **Does the latecomer see a round's starters before its tallies?** Yes, and who has yet to pick. Neither says anything about the elephant.
-- **Does anyone need an email address?** No, since friends join from the sofa. An account is a username and a password, and a forgotten password can't be reset.
+There are none.
 
 ## Rules that must always hold
 Who may see what:
@@ -32,12 +27,17 @@ Topics:
 - A pasted list never gives more topics than it has lines.
 
 ## Other rules that a user would notice
+- An account is a username and a password, with no email address, so a forgotten password can't be reset.
 - A party holds up to 12 guests and 60 topics. A game needs three guests who aren't sitting out, and eight topics.
 - Enter ends a typed topic, and so does moving to something else on the page.
 - A pasted list is saved at once, without its blank lines. A line is one topic however many commas or tabs it has. Whatever was being typed stays in the field, and only a paste of a single line joins it.
 - A topic of over 80 characters isn't saved, and stays on the screen whole, to be shortened.
 - Topics that differ only in capitals or in the spaces around them count as one.
 - Topics that have been a revealed elephant are left out of the candidates while there are eight others. Each candidate is equally likely to be the elephant.
+- A game has up to six rounds. A right guess scores 10, 7, 5, 3, 2 or 1 peanuts, by the round that it follows, and a wrong one scores none.
+- The starters come from a built-in deck, dealt without regard to the elephant. The host writes only the topics.
+- Before a round's tallies, the latecomer sees its starters and who has yet to pick.
+- If an insider never picks, the tallies never appear. The host can call the game off, and start another with that person sitting out.
 - A round's starters are on four different themes, and no starter comes twice in a game.
 - The host chooses the latecomer, and is offered whoever has waited longest for a turn.
 - Someone who joins during a game watches it, and plays from the next one.

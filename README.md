@@ -8,7 +8,7 @@ A party game for 3 to 12 friends, each on their own phone. One arrives late, and
 
 Create an account, throw a party, add topics and share the link. Type a topic and press Enter, or paste a list with one topic to a line. To try it alone, use three browser profiles. The tests and `stet run --watch` need Node 22.15 or later.
 
-NOTES.md has the rules, and the decisions that the brief left open. To read the code, start at src/round.stet and src/game.stet, which are the game, and then src/access.stet and src/rules.stet, which say who may see and change what. The page starts in site/src/app.stet.
+NOTES.md has the rules. To read the code, start at src/round.stet and src/game.stet, which are the game, and then src/access.stet and src/rules.stet, which say who may see and change what. The page starts in site/src/app.stet.
 
 ## What's proved
 - **The secret.** Only one function can read a saved elephant. It gives one only to a guest of that party, and only if they're an insider of that game or the guess has been made. So the latecomer isn't shown it before guessing.
