@@ -127,20 +127,32 @@ test "a correction can add a comma" {
   })
 }
 
+// The screen's texts have one space for each run of them.
+fn as_shown(topic: Str) -> Text { topic.words().list().join(" ") }
+
 // Plays a game with a pool of eight, and compares what the latecomer is shown with `written`.
 fn expect_played_whole(party: Gathering, written: List<Text>) {
   start_game(party, "Cy")
   cy = at_party(party.cy, party)
-  expect cy.texts(css(".candidate")).sorted() == written.sorted()
+  expect cy.texts(css(".candidate")).sorted() == written.map(topic => as_shown(topic)).sorted()
 
   picks(party.ann, party, 0)
   picks(party.bo, party, 1)
   wait(2s)
   elephant = elephant_topic(party)
-  cy.click(css(".candidate", text: elephant))
+  cy.click(css(".candidate", text: as_shown(elephant)))
   cy.click("Name it for 10")
   cy.click("Say it out loud")
-  expect written.has(elephant) and cy.texts(css(".verdict h2")) == [elephant]
+  expect written.has(elephant) and cy.texts(css(".verdict h2")) == [as_shown(elephant)]
+}
+
+test "topics with a run of spaces are saved and played with it" {
+  play(() => {
+    party = gather()
+    written = List.filled_by(8, i => ",  {i}")
+    paste_topics(open_topics(party), written.join("\n"))
+    expect_played_whole(party, written)
+  })
 }
 
 test "topics with commas are whole among the candidates and at the reveal" {
@@ -199,8 +211,6 @@ test "whatever a topic says, and however it's entered, it's saved and played as 
 
     if not list.is_empty() { paste_topics(tab, list) }
     expect saved_pool(party).sorted() == written.sorted()
-
-    // A browser shows a run of spaces as one.
-    expect_played_whole(party, written.map(topic => topic.words().list().join(" ")))
+    expect_played_whole(party, written)
   })
 }
