@@ -2,7 +2,6 @@
 // test the user themselves.
 import calls
 import server/backend { User }
-import server/private_rows
 import ./game { Candidate, Game }
 import ./invitation_code
 import ./state { Party, Seat, State }
@@ -87,6 +86,13 @@ pub fn elephant(db: State, user: User, party_id: Str, number: Int) -> Candidate?
       and (saved.insider_ids.has(user.id) or saved.status is :guessed(_))
   }
 
+  // Those who may know it are told the truth.
+  claim if db.seats.row((party_id, user.id)) is not none
+      and db.games.row((party_id, number)) is some(saved)
+      and (saved.insider_ids.has(user.id) or saved.status is :guessed(_)) {
+    result == db.saved_elephant(party_id, number)
+  }
+
   // Whatever else is true of them, the latecomer isn't shown the elephant before they've guessed.
   claim if db.games.row((party_id, number)) is some(saved) and saved.latecomer_id == user.id {
     result is none or saved.status is :guessed(_)
@@ -95,6 +101,5 @@ pub fn elephant(db: State, user: User, party_id: Str, number: Int) -> Candidate?
   if not db.seats.has((party_id, user.id)) { return none }
   found = try db.games.get((party_id, number))
   if role(user, found) is not :insider and found.status is not :guessed(_) { return none }
-  stored = try db.elephants.get((party_id, number))
-  stored.read(private_rows.read_as(party_id))
+  db.read_elephant(party_id, number)
 }

@@ -1,7 +1,6 @@
 // Starting a game and playing it. A game is known by its party and its number, which starts at 1.
 import calls
 import server/backend { User }
-import server/private_rows { Private }
 import ../share/limits { candidate_count, min_players }
 import ./access
 import ./dealer
@@ -28,8 +27,7 @@ export mutation start(user: User, edit db: State, party_id: Text, latecomer_id: 
 
   number = db.games.count_under(party_id) + 1
   elephant: Candidate = Random.below(candidate_count)
-  db.games.insert((party_id, number), new_game)
-  db.elephants.insert((party_id, number), Private(party_id, elephant))
+  db.add_game(party_id, number, new_game, elephant)
 }
 
 fn insiders_for(db: State, party_id: Str, latecomer_id: Str) -> List<Text> {

@@ -69,10 +69,7 @@ export mutation end(user: User, edit db: State, id: Text) {
   _ = access.hosted_party(db, user, id)
   db.parties.remove(id)
   for key in db.seats.all().under(id).keys() { db.seats.remove(key) }
-  for number in 1..=db.games.count_under(id) {
-    db.games.remove((id, number))
-    db.elephants.remove((id, number))
-  }
+  for number in 1..=db.games.count_under(id) { db.remove_game(id, number) }
 }
 
 pub fn unused_code(db: State) -> Text {

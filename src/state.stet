@@ -4,6 +4,7 @@ part rules
 
 import calls
 import server/members
+import server/private_rows
 import server/private_rows { Private }
 import server/saved_state
 import server/store
@@ -44,9 +45,10 @@ pub type State {
   // By party and user.
   pub seats: store.Table<(Text, Text), Seat, store.InMemory, SeatIndexes> = store.Table(),
 
-  // Both are by party and number. Only `access.elephant` can look inside an elephant's row.
+  // Both are by party and number. The elephants aren't `pub`, since any code that got hold of a row
+  // could try each of the eight candidates against it with `==`.
   pub games: store.Table<(Text, Int), Game> = store.Table(),
-  pub elephants: store.Table<(Text, Int), Private<Candidate>> = store.Table(),
+  elephants: store.Table<(Text, Int), Private<Candidate>> = store.Table(),
 }
 
 pub State is store.Tables
@@ -74,6 +76,34 @@ pub fn State.add_guest(edit self, party_id: Str, guest_id: Str, now: Moment) {
 
   @seats.insert((party_id, guest_id), Seat { joined_at: now })
 }
+
+// ## Games and their elephants
+
+// This doesn't ask who wants to know, so main.stet claims that only `access.elephant` calls it.
+pub fn State.read_elephant(self, party_id: Str, number: Int) -> Candidate? {
+  claim result == @saved_elephant(party_id, number)
+
+  stored = try @elephants.get((party_id, number))
+  stored.read(private_rows.read_as(party_id))
+}
+
+// For claims, which can name an elephant without showing it to anyone.
+pub spec fn State.saved_elephant(self, party_id: Str, number: Int) -> Candidate? {
+  stored = try @elephants.row((party_id, number))
+  stored.read(private_rows.read_as(party_id))
+}
+
+pub fn State.add_game(edit self, party_id: Str, number: Int, added: Game, elephant: Candidate) {
+  @games.insert((party_id, number), added)
+  @elephants.insert((party_id, number), Private(party_id, elephant))
+}
+
+pub fn State.remove_game(edit self, party_id: Str, number: Int) {
+  @games.remove((party_id, number))
+  @elephants.remove((party_id, number))
+}
+
+// ## The store
 
 pub const database = saved_state.Database<State>.new()
 

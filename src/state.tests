@@ -60,10 +60,7 @@ test "a party's host is on its guest list" {
 
 // ## Games
 
-fn add_game(edit db: State, number: Int, added: Game) {
-  db.games.insert(("p", number), added)
-  db.elephants.insert(("p", number), Private("p", Candidate(3)))
-}
+fn add_game(edit db: State, number: Int, added: Game) { db.add_game("p", number, added, 3) }
 
 fn with_game(first: Game) -> State {
   var db = supper()
