@@ -62,8 +62,14 @@ table move_refusal(move: Move, mover: Role) -> Str? {
 
 // Each of the party's games with its number, oldest first.
 pub fn games(db: State, user: User, party_id: Str) -> List<(Int, Game)> {
+  claim if succeeds {
+    every listed in result {
+      db.games.row((party_id, listed.0)) is some(saved) and identical(saved, listed.1)
+    }
+  }
+
   _ = party(db, user, party_id)
-  db.games.all().under(party_id).map(row => (row.key().1, row.value()))
+  db.games.all().under(party_id).to_list().map(((key, saved)) => (key.1, saved))
 }
 
 pub fn game(db: State, user: User, party_id: Str, number: Int) -> Game {

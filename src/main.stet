@@ -13,11 +13,21 @@ import server/http
 import server/private_rows
 import server/saved_state
 import ./access
+import ./games
 import ./routes
+import ./scores
+import ./secrecy
 import ./state { database }
 
 // Only access.elephant can look at a saved elephant, and it claims whom it shows one to.
 claim never uses private_rows.read_as except [access.elephant]
+
+// secrecy.stet proves that these three keep the secret. To list another, prove it there too.
+claim never uses access.elephant except [games.latest, games.show, scores.history]
+
+// An insider's view has the elephant, so no mutation may call for one and save what it learns.
+claim never uses games.latest except [games.add_routes]
+claim never uses games.show except [games.add_routes]
 
 fn main() {
   system.private_file_modes()  // so that this machine's other users can't read what it saves

@@ -7,6 +7,7 @@ import ./dealer
 import ./game { Candidate, Game }
 import ./round { Choice, Round }
 import ./scores
+import ./scores { PastGame }
 import ./state { State }
 
 // Everyone else who isn't sitting out becomes an insider.
@@ -21,7 +22,11 @@ export mutation start(user: User, edit db: State, party_id: Text, latecomer_id: 
   new_game = Game {
     latecomer_id,
     insider_ids: insiders_for(db, party_id, latecomer_id),
-    candidates: dealer.candidates(edit rng, party.topics, past_elephants(db, user, party_id)),
+    candidates: dealer.candidates(
+      edit rng,
+      party.topics,
+      past_elephants(scores.history(db, user, party_id)),
+    ),
     round: Round { starters: dealer.starters(edit rng, []) },
   }
 
@@ -41,10 +46,8 @@ fn insiders_for(db: State, party_id: Str, latecomer_id: Str) -> List<Text> {
 }
 
 // A game that was called off keeps its secret, so it mustn't affect the next deal.
-fn past_elephants(db: State, user: User, party_id: Str) -> List<Text> {
-  access.games(db, user, party_id).filter_map(((number, past)) => {
-    scores.result_of(db, user, party_id, number, past)?.elephant
-  })
+fn past_elephants(history: [PastGame]) -> List<Text> {
+  history.filter_map(past => past.outcome?.elephant)
 }
 
 export mutation pick(

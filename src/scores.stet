@@ -25,28 +25,41 @@ pub data Scoreboard {
   next_latecomer_id: Text? = none,
 }
 
+// `outcome` is none for a game that's still going or was called off.
+pub data PastGame { played: Game, outcome: GameResult? }
+
 export query board(user: User, db: State, party_id: Text) -> Scoreboard {
+  add_up(history(db, user, party_id), db.player_ids(party_id))
+}
+
+// Each of the party's games, oldest first.
+pub fn history(db: State, user: User, party_id: Str) -> List<PastGame> {
+  access.games(db, user, party_id).map(((number, played)) => {
+    PastGame { played, outcome: result_of(db, user, party_id, number, played) }
+  })
+}
+
+fn add_up(past_games: [PastGame], player_ids: [Text]) -> Scoreboard {
   var scores = Scoreboard {}, last_turns = Map<Text, Int>()
-  for (number, played) in access.games(db, user, party_id) {
-    outcome = result_of(db, user, party_id, number, played) else continue
-    for id in played.insider_ids + [copy played.latecomer_id] {
+  for past in past_games {
+    outcome = past.outcome else continue
+    for id in past.played.insider_ids + [copy past.played.latecomer_id] {
       scores.peanuts_by_guest.get_or_insert(id, 0) += outcome.peanuts
     }
 
-    last_turns[played.latecomer_id] = number
+    last_turns[past.played.latecomer_id] = outcome.number
     scores.results.push(outcome)
   }
 
   scores.results.reverse()
 
   // Among those who have never had a turn, it goes to whoever really did arrive last.
-  scores.next_latecomer_id =
-    db.player_ids(party_id).reversed().min_by(id => last_turns.get(id) else 0)
+  scores.next_latecomer_id = player_ids.reversed().min_by(id => last_turns.get(id) else 0)
   scores
 }
 
 // Returns none for a game that's still going or was called off, even to its insiders.
-pub fn result_of(db: State, user: User, party_id: Str, number: Int, played: Game) -> GameResult? {
+fn result_of(db: State, user: User, party_id: Str, number: Int, played: Game) -> GameResult? {
   :guessed(guess) = played.status else return none
   elephant = access.elephant(db, user, party_id, number) else panic("a guess reveals the elephant")
   GameResult {

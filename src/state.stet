@@ -93,6 +93,13 @@ pub spec fn State.saved_elephant(self, party_id: Str, number: Int) -> Candidate?
   stored.read(private_rows.read_as(party_id))
 }
 
+// For the proofs in secrecy.stet. The rules wouldn't let this be saved.
+pub fn State.with_elephant(self, party_id: Str, number: Int, elephant: Candidate) -> State {
+  var other = copy self
+  other.elephants.put((party_id, number), Private(party_id, elephant))
+  other
+}
+
 pub fn State.add_game(edit self, party_id: Str, number: Int, added: Game, elephant: Candidate) {
   @games.insert((party_id, number), added)
   @elephants.insert((party_id, number), Private(party_id, elephant))
