@@ -1,10 +1,11 @@
 // What a game keeps secret, and from whom.
-import server/scenarios { anonymous }
+import server/scenarios { TestClient, anonymous }
 import server/two_worlds
 import ./account { joined }
 import ./guests
 import ./main { play }
 import ./moves { elephant_known_to, party_in_play, picks, ready_party, seen_by, start_game }
+import ./parties { Gathering }
 
 test "neither a late host nor an onlooker is shown the elephant before the guess" with scenarios {
   play(() => {
@@ -53,38 +54,56 @@ test "the elephant can be at any position among the candidates" with scenarios {
 test "nobody can tell what an insider has picked while the round is open" with scenarios {
   set_time_limit(5m)
 
-  // Bo's pick would complete the round, and the tallies are meant to differ.
-  two_worlds.run(play, except: ["POST /_calls/moves/pick"], worlds => {
-    party = party_in_play()
+  // With three insiders, no outsider's one pick brings the tallies, which are meant to differ.
+  two_worlds.run(play, worlds => {
+    (party, di) = party_of_four()
+    outsiders = [copy party.ann, copy party.bo, copy party.cy, anonymous()]
     _ = worlds.secretly_either(
-      owner: party.ann,
-      outsiders: [copy party.bo, copy party.cy, anonymous()],
-      () => party.ann.post_call(Server.moves.pick(party.id, 1, 1, 0)),
-      () => party.ann.post_call(Server.moves.pick(party.id, 1, 1, 3)),
+      owner: di,
+      outsiders: outsiders,
+      () => di.post_call(Server.moves.pick(party.id, 1, 1, 0)),
+      () => di.post_call(Server.moves.pick(party.id, 1, 1, 3)),
     )
+
+    // two_worlds only tries the writes that it can get to work, so the rest are sent here.
+    for call in [
+      Server.guests.remove(party.id, party.guest("Di").id),
+      Server.moves.ask_for_more(party.id, 1, 1),
+      Server.moves.guess(party.id, 1, 1, 0),
+    ] {
+      for outsider in outsiders { expect outsider.send(call) fails _ }
+    }
   })
 }
 
 test "the tallies don't show who picked what, even once the game is over" with scenarios {
   set_time_limit(5m)
   two_worlds.run(play, worlds => {
-    party = party_in_play()
+    (party, di) = party_of_four()
+    picks(party.ann, party, 1)
     _ = worlds.secretly_either(
-      owner: party.ann,
-      outsiders: [copy party.cy],
+      owner: di,
+      outsiders: [copy party.ann, copy party.cy],
       () => {
         party.bo.send(Server.moves.pick(party.id, 1, 1, 3))
-        party.ann.post_call(Server.moves.pick(party.id, 1, 1, 0))
+        di.post_call(Server.moves.pick(party.id, 1, 1, 0))
       },
       () => {
         party.bo.send(Server.moves.pick(party.id, 1, 1, 0))
-        party.ann.post_call(Server.moves.pick(party.id, 1, 1, 3))
+        di.post_call(Server.moves.pick(party.id, 1, 1, 3))
       },
     )
 
     party.cy.send(Server.moves.ask_for_more(party.id, 1, 1))
-    picks(party.ann, party, 1)
-    picks(party.bo, party, 1)
+    for insider in [copy party.ann, copy party.bo, di] { picks(insider, party, 1) }
     party.cy.send(Server.moves.guess(party.id, 1, 2, 0))
   })
+}
+
+// Cy is late, and Di is a third insider.
+fn party_of_four() -> (Gathering, TestClient) {
+  (party, di) = (ready_party(), joined("Di"))
+  _ = di.send(Server.guests.join(party.code))
+  start_game(party, "Cy")
+  (party, di)
 }

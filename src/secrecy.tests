@@ -112,7 +112,7 @@ test "a game that's called off doesn't give its elephant away, in later deals or
     expect party.cy.send(Server.moves.ask_for_more(party.id, 1, 1)) fails _
 
     start_game(party, "Cy")
-    finish_game(party, party.cy, [copy party.ann, copy party.bo], 1, true)
+    finish_game(party, party.cy, [copy party.ann, copy party.bo], 2, true)
     start_game(party, "Bo")
   })
 }

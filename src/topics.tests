@@ -1,4 +1,5 @@
 import server/scenarios
+import server/two_worlds
 import ./main { play }
 import ./parties { Gathering, gather }
 
@@ -36,5 +37,18 @@ test "only the host sees or changes the pool" with scenarios {
     expect party.bo.send(Server.topics.pool(party.id)) fails e and e.kind is :forbidden
     expect party.bo.send(Server.topics.change(party.id, ["Mine"], [])) fails e
       and e.kind is :forbidden
+  })
+}
+
+test "a guest can tell how many topics there are, and nothing else about them" with scenarios {
+  set_time_limit(5m)
+  two_worlds.run(play, worlds => {
+    party = gather()
+    _ = worlds.secretly_either(
+      owner: party.ann,
+      outsiders: [copy party.bo],
+      () => party.ann.post_call(Server.topics.change(party.id, ["The will"], [])),
+      () => party.ann.post_call(Server.topics.change(party.id, ["Ann's new toupee"], [])),
+    )
   })
 }
