@@ -14,6 +14,7 @@ import server/private_rows
 import server/saved_state
 import ./access
 import ./games
+import ./moves
 import ./routes
 import ./scores
 import ./secrecy
@@ -24,6 +25,9 @@ claim never uses private_rows.read_as except [access.elephant]
 
 // secrecy.stet proves that these three keep the secret. To list another, prove it there too.
 claim never uses access.elephant except [games.latest, games.show, scores.history]
+
+// Every elephant comes from the draw in moves.start, which claims that it's fair.
+claim never uses state.State.add_game except [moves.start]
 
 // An insider's view has the elephant, so no mutation may call for one and save what it learns.
 claim never uses games.latest except [games.add_routes]

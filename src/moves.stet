@@ -12,6 +12,31 @@ import ./state { State }
 
 // Everyone else who isn't sitting out becomes an insider.
 export mutation start(user: User, edit db: State, party_id: Text, latecomer_id: Text) {
+  // The elephant is one fair draw among the eight, which comes after the deal and is never refused.
+  claim before Random.below(count) { count == 8 and deal returned _ }
+  claim Random.below.calls.size <= 1 and deal.calls.size <= 1
+  claim if fails { Random.below never called }
+
+  // The deal and the draw are saved as they came, and nothing else is. So no candidate is likelier
+  // than another, whatever the latecomer goes on to see.
+  spec number = (old db).games.count_in(:under(party_id)) + 1
+  claim if succeeds {
+    last Random.below returned drawn and db.saved_elephant(party_id, number) == drawn
+  }
+
+  claim if succeeds {
+    last deal returned dealt and identical(db.games.row((party_id, number)), some(dealt))
+  }
+
+  claim if succeeds { db.games.differs_only_at(old db.games, (party_id, number)) }
+  claim identical((db.names, db.parties, db.seats), old (db.names, db.parties, db.seats))
+
+  new_game = deal(db, user, party_id, latecomer_id)
+  elephant: Candidate = Random.below(candidate_count)
+  db.add_game(party_id, db.games.count_under(party_id) + 1, new_game, elephant)
+}
+
+fn deal(db: State, user: User, party_id: Str, latecomer_id: Str) -> Game {
   party = access.hosted_party(db, user, party_id)
   if db.game_in_progress(party_id) is not none { fail calls.invalid("A game is already going.") }
   if party.topics.size < candidate_count {
@@ -19,20 +44,13 @@ export mutation start(user: User, edit db: State, party_id: Text, latecomer_id: 
   }
 
   var rng = dealer.shuffler()
-  new_game = Game {
+  revealed = past_elephants(scores.history(db, user, party_id))
+  Game {
     latecomer_id,
     insider_ids: insiders_for(db, party_id, latecomer_id),
-    candidates: dealer.candidates(
-      edit rng,
-      party.topics,
-      past_elephants(scores.history(db, user, party_id)),
-    ),
+    candidates: dealer.candidates(edit rng, party.topics, revealed),
     round: Round { starters: dealer.starters(edit rng, []) },
   }
-
-  number = db.games.count_under(party_id) + 1
-  elephant: Candidate = Random.below(candidate_count)
-  db.add_game(party_id, number, new_game, elephant)
 }
 
 fn insiders_for(db: State, party_id: Str, latecomer_id: Str) -> List<Text> {

@@ -1,4 +1,5 @@
 import tasks
+import server/backend { fake_user }
 import server/scenarios { TestClient, kill, wait }
 import ./account { joined }
 import ./games { GameView }
@@ -6,6 +7,7 @@ import ./main { play }
 import ./parties { Gathering, gather }
 import ./topics
 import ./guests
+import ./state { supper }
 
 // Returns a party that has enough guests and topics for a game.
 pub fn ready_party(topic_count: Int = 12) -> Gathering {
@@ -131,6 +133,44 @@ test "a removed guest can't look at a game that they played, or move in it" with
       expect party.bo.send(call) fails e and e.kind is :not_found
     }
   })
+}
+
+// ## The draw
+
+// Whether these counts could be from equal chances. A fair draw fails less than once in a billion.
+fn looks_fair(counts: [Int]) -> Bool {
+  (expected, freedom) = (F64(counts.sum()) / F64(counts.size), F64(counts.size - 1))
+  var chi_square = 0.0
+  for count in counts {
+    chi_square += (F64(count) - expected) * (F64(count) - expected) / expected
+  }
+
+  chi_square < freedom + 9.2 * freedom.sqrt() + 42.0
+}
+
+expect looks_fair([510, 490, 500, 480, 520, 505, 495, 500])
+expect not looks_fair([700, 470, 470, 470, 470, 470, 475, 475])
+
+test "each position and each topic is as likely to be the elephant, whatever the order dealt" {
+  set_time_limit(2m)
+  (ann, pool) = (fake_user("ann"), List.filled_by(8, i => "Topic {i}"))
+  var before = supper()
+  topics.change(ann, edit before, "p", pool, [])
+
+  var by_position = [0; 8], by_topic = [0; 8], by_first_candidate_and_position = [0; 64]
+  for _ in 0..4000 {
+    var db = copy before
+    start(ann, edit db, "p", "cy")
+    seen = games.show(ann, db, "p", 1)
+    position = seen.elephant else panic("Ann is an insider")
+    topic_numbers = seen.candidates.filter_map(candidate => pool.find(candidate))
+    by_position[position] += 1
+    by_topic[topic_numbers[position]] += 1
+    by_first_candidate_and_position[topic_numbers[0] * 8 + position] += 1
+  }
+
+  expect looks_fair(by_position) and looks_fair(by_topic)
+  expect looks_fair(by_first_candidate_and_position)
 }
 
 // ## Races and failures

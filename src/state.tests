@@ -8,10 +8,14 @@ const seat = Seat { joined_at: Moment.epoch() }
 fn party_of(host_id: Str) -> Party { Party { name: "Supper", host_id, code: "code-{host_id}" } }
 
 // Ann hosts party "p", and Bo and Cy are her guests.
-fn supper() -> State {
+pub fn supper() -> State {
   var db = State {}
   db.parties.insert("p", party_of("ann"))
-  for id in ["ann", "bo", "cy"] { db.seats.insert(("p", id), seat) }
+  for id in ["ann", "bo", "cy"] {
+    db.names.insert(id, id)
+    db.seats.insert(("p", id), seat)
+  }
+
   db
 }
 
