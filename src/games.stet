@@ -33,13 +33,61 @@ pub data GameView {
 
 // Returns the game that's going, or else the last one, or none before the first.
 export query latest(user: User, db: State, party_id: Text) -> GameView? {
+  spec count = db.games.count_in(:under(party_id))
+  claim if succeeds { (result is none) == (count == 0) }
+  claim if succeeds and result is some(seen) {
+    seen.party_id == party_id and seen.number == count and is_true_view(seen, db, user.id)
+  }
+
   _ = access.party(db, user, party_id)
   number = db.games.count_under(party_id)
   if number == 0 { none } else { view_of(db, user, party_id, number) }
 }
 
 export query show(user: User, db: State, party_id: Text, number: Int) -> GameView {
+  claim succeeds
+    == (db.seats.row((party_id, user.id)) is not none
+      and db.parties.row(party_id) is not none
+      and db.games.row((party_id, number)) is not none)
+  claim if succeeds {
+    result.party_id == party_id and result.number == number and is_true_view(result, db, user.id)
+  }
+
   view_of(db, user, party_id, number)
+}
+
+// What a guest has to be shown of a saved game.
+spec fn is_true_view(seen: GameView, db: State, user_id: Str) -> Bool {
+  saved = db.games.row((seen.party_id, seen.number)) else return false
+  elephant = db.saved_elephant(seen.party_id, seen.number)
+  may_know = saved.insider_ids.has(user_id) or saved.status is :guessed(_)
+  db.seats.row((seen.party_id, user_id)) is not none
+    and seen.candidates == saved.candidates
+    and seen.status == saved.status
+    and (seen.role is :latecomer) == (saved.latecomer_id == user_id)
+    and (seen.role is :insider) == saved.insider_ids.has(user_id)
+    and seen.elephant == (if may_know { elephant } else { none })
+    and seen.peanuts == db.worth(seen.party_id, seen.number)
+    and are_true_insiders(seen.insiders, saved)
+    and are_true_rounds(seen.rounds, saved, user_id)
+}
+
+spec fn are_true_insiders(seen: [Insider], saved: Game) -> Bool {
+  seen.size == saved.insider_ids.size and every index in 0..seen.size {
+    id = saved.insider_ids[index]
+    seen[index].id == id and seen[index].has_picked == (saved.round.picks.get(id) is not none)
+  }
+}
+
+// The only pick is the guest's own. `Round.tallies` claims what the tallies are, and when.
+spec fn are_true_rounds(seen: [RoundView], saved: Game, user_id: Str) -> Bool {
+  seen.size == saved.earlier.size + 1 and every index in 0..seen.size {
+    round = saved.earlier.get(index) else saved.round
+    seen[index].number == index + 1
+      and seen[index].starters == round.starters
+      and seen[index].my_pick == round.picks.get(user_id)
+      and seen[index].tallies == round.tallies(saved.insider_ids)
+  }
 }
 
 fn view_of(db: State, user: User, party_id: Str, number: Int) -> GameView {
@@ -74,13 +122,7 @@ fn insiders(db: State, saved: Game) -> List<Insider> {
 }
 
 fn rounds_seen_by(user: User, saved: Game) -> List<RoundView> {
-  claim result.size == saved.earlier.size + 1
-  claim every index in 0..result.size {
-    round = saved.rounds()[index]
-    result[index].starters == round.starters
-      and result[index].my_pick == round.picks.get(user.id)
-      and result[index].tallies == round.tallies(saved.insider_ids)
-  }
+  claim are_true_rounds(result, saved, user.id)
 
   rounds = saved.rounds()
   List.filled_by(rounds.size, index => RoundView {

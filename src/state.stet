@@ -9,6 +9,7 @@ import server/private_rows { Private }
 import server/saved_state
 import server/store
 import ../share/limits { max_guests, max_topic_length }
+import ../share/scoring { prize }
 import ./game { Candidate, Game }
 
 // A form shows the message that follows each `where`.
@@ -91,6 +92,13 @@ pub fn State.read_elephant(self, party_id: Str, number: Int) -> Candidate? {
 pub spec fn State.saved_elephant(self, party_id: Str, number: Int) -> Candidate? {
   stored = try @elephants.row((party_id, number))
   stored.read(private_rows.read_as(party_id))
+}
+
+// What a game is worth to each of its players, for claims. It doesn't ask who they are.
+pub spec fn State.worth(self, party_id: Str, number: Int) -> Int {
+  saved = @games.row((party_id, number)) else return 0
+  elephant = @saved_elephant(party_id, number) else return 0
+  if saved.status == :guessed(elephant) { prize(saved.earlier.size + 1) } else { 0 }
 }
 
 // For the proofs in secrecy.stet. The rules wouldn't let this be saved.
