@@ -68,8 +68,20 @@ pub fn games(db: State, user: User, party_id: Str) -> List<(Int, Game)> {
     }
   }
 
+  // None is left out or listed twice, which the scores rely on.
+  claim if succeeds {
+    every number: Int {
+      db.games.row((party_id, number)) is none or any listed in result { listed.0 == number }
+    }
+  }
+
+  claim if succeeds { result.all_distinct(listed => listed.0) }
+
   _ = party(db, user, party_id)
-  db.games.all().under(party_id).to_list().map(((key, saved)) => (key.1, saved))
+  keys = db.games.keys_in(:under(party_id))
+  prove every key in keys { key.0 == party_id }
+  prove keys.all_distinct(key => key.1)
+  keys.map(key => (key.1, db.games.get(key) else never))
 }
 
 pub fn game(db: State, user: User, party_id: Str, number: Int) -> Game {

@@ -29,7 +29,36 @@ pub data Scoreboard {
 pub data PastGame { played: Game, outcome: GameResult? }
 
 export query board(user: User, db: State, party_id: Text) -> Scoreboard {
+  // Each guest has the whole worth of every game that they played in, as insider or latecomer.
+  claim if succeeds {
+    every id: Text {
+      (result.peanuts_by_guest.get(id) else 0)
+        == access.games(db, user, party_id).sum(((number, played)) => {
+          if played.insider_ids.has(id) or played.latecomer_id == id {
+            db.worth(party_id, number)
+          } else {
+            0
+          }
+        })
+    }
+  }
+
+  // Each result tells the truth about a game that was guessed.
+  claim if succeeds {
+    every outcome in result.results { is_true_result(outcome, db, party_id) }
+  }
+
   add_up(history(db, user, party_id), db.player_ids(party_id))
+}
+
+spec fn is_true_result(outcome: GameResult, db: State, party_id: Str) -> Bool {
+  saved = db.games.row((party_id, outcome.number)) else return false
+  elephant = db.saved_elephant(party_id, outcome.number) else return false
+  :guessed(guess) = saved.status else return false
+  outcome.elephant == saved.candidates[elephant]
+    and outcome.guess == saved.candidates[guess]
+    and outcome.rounds == saved.earlier.size + 1
+    and outcome.peanuts == db.worth(party_id, outcome.number)
 }
 
 // Each of the party's games, oldest first.
@@ -39,14 +68,47 @@ pub fn history(db: State, user: User, party_id: Str) -> List<PastGame> {
   })
 }
 
-fn add_up(past_games: [PastGame], player_ids: [Text]) -> Scoreboard {
-  var scores = Scoreboard {}, last_turns = Map<Text, Int>()
-  for past in past_games {
-    outcome = past.outcome else continue
-    for id in past.played.insider_ids + [copy past.played.latecomer_id] {
-      scores.peanuts_by_guest.get_or_insert(id, 0) += outcome.peanuts
+spec fn share_of(past: PastGame, id: Str) -> Int {
+  if past.played.has_player(id) { past.outcome?.peanuts else 0 } else { 0 }
+}
+
+fn award(edit totals: Map<Text, Int>, played: Game, peanuts: Int) {
+  claim every id: Text {
+    (totals.get(id) else 0)
+      == ((old totals).get(id) else 0) + if played.has_player(id) { peanuts } else { 0 }
+  }
+
+  // As a set, they get one share each, whatever was saved.
+  player_ids = Set.of(played.insider_ids + [copy played.latecomer_id])
+  for player_id in player_ids {
+    invariant every id: Text {
+      (totals.get(id) else 0)
+        == ((old totals).get(id) else 0)
+          + if played.has_player(id) and not _rest.has(id) { peanuts } else { 0 }
     }
 
+    totals.get_or_insert(player_id, 0) += peanuts
+  }
+}
+
+fn add_up(past_games: [PastGame], player_ids: [Text]) -> Scoreboard {
+  claim every id: Text {
+    (result.peanuts_by_guest.get(id) else 0) == past_games.sum(past => share_of(past, id))
+  }
+
+  claim every outcome in result.results {
+    any past in past_games { identical(past.outcome, some(outcome)) }
+  }
+
+  var scores = Scoreboard {}, last_turns = Map<Text, Int>()
+  for done, past in past_games {
+    invariant every id: Text {
+      (scores.peanuts_by_guest.get(id) else 0)
+        == past_games[..done].sum(earlier => share_of(earlier, id))
+    }
+
+    outcome = past.outcome else continue
+    award(edit scores.peanuts_by_guest, past.played, outcome.peanuts)
     last_turns[past.played.latecomer_id] = outcome.number
     scores.results.push(outcome)
   }
@@ -60,6 +122,10 @@ fn add_up(past_games: [PastGame], player_ids: [Text]) -> Scoreboard {
 
 // Returns none for a game that's still going or was called off, even to its insiders.
 fn result_of(db: State, user: User, party_id: Str, number: Int, played: Game) -> GameResult? {
+  claim if db.games.row((party_id, number)) is some(saved) and identical(saved, played) {
+    (result?.peanuts else 0) == db.worth(party_id, number)
+  }
+
   :guessed(guess) = played.status else return none
   elephant = access.elephant(db, user, party_id, number) else panic("a guess reveals the elephant")
   GameResult {
