@@ -68,8 +68,8 @@ export mutation rename(user: User, edit db: State, id: Text, name: Edit<PartyNam
 export mutation end(user: User, edit db: State, id: Text) {
   _ = access.hosted_party(db, user, id)
   db.parties.remove(id)
-  for key in db.seats.all().under(id).keys() { db.seats.remove(key) }
-  for number in 1..=db.games.count_under(id) { db.remove_game(id, number) }
+  _ = db.seats.remove_range(:under(id))
+  db.remove_games(id)
 }
 
 pub fn unused_code(db: State) -> Text {

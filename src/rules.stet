@@ -39,6 +39,32 @@ pub State is saved_state.Stored {
     kept_room = tx.keeps_rule("nobody joins a party that's full", has_room)
     proved require kept_room
 
+    stays = seats.all_changes(before.seats, ((party_id, guest_id), _, new_seat) => {
+      new_seat is not none or not after.is_playing(party_id, guest_id)
+    })
+
+    kept_players = tx.keeps_rule("nobody leaves or is removed while they're playing", stays)
+    proved require kept_players
+
+    locked_out = seats.all_changes(before.seats, ((party_id, guest_id), _, new_seat) => {
+      new_seat is not none
+        or guest_id == user_id
+        or parties.get(party_id)?.code != before.parties.get(party_id)?.code
+    })
+
+    kept_codes = tx.keeps_rule("removing a guest changes the invitation code", locked_out)
+    proved require kept_codes
+
+    all_gone = parties.all_changes(before.parties, (id, _, new_party) => {
+      new_party is not none
+        or (seats.count_under(id) == 0
+          and games.count_under(id) == 0
+          and elephants.count_under(id) == 0)
+    })
+
+    kept_endings = tx.keeps_rule("a party that ends leaves nothing behind", all_gone)
+    proved require kept_endings
+
     fair_start = games.all_changes(before.games, (key, old_game, new_game) => {
       old_game is not none
         or new_game is not some(started)
@@ -117,6 +143,14 @@ pub State is saved_state.Stored {
 
 fn State.is_host(self, party_id: Str, user_id: Str) -> Bool {
   @parties.get(party_id) is some(party) and party.host_id == user_id
+}
+
+// Only a party's latest game can be going, since the next starts once it's over. This doesn't call
+// the helpers that the mutations do, or a mistake there would change the rule too.
+fn State.is_playing(self, party_id: Str, user_id: Str) -> Bool {
+  @games.get((party_id, @games.count_under(party_id))) is some(latest)
+    and latest.status is :playing
+    and (latest.latecomer_id == user_id or latest.insider_ids.has(user_id))
 }
 
 fn State.may_start(self, key: (Text, Int), started: Game, user_id: Str) -> Bool {

@@ -113,9 +113,9 @@ pub fn State.add_game(edit self, party_id: Str, number: Int, added: Game, elepha
   @elephants.insert((party_id, number), Private(party_id, elephant))
 }
 
-pub fn State.remove_game(edit self, party_id: Str, number: Int) {
-  @games.remove((party_id, number))
-  @elephants.remove((party_id, number))
+pub fn State.remove_games(edit self, party_id: Str) {
+  _ = @games.remove_range(:under(party_id))
+  _ = @elephants.remove_range(:under(party_id))
 }
 
 // ## The store

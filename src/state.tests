@@ -45,8 +45,23 @@ test "only its host changes a party" {
 test "guests join by themselves, and only the host moves one" {
   expect is_allowed("di", supper(), db => db.seats.put(("p", "di"), seat))
   expect not is_allowed("ann", supper(), db => db.seats.put(("p", "di"), seat))
-  expect is_allowed(each("ann", "bo"), supper(), db => db.seats.remove(("p", "bo")))
+  expect is_allowed("bo", supper(), db => db.seats.remove(("p", "bo")))
+  expect is_allowed("ann", supper(), db => show_out(edit db, "bo"))
   expect not is_allowed("cy", supper(), db => db.seats.remove(("p", "bo")))
+  expect not is_allowed("cy", supper(), db => db.seats.put(("p", "bo"), Seat {
+    ..seat,
+    is_sitting_out: true,
+  }))
+}
+
+fn show_out(edit db: State, guest_id: Str) {
+  db.seats.remove(("p", guest_id))
+  db.parties.put("p", Party { ..party_of("ann"), code: "another-code" })
+}
+
+test "removing a guest changes the invitation code" {
+  expect is_allowed("ann", supper(), db => show_out(edit db, "bo"))
+  expect not is_allowed("ann", supper(), db => db.seats.remove(("p", "bo")))
 }
 
 test "nobody joins a party that's full" {
@@ -74,6 +89,32 @@ fn with_game(first: Game) -> State {
 
 fn may_move(user_id: Str, was: Game, now: Game) -> Bool {
   is_allowed(user_id, with_game(was), db => db.games.put(("p", 1), now))
+}
+
+test "nobody leaves or is removed while they're playing" {
+  player = each("bo", "cy")
+  var going = with_game(new_game())
+  going.seats.insert(("p", "di"), seat)
+  expect not is_allowed(player, going, db => db.seats.remove(("p", player)))
+  expect not is_allowed("ann", going, db => show_out(edit db, player))
+  expect is_allowed("di", going, db => db.seats.remove(("p", "di")))
+
+  var over = with_game(each(new_game().called_off(), after_rounds(1).with_guess(1, 0)))
+  expect is_allowed(player, over, db => db.seats.remove(("p", player)))
+  add_game(edit over, 2, new_game())
+  expect not is_allowed(player, over, db => db.seats.remove(("p", player)))
+}
+
+test "a party that ends leaves nothing behind" {
+  left = each("nothing", "seats", "games", "elephants")
+  is_ended = is_allowed("ann", with_game(new_game().called_off()), db => {
+    db.parties.remove("p")
+    if left != "seats" { _ = db.seats.remove_range(:under("p")) }
+    if left != "games" { db.games.remove(("p", 1)) }
+    if left != "elephants" { db.elephants.remove(("p", 1)) }
+  })
+
+  expect is_ended == (left == "nothing")
 }
 
 test "the host starts a fresh game once the last is over" {
