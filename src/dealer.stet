@@ -12,6 +12,8 @@ pub fn shuffler() -> Rng { random.new(Random.bytes(8).load_le64(0)) }
 pub fn candidates(edit rng: Rng, pool: [Text], past_elephants: [Text]) -> List<Text> {
   require pool.size >= candidate_count
 
+  claim every candidate in result { pool.has(candidate) }
+
   var topics: List<Text> = pool
   rng.shuffle(edit topics)
   topics.sort_by(topic => past_elephants.has(topic))

@@ -54,6 +54,15 @@ fn deal(db: State, user: User, party_id: Str, latecomer_id: Str) -> Game {
 }
 
 fn insiders_for(db: State, party_id: Str, latecomer_id: Str) -> List<Text> {
+  claim if succeeds { Set.of(result).size == result.size }
+  claim if succeeds {
+    every id: Text {
+      result.has(id) == (db.player_ids(party_id).has(id) and id != latecomer_id)
+    }
+  }
+
+  claim if succeeds { db.player_ids(party_id).has(latecomer_id) }
+
   player_ids = db.player_ids(party_id)
   if not player_ids.has(latecomer_id) {
     fail calls.invalid("That guest has left or is sitting out. Choose another latecomer.")

@@ -74,6 +74,27 @@ pub State is saved_state.Stored {
     kept_starts = tx.keeps_rule("the host starts a fresh game once the last is over", fair_start)
     proved require kept_starts
 
+    full_cast = all_starts(before, after, (party_id, started) => before.is_cast(party_id, started))
+    kept_players_in =
+      tx.keeps_rule("a game's players are the guests who aren't sitting out", full_cast)
+    proved require kept_players_in
+
+    one_vote = all_starts(
+      before,
+      after,
+      (_, started) => Set.of(started.insider_ids).size == started.insider_ids.size,
+    )
+    kept_once = tx.keeps_rule("no insider is listed twice", one_vote)
+    proved require kept_once
+
+    from_pool = all_starts(before, after, (party_id, started) => {
+      before.parties.get(party_id) is some(party)
+        and started.candidates.all(candidate => party.topics.any(topic => topic == candidate))
+    })
+
+    kept_topics = tx.keeps_rule("a game's candidates are topics of the pool", from_pool)
+    proved require kept_topics
+
     is_kept = games.all_changes(before.games, ((party_id, _), old_game, new_game) => {
       match (old_game, new_game) {
         (none, _) => true
@@ -133,7 +154,7 @@ pub State is saved_state.Stored {
     proved require kept_hosts
 
     has_elephant = games.all_changes(before.games, (key, old_game, _) => {
-      old_game is not none or elephants.has(key)
+      old_game is not none or elephants.get(key)?.owner == key.0
     })
 
     kept_draws = checks.keeps_rule("a game starts with an elephant", has_elephant)
@@ -163,6 +184,27 @@ fn State.may_start(self, key: (Text, Int), started: Game, user_id: Str) -> Bool 
     and started.round.picks.size == 0
 }
 
+fn State.is_cast(self, party_id: Str, started: Game) -> Bool {
+  @is_ready(party_id, started.latecomer_id)
+    and started.insider_ids.all(id => @is_ready(party_id, id))
+    and @seats.keys_in(:under(party_id)).all(
+      ((_, id)) => not @is_ready(party_id, id)
+        or id == started.latecomer_id
+        or started.insider_ids.has(id)
+    )
+}
+
+fn State.is_ready(self, party_id: Str, user_id: Str) -> Bool {
+  @seats.get((party_id, user_id)) is some(seat) and not seat.is_sitting_out
+}
+
+// Tests each game that was added, given its party's id.
+fn all_starts(before: State, after: State, is_fair: pure fn(Str, Game) -> Bool) -> Bool {
+  after.games.all_changes(before.games, ((party_id, _), old_game, new_game) => {
+    old_game is not none or new_game is not some(started) or is_fair(party_id, started)
+  })
+}
+
 // Tests each game that was edited, given its party's id, and the game as it was and as it is now.
 fn all_moves(before: State, after: State, is_fair: pure fn(Str, Game, Game) -> Bool) -> Bool {
   after.games.all_changes(before.games, ((party_id, _), old_game, new_game) => {
@@ -181,13 +223,16 @@ fn has_fair_votes(was: Game, now: Game, user_id: Str) -> Bool {
     return now.earlier == was.rounds() and now.round.picks.size == 0
   }
 
-  now.round.starters == was.round.starters and was.insider_ids.all(id => {
-    now.round.picks.get(id) == was.round.picks.get(id) or (id == user_id and not was.is_tallied())
-  })
+  (old_picks, new_picks) = (was.round.picks, now.round.picks)
+  may_pick = was.insider_ids.has(user_id) and not was.is_tallied()
+  now.round.starters == was.round.starters
+    and new_picks.all((id, choice) => old_picks.get(id) == choice or (id == user_id and may_pick))
+    and old_picks.all((id, _) => new_picks.has(id))
 }
 
 fn is_in_turn(was: Game, now: Game, user_id: Str) -> Bool {
   has_asked = now.earlier != was.earlier
   has_guessed = now.status is :guessed(_)
+  if has_asked and has_guessed { return false }
   not (has_asked or has_guessed) or (user_id == was.latecomer_id and was.is_tallied())
 }

@@ -56,12 +56,32 @@ pub State is store.Tables
 
 // Each guest's id and seat, in the order that they arrived.
 pub fn State.guest_list(self, party_id: Str) -> List<(Text, Seat)> {
-  guests = @seats.all().under(party_id).map(row => (row.key().1, row.value()))
+  claim every guest in result { @seats.row((party_id, guest.0)) == guest.1 }
+  claim every id: Text {
+    @seats.row((party_id, id)) is none or any guest in result { guest.0 == id }
+  }
+
+  claim result.all_distinct(guest => guest.0)
+
+  keys = @seats.keys_in(:under(party_id))
+  prove every key in keys { key.0 == party_id }
+  prove keys.all_distinct(key => key.1)
+  guests = keys.map(key => (key.1, @seats.get(key) else never))
+  prove every id: Text {
+    @seats.row((party_id, id)) is none or any guest in guests { guest.0 == id }
+  }
+
   guests.sorted_by(guest => guest.1.joined_at)
 }
 
 // The guests who would be in a game that started now.
 pub fn State.player_ids(self, party_id: Str) -> List<Text> {
+  claim every id: Text {
+    result.has(id) == (@seats.row((party_id, id)) is some(seat) and not seat.is_sitting_out)
+  }
+
+  claim result.all_distinct(id => id)
+
   @guest_list(party_id).filter(guest => not guest.1.is_sitting_out).map(guest => guest.0)
 }
 

@@ -5,7 +5,14 @@ import ./game { after_rounds, new_game }
 
 const seat = Seat { joined_at: Moment.epoch() }
 
-fn party_of(host_id: Str) -> Party { Party { name: "Supper", host_id, code: "code-{host_id}" } }
+fn party_of(host_id: Str) -> Party {
+  Party {
+    name: "Supper",
+    host_id,
+    code: "code-{host_id}",
+    topics: List.filled_by(8, i => "Topic {i}"),
+  }
+}
 
 // Ann hosts party "p", and Bo and Cy are her guests.
 pub fn supper() -> State {
@@ -126,6 +133,34 @@ test "the host starts a fresh game once the last is over" {
   expect not is_allowed("ann", with_game(new_game()), db => add_game(edit db, 2, new_game()))
 }
 
+test "a game's players are the guests who aren't sitting out" {
+  var before = supper()
+  before.seats.insert(("p", "di"), Seat { ..seat, is_sitting_out: true })
+  fair = new_game()
+  expect is_allowed("ann", before, db => add_game(edit db, 1, fair))
+  outsider = each("di", "stranger")
+  for unfair in [
+    Game { ..fair, latecomer_id: outsider },
+    Game { ..fair, insider_ids: ["ann", "bo", outsider] },
+  ] {
+    expect not is_allowed("ann", before, db => add_game(edit db, 1, unfair))
+  }
+
+  before.seats.put(("p", "di"), seat)
+  expect not is_allowed("ann", before, db => add_game(edit db, 1, fair))
+}
+
+test "no insider is listed twice, to have two votes" {
+  twice = Game { ..new_game(), insider_ids: ["ann", "bo", "ann"] }
+  expect not is_allowed("ann", supper(), db => add_game(edit db, 1, twice))
+}
+
+test "a game's candidates are topics of the pool, word for word" {
+  fair = new_game()
+  shouted = Game { ..fair, candidates: fair.candidates[..7] + ["TOPIC 7"] }
+  expect not is_allowed("ann", supper(), db => add_game(edit db, 1, shouted))
+}
+
 test "a game that's over never changes, so there's one guess" {
   guessed = after_rounds(1).with_guess(1, 0)
   expect not may_move("cy", guessed, after_rounds(1).with_guess(1, 3))
@@ -154,6 +189,10 @@ test "a pick is its insider's own, and final once tallied" {
     new_game().with_pick(1, "ann", 0).with_pick(1, "bo", 2),
   )
 
+  // Nobody else gets a pick, and an insider can change theirs but can't take it back.
+  expect not may_move("cy", new_game(), new_game().with_pick(1, "cy", 0))
+  expect not may_move("bo", picked, new_game())
+
   // The latecomer can't win back a bigger prize by forgetting a round.
   expect not may_move("cy", after_rounds(2), new_game())
 }
@@ -167,6 +206,10 @@ test "only the latecomer asks or guesses, after the tallies" {
   untallied = new_game()
   expect not may_move("cy", untallied, Game { ..untallied, status: :guessed(0) })
   expect not may_move("cy", untallied, Game { ..untallied, earlier: untallied.rounds() })
+
+  // One change can't open a round and guess, since that round has no tallies.
+  asked = tallied.with_another_round(1, ["e", "f", "g", "h"])
+  expect not may_move("cy", tallied, Game { ..asked, status: :guessed(0) })
 }
 
 test "only the host calls a game off" {
@@ -182,4 +225,10 @@ test "a game's elephant never changes" {
 
 test "a game starts with an elephant" {
   expect not is_allowed("ann", supper(), db => db.games.put(("p", 1), new_game()))
+
+  // Nobody could read one that belonged to another party.
+  expect not is_allowed("ann", supper(), db => {
+    db.games.put(("p", 1), new_game())
+    db.elephants.put(("p", 1), Private("q", Candidate(3)))
+  })
 }
