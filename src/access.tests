@@ -36,11 +36,16 @@ fn set_up_party(name: Str) -> Customer {
   host.send(Server.topics.change(id, List.filled_by(8, i => "Topic {i} of {name}"), []))
   code = host.send(Server.parties.show(id)).code
   for friend in [copy bo, copy cy] { _ = friend.send(Server.guests.join(code)) }
-  play_games(host, bo, cy, id)
-  shuffle_guests(host, bo, id)
 
+  // The leaver is there for every move, so that the test can try each one after they're removed.
   _ = leaver.send(Server.guests.join(code))
   leaver_id = copy host.send(Server.parties.show(id)).guests[3].id
+  leaver.send(Server.guests.set_sitting_out(id, leaver_id, true))
+  play_games(host, bo, cy, id)
+  shuffle_guests(host, bo, id)
+  cy.send(Server.guests.leave(id))
+  _ = cy.send(Server.guests.join(code))
+
   Customer {
     people: [copy host, bo, cy],
     refused: [(signed_out, "/_calls/account/my_name")],
