@@ -1,0 +1,118 @@
+// Whole evenings of generated steps, taken on both the server and the model in model.tests.
+import random
+import random { Rng }
+import sim
+import server/scenarios { Call, TestClient }
+import ./account { joined }
+import ./game { Candidate }
+import ./games { GameView }
+import ./guests
+import ./main { play }
+import ./model { GameSight, Model, Person, RoundSight, Sight, Step }
+import ./moves { ready_party }
+import ./parties
+import ./round { Choice }
+import ./scores
+
+with scenarios
+
+// `clients` and `ids` are in the order of `Person.all`.
+data Evening { party_id: Text, clients: List<TestClient>, ids: List<Text>, model: Model = Model {} }
+
+fn begin_evening() -> Evening {
+  (party, di) = (ready_party(), joined("Di"))
+  _ = di.send(Server.guests.join(party.code))
+  Evening {
+    party_id: party.id,
+    clients: [copy party.ann, copy party.bo, copy party.cy, di],
+    ids: ["Ann", "Bo", "Cy", "Di"].map(name => party.guest(name).id),
+  }
+}
+
+fn Evening.call_for(self, step: Step) -> Call {
+  (client, id) = (@clients[Int(step.by)], @party_id)
+  match step.move {
+    :join(_) => {
+      code = @clients[Int(@model.host)].send(Server.parties.show(id)).code
+      client.new_call(Server.guests.join(code))
+    }
+    :leave => client.new_call(Server.guests.leave(id))
+    :remove(guest) => client.new_call(Server.guests.remove(id, @ids[Int(guest)]))
+    :make_host(guest) => client.new_call(Server.guests.make_host(id, @ids[Int(guest)]))
+    :sit_out(guest, is_out) =>
+      client.new_call(Server.guests.set_sitting_out(id, @ids[Int(guest)], is_out))
+    :start(latecomer) => client.new_call(Server.moves.start(id, @ids[Int(latecomer)]))
+    :pick(number, round, choice) =>
+      client.new_call(Server.moves.pick(id, number, round, Choice(choice)))
+    :ask_for_more(number, round) => client.new_call(Server.moves.ask_for_more(id, number, round))
+    :guess(number, round, candidate) =>
+      client.new_call(Server.moves.guess(id, number, round, Candidate(candidate)))
+    :call_off(number) => client.new_call(Server.moves.call_off(id, number))
+  }
+}
+
+// A refusal has to be the route's own, and not the 500 of a broken rule.
+fn is_accepted(call: Call) -> Bool {
+  status = call.send().status()
+  expect status is 200 | 400 | 403 | 404
+  status == 200
+}
+
+fn Evening.take_step(edit self, step: Step) {
+  is_allowed = @model.allows(step)
+  expect (step, is_accepted(@call_for(step))) == (step, is_allowed)
+  if @model.take_step(step) and step.move is :start(_) {
+    edit started = @model.games[@model.games.size - 1]
+    started.elephant =
+      @clients[Int(started.insiders[0])].send(Server.games.latest(@party_id))?.elephant
+  }
+}
+
+fn Evening.sight_of(self, viewer: Person) -> Sight? {
+  client = @clients[Int(viewer)]
+  party = client.send(Server.parties.show(@party_id)) catch refusal {
+    expect refusal.kind is :not_found
+    return none
+  }
+
+  host = party.guests.first_where(guest => guest.is_host) else panic("there's no host")
+  totals = client.send(Server.scores.board(@party_id)).peanuts_by_guest
+  Sight {
+    host: @person_with(host.id),
+    guests: Map.of(party.guests, guest => (@person_with(guest.id), guest.is_sitting_out)),
+    latest: client.send(Server.games.latest(@party_id)).map(seen => game_sight(seen)),
+    totals: @ids.map(id => totals.get(id) else 0),
+  }
+}
+
+fn Evening.person_with(self, id: Str) -> Person {
+  Person.all[@ids.find(id) else panic("who is that?")]
+}
+
+fn game_sight(seen: GameView) -> GameSight {
+  GameSight {
+    number: seen.number,
+    rounds: seen.rounds.map(round => RoundSight {
+      my_pick: round.my_pick,
+      tallies: round.tallies.map(
+        tallies => tallies.map(tally => (tally.votes, tally.is_neglected))
+      ),
+    }),
+    guess: if seen.status is :guessed(candidate) { candidate } else { none },
+    is_called_off: seen.status is :called_off,
+    knows_elephant: seen.elephant is not none,
+    peanuts: seen.peanuts,
+  }
+}
+
+test "the server accepts just the steps that the model does, and shows the same" (seed: sim.Seed) {
+  set_time_limit(5m)
+  play(() => {
+    var evening = begin_evening(), rng = random.new(seed)
+    for turn in 0..80 {
+      evening.take_step(evening.model.next_step(edit rng))
+      viewer = Person.all[turn % 4]
+      expect evening.sight_of(viewer) == evening.model.sight_of(viewer)
+    }
+  })
+}

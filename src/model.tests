@@ -1,0 +1,212 @@
+// A plain model of one party, written from NOTES.md. It calls none of the server's code, so keep it
+// that way, however alike the two look.
+import random
+import random { Rng }
+
+pub type Person = ann | bo | cy | di
+
+// A move in a game names the game and the round that its player was looking at. Joining names a
+// code, by how many guests had been removed when it was given out.
+pub type Move =
+  | join(code: Int)
+  | leave
+  | remove(Person)
+  | make_host(Person)
+  | sit_out(Person, Bool)
+  | start(Person)
+  | pick(game: Int, round: Int, choice: Int)
+  | ask_for_more(game: Int, round: Int)
+  | guess(game: Int, round: Int, candidate: Int)
+  | call_off(game: Int)
+
+pub data Step { by: Person, move: Move }
+
+// `elephant` is the server's to draw, so the test fills it in. `rounds` has each round's picks.
+pub data ModelGame {
+  latecomer: Person,
+  insiders: List<Person>,
+  elephant: Int? = none,
+  rounds: List<Map<Person, Int>> = [Map()],
+  guess: Int? = none,
+  is_called_off: Bool = false,
+}
+
+fn ModelGame.is_going(self) -> Bool { @guess is none and not @is_called_off }
+
+fn ModelGame.is_tallied(self) -> Bool { @rounds[@rounds.size - 1].size == @insiders.size }
+
+fn ModelGame.has_player(self, person: Person) -> Bool {
+  person == @latecomer or @insiders.has(person)
+}
+
+fn ModelGame.peanuts(self) -> Int {
+  if @guess is not none and @guess == @elephant { [10, 7, 5, 3, 2, 1][@rounds.size - 1] } else { 0 }
+}
+
+// `guests` says of each whether they're sitting out.
+pub data Model {
+  host: Person = :ann,
+  guests: Map<Person, Bool> = Map.of(Person.all, person => (person, false)),
+  removals: Int = 0,
+  games: List<ModelGame> = [],
+}
+
+// ## What may be done
+
+fn Model.players(self) -> List<Person> { Person.all.filter(person => @guests.get(person) == false) }
+
+fn Model.may_go(self, person: Person) -> Bool {
+  @guests.has(person)
+    and person != @host
+    and not @games.any(game => game.is_going() and game.has_player(person))
+}
+
+fn Model.game_at(self, number: Int, round: Int) -> ModelGame? {
+  game = try @games.get(number - 1)
+  if game.is_going() and game.rounds.size == round { copy game } else { none }
+}
+
+pub fn Model.allows(self, step: Step) -> Bool {
+  by = step.by
+  if step.move is not :join(_) and not @guests.has(by) { return false }
+  match step.move {
+    :join(code) => code == @removals
+    :leave => @may_go(by)
+    :remove(guest) => by == @host and @may_go(guest)
+    :make_host(guest) => by == @host and @guests.has(guest)
+    :sit_out(guest, _) => (by == @host or by == guest) and @guests.has(guest)
+    :start(latecomer) => by == @host
+      and @players().has(latecomer)
+      and @players().size >= 3
+      and not @games.any(game => game.is_going())
+    :pick(number, round, _) =>
+      @game_at(number, round) is some(game) and game.insiders.has(by) and not game.is_tallied()
+    :ask_for_more(number, round) => @game_at(number, round) is some(game)
+      and game.latecomer == by
+      and game.is_tallied()
+      and round < 6
+    :guess(number, round, _) =>
+      @game_at(number, round) is some(game) and game.latecomer == by and game.is_tallied()
+    :call_off(number) => by == @host and @games.get(number - 1)?.is_going() == true
+  }
+}
+
+// Returns false, and changes nothing, if the step is to be refused.
+pub fn Model.take_step(edit self, step: Step) -> Bool {
+  if not @allows(step) { return false }
+  match step.move {
+    :join(_) => _ = @guests.get_or_insert(step.by, false)
+    :leave => _ = @guests.swap_remove(step.by)
+    :remove(guest) => {
+      _ = @guests.swap_remove(guest)
+      @removals += 1
+    }
+    :make_host(guest) => @host = guest
+    :sit_out(guest, is_out) => @guests[guest] = is_out
+    :start(latecomer) => @games.push(ModelGame {
+      latecomer,
+      insiders: @players().filter(player => player != latecomer),
+    })
+    :pick(number, round, choice) => @games[number - 1].rounds[round - 1][step.by] = choice
+    :ask_for_more(number, _) => @games[number - 1].rounds.push(Map())
+    :guess(number, _, candidate) => @games[number - 1].guess = candidate
+    :call_off(number) => @games[number - 1].is_called_off = true
+  }
+
+  true
+}
+
+// ## What each person is shown
+
+// `tallies` has each starter's votes, and whether it's highlighted.
+pub data RoundSight { my_pick: Int?, tallies: List<(Int, Bool)>? }
+
+pub data GameSight {
+  number: Int,
+  rounds: List<RoundSight>,
+  guess: Int?,
+  is_called_off: Bool,
+  knows_elephant: Bool,
+  peanuts: Int,
+}
+
+// `totals` is in the order of `Person.all`.
+pub data Sight { host: Person, guests: Map<Person, Bool>, latest: GameSight?, totals: List<Int> }
+
+// Returns none for someone who isn't a guest.
+pub fn Model.sight_of(self, viewer: Person) -> Sight? {
+  if not @guests.has(viewer) { return none }
+  Sight {
+    host: @host,
+    guests: @guests,
+    latest: @games.last().map(game => GameSight {
+      number: @games.size,
+      rounds: game.rounds.map(picks => RoundSight {
+        my_pick: picks.get(viewer),
+        tallies: tallies_of(picks, game.insiders.size),
+      }),
+      guess: game.guess,
+      is_called_off: game.is_called_off,
+      knows_elephant: game.insiders.has(viewer) or game.guess is not none,
+      peanuts: game.peanuts(),
+    }),
+    totals: Person.all.map(
+      person => @games.filter(game => game.has_player(person)).sum(game => game.peanuts())
+    ),
+  }
+}
+
+fn tallies_of(picks: Map<Person, Int>, insider_count: Int) -> List<(Int, Bool)>? {
+  if picks.size < insider_count { return none }
+  counts = List.filled_by(4, choice => picks.count((_, picked) => picked == choice))
+  counts.map(votes => (votes, counts.all(other => votes <= other)))
+}
+
+// ## Choosing steps
+
+// Most steps are allowed, or a game would seldom get past its first round.
+pub fn Model.next_step(self, edit rng: Rng) -> Step {
+  must_be_allowed = rng.chance(0.7)
+  loop {
+    step = Step { by: anyone(edit rng), move: @any_move(edit rng) }
+    if not must_be_allowed or @allows(step) { return step }
+  }
+}
+
+fn anyone(edit rng: Rng) -> Person { Person.all[rng.below(Person.all.size)] }
+
+// Now and then a move is meant for the game or the round before.
+fn Model.any_move(self, edit rng: Rng) -> Move {
+  game = @games.size - if rng.chance(0.1) { 1 } else { 0 }
+  round = (@games.last()?.rounds.size else 1) - if rng.chance(0.1) { 1 } else { 0 }
+  right_guess = @games.last()?.elephant else 0
+  match rng.below(100) {
+    0..=2 => :join(@removals)
+    3..=4 => :leave
+    5..=7 => :remove(anyone(edit rng))
+    8..=9 => :make_host(anyone(edit rng))
+    10..=12 => :sit_out(anyone(edit rng), rng.chance(0.3))
+    13..=32 => :start(anyone(edit rng))
+    33..=64 => :pick(game, round, rng.below(4))
+    65..=84 => :ask_for_more(game, round)
+    85..=97 => :guess(game, round, if rng.chance(0.6) { right_guess } else { rng.below(8) })
+    else => :call_off(game)
+  }
+}
+
+test "the generated evenings get to a sixth round, a third game and the loss of a player" {
+  var evenings = List<Model>()
+  for seed in 0..128 {
+    var model = Model {}, rng = random.new(seed)
+    for _ in 0..80 { _ = model.take_step(model.next_step(edit rng)) }
+    evenings.push(model)
+  }
+
+  games = evenings.flat_map(model => model.games)
+  expect games.count(game => game.rounds.size == 6) >= 5
+  expect games.count(game => game.is_called_off) >= 50
+  expect evenings.count(model => model.games.count(game => game.guess is not none) >= 3) >= 20
+  expect evenings.count(
+    model => model.games.any(game => game.insiders.any(insider => not model.guests.has(insider)))
+  ) >= 5
+}
