@@ -2,13 +2,14 @@
 import random
 import random { Rng }
 import sim
+import tasks
 import server/scenarios { Call, TestClient }
 import ./account { joined }
 import ./game { Candidate }
 import ./games { GameView }
 import ./guests
 import ./main { play }
-import ./model { GameSight, Model, Person, RoundSight, Sight, Step }
+import ./model { GameSight, Model, Move, Person, RoundSight, Sight, Step }
 import ./moves { ready_party }
 import ./parties
 import ./round { Choice }
@@ -114,5 +115,69 @@ test "the server accepts just the steps that the model does, and shows the same"
       viewer = Person.all[turn % 4]
       expect evening.sight_of(viewer) == evening.model.sight_of(viewer)
     }
+  })
+}
+
+// ## Races
+
+const orders_of_three = [[0, 1, 2], [0, 2, 1], [1, 0, 2], [1, 2, 0], [2, 0, 1], [2, 1, 0]]
+
+// Sends the steps at once. Taking them one at a time, in some order, has to explain which were
+// accepted and what everyone then sees.
+fn Evening.race(self, steps: [Step; 3]) {
+  calls = steps.map(step => @call_for(step))
+  accepted = simulate(only: [], () => tasks.map(calls, call => is_accepted(call)))
+  sights = Person.all.map(viewer => @sight_of(viewer))
+  expect orders_of_three.any(order => {
+    var model = copy @model
+    for i in order {
+      if model.take_step(steps[i]) != accepted[i] { return false }
+    }
+
+    Person.all.map(viewer => model.sight_of(viewer)) == sights
+  })
+}
+
+test "any three steps that are sent at once take effect one at a time" (seed: sim.Seed) {
+  set_time_limit(5m)
+  play(() => {
+    var evening = begin_evening(), rng = random.new(seed)
+    for _ in 0..rng.below(20) { evening.take_step(evening.model.next_step(edit rng)) }
+    evening.race([
+      evening.model.next_step(edit rng),
+      evening.model.next_step(edit rng),
+      evening.model.next_step(edit rng),
+    ])
+  })
+}
+
+fn step_by(by: Person, move: Move) -> Step { Step { by, move } }
+
+test "a game starts while its guests are leaving, being removed or sitting out" (_order: sim.Seed) {
+  set_time_limit(5m)
+  rivals = each(
+    (step_by(:bo, :leave), step_by(:ann, :remove(:cy))),
+    (step_by(:bo, :sit_out(:bo, true)), step_by(:di, :leave)),
+    (step_by(:ann, :start(:bo)), step_by(:ann, :make_host(:di))),
+  )
+  play(() => begin_evening().race([step_by(:ann, :start(:cy)), rivals.0, rivals.1]))
+}
+
+test "the last pick meets a change of mind, a guess, an ask or a call-off" (_order: sim.Seed) {
+  set_time_limit(5m)
+  rivals = each(
+    (step_by(:bo, :pick(1, 1, 3)), step_by(:cy, :guess(1, 1, 0))),
+    (step_by(:cy, :ask_for_more(1, 1)), step_by(:cy, :guess(1, 1, 0))),
+    (step_by(:ann, :call_off(1)), step_by(:cy, :guess(1, 1, 0))),
+  )
+  play(() => {
+    var evening = begin_evening()
+    for earlier in [
+      step_by(:ann, :start(:cy)), step_by(:ann, :pick(1, 1, 0)), step_by(:bo, :pick(1, 1, 1)),
+    ] {
+      evening.take_step(earlier)
+    }
+
+    evening.race([step_by(:di, :pick(1, 1, 2)), rivals.0, rivals.1])
   })
 }

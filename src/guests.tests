@@ -1,3 +1,4 @@
+import sim
 import tasks
 import server/scenarios
 import ./account { joined }
@@ -17,7 +18,9 @@ test "a code lets someone in once, however it's typed" with scenarios {
   })
 }
 
-test "eleven people race for the last nine seats, and nine get one" with scenarios {
+test "eleven people race for the last nine seats, and nine get one" (_order: sim.Seed)
+    with scenarios {
+  set_time_limit(2m)
   play(() => {
     party = gather()
     friends = List.filled_by(11, i => joined("friend-{i}"))

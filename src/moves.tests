@@ -1,3 +1,4 @@
+import sim
 import tasks
 import server/backend { fake_user }
 import server/scenarios { TestClient, kill, wait }
@@ -172,8 +173,11 @@ test "each position and each topic is as likely to be the elephant, whatever the
 }
 
 // ## Races and failures
+// A scene is too long for `simulate` to try more than a dozen orders, so each race takes a seed,
+// and gets another order for each.
 
-test "of eight guesses that are sent at once, only one counts" with scenarios {
+test "of eight guesses that are sent at once, only one counts" (_order: sim.Seed) with scenarios {
+  set_time_limit(2m)
   play(() => {
     party = party_in_play()
     picks(party.ann, party, 0)
@@ -187,7 +191,9 @@ test "of eight guesses that are sent at once, only one counts" with scenarios {
   })
 }
 
-test "picks that are sent at once both count, and two asks bring one round" with scenarios {
+test "picks that are sent at once both count, and two asks bring one round" (_order: sim.Seed)
+    with scenarios {
+  set_time_limit(2m)
   play(() => {
     party = party_in_play()
     insiders = [copy party.ann, copy party.bo]
