@@ -2,6 +2,7 @@
 // so what's dealt can't hint at it.
 import random
 import random { Rng }
+import unicode
 import ../share/limits { candidate_count }
 import ./starters { by_theme }
 
@@ -16,7 +17,10 @@ pub fn candidates(edit rng: Rng, pool: [Text], past_elephants: [Text]) -> List<T
 
   var topics: List<Text> = pool
   rng.shuffle(edit topics)
-  topics.sort_by(topic => past_elephants.has(topic))
+
+  // The host may have retyped one since, and in other capitals it's still the same topic.
+  past_keys = Set.of(past_elephants.map(topic => unicode.name_key(topic)))
+  topics.sort_by(topic => past_keys.has(unicode.name_key(topic)))
   topics.truncate(candidate_count)
   rng.shuffle(edit topics)
   topics

@@ -4,6 +4,7 @@ import ./guests
 import ./main { play }
 import ./moves { elephant_known_to, picks, ready_party, seen_by, start_game }
 import ./parties { Gathering }
+import ./topics
 
 // Plays the game that has just begun. The latecomer guesses after this many rounds.
 pub fn finish_game(
@@ -76,6 +77,22 @@ test "a revealed elephant isn't a candidate again while there are eight others" 
       expect not seen_by(party.cy, party).candidates.any(topic => revealed.has(topic))
       finish_game(party, party.cy, [copy party.ann, copy party.bo], 1, false)
       revealed.push(party.cy.send(Server.scores.board(party.id)).results[0].elephant)
+    }
+  })
+}
+
+test "a revealed elephant is still left out once it's been retyped in capitals" with scenarios {
+  play(() => {
+    party = ready_party(topic_count: 9)
+    start_game(party, "Cy")
+    finish_game(party, party.cy, [copy party.ann, copy party.bo], 1, false)
+    revealed = copy party.cy.send(Server.scores.board(party.id)).results[0].elephant
+    retyped = revealed.upper_ascii()
+    party.ann.send(Server.topics.change(party.id, [copy retyped], [revealed]))
+    for number in 2..=6 {
+      start_game(party, "Cy")
+      expect not seen_by(party.cy, party).candidates.has(retyped)
+      party.ann.send(Server.moves.call_off(party.id, number))
     }
   })
 }
