@@ -62,6 +62,7 @@ table move_refusal(move: Move, mover: Role) -> Str? {
 
 // Each of the party's games with its number, oldest first.
 pub fn games(db: State, user: User, party_id: Str) -> List<(Int, Game)> {
+  claim succeeds == db.has_guest(party_id, user.id)
   claim if succeeds {
     every listed in result {
       db.games.row((party_id, listed.0)) is some(saved) and identical(saved, listed.1)

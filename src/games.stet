@@ -34,7 +34,10 @@ pub data GameView {
 // Returns the game that's going, or else the last one, or none before the first.
 export query latest(user: User, db: State, party_id: Text) -> GameView? {
   spec count = db.games.count_in(:under(party_id))
-  claim if succeeds { (result is none) == (count == 0) }
+  claim if succeeds {
+    db.has_guest(party_id, user.id) and (result is none) == (count == 0)
+  }
+
   claim if succeeds and result is some(seen) {
     seen.party_id == party_id and seen.number == count and is_true_view(seen, db, user.id)
   }
@@ -46,9 +49,7 @@ export query latest(user: User, db: State, party_id: Text) -> GameView? {
 
 export query show(user: User, db: State, party_id: Text, number: Int) -> GameView {
   claim succeeds
-    == (db.seats.row((party_id, user.id)) is not none
-      and db.parties.row(party_id) is not none
-      and db.games.row((party_id, number)) is not none)
+    == (db.has_guest(party_id, user.id) and db.games.row((party_id, number)) is not none)
   claim if succeeds {
     result.party_id == party_id and result.number == number and is_true_view(result, db, user.id)
   }

@@ -77,6 +77,17 @@ fn past_elephants(history: [PastGame]) -> List<Text> {
   history.filter_map(past => past.outcome?.elephant)
 }
 
+// ## Moves
+// The rules in rules.stet would hold if a move were refused, or saved as some other move. So each
+// claims when it's accepted, and what's saved.
+
+// The game, if this user is a guest of its party, it's going, and it's in that round.
+spec fn game_at(db: State, user: User, party_id: Str, number: Int, round_number: Int) -> Game? {
+  saved = try db.games.row((party_id, number))
+  is_current = saved.status is :playing and saved.earlier.size + 1 == round_number
+  if db.has_guest(party_id, user.id) and is_current { saved } else { none }
+}
+
 export mutation pick(
   user: User,
   edit db: State,
@@ -85,6 +96,14 @@ export mutation pick(
   round_number: Int,
   choice: Choice,
 ) {
+  claim succeeds
+    == (game_at(old db, user, party_id, number, round_number) is some(was)
+      and was.insider_ids.has(user.id)
+      and not was.is_tallied())
+  claim if succeeds {
+    db.games.row((party_id, number)) is some(now) and now.round.picks.get(user.id) == choice
+  }
+
   saved = access.game_to_move_in(db, user, party_id, number, :pick)
   db.games.put((party_id, number), saved.with_pick(round_number, user.id, choice))
 }
@@ -96,6 +115,15 @@ export mutation ask_for_more(
   number: Int,
   round_number: Int,
 ) {
+  claim succeeds
+    == (game_at(old db, user, party_id, number, round_number) is some(was)
+      and was.latecomer_id == user.id
+      and was.is_tallied()
+      and round_number < 6)
+  claim if succeeds {
+    game_at(db, user, party_id, number, round_number + 1) is not none
+  }
+
   saved = access.game_to_move_in(db, user, party_id, number, :ask_for_more)
   var rng = dealer.shuffler()
   starters = dealer.starters(edit rng, saved.rounds().flat_map(past => past.starters))
@@ -110,6 +138,16 @@ export mutation guess(
   round_number: Int,
   candidate: Candidate,
 ) {
+  claim succeeds
+    == (game_at(old db, user, party_id, number, round_number) is some(was)
+      and was.latecomer_id == user.id
+      and was.is_tallied())
+  claim if succeeds {
+    db.games.row((party_id, number)) is some(now)
+      and now.status == :guessed(candidate)
+      and now.earlier.size + 1 == round_number
+  }
+
   saved = access.game_to_move_in(db, user, party_id, number, :guess)
   db.games.put((party_id, number), saved.with_guess(round_number, candidate))
 }

@@ -23,6 +23,10 @@ pub data PartyView {
 }
 
 export query mine(user: User, db: State) -> List<PartyCard> {
+  claim if succeeds {
+    every card in result { db.has_guest(card.id, user.id) }
+  }
+
   access.party_ids(db, user).map(id => {
     party = access.party(db, user, id)
     host = account.name_of(db, party.host_id)
@@ -31,6 +35,8 @@ export query mine(user: User, db: State) -> List<PartyCard> {
 }
 
 export query show(user: User, db: State, id: Text) -> PartyView {
+  claim succeeds == db.has_guest(id, user.id)
+
   party = access.party(db, user, id)
   guests = db.guest_list(id).map(((guest_id, seat)) => Guest {
     id: guest_id,

@@ -29,26 +29,30 @@ pub data Scoreboard {
 pub data PastGame { played: Game, outcome: GameResult? }
 
 export query board(user: User, db: State, party_id: Text) -> Scoreboard {
-  // Each guest has the whole worth of every game that they played in, as insider or latecomer.
+  claim succeeds == db.has_guest(party_id, user.id)
   claim if succeeds {
     every id: Text {
       (result.peanuts_by_guest.get(id) else 0)
-        == access.games(db, user, party_id).sum(((number, played)) => {
-          if played.insider_ids.has(id) or played.latecomer_id == id {
-            db.worth(party_id, number)
-          } else {
-            0
-          }
-        })
+        == earned(db, party_id, access.games(db, user, party_id), id)
     }
   }
 
-  // Each result tells the truth about a game that was guessed.
   claim if succeeds {
     every outcome in result.results { is_true_result(outcome, db, party_id) }
   }
 
   add_up(history(db, user, party_id), db.player_ids(party_id))
+}
+
+// A guest has the whole worth of every game that they played in, as insider or latecomer.
+spec fn earned(db: State, party_id: Str, games: [(Int, Game)], id: Str) -> Int {
+  games.sum(((number, played)) => {
+    if played.insider_ids.has(id) or played.latecomer_id == id {
+      db.worth(party_id, number)
+    } else {
+      0
+    }
+  })
 }
 
 spec fn is_true_result(outcome: GameResult, db: State, party_id: Str) -> Bool {
@@ -63,6 +67,20 @@ spec fn is_true_result(outcome: GameResult, db: State, party_id: Str) -> Bool {
 
 // Each of the party's games, oldest first.
 pub fn history(db: State, user: User, party_id: Str) -> List<PastGame> {
+  claim succeeds == db.has_guest(party_id, user.id)
+  claim if succeeds {
+    every id: Text {
+      result.sum(past => share_of(past, id))
+        == earned(db, party_id, access.games(db, user, party_id), id)
+    }
+  }
+
+  claim if succeeds {
+    every past in result {
+      past.outcome is not some(outcome) or is_true_result(outcome, db, party_id)
+    }
+  }
+
   access.games(db, user, party_id).map(((number, played)) => {
     PastGame { played, outcome: result_of(db, user, party_id, number, played) }
   })

@@ -54,6 +54,11 @@ pub type State {
 
 pub State is store.Tables
 
+// For claims about who is let in.
+pub spec fn State.has_guest(self, party_id: Str, user_id: Str) -> Bool {
+  @parties.row(party_id) is not none and @seats.row((party_id, user_id)) is not none
+}
+
 // Each guest's id and seat, in the order that they arrived.
 pub fn State.guest_list(self, party_id: Str) -> List<(Text, Seat)> {
   claim every guest in result { @seats.row((party_id, guest.0)) == guest.1 }

@@ -7,6 +7,9 @@ import ./access
 import ./state { Party, State, Topic }
 
 export query pool(user: User, db: State, party_id: Text) -> List<Topic> {
+  claim succeeds
+    == (db.has_guest(party_id, user.id) and db.parties.row(party_id)?.host_id == user.id)
+
   access.hosted_party(db, user, party_id).topics
 }
 
