@@ -29,7 +29,12 @@ pub fn Game.round_number(self) -> RoundNumber { @earlier.size + 1 }
 
 pub fn Game.rounds(self) -> List<Round> { @earlier + [copy @round] }
 
-pub fn Game.is_tallied(self) -> Bool { @round.is_complete(@insider_ids) }
+pub fn Game.is_tallied(self) -> Bool {
+  // The moves, their claims and the rules all call this, so it needs a claim of its own.
+  claim result == every id in @insider_ids { @round.picks.get(id) is not none }
+
+  @round.is_complete(@insider_ids)
+}
 
 pub fn Game.has_player(self, id: Str) -> Bool { id == @latecomer_id or @insider_ids.has(id) }
 
