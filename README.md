@@ -8,26 +8,29 @@ A party game for 3 to 12 friends, each on their own phone. One arrives late, and
 
 Create an account, throw a party, add topics and share the link. Type a topic and press Enter, or paste a list with one topic to a line. To try it alone, use three browser profiles. The tests and `stet run --watch` need Node 22.15 or later.
 
-NOTES.md has the rules. To read the code, start at src/round.stet and src/game.stet, which are the game, and then src/access.stet and src/rules.stet, which say who may see and change what. The page starts in site/src/app.stet.
+NOTES.md has the rules. To read the code, start at src/round.stet and src/game.stet, which are the game, and then src/access.stet and src/rules.stet, which say who may see and change what. src/secrecy.stet proves that the elephant stays secret. The page starts in site/src/app.stet.
 
 ## What's proved
-- **The secret.** Only one function can read a saved elephant. It gives one only to a guest of that party, and only if they're an insider of that game or the guess has been made. So the latecomer isn't shown it before guessing.
-- **The tallies.** A round has tallies exactly when all of its insiders have picked. Each is the count of that starter's picks, and a starter is marked as neglected exactly when none has fewer.
-- **One guess.** No mutation changes a game that's over, or any game's elephant, players or candidates, except to delete it with its party. Only the latecomer guesses or asks for a round, and only after the tallies.
-- **The picks.** No mutation changes another insider's pick, or any pick once the tallies are in.
-- **The score.** A game is worth its round's prize if the guess was right, and otherwise nothing. An earlier round's prize is always larger.
-- **The party.** Only the host changes it, removes another guest, or starts or calls off a game. A game starts only once the last is over. Nobody is added or renamed by someone else, or joins a full party.
+- **The secret.** Until the guess, and for good if the game is called off, a game's view is the same whichever candidate is the elephant, for everyone but its insiders. That covers the latecomer, onlookers and strangers, and refusals too. Nor do the score board and the past elephants that a deal avoids depend on it, even for an insider. The compiler checks that no other query or mutation can reach a saved elephant. This says nothing of timing or of the log.
+- **The draw.** The elephant is one draw among the eight, made after the candidates and the first starters are dealt. It's never refused or drawn again, and both are saved as they came. That each of the eight is then equally likely rests on the system's random numbers.
+- **The tallies.** In the view that a guest is sent, a round has tallies exactly when all of its insiders have picked. Each is the count of that starter's picks, and a starter is marked as neglected exactly when none has fewer. The pick that's shown is the guest's own, and the elephant that's shown is the real one.
+- **The start.** Only the host starts a game, and only once the last is over. Its players are just the guests who aren't sitting out, each listed once, and its candidates are topics of the pool, word for word.
+- **The moves.** A pick is accepted exactly when an insider sends it for the open round. A guess or an ask is accepted exactly when the latecomer sends it after that round's tallies, and there's no ask after the sixth. The pick or the guess that's saved is the one that was sent. No mutation changes another insider's pick, or any pick once the tallies are in, or guesses or asks out of turn.
+- **One guess.** No mutation changes a game that's over, or any game's elephant, players or candidates, except to delete it with its party.
+- **The score.** A game is worth its round's prize if the guess was right, and otherwise nothing. An earlier round's prize is always larger. Every guest is shown that same worth, and each one's total is the sum of the games that they played in, as insider or latecomer.
+- **The party.** Only its guests are shown it, its games or its scores, apart from what an invitation says, and only the host is shown the pool. Only the host changes or ends it, removes another guest or calls off a game. Nobody is added or renamed by someone else, joins a full party, or leaves or is removed while they're playing. Removing a guest changes the code, and a party that ends leaves no guests, games or elephants behind.
 
-The rules about changes are also checked on every save. The proofs take Stet's store and sign-in on trust.
+The rules about changes are in src/rules.stet. They cover mutations that are added later, and are also checked on every save. A new query needs claims of its own. The proofs stop at what a query or a mutation returns, and say nothing of a call that panics. They take Stet's store, sign-in, routing and JSON on trust.
 
 ## What's only tested
 - Everything that the page draws and does, including the highlights.
-- That a fair move gets through the server, and that insiders are shown the elephant.
-- That strangers see nothing of a party, and that no reply shows another person's pick. The tallies can still give one away, as when everyone agrees.
-- The deal: which candidates and starters come up, and that any of the eight can be the elephant. That a game's eight are different is checked whenever one is made.
-- That a topic keeps its wording in the pool, among the candidates and at the reveal, and that a pasted list gives no more topics than it has lines.
-- Each guest's total, whose turn it is to be late, the pool of topics and the invitation codes.
-- Races, lost replies, crashes and restarts.
+- That the whole server keeps its secrets, on every route. It's run twice with a different elephant, pick or topic, and an outsider's replies are compared. The tallies can still give a pick away, as when everyone agrees.
+- That no route lets a stranger or a removed guest into a party, and what an invitation shows.
+- That a fair start, call-off or change to the guest list is accepted. Generated evenings compare those, and every move, with a plain model.
+- The deal: which candidates and starters come up, and that 4,000 draws look fair. That a game has eight different candidates, at least two insiders and at most six rounds is checked whenever one is made or changed.
+- That a topic keeps its wording on its way into the pool and onto the screen, and that a pasted list gives no more topics than it has lines.
+- That the score sheet lists every finished game, the names that are shown, whose turn it is to be late, the limits on the pool, and the invitation codes.
+- Races, in about 200 orders each, and lost replies, crashes and restarts.
 
 Nothing stops an insider from telling, or a latecomer from seating a second account before the game starts.
 
