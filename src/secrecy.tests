@@ -1,17 +1,19 @@
 // Each of these plays one party on two servers that draw different elephants, and fails if any
 // route then sends something different to someone who may not know. That covers what the proofs
 // take on trust, such as the routing, the JSON and the headers.
+import calls { Edit }
 import system
 import server/scenarios { Reply, TestClient, anonymous, kill }
 import server/two_worlds
 import server/two_worlds { Worlds }
 import ../share/limits { candidate_count }
-import ./account { joined }
+import ./account { UserName, joined }
 import ./guests
 import ./main
 import ./moves { picks, ready_party, start_game }
 import ./parties { Gathering }
 import ./scores { finish_game }
+import ./topics
 
 with scenarios
 
@@ -114,5 +116,27 @@ test "a game that's called off doesn't give its elephant away, in later deals or
     start_game(party, "Cy")
     finish_game(party, party.cy, [copy party.ann, copy party.bo], 2, true)
     start_game(party, "Bo")
+  })
+}
+
+// TLS hides what a reply says from someone on the same Wi-Fi, but not its size. The latecomer tries
+// a name for each candidate, and a compressor would treat the one that matches differently.
+test "the size of what an insider is sent doesn't give the elephant away" {
+  play_rigged(() => {
+    party = ready_party(topic_count: 0)
+    long_topics = List.filled_by(8, i => "{i}" + "x".repeat(79))
+    party.ann.send(Server.topics.change(party.id, long_topics, []))
+    start_game(party, "Cy")
+
+    var sizes = List<Int>()
+    for candidate in 0..candidate_count {
+      bait = UserName("\":{candidate},\"")
+      name = party.cy.send(Server.account.my_name())
+      _ = party.cy.send(Server.account.rename(Edit.of(name, bait)))
+      bo = party.bo.with_header("accept-encoding", "gzip")
+      sizes.push(bo.post_call(Server.games.latest(party.id)).bytes().size)
+    }
+
+    expect sizes == List.filled(candidate_count, sizes[0])
   })
 }
