@@ -33,6 +33,11 @@ claim never uses state.State.add_game except [moves.start]
 claim never uses games.latest except [games.add_routes]
 claim never uses games.show except [games.add_routes]
 
+// An insider's view has the latecomer's name beside the elephant, so its compressed size would tell
+// an eavesdropper when the two match (stet doc server/compression).
+claim never uses compression.gzip
+claim never uses compression.compress_response
+
 fn main() {
   system.private_file_modes()  // so that this machine's other users can't read what it saves
   host = settings.host("HOST") else "127.0.0.1"
