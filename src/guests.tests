@@ -74,3 +74,14 @@ test "the host hands over to someone who's still there before leaving" with scen
     expect party.bo.send(Server.parties.show(party.id)).is_host
   })
 }
+
+// Nothing limits how often a code is tried. This many take a year to get into one party of 1,000,
+// at 100,000 tries a second.
+const enough_codes = 100_000 * 86_400 * 365 * 1_000
+
+test "a party's code is too long to guess" with scenarios {
+  play(() => {
+    letter_count = gather().code.replace("-", "").size
+    expect 20.pow(letter_count) >= enough_codes
+  })
+}
