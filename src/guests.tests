@@ -2,8 +2,10 @@ import sim
 import tasks
 import server/scenarios
 import ./account { joined }
+import ./invitation_code
 import ./main { play }
 import ./parties { gather }
+import ./state { supper }
 
 test "a code lets someone in once, however it's typed" with scenarios {
   play(() => {
@@ -84,4 +86,15 @@ test "a party's code is too long to guess" with scenarios {
     letter_count = gather().code.replace("-", "").size
     expect 20.pow(letter_count) >= enough_codes
   })
+}
+
+test "codes are drawn from enough to outlast a guesser, and each can be typed back" {
+  db = supper()
+  codes = List.filled_by(2_000, _ => parties.unused_code(db))
+  expect Set.of(codes).size == codes.size
+  expect codes.all(code => invitation_code.tidy(code.lower_ascii().replace("-", " ")) == code)
+
+  var possible = 1
+  for position in 0..codes[0].size { possible *= Set.of(codes.map(code => code[position])).size }
+  expect possible >= enough_codes
 }
