@@ -44,6 +44,7 @@ Topics:
 - Someone who joins during a game watches it, and plays from the next one.
 - A guest can sit out, or be sat out by the host. That applies from the next game.
 - Nobody leaves or is removed while they're playing in a game. The host has to hand the party over before leaving.
+- An invitation code has twelve letters. An older party's code of eight works until it's changed.
 - Removing a guest changes the invitation code, so that they can't walk back in.
 - A game that's called off scores nothing, and its elephant is never revealed.
 - Peanuts stay with the party when a guest leaves, and are theirs again if they come back.

@@ -59,7 +59,7 @@ view CodeForm() {
     <Field
       label="Invitation code"
       name="code"
-      placeholder="KWZP-BRTM"
+      placeholder="KWZP-BRTM-DXLF"
       required
       autocomplete="off"
       autocapitalize="characters"

@@ -2,8 +2,8 @@
   padding: .6rem;
   border: 2px dashed var(--border);
   border-radius: var(--radius);
-  font: 700 1.7rem ui-monospace, monospace;
-  letter-spacing: .1em;
+  font: 700 1.4rem ui-monospace, monospace;
+  letter-spacing: .05em;
   text-align: center;
   color: var(--primary-text);
   user-select: all;
