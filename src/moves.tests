@@ -136,6 +136,18 @@ test "a removed guest can't look at a game that they played, or move in it" with
   })
 }
 
+test "a party has room for 500 games" {
+  set_time_limit(2m)
+  var db = supper()
+  ann = fake_user("ann")
+  for number in 1..=500 {
+    start(ann, edit db, "p", "cy")
+    call_off(ann, edit db, "p", number)
+  }
+
+  expect start(ann, edit db, "p", "cy") fails calls.CallError(e) and e.message.contains("500 games")
+}
+
 // ## The draw
 
 // Whether these counts could be from equal chances. A fair draw fails less than once in a billion.

@@ -55,3 +55,18 @@ test "only the host renames a party or ends it, which leaves other parties alone
       and e.message.contains("This party has ended")
   })
 }
+
+test "someone can be at 50 parties, and has to leave one to throw or join another" with scenarios {
+  set_time_limit(2m)
+  play(() => {
+    (party, di) = (gather(), joined("Di"))
+    ids = List.filled_by(50, i => di.send(Server.parties.create("Party {i}")))
+    for call in [Server.parties.create("One more"), Server.guests.join(party.code)] {
+      expect di.send(call) fails e and e.message.contains("50 parties")
+    }
+
+    di.send(Server.parties.end(ids[0]))
+    for _ in 0..2 { expect di.send(Server.guests.join(party.code)) == party.id }
+    expect di.send(Server.parties.mine()).size == 50
+  })
+}
