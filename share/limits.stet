@@ -4,3 +4,7 @@ pub const max_topics = 60
 pub const max_topic_length = 80
 pub const min_players = 3  // With one insider, the tallies would show their pick.
 pub const candidate_count = 8
+
+// Anyone can sign up, so these keep one account from filling the server.
+pub const max_parties = 50  // that one person is at
+pub const max_games = 500   // in one party

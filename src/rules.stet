@@ -39,6 +39,14 @@ pub State is saved_state.Stored {
     kept_room = tx.keeps_rule("nobody joins a party that's full", has_room)
     proved require kept_room
 
+    // Every party has a seat for its host, so this limits the parties too.
+    within_quota = seats.all_changes(before.seats, ((_, guest_id), old_seat, _) => {
+      old_seat is not none or seats.count_by(it => it.guest, guest_id) <= max_parties
+    })
+
+    kept_quota = tx.keeps_rule("nobody is at too many parties", within_quota)
+    proved require kept_quota
+
     stays = seats.all_changes(before.seats, ((party_id, guest_id), _, new_seat) => {
       new_seat is not none or not after.is_playing(party_id, guest_id)
     })
@@ -73,6 +81,13 @@ pub State is saved_state.Stored {
 
     kept_starts = tx.keeps_rule("the host starts a fresh game once the last is over", fair_start)
     proved require kept_starts
+
+    few_games = games.all_changes(before.games, ((_, number), old_game, _) => {
+      old_game is not none or number <= max_games
+    })
+
+    kept_size = tx.keeps_rule("no party has too many games", few_games)
+    proved require kept_size
 
     full_cast = all_starts(before, after, (party_id, started) => before.is_cast(party_id, started))
     kept_players_in =

@@ -8,7 +8,7 @@ import server/private_rows
 import server/private_rows { Private }
 import server/saved_state
 import server/store
-import ../share/limits { max_guests, max_topic_length }
+import ../share/limits { max_games, max_guests, max_parties, max_topic_length }
 import ../share/scoring { prize }
 import ./game { Candidate, Game }
 

@@ -79,6 +79,17 @@ test "nobody joins a party that's full" {
   expect not is_allowed("di", before, db => db.seats.put(("p", "di"), seat))
 }
 
+test "nobody is at too many parties, but someone who already is can leave one" {
+  var before = supper()
+  for number in 1..=49 { before.seats.insert(("party-{number}", "di"), seat) }
+  expect is_allowed("di", before, db => db.seats.put(("p", "di"), seat))
+  before.seats.insert(("party-50", "di"), seat)
+  expect not is_allowed("di", before, db => db.seats.put(("p", "di"), seat))
+
+  for number in 51..=60 { before.seats.insert(("party-{number}", "di"), seat) }
+  expect is_allowed("di", before, db => db.seats.remove(("party-1", "di")))
+}
+
 test "a party's host is on its guest list" {
   expect not is_allowed("ann", supper(), db => db.seats.remove(("p", "ann")))
   expect not is_allowed("ann", supper(), db => db.parties.put("p", party_of("di")))
@@ -131,6 +142,14 @@ test "the host starts a fresh game once the last is over" {
   expect not is_allowed("ann", over, db => add_game(edit db, 3, new_game()))
   expect not is_allowed("ann", over, db => add_game(edit db, 2, after_rounds(1)))
   expect not is_allowed("ann", with_game(new_game()), db => add_game(edit db, 2, new_game()))
+}
+
+test "no party has too many games" {
+  var before = supper()
+  for number in 1..=499 { add_game(edit before, number, new_game().called_off()) }
+  expect is_allowed("ann", before, db => add_game(edit db, 500, new_game()))
+  add_game(edit before, 500, new_game().called_off())
+  expect not is_allowed("ann", before, db => add_game(edit db, 501, new_game()))
 }
 
 test "a game's players are the guests who aren't sitting out" {
