@@ -29,6 +29,7 @@ Topics:
 ## Other rules that a user would notice
 - An account is a username and a password, with no email address, so a forgotten password can't be reset.
 - A party holds up to 12 guests and 60 topics. A game needs three guests who aren't sitting out, and eight topics.
+- Someone can be at up to 50 parties at a time, and a party has up to 500 games, counting those that were called off.
 - Guests are told how many topics the pool has, though not what they are.
 - Enter ends a typed topic, and so does moving to something else on the page.
 - A pasted list is saved at once, without its blank lines. A line is one topic however many commas or tabs it has. Whatever was being typed stays in the field, and only a paste of a single line joins it.

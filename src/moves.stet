@@ -1,7 +1,7 @@
 // Starting a game and playing it. A game is known by its party and its number, which starts at 1.
 import calls
 import server/backend { User }
-import ../share/limits { candidate_count, min_players }
+import ../share/limits { candidate_count, max_games, min_players }
 import ./access
 import ./dealer
 import ./game { Candidate, Game }
@@ -39,6 +39,10 @@ export mutation start(user: User, edit db: State, party_id: Text, latecomer_id: 
 fn deal(db: State, user: User, party_id: Str, latecomer_id: Str) -> Game {
   party = access.hosted_party(db, user, party_id)
   if db.game_in_progress(party_id) is not none { fail calls.invalid("A game is already going.") }
+  if db.games.count_under(party_id) >= max_games {
+    fail calls.invalid("A party has room for {max_games} games. Throw a new one to play on.")
+  }
+
   if party.topics.size < candidate_count {
     fail calls.invalid("A game needs a pool of at least {candidate_count} topics.")
   }

@@ -100,6 +100,10 @@ pub fn State.add_guest(edit self, party_id: Str, guest_id: Str, now: Moment) {
     fail calls.invalid("That party is full. It has room for {max_guests}.")
   }
 
+  if @seats.count_by(it => it.guest, guest_id) >= max_parties {
+    fail calls.invalid("You're already at {max_parties} parties. Leave or end one to make room.")
+  }
+
   @seats.insert((party_id, guest_id), Seat { joined_at: now })
 }
 
