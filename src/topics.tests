@@ -52,3 +52,16 @@ test "a guest can tell how many topics there are, and nothing else about them" w
     )
   })
 }
+
+// ## Topics that read the same
+
+test "a topic that differs only in a doubled or an invisible space is a repeat" with scenarios {
+  play(() => {
+    party = gather()
+    add(party, [
+      "Sam was fired",
+      each("Sam  was fired", "Sam\u{a0}was fired", "Sam was fired\u{200b}"),
+    ])
+    expect saved(party) == ["Sam was fired"]
+  })
+}
