@@ -1,5 +1,8 @@
+import random
+import random { Rng }
 import server/scenarios
 import server/two_worlds
+import ./dealer
 import ./main { play }
 import ./parties { Gathering, gather }
 
@@ -64,4 +67,44 @@ test "a topic that differs only in a doubled or an invisible space is a repeat" 
     ])
     expect saved(party) == ["Sam was fired"]
   })
+}
+
+// No two of these read the same, though some nearly do. The last two are flags.
+const subjects: List<Text> = [
+  "the will",
+  "thewill",
+  "the will?",
+  "the wíll",
+  "a b c",
+  "ab c",
+  "👩\u{200d}🚒 quit",
+  "👩🚒 quit",
+  "🏴\u{e0067}\u{e0062}\u{e0073}\u{e0063}\u{e0074}\u{e007f} lost",
+  "🏴\u{e0067}\u{e0062}\u{e0077}\u{e006c}\u{e0073}\u{e007f} lost",
+]
+
+const gaps: List<Text> = [" ", "  ", "\t", "\u{a0}", " \u{200b} ", "\u{3000}"]
+const edges: List<Text> = ["", " ", "\u{200b}", "\u{200e} ", "\u{2060}", "\u{ad}", "\u{feff}"]
+
+// Spells a subject in some other way that reads the same.
+fn disguised(edit rng: Rng, subject: Str) -> Text {
+  spaced = subject.replace(" ", gaps[rng.below(gaps.size)])
+  cased = if rng.chance(0.5) { unicode.upper(spaced) } else { spaced }
+  edges[rng.below(edges.size)] + cased + edges[rng.below(edges.size)]
+}
+
+test "however they're spelled, the pool has each subject once, as it was first written" (
+  seed: u32,
+) {
+  var rng = random.new(seed)
+  first = subjects.map(subject => disguised(edit rng, subject))
+  again = subjects.map(subject => disguised(edit rng, subject))
+  expect with_added([], first + again) == first.map(topic => Topic(unicode.trim(topic)))
+}
+
+test "however they're spelled, past elephants are left out of the deal" (seed: u32) {
+  var rng = random.new(seed)
+  written = subjects.map(subject => disguised(edit rng, subject))
+  past = subjects[..2].map(subject => disguised(edit rng, subject))
+  expect dealer.candidates(edit rng, written, past).sorted() == written[2..].sorted()
 }
