@@ -2,8 +2,8 @@
 // so what's dealt can't hint at it.
 import random
 import random { Rng }
-import unicode
 import ../share/limits { candidate_count }
+import ./sameness
 import ./starters { by_theme }
 
 // Returns a generator for one deal. Its output can be predicted, so it never picks the elephant.
@@ -18,9 +18,9 @@ pub fn candidates(edit rng: Rng, pool: [Text], past_elephants: [Text]) -> List<T
   var topics: List<Text> = pool
   rng.shuffle(edit topics)
 
-  // The host may have retyped one since, and in other capitals it's still the same topic.
-  past_keys = Set.of(past_elephants.map(topic => unicode.name_key(topic)))
-  topics.sort_by(topic => past_keys.has(unicode.name_key(topic)))
+  // The host may have retyped one since, and spelled another way it's still the same topic.
+  past_keys = Set.of(past_elephants.map(topic => sameness.key(topic)))
+  topics.sort_by(topic => past_keys.has(sameness.key(topic)))
   topics.truncate(candidate_count)
   rng.shuffle(edit topics)
   topics

@@ -4,6 +4,7 @@ import unicode
 import server/backend { User }
 import ../share/limits { max_topic_length, max_topics }
 import ./access
+import ./sameness
 import ./state { Party, State, Topic }
 
 export query pool(user: User, db: State, party_id: Text) -> List<Topic> {
@@ -29,11 +30,11 @@ export mutation change(
 
 // Two candidates that read the same would make a guess a coin toss, so a repeat is skipped.
 fn with_added(take topics: List<Topic>, added: [Text]) -> List<Topic> {
-  var keys = Set.of(topics.map(topic => unicode.name_key(topic)))
+  var keys = Set.of(topics.map(topic => sameness.key(topic)))
   for typed in added {
     topic = Topic.of(unicode.trim(typed))
       else fail calls.invalid("Write each topic in up to {max_topic_length} characters.")
-    if keys.add(unicode.name_key(topic)) { topics.push(topic) }
+    if keys.add(sameness.key(topic)) { topics.push(topic) }
     if topics.size > max_topics {
       fail calls.invalid("The pool holds {max_topics} topics. Remove some to make room.")
     }
