@@ -74,3 +74,74 @@ test "a correction that's too long outlasts a change of tab, and so does its ori
     expect saved_pool(party) == ["Shorter"] and tab.texts(css(".topic")) == ["Shorter"]
   })
 }
+
+// ## Any evening of writing
+
+// A chip's place from the end, where the newest are.
+type Place = Int where 1 <= it <= 3
+type Act = typed | pasted | corrected(Place) | removed(Place) | changed_tab
+data Turn { act: Act, is_too_long: Bool, is_offline: Bool }
+
+// Each topic that the host wants, with the saved one that it's a correction of.
+type Wanted = Map<Text, Text?>
+
+// Returns the saved topic that this one was a correction of.
+fn give_up(edit wanted: Wanted, topic: Str) -> Text? {
+  for other in wanted.keys() {
+    if wanted[other] == topic { wanted[other] = none }
+  }
+
+  try wanted.swap_remove(topic)
+}
+
+fn take_turn(tab: BrowserTab, edit wanted: Wanted, act: Act, written: Text) {
+  (chips, red) = (tab.texts(css(".topic")), red_topics(tab))
+  match act {
+    :typed => {
+      enter_topic(tab, written)
+      wanted[written] = none
+    }
+    :pasted => {
+      tab.paste(css("input"), "{written}\n \u{feff}\u{200b}\nAlso {written}\n")
+      for line in [copy written, "Also {written}"] { wanted[line] = none }
+    }
+    :corrected(place) => {
+      topic = chips[chips.size - place]
+      tab.click(css(".topic", text: topic))
+      enter_topic(tab, written)
+      earlier = give_up(edit wanted, topic)
+      wanted[written] = if red.has(topic) { earlier } else { copy topic }
+    }
+    :removed(place) => {
+      tab.click("Remove: {chips[chips.size - place]}")
+      _ = give_up(edit wanted, chips[chips.size - place])
+    }
+    :changed_tab => for title in ["Guests", "Topics"] { tab.click(title) }
+  }
+}
+
+test "whatever gets in the way, each topic is saved or else shown as unsaved" (turns: [Turn; 6]) {
+  set_time_limit(5m)
+  play(() => {
+    party = ready_party(topic_count: 58)
+    tab = open_topics(party)
+    var wanted: Wanted = Map.of(saved_pool(party), topic => (topic, none))
+    for number, turn in turns {
+      written = "New {number}" + "!".repeat(if turn.is_too_long { 80 } else { 0 })
+      if turn.is_offline and turn.act is not :changed_tab {
+        in_an_outage(tab, () => take_turn(tab, edit wanted, turn.act, written))
+      } else {
+        take_turn(tab, edit wanted, turn.act, written)
+      }
+
+      (pool, chips, red) = (saved_pool(party), tab.texts(css(".topic")), red_topics(tab))
+      for topic, original in wanted {
+        expect chips.has(topic) and red.has(topic) != pool.has(topic)
+        if original is some(replaced) { expect pool.has(replaced) != pool.has(topic) }
+      }
+    }
+
+    if tab.is_visible("Try again") { tab.click("Try again") }
+    expect saved_pool(party).size == 60 or red_topics(tab).all(topic => topic.size > 80)
+  })
+}
