@@ -33,7 +33,8 @@ Topics:
 - Guests are told how many topics the pool has, though not what they are.
 - Enter ends a typed topic, and so does moving to something else on the page.
 - A pasted list is saved at once, without its blank lines. A line is one topic however many commas or tabs it has. Whatever was being typed stays in the field, and only a paste of a single line joins it.
-- A topic of over 80 characters isn't saved, and stays on the screen whole, to be shortened.
+- A topic that can't be saved stays on the screen whole, in red. That's one of over 80 characters, one that the pool has no room for, or one that didn't reach the server. It's tried again with the host's next change, and lasts through a change of tab, but not a reload.
+- A corrected topic stays in the pool until its correction is saved.
 - Topics that read the same count as one, and the first is kept. They may differ in capitals, in the spaces around them, in the kind or number of spaces between words, or in invisible marks.
 - Topics that have been a revealed elephant are left out of the candidates while there are eight others. Each candidate is equally likely to be the elephant.
 - A game has up to six rounds. A right guess scores 10, 7, 5, 3, 2 or 1 peanuts, by the round that it follows, and a wrong one scores none.

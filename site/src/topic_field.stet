@@ -2,36 +2,33 @@
 // that ends an entry at each comma or semicolon, and a topic is a sentence.
 import unicode
 import widgets/list_keys
+import ./pool_changes { Change, Entry }
 
 const field_id = "topic-field"
 const chip_selector = ".multi-select .chip-remove"
 
-// `on.change` is given all the topics as they should now be.
-pub view TopicField(topics: List<Text>, on.change: List<Text>, chip: view(Text)) {
+pub view TopicField(topics: List<Text>, on.change: Change, chip: view(Text)) {
   var typed = ""
   var correcting: Text? = none  // It's still one of `topics` until its correction is entered.
   var announcement = ""
   live shown = topics.filter(topic => @correcting != topic)
 
-  fn change(added: [Text], removed: [Text]) {
-    var chosen = topics.filter(topic => not removed.has(topic))
-    for topic in added {
-      if not chosen.has(topic) { chosen.push(topic) }
-    }
-
-    new = chosen.filter(topic => not topics.has(topic))
-    gone = topics.filter(topic => not chosen.has(topic))
-    if not gone.is_empty() { @announcement = "Removed: {gone.join(". ")}" }
+  fn change(entered: List<Entry>, removed: List<Text>) {
+    new = entered.map(entry => entry.topic).filter(topic => not topics.has(topic))
+    if not removed.is_empty() { @announcement = "Removed: {removed.join(". ")}" }
     if not new.is_empty() { @announcement = "Added: {new.join(". ")}" }
-    on.change(chosen)
+    if entered.size + removed.size > 0 { on.change(Change { entered, removed }) }
   }
 
   // Enters what's in the field, in the same change as anything else that's added or removed.
   fn enter(take added: List<Text> = [], take removed: List<Text> = []) {
-    written = unicode.trim(@typed)
-    if not written.is_empty() { added.push(written) }
-    if @correcting is some(original) { removed.push(original) }
-    change(added, removed)
+    if not @typed.is_blank() { added.push(unicode.trim(@typed)) }
+    var entered = added.map(topic => Entry { topic })
+    if @correcting is some(original) {
+      if entered.is_empty() { removed.push(original) } else { entered[0].original = original }
+    }
+
+    change(entered, removed)
     clear()
   }
 
@@ -57,14 +54,14 @@ pub view TopicField(topics: List<Text>, on.change: List<Text>, chip: view(Text))
   // The browser would run a list's lines together, so it's only left to paste part of one topic.
   fn paste(event: TextEvent) {
     text = event.text.replace("\r", "\n")
-    lines = text.lines().map(line => Text(unicode.trim(line))).filter(line => not line.is_empty())
+    lines = text.lines().map(line => Text(unicode.trim(line))).filter(line => not line.is_blank())
     (start, end) = event.selection else (@typed.size, @typed.size)
     unselected = "{@typed[..start]}{@typed[end..]}"
     is_alone = unselected.is_blank()
     if lines.size > 1 or (is_alone and text.has('\n')) {
       event.prevent_default()
       @typed = unselected
-      if is_alone { enter(added: lines) } else { change(lines, []) }
+      if is_alone { enter(added: lines) } else { change(lines.map(topic => Entry { topic }), []) }
     }
   }
 

@@ -69,9 +69,26 @@ test "a correction that's too long outlasts a change of tab, and so does its ori
     for title in ["Guests", "Topics"] { tab.click(title) }
     expect saved_pool(party) == ["Topic 0"] and red_topics(tab) == ["x".repeat(81)]
 
-    tab.click(css(".topic"))
+    tab.click(css(".topic.danger"))
     enter_topic(tab, "Shorter")
     expect saved_pool(party) == ["Shorter"] and tab.texts(css(".topic")) == ["Shorter"]
+  })
+}
+
+test "a failure after a change of tab loses nothing, and what's unsaved can be discarded" {
+  play(() => {
+    party = ready_party(topic_count: 1)
+    tab = open_topics(party)
+    in_an_outage(tab, () => {
+      tab.click(css(".topic"))
+      enter_topic(tab, "A correction")
+      tab.click("Guests")
+    })
+
+    tab.click("Topics")
+    expect red_topics(tab) == ["A correction"]
+    tab.click("Discard the red ones")
+    expect saved_pool(party) == ["Topic 0"] and tab.texts(css(".topic")) == ["Topic 0"]
   })
 }
 
