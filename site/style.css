@@ -18,7 +18,11 @@
 body { background: light-dark(#fcf8f3, #181416) }
 h1 { font-size: 2rem }
 h2 { font-size: 1.4rem }
-h1, h2, h3 { font-family: var(--font-heading); overflow-wrap: anywhere }
+h1, h2, h3 { font-family: var(--font-heading) }
+
+/* A name or a topic may be one long word. */
+h1, h2, h3, p, li { overflow-wrap: anywhere }
+
 form.card { max-width: none }
 .flow > section { border-top: 1px solid var(--border) }
 
