@@ -29,9 +29,14 @@ claim never uses access.elephant except [games.latest, games.show, scores.histor
 // Every elephant comes from the draw in moves.start, which claims that it's fair.
 claim never uses state.State.add_game except [moves.start]
 
-// An insider's view has the elephant, so no mutation may call for one and save what it learns.
+// These answer from the State that they're given. A caller could pass a copy in which the guess has
+// been made, or save what an insider is shown. An `add_routes` lets off every export in its file,
+// so only src/secrecy.tests would catch a new one that did so there.
 claim never uses games.latest except [games.add_routes]
 claim never uses games.show except [games.add_routes]
+claim never uses scores.history except [scores.board, moves.start]
+claim never uses scores.board except [scores.add_routes]
+claim never uses moves.start except [moves.add_routes]
 
 // An insider's view has the latecomer's name beside the elephant, so its compressed size would tell
 // an eavesdropper when the two match (stet doc server/compression).
