@@ -34,9 +34,10 @@ pub data GameView {
 // Returns the game that's going, or else the last one, or none before the first.
 export query latest(user: User, db: State, party_id: Text) -> GameView? {
   spec count = db.games.count_in(:under(party_id))
-  claim if succeeds {
-    db.has_guest(party_id, user.id) and (result is none) == (count == 0)
-  }
+  claim succeeds
+    == (db.has_guest(party_id, user.id)
+      and (count == 0 or db.games.row((party_id, count)) is not none))
+  claim if succeeds { (result is none) == (count == 0) }
 
   claim if succeeds and result is some(seen) {
     seen.party_id == party_id and seen.number == count and is_true_view(seen, db, user.id)

@@ -3,6 +3,7 @@ import calls
 import server/backend { Tx, User }
 import ./access
 import ./account
+import ./invitation_code
 import ./parties
 import ./state { Party, Seat, State }
 
@@ -20,6 +21,13 @@ export query invitation(user: User, db: State, code: Text) -> Invitation {
 
 // Returns the party's id. Joining again changes nothing.
 export mutation join(user: User, edit db: State, edit tx: Tx, code: Text) -> Text {
+  // The rules let anyone seat themselves, so only this says that it takes the party's code.
+  claim if succeeds {
+    (old db).parties.row(result)?.code == invitation_code.tidy(code)
+      and db.has_guest(result, user.id)
+      and db.seats.differs_only_at(old db.seats, (result, user.id))
+  }
+
   (id, _) = access.inviting_party(db, code)
   if not db.seats.has((id, user.id)) { db.add_guest(id, user.id, tx.now) }
   id

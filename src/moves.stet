@@ -28,6 +28,11 @@ export mutation start(user: User, edit db: State, party_id: Text, latecomer_id: 
     last deal returned dealt and identical(db.games.row((party_id, number)), some(dealt))
   }
 
+  // Anyone else would be an insider, and be told the elephant.
+  claim if succeeds {
+    db.games.row((party_id, number))?.latecomer_id == latecomer_id
+  }
+
   claim if succeeds { db.games.differs_only_at(old db.games, (party_id, number)) }
   claim identical((db.names, db.parties, db.seats), old (db.names, db.parties, db.seats))
 

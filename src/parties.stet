@@ -37,6 +37,13 @@ export query mine(user: User, db: State) -> List<PartyCard> {
 export query show(user: User, db: State, id: Text) -> PartyView {
   claim succeeds == db.has_guest(id, user.id)
 
+  // It's this party's own name and code, since another's code would let the guest in there.
+  claim if succeeds {
+    db.parties.row(id) is some(saved)
+      and (result.id, result.name, result.code) == (id, saved.name, saved.code)
+      and result.guests.all(guest => db.has_guest(id, guest.id))
+  }
+
   party = access.party(db, user, id)
   guests = db.guest_list(id).map(((guest_id, seat)) => Guest {
     id: guest_id,
