@@ -1,7 +1,10 @@
 # Notes
 
 ## Open questions
-There are none.
+1. Should a game take four players? With three, each insider can subtract their own vote from the tallies and see the other's pick. That's allowed today, as is a unanimous round that gives every pick away.
+2. Should the host be able to change the code, or approve who joins? Today the code changes only when a guest is removed. So someone who leaves before they can be removed may come back at will, and a latecomer can seat a second account before a game and read the elephant there.
+3. Should names be different within a party? Today two guests can both be "Sam", and the host can't tell which one they're removing or making late.
+4. Are 50 parties each and 500 games in a party enough, and should sign-up be limited? The spec gives no limits. One account can store about 90 MB, and anyone can open more accounts.
 
 ## Rules that must always hold
 Who may see what:
@@ -30,7 +33,7 @@ Topics:
 - An account is a username and a password, with no email address, so a forgotten password can't be reset.
 - A party holds up to 12 guests and 60 topics. A game needs three guests who aren't sitting out, and eight topics.
 - Someone can be at up to 50 parties at a time, and a party has up to 500 games, counting those that were called off.
-- Guests are told how many topics the pool has, though not what they are.
+- Guests are told how many topics the pool has, and see only those that are dealt as candidates.
 - Enter ends a typed topic, and so does moving to something else on the page.
 - A pasted list is saved at once, without its blank lines. A line is one topic however many commas or tabs it has. Whatever was being typed stays in the field, and only a paste of a single line joins it.
 - A topic that can't be saved stays on the screen whole, in red. That's one of over 80 characters, one that the pool has no room for, or one that didn't reach the server. It's tried again with the host's next change, and lasts through a change of tab, but not a reload.
@@ -42,13 +45,13 @@ Topics:
 - Before a round's tallies, the latecomer sees its starters and who has yet to pick.
 - If an insider never picks, the tallies never appear. The host can call the game off, and start another with that person sitting out.
 - A round's starters are on four different themes, and no starter comes twice in a game.
-- The host chooses the latecomer, and is offered whoever has waited longest for a turn.
+- The host chooses the latecomer, and is offered the last to arrive among those who have never been late, or else whoever has waited longest for a turn.
 - Someone who joins during a game watches it, and plays from the next one.
 - A guest can sit out, or be sat out by the host. That applies from the next game.
 - Nobody leaves or is removed while they're playing in a game. The host has to hand the party over before leaving.
 - An invitation code has twelve letters. An older party's code of eight works until it's changed.
 - Removing a guest changes the invitation code, so that they can't walk back in.
-- A game that's called off scores nothing, and its elephant is never revealed.
+- A game that's called off scores nothing, and its elephant is never revealed to anyone who wasn't one of its insiders.
 - Peanuts stay with the party when a guest leaves, and are theirs again if they come back.
 - An insider's screen keeps the elephant covered until they peek.
 - The candidates that the latecomer rules out are only notes on their own screen, and a reload clears them.

@@ -11,25 +11,26 @@ Create an account, throw a party, add topics and share the link. Type a topic an
 NOTES.md has the rules. To read the code, start at src/round.stet and src/game.stet, which are the game, and then src/access.stet and src/rules.stet, which say who may see and change what. src/secrecy.stet proves that the elephant stays secret. The page starts in site/src/app.stet.
 
 ## What's proved
-- **The secret.** Until the guess, and for good if the game is called off, a game's view is the same whichever candidate is the elephant, for everyone but its insiders. That covers the latecomer, onlookers and strangers, and refusals too. Nor do the score board and the past elephants that a deal avoids depend on it, even for an insider. The compiler checks that no other query or mutation can reach a saved elephant. This says nothing of timing or of the log.
+- **The secret.** Until the guess, and for good if the game is called off, a game's view is the same whichever candidate is the elephant, for everyone but its insiders. That covers the latecomer, onlookers and strangers, and refusals too. Nor do the score board and the past elephants that a deal avoids depend on it, even for an insider. The compiler checks that a saved elephant is reached only through those views, the score board and the deal, and that no query or mutation outside src/games.stet, src/scores.stet and src/moves.stet calls them. A new one in those three files could misuse them, and is only tested. This says nothing of timing, of the log or of the size of an insider's replies.
 - **The draw.** The elephant is one draw among the eight, made after the candidates and the first starters are dealt. It's never refused or drawn again, and both are saved as they came. That each of the eight is then equally likely rests on the system's random numbers.
 - **The tallies.** In the view that a guest is sent, a round has tallies exactly when all of its insiders have picked. Each is the count of that starter's picks, and a starter is marked as neglected exactly when none has fewer. The pick that's shown is the guest's own, and the elephant that's shown is the real one.
-- **The start.** Only the host starts a game, and only once the last is over. Its players are just the guests who aren't sitting out, each listed once, and its candidates are topics of the pool, word for word.
+- **The start.** Only the host starts a game, and only once the last is over. Its players are just the guests who aren't sitting out, each listed once, its latecomer is the one whom the host chose, and its candidates are topics of the pool, word for word.
 - **The moves.** A pick is accepted exactly when an insider sends it for the open round. A guess or an ask is accepted exactly when the latecomer sends it after that round's tallies, and there's no ask after the sixth. The pick or the guess that's saved is the one that was sent. No mutation changes another insider's pick, or any pick once the tallies are in, or guesses or asks out of turn.
 - **One guess.** No mutation changes a game that's over, or any game's elephant, players or candidates, except to delete it with its party.
 - **The score.** A game is worth its round's prize if the guess was right, and otherwise nothing. An earlier round's prize is always larger. Every guest is shown that same worth, and each one's total is the sum of the games that they played in, as insider or latecomer.
-- **The party.** Only its guests are shown it, its games or its scores, apart from what an invitation says, and only the host is shown the pool. Only the host changes or ends it, removes another guest or calls off a game. Nobody is added or renamed by someone else, joins a full party, or leaves or is removed while they're playing. Removing a guest changes the code, and a party that ends leaves no guests, games or elephants behind.
+- **The party.** Only its guests are answered when they ask for it, its games or its scores, and only the host when they ask for the pool. Joining takes its code, once what was typed has been tidied. Only the host changes or ends it, removes another guest or calls off a game. Nobody is added or renamed by someone else, joins a full party, or leaves or is removed while they're playing. Removing a guest changes the code, and a party that ends leaves no guests, games or elephants behind. Nobody is seated at a 51st party, and no party starts a 501st game.
 
 The rules about changes are in src/rules.stet. They cover mutations that are added later, and are also checked on every save. A new query needs claims of its own. The proofs stop at what a query or a mutation returns, and say nothing of a call that panics. They take Stet's store, sign-in, routing and JSON on trust.
 
 ## What's only tested
 - Everything that the page draws and does, including the highlights.
 - That the whole server keeps its secrets, on every route. It's run twice with a different elephant, pick or topic, and an outsider's replies are compared. The tallies can still give a pick away, as when everyone agrees.
-- That no route lets a stranger or a removed guest into a party, and what an invitation shows.
+- That the size of an insider's view doesn't change when the latecomer's name matches the elephant. The compiler checks that the server compresses no reply to a query or a mutation. The library still compresses a page's first screen, so an eavesdropper might learn the elephant from an insider who reloads dozens of times in one game.
+- That no route lets a stranger or a removed guest into a party, that no other reply gives the pool away, and what an invitation shows.
 - That a fair start, call-off or change to the guest list is accepted. Generated evenings compare those, and every move, with a plain model.
 - The deal: which candidates and starters come up, and that 4,000 draws look fair. That a game has eight different candidates, at least two insiders and at most six rounds is checked whenever one is made or changed.
-- That a topic keeps its wording on its way into the pool and onto the screen, and that a pasted list gives no more topics than it has lines.
-- That the score sheet lists every finished game, the names that are shown, whose turn it is to be late, the limits on the pool, and the invitation codes.
+- That a topic keeps its wording on its way into the pool and onto the screen, and that a pasted list gives no more topics than it has lines. Also that each one is saved or shown as unsaved, and which ones count as repeats.
+- That the score sheet lists every finished game, the names that are shown, whose turn it is to be late, the limits on the pool, and the invitation codes, including how they're tidied and that there are too many to guess.
 - Races, in about 200 orders each, and lost replies, crashes and restarts.
 
 Nothing stops an insider from telling, or a latecomer from seating a second account before the game starts.
