@@ -53,6 +53,16 @@ pub fn Game.with_pick(self, seen_round: Int, insider_id: Str, choice: Choice) ->
   claim succeeds == (@status is :playing and seen_round == @round_number() and not @is_tallied())
   claim if succeeds { result.round.picks.get(insider_id) == choice }
 
+  // The rule about votes in rules.stet relies on these.
+  claim if succeeds {
+    identical(result.earlier, @earlier) and identical(result.round.starters, @round.starters)
+  }
+
+  claim if succeeds {
+    result.round.picks.all((id, picked) => id == insider_id or @round.picks.get(id) == picked)
+      and @round.picks.all((id, _) => result.round.picks.has(id))
+  }
+
   @check_current(seen_round)
   if @is_tallied() {
     fail calls.invalid("The tallies are in, so it's too late to change your pick.")
