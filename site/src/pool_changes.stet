@@ -15,6 +15,11 @@ pub fn Change.on_top_of(self, waiting: [Entry]) -> List<Entry> {
     if entries.find_where(earlier => earlier.topic == entry.original) is some(position) {
       entries[position].topic = entry.topic
     } else {
+      // Only the latest correction of a topic takes its place.
+      for edit earlier in entries {
+        if earlier.original == entry.original { earlier.original = none }
+      }
+
       entries.push(entry)
     }
   }

@@ -92,6 +92,21 @@ test "a failure after a change of tab loses nothing, and what's unsaved can be d
   })
 }
 
+test "a topic that's corrected twice stays until its latest correction is saved" {
+  play(() => {
+    party = ready_party(topic_count: 1)
+    tab = open_topics(party)
+    in_an_outage(tab, () => {
+      tab.click(css(".topic"))
+      enter_topic(tab, "First try")
+    })
+
+    tab.click(css(".topic", text: "Topic 0"))
+    enter_topic(tab, "x".repeat(81))
+    expect saved_pool(party) == ["Topic 0", "First try"] and red_topics(tab) == ["x".repeat(81)]
+  })
+}
+
 // ## Any evening of writing
 
 // A chip's place from the end, where the newest are.
