@@ -1,14 +1,12 @@
 # Notes
 
 ## Open questions
-1. Should a game take four players? With three, each insider can subtract their own vote from the tallies and see the other's pick. That's allowed today, as is a unanimous round that gives every pick away.
-2. Should the host be able to change the code, or approve who joins? Today the code changes only when a guest is removed. So someone who leaves before they can be removed may come back at will, and a latecomer can seat a second account before a game and read the elephant there.
-3. Should names be different within a party? Today two guests can both be "Sam", and the host can't tell which one they're removing or making late.
-4. Are 50 parties each and 500 games in a party enough, and should sign-up be limited? The spec gives no limits. One account can store about 90 MB, and anyone can open more accounts.
+None.
 
 ## Rules that must always hold
 Who may see what:
-- A stranger to a party sees nothing of it. With its invitation code they see its name, its host's name and how many guests it has, and they can join.
+- A stranger to a party sees nothing of it. With its invitation code they see its name, its host's name and how many guests it has, and they can join. If only their name keeps them out, they're told that it's taken.
+- Once a party's code has changed, the old one lets nobody in and shows nothing of the party.
 - A guest sees the guest list, the code, the scores and every game. Only the host sees the pool of topics.
 - Only a game's insiders are shown its elephant before the guess. The latecomer isn't, even if they're the host, and nor is anyone who's just watching.
 - Nobody is shown what someone else picked, even after the game.
@@ -16,8 +14,9 @@ Who may see what:
 - A starter is highlighted exactly when it has the fewest votes, including ties.
 
 Who may do what:
-- Only the host changes the party, removes a guest, starts a game, calls one off or ends the party.
+- Only the host changes the party or its code, removes a guest, starts a game, calls one off or ends the party.
 - Nobody is put on a guest list by someone else, or renamed by someone else.
+- No join or change of name gives two guests at a party names that read the same, even when two people try at once. One that's refused changes no name and no guest list.
 - A party has one game going at a time.
 - A game has one latecomer, at least two insiders and eight different candidates, one of which is the elephant. None of those changes once it has begun.
 - Each round has four starters. Each insider has one vote, which only they can cast or change, and only until the tallies appear.
@@ -31,8 +30,14 @@ Topics:
 
 ## Other rules that a user would notice
 - An account is a username and a password, with no email address, so a forgotten password can't be reset.
+- A username is 1 to 64 bytes, without the spaces around it. It has no slash or invisible character, and isn't "." or "..". One that won't do is refused at its field, which says what it may be.
 - A party holds up to 12 guests and 60 topics. A game needs three guests who aren't sitting out, and eight topics.
 - Someone can be at up to 50 parties at a time, and a party has up to 500 games, counting those that were called off.
+- Someone has one name, at all of their parties. Two names count as the same just when they would as topics, and people who share no party may share one.
+- Someone whose name is taken at a party is asked for another when they try to join, by its link or by its code. If the party is full, or they're at too many, they're told that instead.
+- A change of name is refused if another guest has that name at any of their parties, and the refusal names one of those.
+- A guest who's sitting out keeps their name. One who leaves or is removed frees it.
+- An older party may have two guests of one name. They play on, and either can join other parties or change to a free name, but not to another spelling of the one that they share.
 - Guests are told how many topics the pool has, and see only those that are dealt as candidates.
 - Enter ends a typed topic, and so does moving to something else on the page.
 - A pasted list is saved at once, without its blank lines. A line is one topic however many commas or tabs it has. Whatever was being typed stays in the field, and only a paste of a single line joins it.
@@ -50,7 +55,8 @@ Topics:
 - A guest can sit out, or be sat out by the host. That applies from the next game.
 - Nobody leaves or is removed while they're playing in a game. The host has to hand the party over before leaving.
 - An invitation code has twelve letters. An older party's code of eight works until it's changed.
-- Removing a guest changes the invitation code, so that they can't walk back in.
+- Removing a guest changes the invitation code, so that they can't walk back in. Leaving doesn't.
+- The host can change the code at any time, even during a game, and nothing else changes with it. They don't approve who joins.
 - A game that's called off scores nothing, and its elephant is never revealed to anyone who wasn't one of its insiders.
 - Peanuts stay with the party when a guest leaves, and are theirs again if they come back.
 - An insider's screen keeps the elephant covered until they peek.

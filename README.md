@@ -33,12 +33,14 @@ The rules about changes are in src/rules.stet. They cover mutations that are add
 - That the score sheet lists every finished game, the names that are shown, whose turn it is to be late, the limits on the pool, and the invitation codes, including how they're tidied and that there are too many to guess.
 - Races, in about 200 orders each, and lost replies, crashes and restarts.
 
-Nothing stops an insider from telling, or a latecomer from seating a second account before the game starts.
+Nothing stops an insider from telling, or a latecomer from seating a second account before the game starts. In a game of three, each of the two insiders can work out the other's pick from the tallies.
 
 ## Stet's parts
 The page uses the starter's look, data_table, tabs, menus, dialog, toasts, avatar, icons and list_keys. It leaves out combobox's MultiSelect for the topics, since that ends an entry at every comma, semicolon or tab, and has no setting to stop it. So site/src/topic_field.stet draws the chips itself. It has nothing to drag, upload or zoom, so it leaves out the parts for those.
 
 ## Putting it online
+**Anyone who can reach the server can sign up,** as often as they like, and one account can store about 90 MB.
+
 Stet's pages are experimental. Run `stet accept` after any change to the saved types, and `stet release` to write the server, with the page in it, to out/.
 
 For a hosting service, run `stet release --verify --target x86_64-linux-gnu` and then `stet deploy docker`, which adds a Dockerfile and out/backup. Ship everything in out/, and give it these settings. It sends no mail, and has no admin.
