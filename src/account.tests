@@ -3,8 +3,11 @@ import test_tabs { BrowserTab, css, open_tab }
 import server/scenarios { TestClient, anonymous, as_user }
 import ./main { play }
 
-pub fn joined(name: Str) -> TestClient {
-  as_user(name).with_login(anonymous().post_call(Server.account.join(name, name, "a-password")))
+pub fn joined(name: Str) -> TestClient { joined_as(name, name) }
+
+pub fn joined_as(name: Str, username: Str) -> TestClient {
+  signing_up = Server.account.join(name, username, "a-password")
+  as_user(username).with_login(anonymous().post_call(signing_up))
 }
 
 pub fn join_by_form(tab: BrowserTab, name: Str) {

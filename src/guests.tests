@@ -1,7 +1,8 @@
+import calls { Edit }
 import sim
 import tasks
 import server/scenarios
-import ./account { joined }
+import ./account { joined, joined_as }
 import ./invitation_code
 import ./main { play }
 import ./parties { gather }
@@ -74,6 +75,16 @@ test "the host hands over to someone who's still there before leaving" with scen
     party.ann.send(Server.guests.make_host(party.id, bo_id))
     party.ann.send(Server.guests.leave(party.id))
     expect party.bo.send(Server.parties.show(party.id)).is_host
+  })
+}
+
+test "a second Bo can't join, and a guest can't become one" with scenarios {
+  play(() => {
+    party = gather()
+    expect joined_as("Bo", "another-bo").send(Server.guests.join(party.code)) fails _
+    expect party.cy.send(Server.account.rename(Edit.of("Cy", "Bo"))) fails _
+    guests = party.ann.send(Server.parties.show(party.id)).guests
+    expect guests.map(guest => guest.name) == ["Ann", "Bo", "Cy"]
   })
 }
 
