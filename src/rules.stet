@@ -47,6 +47,23 @@ pub State is saved_state.Stored {
     kept_quota = tx.keeps_rule("nobody is at too many parties", within_quota)
     proved require kept_quota
 
+    // These two aren't invariants, since an older party may have two guests of one name.
+    joins_apart = seats.all_changes(before.seats, ((party_id, guest_id), old_seat, _) => {
+      old_seat is not none or after.stands_out(party_id, guest_id)
+    })
+
+    kept_joins = tx.keeps_rule("nobody joins under another guest's name", joins_apart)
+    proved require kept_joins
+
+    renames_apart = names.all_changes(before.names, (id, old_name, new_name) => {
+      old_name is none
+        or new_name == old_name
+        or seats.all_with_key(it => it.guest, id).keys().all(key => after.stands_out(key.0, id))
+    })
+
+    kept_renames = tx.keeps_rule("nobody changes to another guest's name", renames_apart)
+    proved require kept_renames
+
     stays = seats.all_changes(before.seats, ((party_id, guest_id), _, new_seat) => {
       new_seat is not none or not after.is_playing(party_id, guest_id)
     })
@@ -179,6 +196,14 @@ pub State is saved_state.Stored {
 
 fn State.is_host(self, party_id: Str, user_id: Str) -> Bool {
   @parties.get(party_id) is some(party) and party.host_id == user_id
+}
+
+// Whether this guest has a name, and nobody else's at the party reads the same.
+fn State.stands_out(self, party_id: Str, guest_id: Str) -> Bool {
+  name = @names.get(guest_id) else return false
+  @seats.keys_in(:under(party_id)).all(((_, id)) => {
+    id == guest_id or @names.get(id) is not some(other) or sameness.key(other) != sameness.key(name)
+  })
 }
 
 // Only a party's latest game can be going, since the next starts once it's over. This doesn't call

@@ -11,6 +11,7 @@ import server/store
 import ../share/limits { max_games, max_guests, max_parties, max_topic_length }
 import ../share/scoring { prize }
 import ./game { Candidate, Game }
+import ./sameness
 
 // A form shows the message that follows each `where`.
 pub type UserName = Text

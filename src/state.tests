@@ -14,15 +14,12 @@ fn party_of(host_id: Str) -> Party {
   }
 }
 
-// Ann hosts party "p", and Bo and Cy are her guests.
+// Ann hosts party "p", and Bo and Cy are her guests. Di has an account.
 pub fn supper() -> State {
   var db = State {}
   db.parties.insert("p", party_of("ann"))
-  for id in ["ann", "bo", "cy"] {
-    db.names.insert(id, id)
-    db.seats.insert(("p", id), seat)
-  }
-
+  for id in ["ann", "bo", "cy", "di"] { db.names.insert(id, id) }
+  for id in ["ann", "bo", "cy"] { db.seats.insert(("p", id), seat) }
   db
 }
 
@@ -88,6 +85,46 @@ test "nobody is at too many parties, but someone who already is can leave one" {
 
   for number in 51..=60 { before.seats.insert(("party-{number}", "di"), seat) }
   expect is_allowed("di", before, db => db.seats.remove(("party-1", "di")))
+}
+
+test "nobody joins under another guest's name" {
+  var before = supper()
+  before.names.put("di", each("bo", "BO", " bo\u{200b}"))
+  expect not is_allowed("di", before, db => db.seats.put(("p", "di"), seat))
+  expect is_allowed("di", before, db => db.seats.put(("q", "di"), seat))
+
+  // It's the name that they end up with that counts, and they can't come without one.
+  for (name, is_free) in [("Di", true), ("Cy", false)] {
+    expect is_free == is_allowed("di", before, db => {
+      db.names.put("di", name)
+      db.seats.put(("p", "di"), seat)
+    })
+  }
+
+  expect not is_allowed("ed", before, db => db.seats.put(("p", "ed"), seat))
+}
+
+test "nobody changes to another guest's name, at any of their parties" {
+  var before = supper()
+  expect is_allowed("bo", before, db => db.names.put("bo", "Di"))
+  expect not is_allowed("bo", before, db => db.names.put("bo", "CY"))
+  for id in ["bo", "di"] {
+    before.seats.insert(("q", id), Seat { ..seat, is_sitting_out: true })
+  }
+
+  expect not is_allowed("bo", before, db => db.names.put("bo", "Di"))
+}
+
+test "two guests who already share a name can sit out, keep it or change to a free one" {
+  var before = supper()
+  before.names.put("cy", "bo")
+  expect is_allowed("cy", before, db => db.seats.put(("p", "cy"), Seat {
+    ..seat,
+    is_sitting_out: true,
+  }))
+
+  expect is_allowed("cy", before, db => db.names.put("cy", each("bo", "Cy")))
+  expect not is_allowed("cy", before, db => db.names.put("cy", "BO"))
 }
 
 test "a party's host is on its guest list" {
