@@ -37,7 +37,7 @@ export mutation sign_in(edit session: Session, username: Text, password: Passwor
 
 export mutation rename(user: User, edit db: State, name: Edit<UserName>) -> UserName {
   new_name = name.over(name_of(db, user.id))
-  db.names.put(user.id, new_name)
+  db.set_name(user.id, new_name)
   new_name
 }
 

@@ -29,7 +29,10 @@ export mutation join(user: User, edit db: State, edit tx: Tx, code: Text) -> Tex
   }
 
   (id, _) = access.inviting_party(db, code)
-  if not db.seats.has((id, user.id)) { db.add_guest(id, user.id, tx.now) }
+  if not db.seats.has((id, user.id)) {
+    db.add_guest(id, user.id, account.name_of(db, user.id), tx.now)
+  }
+
   id
 }
 

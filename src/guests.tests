@@ -81,8 +81,11 @@ test "the host hands over to someone who's still there before leaving" with scen
 test "a second Bo can't join, and a guest can't become one" with scenarios {
   play(() => {
     party = gather()
-    expect joined_as("Bo", "another-bo").send(Server.guests.join(party.code)) fails _
-    expect party.cy.send(Server.account.rename(Edit.of("Cy", "Bo"))) fails _
+    refusal = "The name “Bo” is taken at Supper. Choose another."
+    expect joined_as("Bo", "another-bo").send(Server.guests.join(party.code)) fails e
+      and e.message == refusal
+    expect party.cy.send(Server.account.rename(Edit.of("Cy", "Bo"))) fails e
+      and e.message == refusal
     guests = party.ann.send(Server.parties.show(party.id)).guests
     expect guests.map(guest => guest.name) == ["Ann", "Bo", "Cy"]
   })

@@ -1,11 +1,11 @@
-// When two topics count as one.
+// When two topics, or two guests' names, count as the same.
 import unicode
 
-// Returns a key that's equal for topics that read the same, whatever their capitals, their kinds
+// Returns a key that's equal for texts that read the same, whatever their capitals, their kinds
 // and runs of spaces, or their invisible marks.
-pub fn key(topic: Str) -> Text {
+pub fn key(text: Str) -> Text {
   var visible = ""
-  for character in topic.chars {
+  for character in text.chars {
     if not is_invisible(character) { visible.push_char(character) }
   }
 

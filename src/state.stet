@@ -9,6 +9,7 @@ import server/private_rows { Private }
 import server/saved_state
 import server/store
 import ../share/limits { max_games, max_guests, max_parties, max_topic_length }
+import ../share/refusals
 import ../share/scoring { prize }
 import ./game { Candidate, Game }
 import ./sameness
@@ -96,7 +97,8 @@ pub fn State.game_in_progress(self, party_id: Str) -> Game? {
   if latest.status is :playing { latest } else { none }
 }
 
-pub fn State.add_guest(edit self, party_id: Str, guest_id: Str, now: Moment) {
+// `name` is the one that they'll have there. It's tested last, since another wouldn't make room.
+pub fn State.add_guest(edit self, party_id: Str, guest_id: Str, name: Str, now: Moment) {
   if @seats.count_under(party_id) >= max_guests {
     fail calls.invalid("That party is full. It has room for {max_guests}.")
   }
@@ -105,7 +107,44 @@ pub fn State.add_guest(edit self, party_id: Str, guest_id: Str, now: Moment) {
     fail calls.invalid("You're already at {max_parties} parties. Leave or end one to make room.")
   }
 
+  @check_name_is_free(party_id, guest_id, name)
   @seats.insert((party_id, guest_id), Seat { joined_at: now })
+}
+
+pub fn State.set_name(edit self, user_id: Str, name: UserName) {
+  // An older party may have two guests of one name, and keeping it isn't a change.
+  if @names.get(user_id) == name { return }
+  keys = @seats.all_with_key(it => it.guest, user_id).keys()
+  for done, key in keys {
+    invariant every earlier in keys[..done] { @is_name_free(earlier.0, user_id, name) }
+
+    @check_name_is_free(key.0, user_id, name)
+  }
+
+  @names.put(user_id, name)
+}
+
+// For claims. No other guest at the party has a name that reads the same.
+pub spec fn State.is_name_free(self, party_id: Str, user_id: Str, name: Str) -> Bool {
+  every id: Text {
+    if id != user_id and @seats.row((party_id, id)) is not none and @names.row(id) is some(other) {
+      sameness.key(other) != sameness.key(name)
+    }
+  }
+}
+
+fn State.check_name_is_free(self, party_id: Str, user_id: Str, name: Str) {
+  claim succeeds == @is_name_free(party_id, user_id, name)
+
+  wanted = sameness.key(name)
+  is_taken = @seats.keys_in(:under(party_id)).any(((_, id)) => {
+    id != user_id and @names.get(id) is some(other) and sameness.key(other) == wanted
+  })
+
+  if not is_taken { return }
+  party = @parties.get(party_id) else panic("a party that ends leaves no seats")
+  reason = "The name “{name}” is taken at {party.name}. Choose another."
+  fail calls.invalid(reason, field: "name").with_code(refusals.name_taken)
 }
 
 // ## Games and their elephants
