@@ -10,6 +10,8 @@ pub fn joined_as(name: Str, username: Str) -> TestClient {
   as_user(username).with_login(anonymous().post_call(signing_up))
 }
 
+pub fn saved_name(client: TestClient) -> UserName { client.send(Server.account.my_name()) }
+
 pub fn join_by_form(tab: BrowserTab, name: Str) {
   tab.click("I'm new here")
   tab.type("What your friends call you", name)

@@ -5,7 +5,7 @@ import ./access
 import ./account
 import ./invitation_code
 import ./parties
-import ./state { Party, Seat, State }
+import ./state { Party, Seat, State, UserName }
 
 pub data Invitation { party_name: Text, host: Text, guest_count: Int, is_accepted: Bool }
 
@@ -19,8 +19,15 @@ export query invitation(user: User, db: State, code: Text) -> Invitation {
   }
 }
 
-// Returns the party's id. Joining again changes nothing.
-export mutation join(user: User, edit db: State, edit tx: Tx, code: Text) -> Text {
+// Returns the party's id. Joining again leaves the guest list as it is. `name` is a new one, for
+// all of their parties. It comes in the same call so that a refusal changes neither.
+export mutation join(
+  user: User,
+  edit db: State,
+  edit tx: Tx,
+  code: Text,
+  name: UserName? = none,
+) -> Text {
   // The rules let anyone seat themselves, so only this says that it takes the party's code.
   claim if succeeds {
     (old db).parties.row(result)?.code == invitation_code.tidy(code)
@@ -30,9 +37,10 @@ export mutation join(user: User, edit db: State, edit tx: Tx, code: Text) -> Tex
 
   (id, _) = access.inviting_party(db, code)
   if not db.seats.has((id, user.id)) {
-    db.add_guest(id, user.id, account.name_of(db, user.id), tx.now)
+    db.add_guest(id, user.id, name else account.name_of(db, user.id), tx.now)
   }
 
+  if name is some(new_name) { db.set_name(user.id, new_name) }
   id
 }
 

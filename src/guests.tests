@@ -86,8 +86,7 @@ test "a second Bo can't join, and a guest can't become one" with scenarios {
       and e.message == refusal
     expect party.cy.send(Server.account.rename(Edit.of("Cy", "Bo"))) fails e
       and e.message == refusal
-    guests = party.ann.send(Server.parties.show(party.id)).guests
-    expect guests.map(guest => guest.name) == ["Ann", "Bo", "Cy"]
+    expect party.names() == ["Ann", "Bo", "Cy"]
   })
 }
 

@@ -20,6 +20,10 @@ pub fn Gathering.guest(self, name: Str) -> Guest {
   guests.first_where(guest => guest.name == name) else panic("{name} isn't a guest")
 }
 
+pub fn Gathering.names(self) -> List<Text> {
+  @ann.send(Server.parties.show(@id)).guests.map(guest => guest.name)
+}
+
 test "throwing a party takes an account" with scenarios {
   play(() => {
     expect not joined("ann").send(Server.parties.create("Supper")).is_empty()

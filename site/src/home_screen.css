@@ -7,3 +7,5 @@
 .parties a { display: grid; gap: .25rem; height: 100%; color: inherit; text-decoration: none }
 .parties a:hover { border-color: var(--primary) }
 .parties h3 { font-size: 1.2rem }
+
+.columns { align-items: start }

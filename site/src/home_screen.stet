@@ -1,9 +1,11 @@
 // The first screen, which lists someone's parties and lets them throw or join another.
 import router
+import ../../share/refusals
 import ../../src/account
 import ../../src/guests
 import ../../src/parties { PartyCard }
 import ./elephant { Elephant }
+import ./invitation { NewNameField }
 import ./layout { Field, Shell }
 
 view HomeScreen() at "/" in Shell {
@@ -47,10 +49,20 @@ view ThrowForm() {
 }
 
 view CodeForm() {
+  var is_name_taken = false
+
   <form
     class="card"
     on.submit={
-      id = await Server.guests.join(form)
+      id = await Server.guests.join(form) catch error {
+        if error.code == refusals.name_taken {
+          @is_name_taken = true
+          _ = await Window.next_frame()  // so that the field is there to show the reason
+        }
+
+        fail error
+      }
+
       form.reset()
       router.push("/parties/{id}")
     }
@@ -63,7 +75,9 @@ view CodeForm() {
       required
       autocomplete="off"
       autocapitalize="characters"
+      on.input={@is_name_taken = false}
     />
+    if @is_name_taken { <NewNameField/> }
     <button>"Join"</button>
   </form>
 }

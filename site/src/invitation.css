@@ -11,3 +11,8 @@
 
 .invitation { display: grid; justify-items: center; gap: .75rem; padding: 2.5rem 1.5rem; text-align: center }
 .invitation > * { margin: 0 }
+.invitation form { width: 100%; max-width: 24rem }
+.invitation button { justify-self: center }
+.invitation .card { text-align: start; color: var(--foreground) }
+
+.new-name { --gap: .25rem }

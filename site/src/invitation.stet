@@ -3,9 +3,10 @@ import browser
 import icons { Icon }
 import router
 import widgets/toasts
+import ../../share/refusals
 import ../../src/guests
 import ./elephant { Elephant }
-import ./layout { Shell }
+import ./layout { Field, Shell }
 
 pub view InviteCard(code: Str) {
   <section class="card stack">
@@ -35,15 +36,39 @@ view InvitationScreen(code: Text) at "/join/{code}" in Shell {
       <p class="eyebrow">"{@invitation.host} invites you to"</p>
       <h1>{@invitation.party_name}</h1>
       <p>"{@invitation.guest_count.with_noun("guest", "guests")} so far, and one elephant."</p>
-      <button
-        class="cheerful"
-        on.click={
-          id = await Server.guests.join(code)
-          router.replace("/parties/{id}")
-        }
-      >
-        if @invitation.is_accepted { "Back to the party" } else { "Join the party" }
-      </button>
+      <AcceptForm code={code} is_accepted={@invitation.is_accepted}/>
     </div>
   </main>
+}
+
+view AcceptForm(code: Text, is_accepted: Bool) {
+  var is_name_taken = false
+
+  <form
+    on.submit={
+      id = await Server.guests.join(code, form) catch error {
+        if error.code == refusals.name_taken {
+          @is_name_taken = true
+          _ = await Window.next_frame()  // so that the field is there to show the reason
+        }
+
+        fail error
+      }
+
+      router.replace("/parties/{id}")
+    }
+  >
+    if @is_name_taken and not is_accepted { <div class="card"><NewNameField/></div> }
+    <button class="cheerful">
+      if is_accepted { "Back to the party" } else { "Join the party" }
+    </button>
+  </form>
+}
+
+// For someone who has tried to join, and found their name taken.
+pub view NewNameField() {
+  <div class="stack new-name">
+    <Field label="Another name" name="name" required autofocus autocomplete="nickname"/>
+    <small class="muted">"This will be your name at all of your parties."</small>
+  </div>
 }

@@ -1,0 +1,135 @@
+// A name that's taken at a party, through the page.
+import test_tabs { BrowserTab, css }
+import server/scenarios { TestClient }
+import ../account { UserName, joined, joined_as, saved_name }
+import ../guests
+import ../main { play }
+import ../parties { Gathering, PartyName, gather }
+
+with scenarios, test_tabs
+
+const everywhere = "This will be your name at all of your parties."
+
+fn taken(name: Str, party_name: Str = "Supper") -> Text {
+  "The name “{name}” is taken at {party_name}. Choose another."
+}
+
+fn refusals(tab: BrowserTab) -> List<Text> { tab.texts(css(".field-error, .form-error")) }
+
+fn new_guest(party: Gathering, name: Str) -> TestClient {
+  guest = joined(name)
+  _ = guest.send(Server.guests.join(party.code))
+  guest
+}
+
+test "a second Sam is told that the name is taken, and joins under another" {
+  play(() => {
+    (party, sam) = (gather(), joined_as("sam", "another-sam"))
+    for guest in [copy party.bo, copy party.cy] { guest.send(Server.guests.leave(party.id)) }
+    _ = new_guest(party, "Sam")
+    tab = sam.open_tab("/join/{party.code}")
+    expect not tab.is_visible("Another name")
+    tab.click("Join the party")
+    expect refusals(tab) == [taken("sam")] and party.names() == ["Ann", "Sam"]
+    expect tab.is_visible(everywhere) and tab.is_focused("Another name")
+
+    tab.type("Another name", "SAM")
+    tab.click("Join the party")
+    expect refusals(tab) == [taken("SAM")] and tab.value("Another name") == "SAM"
+    expect saved_name(sam) == "sam" and tab.address() == "/join/{party.code}"
+
+    tab.type("Another name", "Sam B")
+    tab.click("Join the party")
+    expect tab.address() == "/parties/{party.id}" and party.names() == ["Ann", "Sam", "Sam B"]
+  })
+}
+
+test "a new name that's taken at another of their parties is refused, and they aren't seated" {
+  play(() => {
+    (party, bo, di) = (gather(), joined_as("Bo", "another-bo"), joined("Di"))
+    brunch = di.send(Server.parties.create("Brunch"))
+    _ = bo.send(Server.guests.join(di.send(Server.parties.show(brunch)).code))
+    tab = bo.open_tab("/join/{party.code}")
+    tab.click("Join the party")
+    tab.type("Another name", "di")
+    tab.click("Join the party")
+    expect refusals(tab) == [taken("di", party_name: "Brunch")]
+    expect tab.value("Another name") == "di"
+    expect saved_name(bo) == "Bo" and party.names() == ["Ann", "Bo", "Cy"]
+
+    tab.type("Another name", "x".repeat(31))
+    tab.click("Join the party")
+    expect refusals(tab) == ["Enter a name of up to 30 characters."]
+  })
+}
+
+test "someone who types the code is asked for another name too, for that code alone" {
+  play(() => {
+    (party, tab) = (gather(), joined_as("Bo", "another-bo").open_tab("/"))
+    tab.type("Invitation code", party.code)
+    tab.click("Join")
+    expect refusals(tab) == [taken("Bo")] and tab.is_visible(everywhere)
+    tab.type("Invitation code", "nope")
+    expect not tab.is_visible("Another name")
+
+    tab.type("Invitation code", party.code)
+    tab.click("Join")
+    tab.type("Another name", "Bo B")
+    tab.click("Join")
+    expect tab.address() == "/parties/{party.id}" and party.names() == ["Ann", "Bo", "Cy", "Bo B"]
+  })
+}
+
+test "a guest who's sitting out keeps her name, and frees it when she leaves" {
+  play(() => {
+    party = gather()
+    mary_jo = new_guest(party, "Mary Jo")
+    mary_jo.send(Server.guests.set_sitting_out(party.id, party.guest("Mary Jo").id, true))
+    (tab, field) = (party.bo.open_tab("/account"), "What your friends call you")
+    tab.type(field, "mary  jo")
+    tab.click("Change name")
+    expect refusals(tab) == [taken("mary jo")]  // A browser draws the two spaces as one.
+    expect tab.value(field) == "mary  jo" and saved_name(party.bo) == "Bo"
+
+    tab.type(field, "BO")
+    tab.click("Change name")
+    expect refusals(tab).is_empty() and saved_name(party.bo) == "BO"
+
+    mary_jo.send(Server.guests.leave(party.id))
+    tab.type(field, "Mary Jo")
+    tab.click("Change name")
+    expect party.names() == ["Ann", "Mary Jo", "Cy"]
+
+    back = mary_jo.open_tab("/join/{party.code}")
+    back.click("Join the party")
+    expect refusals(back) == [taken("Mary Jo")] and back.is_visible("Another name")
+  })
+}
+
+test "a full party says that it's full, whatever the name" {
+  play(() => {
+    (party, sam) = (gather(), joined_as("Sam", "another-sam"))
+    for name in ["Sam"] + List.filled_by(8, i => "Guest {i}") { _ = new_guest(party, name) }
+    tab = sam.open_tab("/join/{party.code}")
+    tab.click("Join the party")
+    expect tab.is_visible("That party is full. It has room for 12.")
+    expect not tab.is_visible("Another name")
+    for name in ["Ann", "Sam B"] {
+      expect sam.send(Server.guests.join(party.code, UserName(name))) fails e
+        and e.message.contains("is full")
+    }
+
+    expect saved_name(sam) == "Sam"
+  })
+}
+
+test "a refusal with the longest names fits on a phone" {
+  play(() => {
+    (host, namesake) = (joined("W".repeat(30)), joined_as("W".repeat(30), "another"))
+    id = host.send(Server.parties.create(PartyName("W".repeat(60))))
+    tab = namesake.open_tab("/join/{host.send(Server.parties.show(id)).code}")
+    tab.resize(390, 800)
+    tab.click("Join the party")
+    expect refusals(tab).size == 1 and not tab.overflows_horizontally(css("html"))
+  })
+}
