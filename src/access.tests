@@ -44,7 +44,8 @@ fn set_up_party(name: Str) -> Customer {
   play_games(host, bo, cy, id)
   shuffle_guests(host, bo, id)
   cy.send(Server.guests.leave(id))
-  _ = cy.send(Server.guests.join(code))
+  host.send(Server.parties.change_code(id))
+  _ = cy.send(Server.guests.join(host.send(Server.parties.show(id)).code))
 
   Customer {
     people: [copy host, bo, cy],

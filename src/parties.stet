@@ -77,6 +77,12 @@ export mutation rename(user: User, edit db: State, id: Text, name: Edit<PartyNam
   new_name
 }
 
+// Shuts out whoever has the old code and isn't a guest.
+export mutation change_code(user: User, edit db: State, id: Text) {
+  party = access.hosted_party(db, user, id)
+  db.parties.put(id, Party { ..party, code: unused_code(db) })
+}
+
 // Deletes the party for everyone, with its games and scores.
 export mutation end(user: User, edit db: State, id: Text) {
   _ = access.hosted_party(db, user, id)

@@ -2,19 +2,37 @@
 import browser
 import icons { Icon }
 import router
+import widgets/dialog
 import widgets/toasts
 import ../../share/refusals
 import ../../src/guests
+import ../../src/parties { PartyView }
 import ./elephant { Elephant }
 import ./layout { Field, Shell }
 
-pub view InviteCard(code: Str) {
+pub view InviteCard(party: PartyView) {
   <section class="card stack">
     <h2>"Invite your friends"</h2>
     <p class="muted">"Send them the link, or read out this code."</p>
-    <p class="code">{code}</p>
-    <button on.click={await copy_link(code)}><Icon name={icons.link}/>"Copy the link"</button>
+    <p class="code">{party.code}</p>
+    <button on.click={await copy_link(party.code)}><Icon name={icons.link}/>"Copy the link"</button>
+    if party.is_host {
+      <button class="ghost" on.click={await change_code(party.id)}>
+        <Icon name={icons.refresh_cw}/>"Change the code"
+      </button>
+    }
   </section>
+}
+
+fn change_code(party_id: Text) {
+  if await dialog.confirm(
+    "Change the invitation code?",
+    detail: "The old code and link will stop working. Everyone on the guest list stays.",
+    accept: "Change it",
+    is_destructive: true,
+  ) {
+    await Server.parties.change_code(party_id)
+  }
 }
 
 fn copy_link(code: Text) {

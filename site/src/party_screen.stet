@@ -54,7 +54,7 @@ view PartyScreen(id: Text, edit tab: Tab = :game) at "/parties/{id}" in Shell {
         :game => <GameTab party={@party} board={@board} latest={@latest}/>
         :guests => <div class="columns">
           <GuestList party={@party} board={@board}/>
-          <InviteCard code={@party.code}/>
+          <InviteCard party={@party}/>
         </div>
         :scores => <ScoreSheet party_id={id} results={@board.results}/>
         :topics => <TopicsTab party_id={id}/>
@@ -93,7 +93,7 @@ view GameTab(party: PartyView, board: Scoreboard, latest: GameView?) {
       }
       <div class="columns">
         <Lobby party={party} next_latecomer_id={board.next_latecomer_id}/>
-        <InviteCard code={party.code}/>
+        <InviteCard party={party}/>
       </div>
     </div>
   }
