@@ -1,15 +1,18 @@
 // Whole evenings of generated steps, taken on both the server and the model in model.tests.
+import calls { Edit }
 import random
 import random { Rng }
 import sim
 import tasks
 import server/scenarios { Call, TestClient }
-import ./account { joined }
+import ./account { UserName, joined }
 import ./game { Candidate }
 import ./games { GameView }
 import ./guests
 import ./main { play }
-import ./model { GameSight, Model, Move, Person, RoundSight, Sight, Step }
+import ./model {
+  GameSight, Model, Move, Person, RoundSight, Sight, Step, first_names, steps_per_evening,
+}
 import ./moves { ready_party }
 import ./parties
 import ./round { Choice }
@@ -17,8 +20,14 @@ import ./scores
 
 with scenarios
 
-// `clients` and `ids` are in the order of `Person.all`.
-data Evening { party_id: Text, clients: List<TestClient>, ids: List<Text>, model: Model = Model {} }
+// `clients` and `ids` are in the order of `Person.all`. `codes` has each that the party has had.
+data Evening {
+  party_id: Text,
+  clients: List<TestClient>,
+  ids: List<Text>,
+  codes: List<Text>,
+  model: Model = Model {},
+}
 
 fn begin_evening() -> Evening {
   (party, di) = (ready_party(), joined("Di"))
@@ -26,17 +35,19 @@ fn begin_evening() -> Evening {
   Evening {
     party_id: party.id,
     clients: [copy party.ann, copy party.bo, copy party.cy, di],
-    ids: ["Ann", "Bo", "Cy", "Di"].map(name => party.guest(name).id),
+    ids: first_names.map(name => party.guest(name).id),
+    codes: [party.code],
   }
 }
 
 fn Evening.call_for(self, step: Step) -> Call {
   (client, id) = (@clients[Int(step.by)], @party_id)
   match step.move {
-    :join(_) => {
-      code = @clients[Int(@model.host)].send(Server.parties.show(id)).code
-      client.new_call(Server.guests.join(code))
-    }
+    :join(code, new_name) =>
+      client.new_call(Server.guests.join(@codes[code], new_name.map(name => UserName(name))))
+    :rename(old_name, new_name) =>
+      client.new_call(Server.account.rename(Edit.of(UserName(old_name), UserName(new_name))))
+    :change_code => client.new_call(Server.parties.change_code(id))
     :leave => client.new_call(Server.guests.leave(id))
     :remove(guest) => client.new_call(Server.guests.remove(id, @ids[Int(guest)]))
     :make_host(guest) => client.new_call(Server.guests.make_host(id, @ids[Int(guest)]))
@@ -67,6 +78,10 @@ fn Evening.take_step(edit self, step: Step) {
     started.elephant =
       @clients[Int(started.insiders[0])].send(Server.games.latest(@party_id))?.elephant
   }
+
+  code = @clients[Int(@model.host)].send(Server.parties.show(@party_id)).code
+  if not @codes.has(code) { @codes.push(code) }
+  expect @codes.find(code) == @model.code
 }
 
 fn Evening.sight_of(self, viewer: Person) -> Sight? {
@@ -81,6 +96,7 @@ fn Evening.sight_of(self, viewer: Person) -> Sight? {
   Sight {
     host: @person_with(host.id),
     guests: Map.of(party.guests, guest => (@person_with(guest.id), guest.is_sitting_out)),
+    names: Map.of(party.guests, guest => (@person_with(guest.id), copy guest.name)),
     latest: client.send(Server.games.latest(@party_id)).map(seen => game_sight(seen)),
     totals: @ids.map(id => totals.get(id) else 0),
   }
@@ -110,7 +126,7 @@ test "the server accepts just the steps that the model does, and shows the same"
   set_time_limit(5m)
   play(() => {
     var evening = begin_evening(), rng = random.new(seed)
-    for turn in 0..80 {
+    for turn in 0..steps_per_evening {
       evening.take_step(evening.model.next_step(edit rng))
       viewer = Person.all[turn % 4]
       expect evening.sight_of(viewer) == evening.model.sight_of(viewer)
@@ -179,5 +195,29 @@ test "the last pick meets a change of mind, a guess, an ask or a call-off" (_ord
     }
 
     evening.race([step_by(:di, :pick(1, 1, 2)), rivals.0, rivals.1])
+  })
+}
+
+test "a change of code meets a join with the old one, and a change of host" (_order: sim.Seed) {
+  set_time_limit(5m)
+  play(() => {
+    var evening = begin_evening()
+    evening.take_step(step_by(:di, :leave))
+    evening.race([
+      step_by(:ann, :change_code), step_by(:di, :join(0, none)), step_by(:ann, :make_host(:bo)),
+    ])
+  })
+}
+
+test "someone joins under a name while two guests are changing to it" (_order: sim.Seed) {
+  set_time_limit(5m)
+  play(() => {
+    var evening = begin_evening()
+    evening.take_step(step_by(:di, :leave))
+    evening.race([
+      step_by(:di, :join(0, "Lee")),
+      step_by(:bo, :rename("Bo", "Lee")),
+      step_by(:cy, :rename("Cy", "LEE")),
+    ])
   })
 }

@@ -90,6 +90,28 @@ test "a second Bo can't join, and a guest can't become one" with scenarios {
   })
 }
 
+test "of two who want one name at the same moment, just one gets it" (_order: sim.Seed)
+    with scenarios {
+  set_time_limit(2m)
+  play(() => {
+    (party, kims) = (gather(), [joined_as("Kim", "kim-1"), joined_as("Kim", "kim-2")])
+    joins = kims.map(kim => kim.new_call(Server.guests.join(party.code)))
+    renames = [
+      party.bo.new_call(Server.account.rename(Edit.of("Bo", "Lee"))),
+      party.cy.new_call(Server.account.rename(Edit.of("Cy", "Lee"))),
+    ]
+    statuses = simulate(only: [], () => tasks.map(joins + renames, call => call.send().status()))
+    expect statuses[..2].sorted() == [200, 400] and statuses[2..].sorted() == [200, 400]
+    (bo, cy) = if statuses[2] == 200 { ("Lee", "Cy") } else { ("Bo", "Lee") }
+    expect party.names() == ["Ann", bo, cy, "Kim"]
+
+    // People who share no party may share a name.
+    brunch = party.ann.send(Server.parties.create("Brunch"))
+    code = party.ann.send(Server.parties.show(brunch)).code
+    expect kims[if statuses[0] == 200 { 1 } else { 0 }].send(Server.guests.join(code)) == brunch
+  })
+}
+
 // Nothing limits how often a code is tried. This many take a year to get into one party of 1,000,
 // at 100,000 tries a second.
 const enough_codes = 100_000 * 86_400 * 365 * 1_000

@@ -6,9 +6,11 @@ import random { Rng }
 pub type Person = ann | bo | cy | di
 
 // A move in a game names the game and the round that its player was looking at. Joining names a
-// code, by how many guests had been removed when it was given out.
+// code, by how many came before it.
 pub type Move =
-  | join(code: Int)
+  | join(code: Int, new_name: Text?)
+  | rename(old_name: Text, new_name: Text)
+  | change_code
   | leave
   | remove(Person)
   | make_host(Person)
@@ -43,11 +45,17 @@ fn ModelGame.peanuts(self) -> Int {
   if @guess is not none and @guess == @elephant { [10, 7, 5, 3, 2, 1][@rounds.size - 1] } else { 0 }
 }
 
+pub const first_names: List<Text> = ["Ann", "Bo", "Cy", "Di"]
+
+// Names that people change to. They're few, so that they often clash.
+const new_names: List<Text> = ["BO", "cy", "Di", "Mary Jo", " mary  jo", "MaryJo"]
+
 // `guests` says of each whether they're sitting out.
 pub data Model {
   host: Person = :ann,
   guests: Map<Person, Bool> = Map.of(Person.all, person => (person, false)),
-  removals: Int = 0,
+  names: Map<Person, Text> = Map.of(Person.all, person => (person, copy first_names[Int(person)])),
+  code: Int = 0,
   games: List<ModelGame> = [],
 }
 
@@ -61,6 +69,14 @@ fn Model.may_go(self, person: Person) -> Bool {
     and not @games.any(game => game.is_going() and game.has_player(person))
 }
 
+fn Model.is_free_for(self, person: Person, name: Str) -> Bool {
+  @guests.all((guest, _) => guest == person or as_read(@name_of(guest)) != as_read(name))
+}
+
+fn Model.name_of(self, person: Person) -> Text { @names.get(person) else panic("they have one") }
+
+fn as_read(name: Str) -> Text { name.lower_ascii().words().list().join(" ") }
+
 fn Model.game_at(self, number: Int, round: Int) -> ModelGame? {
   game = try @games.get(number - 1)
   if game.is_going() and game.rounds.size == round { copy game } else { none }
@@ -68,9 +84,14 @@ fn Model.game_at(self, number: Int, round: Int) -> ModelGame? {
 
 pub fn Model.allows(self, step: Step) -> Bool {
   by = step.by
-  if step.move is not :join(_) and not @guests.has(by) { return false }
+  if step.move is not :join(_, _) | :rename(_, _) and not @guests.has(by) { return false }
   match step.move {
-    :join(code) => code == @removals
+    :join(code, new_name) => code == @code and @is_free_for(by, new_name else @name_of(by))
+
+    // A name that has since been changed on another screen isn't overwritten.
+    :rename(old_name, new_name) => (@name_of(by) == old_name or @name_of(by) == new_name)
+      and (not @guests.has(by) or @is_free_for(by, new_name))
+    :change_code => by == @host
     :leave => @may_go(by)
     :remove(guest) => by == @host and @may_go(guest)
     :make_host(guest) => by == @host and @guests.has(guest)
@@ -95,11 +116,16 @@ pub fn Model.allows(self, step: Step) -> Bool {
 pub fn Model.take_step(edit self, step: Step) -> Bool {
   if not @allows(step) { return false }
   match step.move {
-    :join(_) => _ = @guests.get_or_insert(step.by, false)
+    :join(_, new_name) => {
+      _ = @guests.get_or_insert(step.by, false)
+      if new_name is some(name) { @names[step.by] = name }
+    }
+    :rename(_, new_name) => @names[step.by] = new_name
+    :change_code => @code += 1
     :leave => _ = @guests.swap_remove(step.by)
     :remove(guest) => {
       _ = @guests.swap_remove(guest)
-      @removals += 1
+      @code += 1
     }
     :make_host(guest) => @host = guest
     :sit_out(guest, is_out) => @guests[guest] = is_out
@@ -131,7 +157,13 @@ pub data GameSight {
 }
 
 // `totals` is in the order of `Person.all`.
-pub data Sight { host: Person, guests: Map<Person, Bool>, latest: GameSight?, totals: List<Int> }
+pub data Sight {
+  host: Person,
+  guests: Map<Person, Bool>,
+  names: Map<Person, Text>,
+  latest: GameSight?,
+  totals: List<Int>,
+}
 
 // Returns none for someone who isn't a guest.
 pub fn Model.sight_of(self, viewer: Person) -> Sight? {
@@ -139,6 +171,7 @@ pub fn Model.sight_of(self, viewer: Person) -> Sight? {
   Sight {
     host: @host,
     guests: @guests,
+    names: Map.of(@guests.keys(), guest => (guest, @name_of(guest))),
     latest: @games.last().map(game => GameSight {
       number: @games.size,
       rounds: game.rounds.map(picks => RoundSight {
@@ -164,24 +197,30 @@ fn tallies_of(picks: Map<Person, Int>, insider_count: Int) -> List<(Int, Bool)>?
 
 // ## Choosing steps
 
+pub const steps_per_evening = 110
+
 // Most steps are allowed, or a game would seldom get past its first round.
 pub fn Model.next_step(self, edit rng: Rng) -> Step {
   must_be_allowed = rng.chance(0.7)
   loop {
-    step = Step { by: anyone(edit rng), move: @any_move(edit rng) }
+    by = anyone(edit rng)
+    step = Step { by, move: @any_move(edit rng, by) }
     if not must_be_allowed or @allows(step) { return step }
   }
 }
 
 fn anyone(edit rng: Rng) -> Person { Person.all[rng.below(Person.all.size)] }
 
-// Now and then a move is meant for the game or the round before.
-fn Model.any_move(self, edit rng: Rng) -> Move {
+// Now and then a move is meant for the game or the round before, or has an old code.
+fn Model.any_move(self, edit rng: Rng, by: Person) -> Move {
+  code = if rng.chance(0.3) { rng.below(@code + 1) } else { @code }
+  unused_names = new_names.filter(name => name != @name_of(by))
+  new_name = unused_names[rng.below(unused_names.size)]
   game = @games.size - if rng.chance(0.1) { 1 } else { 0 }
   round = (@games.last()?.rounds.size else 1) - if rng.chance(0.1) { 1 } else { 0 }
   right_guess = @games.last()?.elephant else 0
-  match rng.below(100) {
-    0..=2 => :join(@removals)
+  match rng.below(110) {
+    0..=2 => :join(code, none)
     3..=4 => :leave
     5..=7 => :remove(anyone(edit rng))
     8..=9 => :make_host(anyone(edit rng))
@@ -190,7 +229,10 @@ fn Model.any_move(self, edit rng: Rng) -> Move {
     33..=64 => :pick(game, round, rng.below(4))
     65..=84 => :ask_for_more(game, round)
     85..=97 => :guess(game, round, if rng.chance(0.6) { right_guess } else { rng.below(8) })
-    else => :call_off(game)
+    98..=99 => :call_off(game)
+    100..=102 => :join(code, new_name)
+    103..=106 => :rename(@name_of(by), new_name)
+    else => :change_code
   }
 }
 
@@ -198,7 +240,7 @@ test "the generated evenings get to a sixth round, a third game and the loss of 
   var evenings = List<Model>()
   for seed in 0..128 {
     var model = Model {}, rng = random.new(seed)
-    for _ in 0..80 { _ = model.take_step(model.next_step(edit rng)) }
+    for _ in 0..steps_per_evening { _ = model.take_step(model.next_step(edit rng)) }
     evenings.push(model)
   }
 

@@ -5,6 +5,7 @@ import server/two_worlds
 import ./dealer
 import ./main { play }
 import ./parties { Gathering, gather }
+import ./state { UserName, supper }
 
 fn add(party: Gathering, topics: List<Text>) {
   party.ann.send(Server.topics.change(party.id, topics, []))
@@ -107,4 +108,20 @@ test "however they're spelled, past elephants are left out of the deal" (seed: u
   written = subjects.map(subject => disguised(edit rng, subject))
   past = subjects[..2].map(subject => disguised(edit rng, subject))
   expect dealer.candidates(edit rng, written, past).sorted() == written[2..].sorted()
+}
+
+test "two guests' names count as the same just when they would as topics" (seed: u32) {
+  var rng = random.new(seed)
+  for first in subjects {
+    for second in subjects {
+      (taken, wanted) = (disguised(edit rng, first), disguised(edit rng, second))
+      var db = supper()
+      db.set_name("bo", UserName(taken))
+      if first == second {
+        expect db.set_name("cy", UserName(wanted)) fails e and e.message.contains("is taken")
+      } else {
+        db.set_name("cy", UserName(wanted))
+      }
+    }
+  }
 }
