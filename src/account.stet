@@ -36,6 +36,10 @@ export mutation sign_in(edit session: Session, username: Text, password: Passwor
 }
 
 export mutation rename(user: User, edit db: State, name: Edit<UserName>) -> UserName {
+  claim if succeeds {
+    db.names.row(user.id) == result and db.has_no_new_namesakes(old db)
+  }
+
   new_name = name.over(name_of(db, user.id))
   db.set_name(user.id, new_name)
   new_name

@@ -10,6 +10,16 @@ import ./state { Party, Seat, State, UserName }
 pub data Invitation { party_name: Text, host: Text, guest_count: Int, is_accepted: Bool }
 
 export query invitation(user: User, db: State, code: Text) -> Invitation {
+  // It's from a party that has this code now, so one that has been changed shows nothing.
+  claim if succeeds {
+    any id: Text {
+      db.parties.row(id) is some(saved)
+        and saved.code == invitation_code.tidy(code)
+        and result.party_name == saved.name
+        and result.host == db.names.row(saved.host_id)
+    }
+  }
+
   (id, party) = access.inviting_party(db, code)
   Invitation {
     party_name: party.name,
@@ -34,6 +44,12 @@ export mutation join(
       and db.has_guest(result, user.id)
       and db.seats.differs_only_at(old db.seats, (result, user.id))
   }
+
+  claim if succeeds {
+    db.names.row(user.id) == if name is none { old db.names.row(user.id) } else { name }
+  }
+
+  claim if succeeds { db.has_no_new_namesakes(old db) }
 
   (id, _) = access.inviting_party(db, code)
   if not db.seats.has((id, user.id)) {

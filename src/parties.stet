@@ -79,6 +79,19 @@ export mutation rename(user: User, edit db: State, id: Text, name: Edit<PartyNam
 
 // Shuts out whoever has the old code and isn't a guest.
 export mutation change_code(user: User, edit db: State, id: Text) {
+  claim succeeds
+    == ((old db).has_guest(id, user.id) and (old db).parties.row(id)?.host_id == user.id)
+  claim if succeeds {
+    (old db).parties.row(id) is some(was)
+      and db.parties.row(id) is some(now)
+      and now.code != was.code
+      and identical(now, Party { ..was, code: now.code })
+  }
+
+  // Nothing else changes, so a game plays on.
+  claim db.parties.differs_only_at(old db.parties, id)
+  claim identical((db.names, db.seats, db.games), old (db.names, db.seats, db.games))
+
   party = access.hosted_party(db, user, id)
   db.parties.put(id, Party { ..party, code: unused_code(db) })
 }
@@ -92,6 +105,8 @@ export mutation end(user: User, edit db: State, id: Text) {
 }
 
 pub fn unused_code(db: State) -> Text {
+  claim every id: Text { db.parties.row(id)?.code != result }
+
   loop {
     code = invitation_code.draw()
     if db.parties.find(it => it.code, code) is none { return code }

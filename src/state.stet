@@ -112,6 +112,16 @@ pub fn State.add_guest(edit self, party_id: Str, guest_id: Str, name: Str, now: 
 }
 
 pub fn State.set_name(edit self, user_id: Str, name: UserName) {
+  claim succeeds
+    == (old @names.row(user_id) == name or every party_id: Text {
+      @seats.row((party_id, user_id)) is none or (old self).is_name_free(party_id, user_id, name)
+    })
+
+  // This is how rules.stet puts it, and the proof of that rule needs it.
+  claim if succeeds and old @names.row(user_id) != name {
+    every key in @seats.all_with_key(it => it.guest, user_id).keys() { @stands_out(key.0, user_id) }
+  }
+
   // An older party may have two guests of one name, and keeping it isn't a change.
   if @names.get(user_id) == name { return }
   keys = @seats.all_with_key(it => it.guest, user_id).keys()
@@ -131,6 +141,26 @@ pub spec fn State.is_name_free(self, party_id: Str, user_id: Str, name: Str) -> 
       sameness.key(other) != sameness.key(name)
     }
   }
+}
+
+// For claims. Any two guests who can't be told apart at a party couldn't be before, either.
+pub spec fn State.has_no_new_namesakes(self, before: State) -> Bool {
+  every party_id: Text {
+    every one: Text {
+      every other: Text {
+        if @are_namesakes(party_id, one, other) { before.are_namesakes(party_id, one, other) }
+      }
+    }
+  }
+}
+
+spec fn State.are_namesakes(self, party_id: Str, one: Str, other: Str) -> Bool {
+  one != other
+    and @seats.row((party_id, one)) is not none
+    and @seats.row((party_id, other)) is not none
+    and @names.row(one) is some(name)
+    and @names.row(other) is some(other_name)
+    and sameness.key(name) == sameness.key(other_name)
 }
 
 fn State.check_name_is_free(self, party_id: Str, user_id: Str, name: Str) {
