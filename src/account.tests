@@ -12,10 +12,10 @@ pub fn joined_as(name: Str, username: Str) -> TestClient {
 
 pub fn saved_name(client: TestClient) -> UserName { client.send(Server.account.my_name()) }
 
-pub fn join_by_form(tab: BrowserTab, name: Str) {
+pub fn join_by_form(tab: BrowserTab, name: Str, username: Str? = none) {
   tab.click("I'm new here")
   tab.type("What your friends call you", name)
-  tab.type("Username", name)
+  tab.type("Username", username else name)
   tab.type("Password", "a-password")
   tab.click("Create my account")
 }
@@ -48,6 +48,22 @@ test "a username that's taken is refused, and explained" with scenarios, test_ta
     (_, tab) = (joined("Ann"), open_tab("/"))
     join_by_form(tab, "ann")
     expect tab.has_text(css("form"), "That username is taken.")
+  })
+}
+
+test "a username that won't do is refused at its field, with what it may be"
+    with scenarios, test_tabs {
+  username = each("x".repeat(70), "   ")
+  play(() => {
+    tab = open_tab("/")
+    join_by_form(tab, "Ann", username: username)
+    expect not tab.screen().contains("email")
+    expect tab.attribute("Username", "aria-invalid") == "true"
+    expect tab.has_text(css(".field-error"), "A username is 1 to 64 letters")
+
+    tab.type("Username", each("ann smith", "Zoë"))
+    tab.click("Create my account")
+    expect tab.has_text(css("h1"), "Hello, Ann")
   })
 }
 
