@@ -67,6 +67,44 @@ test "a username that won't do is refused at its field, with what it may be"
   })
 }
 
+// Parts of a username, and whether one may have them.
+table Piece | text: Str                          | is_allowed: Bool {
+  nothing   | ""                                 | true
+  word      | "ann"                              | true
+  long      | "abcdefghijklmnopqrstuvwxyz012345" | true
+  accent    | "ë"                                | true
+  emoji     | "🐘"                               | true
+  space     | " "                                | true
+  dot       | "."                                | true
+  slash     | "/"                                | false
+  tab       | "a\tb"                             | false
+  invisible | "a\u{200b}b"                       | false
+}
+
+test "any sign-up is accepted, or refused at a field that's at fault" (pieces: [Piece; 3])
+    with scenarios {
+  set_time_limit(2m)
+  typed = pieces.map(piece => piece.text).join("")
+  is_good_username = pieces.all(piece => piece.is_allowed)
+    and typed.trim().size <= 64
+    and typed.trim() is not "" | "." | ".." | "ann"
+
+  play(() => {
+    _ = joined("ann")
+    for password in ["short", "password", "a-password"] {
+      var at_fault = List<Text>()
+      if not is_good_username { at_fault.push("username") }
+      if password != "a-password" { at_fault.push("password") }
+
+      reply = anonymous().post_call(Server.account.join("Ann", typed, password))
+      expect (reply.status() == 200) == at_fault.is_empty()
+      if at_fault.is_empty() { continue }
+      expect not reply.text_at("message").contains("mail")
+      expect at_fault.has(reply.text_at("field"))
+    }
+  })
+}
+
 test "someone can change what they're called" with scenarios, test_tabs {
   play(() => {
     tab = open_tab("/account")
