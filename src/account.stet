@@ -13,6 +13,11 @@ pub fn name_of(db: State, user_id: Str) -> Text {
 
 export query my_name(user: User, db: State) -> UserName { name_of(db, user.id) }
 
+// The library decides which usernames it accepts, and counts their bytes.
+const username_rule = "A username is 1 to 64 letters, digits, spaces or symbols, and fewer if "
+  + "some are accented or aren't Latin. It can't have a slash or an invisible mark, or be just "
+  + "spaces, “.” or “..”."
+
 // The function that's passed last runs in the transaction that adds the user.
 export mutation join(
   edit session: Session,
@@ -23,6 +28,7 @@ export mutation join(
   backend.sign_up(edit session, unicode.trim(username), password, database, (draft, user) => {
     draft.state.names.insert(user.id, name)
   }) catch calls.CallError(refusal) {
+    if refusal.code == "bad-name" { fail calls.invalid(username_rule, field: "username") }
     if refusal.code != "taken" { fail refusal }
     fail calls.invalid("That username is taken. If it's yours, sign in.", field: "username")
   }
