@@ -3,45 +3,18 @@
 
 The insiders pick at the same time, and every tally and score is compared with one counted here.
 """
-import http.cookiejar
-import json
-import os
 import random
-import subprocess
-import time
-import urllib.request
-import uuid
 from concurrent.futures import ThreadPoolExecutor
 
-URL = os.environ["URL"]
+from built_server import Guest, running
+
 GAMES, ROUNDS = 40, 6
 
 
-class Guest:
-    def __init__(self, name):
-        cookies = urllib.request.HTTPCookieProcessor(http.cookiejar.CookieJar())
-        self.browser = urllib.request.build_opener(cookies)
-        self.call("account/join", name=name, username=name, password="a-long-password")
-
-    def call(self, export, **arguments):
-        headers = {
-            "Content-Type": "application/json",
-            "Idempotency-Key": str(uuid.uuid4()),
-            "Origin": URL,
-        }
-        body = json.dumps(arguments).encode()
-        request = urllib.request.Request(f"{URL}/_calls/{export}", body, headers)
-        with self.browser.open(request, timeout=30) as reply:
-            return json.load(reply)
-
-
-def wait_for_server():
-    for _ in range(300):
-        try:
-            return urllib.request.urlopen(f"{URL}/healthz", timeout=5).close()
-        except OSError:
-            time.sleep(0.1)
-    raise SystemExit("the server didn't start")
+def joined(name):
+    guest = Guest()
+    guest.call("account/join", name=name, username=name, password="a-long-password")
+    return guest
 
 
 def play_round(latecomer, insiders, move):
@@ -69,7 +42,7 @@ def play_game(latecomer, insiders, party_id, number):
 
 
 def play_party():
-    guests = [Guest(f"guest{i}") for i in range(12)]
+    guests = [joined(f"guest{i}") for i in range(12)]
     host = guests[0]
     party_id = host.call("parties/create", name="Full house")
     topics = [f"{i:02}" + "🐘" * 78 for i in range(60)]
@@ -89,10 +62,5 @@ def play_party():
     assert len({game["elephant"] for game in board["results"]}) == GAMES
 
 
-server = subprocess.Popen([os.environ["PROGRAM"]], stderr=subprocess.DEVNULL)
-try:
-    wait_for_server()
+with running():
     play_party()
-finally:
-    server.terminate()
-    server.wait()
