@@ -19,6 +19,8 @@ NOTES.md has the rules. To read the code, start at src/round.stet and src/game.s
 - **One guess.** No mutation changes a game that's over, or any game's elephant, players or candidates, except to delete it with its party.
 - **The score.** A game is worth its round's prize if the guess was right, and otherwise nothing. An earlier round's prize is always larger. Every guest is shown that same worth, and each one's total is the sum of the games that they played in, as insider or latecomer.
 - **The party.** Only its guests are answered when they ask for it, its games or its scores, and only the host when they ask for the pool. Joining takes its code, once what was typed has been tidied. Only the host changes or ends it, removes another guest or calls off a game. Nobody is added or renamed by someone else, joins a full party, or leaves or is removed while they're playing. Removing a guest changes the code, and a party that ends leaves no guests, games or elephants behind. Nobody is seated at a 51st party, and no party starts a 501st game.
+- **The names.** No join or change of name gives two guests at a party names that read the same, and an older party gains no new such pair. A join or a change saves the name that was given. Which names read the same is only tested.
+- **The code.** A request to change it is accepted exactly when the host sends it. The party then has a different code, and its topics, guests and games stay as they were. A code gets someone a seat or an invitation only from a party that has that code now. That an old one is never drawn again rests on the system's random numbers.
 
 The rules about changes are in src/rules.stet. They cover mutations that are added later, and are also checked on every save. A new query needs claims of its own. The proofs stop at what a query or a mutation returns, and say nothing of a call that panics. They take Stet's store, sign-in, routing and JSON on trust.
 
@@ -26,11 +28,13 @@ The rules about changes are in src/rules.stet. They cover mutations that are add
 - Everything that the page draws and does, including the highlights.
 - That the whole server keeps its secrets, on every route. It's run twice with a different elephant, pick or topic, and an outsider's replies are compared. The tallies can still give a pick away, as when everyone agrees.
 - That the size of an insider's view doesn't change when the latecomer's name matches the elephant. The compiler checks that the server compresses no reply to a query or a mutation. The library still compresses a page's first screen, so an eavesdropper might learn the elephant from an insider who reloads dozens of times in one game.
-- That no route lets a stranger or a removed guest into a party, that no other reply gives the pool away, and what an invitation shows.
-- That a fair start, call-off or change to the guest list is accepted. Generated evenings compare those, and every move, with a plain model.
+- That no route lets a stranger or a removed guest into a party, that no other reply gives the pool away, and the rest of what an invitation shows.
+- That a fair start, call-off, change of name or change to the guest list is accepted. Generated evenings compare those, and every move, with a plain model.
 - The deal: which candidates and starters come up, and that 4,000 draws look fair. That a game has eight different candidates, at least two insiders and at most six rounds is checked whenever one is made or changed.
 - That a topic keeps its wording on its way into the pool and onto the screen, and that a pasted list gives no more topics than it has lines. Also that each one is saved or shown as unsaved, and which ones count as repeats.
-- That the score sheet lists every finished game, the names that are shown, whose turn it is to be late, the limits on the pool, and the invitation codes, including how they're tidied and that there are too many to guess.
+- That the score sheet lists every finished game, the names that are shown, whose turn it is to be late, the limits on the pool, and the invitation codes, including their length, how they're tidied and that there are too many to guess.
+- That names count as the same just when topics would, what a refusal of a name or a username says, and that a full party says so first.
+- That an older party, with two guests of one name and a code of eight letters, still opens and plays.
 - Races, in about 200 orders each, and lost replies, crashes and restarts.
 
 Nothing stops an insider from telling, or a latecomer from seating a second account before the game starts. In a game of three, each of the two insiders can work out the other's pick from the tallies.
