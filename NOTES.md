@@ -9,6 +9,7 @@ Who may see what:
 - Once a party's code has changed, the old one lets nobody in and shows nothing of the party.
 - A guest sees the guest list, the code, the scores and every game. Only the host sees the pool of topics.
 - Only a game's insiders are shown its elephant before the guess. The latecomer isn't, even if they're the host, and nor is anyone who's just watching.
+- Except in the host's pool, nobody is shown a topic's starter before it's dealt, or which topic it belongs to before the guess. That goes for insiders too, and for good if the game is called off.
 - Nobody is shown what someone else picked, even after the game.
 - A round's tallies appear when all of its insiders have picked, and not before.
 - A starter is highlighted exactly when it has the fewest votes, including ties.
@@ -28,6 +29,12 @@ Topics:
 - What the host enters as one topic is one topic, with its wording and punctuation intact, in the pool, among the candidates and at the reveal. That's so whether it's typed, pasted or corrected. Only the spaces around it are dropped.
 - A pasted list never gives more topics than it has lines.
 
+Starters:
+- Which starters are dealt, and their order, never depends on which candidate is the elephant.
+- No game has two starters that read the same.
+- A game uses the starters that its candidates had when it began.
+- Which topics become candidates doesn't depend on their starters.
+
 ## Other rules that a user would notice
 - An account is a username and a password, with no email address, so a forgotten password can't be reset.
 - A username is 1 to 64 bytes, without the spaces around it. It has no slash or invisible character, and isn't "." or "..". One that won't do is refused at its field, which says what it may be.
@@ -46,10 +53,17 @@ Topics:
 - Topics that read the same count as one, and the first is kept. They may differ in capitals, in the spaces around them, in the kind or number of spaces between words, or in invisible marks.
 - Topics that have been a revealed elephant are left out of the candidates while there are eight others. Each candidate is equally likely to be the elephant.
 - A game has up to six rounds. A right guess scores 10, 7, 5, 3, 2 or 1 peanuts, by the round that it follows, and a wrong one scores none.
-- The starters come from a built-in deck, dealt without regard to the elephant. The host writes only the topics.
+- The host can give a topic up to three starters of its own, of up to 80 characters each, at any time. They're typed, pasted, corrected and kept in red as topics are. A red one is tried again with her next change to that topic's starters.
+- Within a topic, starters that read the same count as one, and the first is kept. Two topics may share one.
+- A corrected topic keeps its starters, unless it's corrected into another topic of the pool, which keeps just its own. Removing a topic removes its starters.
+- A starter for a topic that has left the pool is refused, and doesn't bring the topic back.
+- Each topic of a pack comes with three starters. Adding a pack also gives them to its topics that are in the pool, however they're spelled, and have none. A pack that the pool has no room for changes nothing.
+- In each round, four different candidates give one starter each, drawn at random from their own. Those that have given fewest in the game go first, and ties are broken at random. A shared starter counts only for the candidate that gave it.
+- A starter that reads the same as one already dealt in the game is passed over, whether it's a candidate's or the deck's.
+- When fewer than four candidates have a starter to give, a built-in deck fills the round, from different themes. The four appear in random order, and look alike.
+- Once the guess is made, the look back names, under each starter, every candidate that had one that reads the same, even if the deck dealt it. The elephant stands out.
 - Before a round's tallies, the latecomer sees its starters and who has yet to pick.
 - If an insider never picks, the tallies never appear. The host can call the game off, and start another with that person sitting out.
-- A round's starters are on four different themes, and no starter comes twice in a game.
 - The host chooses the latecomer, and is offered the last to arrive among those who have never been late, or else whoever has waited longest for a turn.
 - Someone who joins during a game watches it, and plays from the next one.
 - A guest can sit out, or be sat out by the host. That applies from the next game.
@@ -58,6 +72,7 @@ Topics:
 - Removing a guest changes the invitation code, so that they can't walk back in. Leaving doesn't.
 - The host can change the code at any time, even during a game, and nothing else changes with it. They don't approve who joins.
 - A game that's called off scores nothing, and its elephant is never revealed to anyone who wasn't one of its insiders.
+- The Scores tab lists the present guests with their totals, highest first, and ties in the guest list's order. It does so before the first game too.
 - Peanuts stay with the party when a guest leaves, and are theirs again if they come back.
 - An insider's screen keeps the elephant covered until they peek.
 - The candidates that the latecomer rules out are only notes on their own screen, and a reload clears them.
