@@ -56,7 +56,7 @@ view PartyScreen(id: Text, edit tab: Tab = :game) at "/parties/{id}" in Shell {
           <GuestList party={@party} board={@board}/>
           <InviteCard party={@party}/>
         </div>
-        :scores => <ScoreSheet party_id={id} results={@board.results}/>
+        :scores => <ScoreSheet party={@party} board={@board}/>
         :topics => <TopicsTab party_id={id}/>
       }
     </tabs.Panel>

@@ -1,8 +1,10 @@
 // The party's totals and past games, and the screen that replays one of those.
+import avatar { Avatar }
 import icons { Icon }
 import extra/data_table
 import ../../src/games
-import ../../src/scores { GameResult }
+import ../../src/parties { Guest, PartyView }
+import ../../src/scores { GameResult, Scoreboard }
 import ./layout { Shell }
 import ./reveal { Reveal }
 import ./rounds { TalliedRounds }
@@ -15,7 +17,32 @@ const columns = [
   data_table.column("peanuts", "Peanuts", width: 110),
 ]
 
-pub view ScoreSheet(party_id: Text, results: List<GameResult>) {
+pub view ScoreSheet(party: PartyView, board: Scoreboard) {
+  <div class="stack">
+    <Standings guests={party.guests} totals={board.peanuts_by_guest}/>
+    <PastGames party_id={party.id} results={board.results}/>
+  </div>
+}
+
+view Standings(guests: List<Guest>, totals: Map<Text, Int>) {
+  // The sort is stable, so ties stay in the guest list's order.
+  live ranked = guests.map(guest => (guest, totals.get(guest.id) else 0)).sorted_by(row => -row.1)
+
+  <section class="card stack">
+    <h2>"Each guest's peanuts"</h2>
+    <ol class="list standings">
+      for (guest, peanuts) in @ranked key guest.id {
+        <li>
+          <Avatar name={guest.name}/>
+          <div><strong>{guest.name}</strong></div>
+          <span class="number">{peanuts}</span>
+        </li>
+      }
+    </ol>
+  </section>
+}
+
+view PastGames(party_id: Text, results: List<GameResult>) {
   live table = data_table.table(results, game => "{game.number}", columns, is_paged: false)
 
   if results.is_empty() {

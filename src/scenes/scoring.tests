@@ -1,5 +1,5 @@
 // The scores and past games, as the page shows them.
-import test_tabs { css }
+import test_tabs { BrowserTab, css }
 import server/scenarios
 import ../account { joined }
 import ../guests
@@ -40,6 +40,30 @@ test "the score sheet and the guest list add up three games" {
     tab.click(cells[10])
     expect tab.is_visible("Cy got it after 4 rounds! Every player gets 3 peanuts.")
     expect tab.texts(css(".tallies h3")) == ["Round 1", "Round 2", "Round 3", "Round 4"]
+  })
+}
+
+pub fn standings(tab: BrowserTab) -> List<Text> {
+  (names, totals) = (tab.texts(css(".standings strong")), tab.texts(css(".standings .number")))
+  List.filled_by(names.size, place => "{names[place]} {totals[place]}")
+}
+
+test "the Scores tab lists the guests, highest first, and ties in the guest list's order" {
+  play(() => {
+    (party, abe) = (ready_party(), joined("Abe"))
+    _ = abe.send(Server.guests.join(party.code))
+    tab = party.bo.open_tab("/parties/{party.id}?tab=scores")
+    expect standings(tab) == ["Ann 0", "Bo 0", "Cy 0", "Abe 0"]
+
+    start_game(party, "Cy")
+    finish_game(party, party.cy, [copy party.ann, copy party.bo, copy abe], 2, true)
+    party.ann.send(Server.guests.set_sitting_out(party.id, party.guest("Ann").id, true))
+    start_game(party, "Cy")
+    finish_game(party, party.cy, [copy party.bo, copy abe], 1, true)
+    party.cy.send(Server.guests.leave(party.id))
+    _ = joined("Di").send(Server.guests.join(party.code))
+    tab.reload()
+    expect standings(tab) == ["Bo 17", "Abe 17", "Ann 7", "Di 0"]
   })
 }
 
