@@ -2,6 +2,8 @@
 pub const max_guests = 12
 pub const max_topics = 60
 pub const max_topic_length = 80
+pub const max_starters = 3  // of one topic's own
+pub const max_starter_length = 80
 pub const min_players = 3  // With one insider, the tallies would show their pick.
 pub const candidate_count = 8
 

@@ -34,6 +34,7 @@ fn set_up_party(name: Str) -> Customer {
 
   id = host.send(Server.parties.create("Party of {name}"))
   host.send(Server.topics.change(id, List.filled_by(8, i => "Topic {i} of {name}"), []))
+  host.send(Server.topics.change_starters(id, "Topic 0 of {name}", ["Starter of {name}"], []))
   code = host.send(Server.parties.show(id)).code
   for friend in [copy bo, copy cy] { _ = friend.send(Server.guests.join(code)) }
 

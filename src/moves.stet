@@ -57,7 +57,7 @@ fn deal(db: State, user: User, party_id: Str, latecomer_id: Str) -> Game {
   Game {
     latecomer_id,
     insider_ids: insiders_for(db, party_id, latecomer_id),
-    candidates: dealer.candidates(edit rng, party.topics, revealed),
+    candidates: dealer.candidates(edit rng, party.topics.map(topic => copy topic.text), revealed),
     round: Round { starters: dealer.starters(edit rng, []) },
   }
 }

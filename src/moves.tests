@@ -167,7 +167,7 @@ expect not looks_fair([700, 470, 470, 470, 470, 470, 475, 475])
 test "each position and each topic is as likely to be the elephant, whatever the order dealt" {
   set_time_limit(2m)
   (ann, before) = (fake_user("ann"), supper())
-  pool = topics.pool(ann, before, "p")
+  pool = topics.pool(ann, before, "p").map(topic => copy topic.text)
   var by_position = [0; 8], by_topic = [0; 8], by_first_candidate_and_position = [0; 64]
   for _ in 0..4000 {
     var db = copy before

@@ -121,7 +121,7 @@ pub State is saved_state.Stored {
 
     from_pool = all_starts(before, after, (party_id, started) => {
       before.parties.get(party_id) is some(party)
-        and started.candidates.all(candidate => party.topics.any(topic => topic == candidate))
+        and started.candidates.all(candidate => party.topics.any(topic => topic.text == candidate))
     })
 
     kept_topics = tx.keeps_rule("a game's candidates are topics of the pool", from_pool)

@@ -8,7 +8,9 @@ import server/private_rows
 import server/private_rows { Private }
 import server/saved_state
 import server/store
-import ../share/limits { max_games, max_guests, max_parties, max_topic_length }
+import ../share/limits {
+  max_games, max_guests, max_parties, max_starter_length, max_starters, max_topic_length,
+}
 import ../share/refusals
 import ../share/scoring { prize }
 import ./game { Candidate, Game }
@@ -21,10 +23,24 @@ pub type UserName = Text
 pub type PartyName = Text
   where not it.is_blank() and it.char_count() <= 60, "Name the party, in up to 60 characters."
 
-pub type Topic = Text where not it.is_blank() and it.char_count() <= max_topic_length
+pub type TopicText = Text where not it.is_blank() and it.char_count() <= max_topic_length
+pub type Starter = Text where not it.is_blank() and it.char_count() <= max_starter_length
+
+pub data Topic { text: TopicText, starters: List<Starter> = [] } where starters.size <= max_starters
+
+// A topic was once saved as just its text.
+pub Topic is store.Row {
+  version = 2
+  fn upgrade(take text: TopicText) -> Topic { Topic { text } }
+}
 
 // Whoever has `code` may join.
 pub data Party { name: PartyName, host_id: Text, code: Text, topics: List<Topic> = [] }
+
+// A topic that isn't in the pool has none.
+pub fn Party.starters_of(self, text: Str) -> List<Starter> {
+  @topics.first_where(topic => topic.text == text)?.starters else []
+}
 
 pub data PartyIndexes { code: store.Index<Text> }
 

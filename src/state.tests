@@ -10,7 +10,7 @@ fn party_of(host_id: Str) -> Party {
     name: "Supper",
     host_id,
     code: "code-{host_id}",
-    topics: List.filled_by(8, i => "Topic {i}"),
+    topics: List.filled_by(8, i => Topic { text: TopicText("Topic {i}") }),
   }
 }
 

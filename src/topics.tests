@@ -1,5 +1,7 @@
 import random
 import random { Rng }
+import sim
+import tasks
 import server/scenarios
 import server/two_worlds
 import ./dealer
@@ -11,7 +13,9 @@ fn add(party: Gathering, topics: List<Text>) {
   party.ann.send(Server.topics.change(party.id, topics, []))
 }
 
-fn saved(party: Gathering) -> List<Topic> { party.ann.send(Server.topics.pool(party.id)) }
+fn saved(party: Gathering) -> List<Text> {
+  party.ann.send(Server.topics.pool(party.id)).map(topic => copy topic.text)
+}
 
 test "topics are trimmed, and one that's already there is skipped" with scenarios {
   play(() => {
@@ -54,6 +58,113 @@ test "a guest can tell how many topics there are, and nothing else about them" w
       () => party.ann.post_call(Server.topics.change(party.id, ["The will"], [])),
       () => party.ann.post_call(Server.topics.change(party.id, ["Ann's new toupee"], [])),
     )
+  })
+}
+
+// ## Starters
+
+pub fn give(party: Gathering, topic: Str, starters: List<Text>) {
+  party.ann.send(Server.topics.change_starters(party.id, topic, starters, []))
+}
+
+// Returns none if the pool has no such topic.
+pub fn starters_of(party: Gathering, topic: Str) -> List<Text>? {
+  party.ann.send(Server.topics.pool(party.id)).first_where(saved => saved.text == topic)?.starters
+}
+
+pub const letters: List<Text> = ["A", "B", "C", "D", "E", "F", "G", "H"]
+
+pub fn three_of(letter: Str) -> List<Text> { ["{letter}1", "{letter}2", "{letter}3"] }
+
+// Returns a party whose topics are A to H, where A has the starters A1, A2 and A3, and so on.
+pub fn lettered_party() -> Gathering {
+  party = gather()
+  add(party, letters)
+  for letter in letters { give(party, letter, three_of(letter)) }
+  party
+}
+
+test "a starter that's blank, too long or a fourth is refused, with its batch" with scenarios {
+  play(() => {
+    party = gather()
+    add(party, ["The wig", "The will"])
+    for bad in [" ", "x".repeat(81)] {
+      expect give(party, "The wig", ["Fine", bad]) fails e and e.message.contains("up to 80")
+    }
+
+    expect give(party, "The wig", ["1", "2", "3", "4"]) fails e and e.message.contains("holds 3")
+    expect starters_of(party, "The wig") == []
+
+    // A repeat takes no room, and another topic may have the same one.
+    longest = "🐘".repeat(80)
+    give(party, "The wig", [" Windy, no? ", copy longest, "Hats off!", "windy,  NO?"])
+    give(party, "The will", ["Hats off!"])
+    party.ann.send(Server.topics.change_starters(party.id, "The wig", ["Hats on"], ["Hats off!"]))
+    expect starters_of(party, "The wig") == ["Windy, no?", longest, "Hats on"]
+    expect starters_of(party, "The will") == ["Hats off!"]
+  })
+}
+
+fn correct(party: Gathering, original: Text, topic: Text) {
+  originals = Map.of([copy topic], corrected => (copy corrected, copy original))
+  party.ann.send(Server.topics.change(party.id, [topic], [original], originals))
+}
+
+test "a corrected topic keeps its starters, and one that's merged or removed loses them"
+    with scenarios {
+  play(() => {
+    party = lettered_party()
+    correct(party, "A", "Apple")
+    correct(party, "E", "e")
+    expect starters_of(party, "Apple") == three_of("A") and starters_of(party, "e") == three_of("E")
+
+    correct(party, "B", "c")
+    party.ann.send(Server.topics.change_starters(party.id, "F", [], three_of("F")))
+    correct(party, "G", "F")
+    expect saved(party) == ["C", "D", "F", "H", "Apple", "e"]
+    expect starters_of(party, "C") == three_of("C") and starters_of(party, "F") == []
+
+    party.ann.send(Server.topics.change(party.id, [], ["D"]))
+    expect give(party, "D", ["D4"]) fails e and e.message.contains("no longer in the pool")
+    expect starters_of(party, "D") is none
+    add(party, ["D", "H"])
+    expect starters_of(party, "D") == [] and starters_of(party, "H") == three_of("H")
+  })
+}
+
+test "only the host changes a topic's starters, and a guest can't tell what they are"
+    with scenarios {
+  set_time_limit(5m)
+  two_worlds.run(play, worlds => {
+    party = gather()
+    add(party, ["The wig"])
+    _ = worlds.secretly_either(
+      owner: party.ann,
+      outsiders: [copy party.bo],
+      () => party.ann.post_call(Server.topics.change_starters(party.id, "The wig", ["Hm"], [])),
+      () => party.ann.post_call(Server.topics.change_starters(party.id, "The wig", ["A", "B"], [])),
+    )
+
+    for topic in ["The wig", "Not there"] {
+      expect party.bo.send(Server.topics.change_starters(party.id, topic, ["Mine"], [])) fails e
+        and e.kind is :forbidden
+    }
+  })
+}
+
+test "of five starters that are sent at once, just the three that are accepted are saved" (
+  _order: sim.Seed,
+) with scenarios {
+  set_time_limit(2m)
+  play(() => {
+    party = gather()
+    add(party, ["The wig"])
+    replies = simulate(only: [], () => tasks.map_index(5, i => {
+      party.ann.post_call(Server.topics.change_starters(party.id, "The wig", ["{i}"], []))
+    }))
+
+    accepted = List.filled_by(5, i => i).filter(i => replies[i].status() == 200).map(i => "{i}")
+    expect accepted.size == 3 and starters_of(party, "The wig")?.sorted() == accepted
   })
 }
 
@@ -100,7 +211,8 @@ test "however they're spelled, the pool has each subject once, as it was first w
   var rng = random.new(seed)
   first = subjects.map(subject => disguised(edit rng, subject))
   again = subjects.map(subject => disguised(edit rng, subject))
-  expect with_added([], first + again) == first.map(topic => Topic(unicode.trim(topic)))
+  pool = with_added([], (first + again).map(typed => Topic { text: topic_text(typed) }))
+  expect pool.map(topic => Text(topic.text)) == first.map(topic => Text(unicode.trim(topic)))
 }
 
 test "however they're spelled, past elephants are left out of the deal" (seed: u32) {

@@ -103,5 +103,7 @@ view GameTab(party: PartyView, board: Scoreboard, latest: GameView?) {
 view TopicsTab(party_id: Text) {
   live pool = Server.topics.pool(party_id)
 
-  if @pool is some(saved) { <TopicPool party_id={party_id} pool={saved}/> }
+  if @pool is some(saved) {
+    <TopicPool party_id={party_id} pool={saved.map(topic => copy topic.text)}/>
+  }
 }

@@ -19,7 +19,9 @@ pub fn enter_topic(tab: BrowserTab, topic: Str) {
   tab.press("enter")
 }
 
-pub fn saved_pool(party: Gathering) -> List<Text> { party.ann.send(Server.topics.pool(party.id)) }
+pub fn saved_pool(party: Gathering) -> List<Text> {
+  party.ann.send(Server.topics.pool(party.id)).map(topic => copy topic.text)
+}
 
 test "the host types topics, removes one and adds a pack" {
   play(() => {
