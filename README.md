@@ -40,7 +40,7 @@ The rules about changes are in src/rules.stet. They cover mutations that are add
 Nothing stops an insider from telling, or a latecomer from seating a second account before the game starts. In a game of three, each of the two insiders can work out the other's pick from the tallies.
 
 ## Stet's parts
-The page uses the starter's look, data_table, tabs, menus, dialog, toasts, avatar, icons and list_keys. It leaves out combobox's MultiSelect for the topics, since that ends an entry at every comma, semicolon or tab, and has no setting to stop it. So site/src/topic_field.stet draws the chips itself. It has nothing to drag, upload or zoom, so it leaves out the parts for those.
+The page uses the starter's look, data_table, tabs, menus, dialog, toasts, avatar, icons and list_keys. It leaves out combobox's MultiSelect for the topics, since that ends an entry at every comma, semicolon or tab, and has no setting to stop it. So site/src/chip_field.stet draws the chips itself. It has nothing to drag, upload or zoom, so it leaves out the parts for those.
 
 ## Putting it online
 **Anyone who can reach the server can sign up,** as often as they like, and one account can store about 90 MB.

@@ -3,7 +3,7 @@
 import random
 import random { Rng }
 import ../share/limits { candidate_count }
-import ./sameness
+import ../share/sameness
 import ./starters { by_theme }
 
 // Returns a generator for one deal. Its output can be predicted, so it never picks the elephant.

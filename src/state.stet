@@ -14,7 +14,7 @@ import ../share/limits {
 import ../share/refusals
 import ../share/scoring { prize }
 import ./game { Candidate, Game }
-import ./sameness
+import ../share/sameness
 
 // A form shows the message that follows each `where`.
 pub type UserName = Text

@@ -4,7 +4,7 @@ import unicode
 import server/backend { User }
 import ../share/limits { max_starter_length, max_starters, max_topic_length, max_topics }
 import ./access
-import ./sameness
+import ../share/sameness
 import ./state { Party, Starter, State, Topic, TopicText }
 
 pub data TopicView { key text: Text, starters: List<Text> }

@@ -1,10 +1,11 @@
 // Where the host writes the topics. Each one is saved as it's entered.
 import icons { Icon }
-import ../../share/limits { candidate_count, max_topic_length, max_topics }
+import ../../share/limits { candidate_count, max_topics }
 import ../../src/topics
-import ./pool_changes { Change, Entry, fits }
-import ./topic_field { TopicField }
+import ./chip_field { ChipField }
+import ./list_changes { Change, Entry, Plan, once_saved }
 import ./topic_packs { Pack }
+import ./unsaved_notice { UnsavedNotice }
 
 // What has been entered and couldn't be saved, by party. It lasts through a change of tab.
 var unsaved = Map<Text, List<Entry>>()
@@ -15,22 +16,19 @@ pub view TopicPool(party_id: Text, pool: List<Text>) {
     var upcoming = copy pool
     for call in Server.topics.change.pending {
       if call.args.party_id != party_id { continue }
-      upcoming.retain(topic => not call.args.removed.has(topic))
-      upcoming.extend(call.args.added.filter(topic => not upcoming.has(topic)))
+      upcoming = once_saved(upcoming, call.args.added, call.args.removed)
     }
 
     upcoming
   }
 
-  live waiting = (@unsaved.get(party_id) else []).filter(entry => not @expected.has(entry.topic))
-  live waiting_topics = Set.of(@waiting.map(entry => entry.topic)).keys()
+  live waiting = (@unsaved.get(party_id) else []).filter(entry => not @expected.has(entry.text))
+  live waiting_topics = Set.of(@waiting.map(entry => entry.text)).keys()
 
   fn apply(change: Change) {
-    planned = change.plan(@expected, @waiting)
-    added = planned.pool.filter(topic => not @expected.has(topic))
-    removed = @expected.filter(topic => not planned.pool.has(topic))
+    planned = change.plan(:topic, @expected, @waiting)
     @unsaved[party_id] = planned.held
-    if added.size + removed.size > 0 { save(party_id, added, removed, planned.sent) }
+    if planned.added.size + planned.removed.size > 0 { save(party_id, planned) }
   }
 
   <div class="card stack pool">
@@ -41,14 +39,21 @@ pub view TopicPool(party_id: Text, pool: List<Text>) {
     <p class="muted">
       "Write things that nobody would want brought up. Each game draws {candidate_count} of them, and one is the elephant. Only you can see the whole pool. You can paste a list, with one topic to a line."
     </p>
-    <TopicField topics={@expected + @waiting_topics} on.change={apply(value)}>
+    <ChipField
+      field_id="topic-field"
+      label="Topics"
+      placeholder="Type a topic and press Enter"
+      items={@expected + @waiting_topics}
+      on.change={apply(value)}
+    >
       view chip(topic) {
         <span class="topic" class.danger={not @expected.has(topic)}>{topic}</span>
       }
-    </TopicField>
+    </ChipField>
     if not @waiting_topics.is_empty() {
       <UnsavedNotice
-        topics={@waiting_topics}
+        kind={:topic}
+        texts={@waiting_topics}
         is_full={@expected.size >= max_topics}
         on.retry={apply(Change {})}
         on.discard={apply(Change { removed: @waiting_topics })}
@@ -62,31 +67,15 @@ pub view TopicPool(party_id: Text, pool: List<Text>) {
 }
 
 // This outlives the view, so that a failure after a change of tab loses nothing either.
-action save(party_id: Text, added: List<Text>, removed: List<Text>, sent: Change) {
+action save(party_id: Text, planned: Plan) {
   overlap if running
 
-  await Server.topics.change(party_id, added, removed) catch error {
-    @unsaved[party_id] = sent.on_top_of(@unsaved.get(party_id) else [])
+  await Server.topics.change(
+    party_id, planned.added, planned.removed, planned.originals,
+  ) catch error {
+    @unsaved[party_id] = planned.sent.on_top_of(@unsaved.get(party_id) else [])
     fail error
   }
-}
-
-view UnsavedNotice(topics: List<Text>, is_full: Bool, on.retry, on.discard) {
-  live has_short_ones = topics.any(topic => fits(topic))
-
-  <div class="alert danger stack" role="alert">
-    <p>
-      "A red topic isn't saved yet."
-      if topics.any(topic => not fits(topic)) {
-        " A topic can have {max_topic_length} characters, so click a longer one to shorten it."
-      }
-      if @has_short_ones and is_full { " The pool is full, so remove a topic to make room." }
-    </p>
-    <div class="row">
-      if @has_short_ones { <button on.click={on.retry()}>"Try again"</button> }
-      <button on.click={on.discard()}>"Discard the red ones"</button>
-    </div>
-  </div>
 }
 
 view Packs(party_id: Text, pool: List<Text>) {

@@ -11,7 +11,7 @@ with scenarios, test_tabs
 fn red_topics(tab: BrowserTab) -> List<Text> { tab.texts(css(".topic.danger")) }
 
 // Lasts until the page has given up on whatever `act` sent.
-fn in_an_outage(tab: BrowserTab, act: fn()) {
+pub fn in_an_outage(tab: BrowserTab, act: fn()) {
   tab.set_network(:offline)
   act()
   wait(1m)

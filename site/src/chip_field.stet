@@ -1,20 +1,24 @@
-// The topics as chips, and a field to write another in. This isn't combobox's MultiSelect, since
-// that ends an entry at each comma or semicolon, and a topic is a sentence.
+// Topics or starters as chips, and a field to write another in. This isn't combobox's MultiSelect,
+// since that ends an entry at each comma or semicolon, and these are sentences.
 import unicode
 import widgets/list_keys
-import ./pool_changes { Change, Entry }
+import ./list_changes { Change, Entry }
 
-const field_id = "topic-field"
-const chip_selector = ".multi-select .chip-remove"
-
-pub view TopicField(topics: List<Text>, on.change: Change, chip: view(Text)) {
+pub view ChipField(
+  field_id: HtmlName,
+  label: Text,
+  placeholder: Text,
+  items: List<Text>,
+  on.change: Change,
+  chip: view(Text),
+) {
   var typed = ""
-  var correcting: Text? = none  // It's still one of `topics` until its correction is entered.
+  var correcting: Text? = none  // It's still one of `items` until its correction is entered.
   var announcement = ""
-  live shown = topics.filter(topic => @correcting != topic)
+  live shown = items.filter(item => @correcting != item)
 
   fn change(entered: List<Entry>, removed: List<Text>) {
-    new = entered.map(entry => entry.topic).filter(topic => not topics.has(topic))
+    new = entered.map(entry => entry.text).filter(item => not items.has(item))
     if not removed.is_empty() { @announcement = "Removed: {removed.join(". ")}" }
     if not new.is_empty() { @announcement = "Added: {new.join(". ")}" }
     if entered.size + removed.size > 0 { on.change(Change { entered, removed }) }
@@ -23,7 +27,7 @@ pub view TopicField(topics: List<Text>, on.change: Change, chip: view(Text)) {
   // Enters what's in the field, in the same change as anything else that's added or removed.
   fn enter(take added: List<Text> = [], take removed: List<Text> = []) {
     if not @typed.is_blank() { added.push(unicode.trim(@typed)) }
-    var entered = added.map(topic => Entry { topic })
+    var entered = added.map(item => Entry { text: item })
     if @correcting is some(original) {
       if entered.is_empty() { removed.push(original) } else { entered[0].original = original }
     }
@@ -37,21 +41,21 @@ pub view TopicField(topics: List<Text>, on.change: Change, chip: view(Text)) {
     @correcting = none
   }
 
-  fn correct(topic: Text) {
+  fn correct(item: Text) {
     enter()
-    @typed = topic
-    @correcting = topic
-    @announcement = "Editing: {topic}"
+    @typed = item
+    @correcting = item
+    @announcement = "Editing: {item}"
     Window.focus(field_id)
-    Window.place_caret(field_id, topic)
+    Window.place_caret(field_id, item)
   }
 
-  fn remove(topic: Text) {
-    enter(removed: [topic])
+  fn remove(item: Text) {
+    enter(removed: [item])
     Window.focus(field_id)
   }
 
-  // The browser would run a list's lines together, so it's only left to paste part of one topic.
+  // The browser would run a list's lines together, so it's only left to paste part of one item.
   fn paste(event: TextEvent) {
     text = event.text.replace("\r", "\n")
     lines = text.lines().map(line => Text(unicode.trim(line))).filter(line => not line.is_blank())
@@ -61,7 +65,11 @@ pub view TopicField(topics: List<Text>, on.change: Change, chip: view(Text)) {
     if lines.size > 1 or (is_alone and text.has('\n')) {
       event.prevent_default()
       @typed = unselected
-      if is_alone { enter(added: lines) } else { change(lines.map(topic => Entry { topic }), []) }
+      if is_alone {
+        enter(added: lines)
+      } else {
+        change(lines.map(item => Entry { text: item }), [])
+      }
     }
   }
 
@@ -79,15 +87,15 @@ pub view TopicField(topics: List<Text>, on.change: Change, chip: view(Text)) {
     event.prevent_default()
   }
 
-  fn press_on_chip(event: KeyEvent, position: Size, topic: Text) {
+  fn press_on_chip(event: KeyEvent, position: Size, item: Text) {
     if list_keys.move_for(event.key, :row) is some(move) {
       focus_place(
         list_keys.item_after(move, position, @shown.size + 1, :stop, _ => true) else position
       )
     } else {
       match event.key {
-        "Backspace" => correct(topic)
-        "Delete" => remove(topic)
+        "Backspace" => correct(item)
+        "Delete" => remove(item)
         else => return
       }
     }
@@ -98,29 +106,29 @@ pub view TopicField(topics: List<Text>, on.change: Change, chip: view(Text)) {
   // The field's place is after the last chip's.
   fn focus_place(position: Int) {
     if position < @shown.size {
-      Window.focus_match(chip_selector, position)
+      Window.focus_match("#{field_id}-chips .chip-remove", position)
     } else {
       Window.focus(field_id)
     }
   }
 
   // A field that's blurred and still has the focus was left for another window, perhaps to copy the
-  // rest of the topic.
+  // rest of the item.
   fn leave() {
     if not Window.find("#{field_id}", "id").any(found => found.1) { enter() }
   }
 
-  <div class="multi-select" on.click={Window.focus(field_id)}>
-    for position, topic in @shown key topic {
+  <div id="{field_id}-chips" class="multi-select" on.click={Window.focus(field_id)}>
+    for position, item in @shown key item {
       // A press keeps the focus in the field, or entering its text would move the chips mid-click.
       <span class="chip" on.mousedown={event.prevent_default()}>
-        <button class="plain" tabindex="-1" on.click={correct(topic)}>chip(topic)</button>
+        <button class="plain" tabindex="-1" on.click={correct(item)}>chip(item)</button>
         <button
           class="chip-remove"
           tabindex="-1"
-          aria-label="Remove: {topic}"
-          on.click={remove(topic)}
-          on.keydown={press_on_chip(event, position, topic)}
+          aria-label="Remove: {item}"
+          on.click={remove(item)}
+          on.keydown={press_on_chip(event, position, item)}
         >
           "×"
         </button>
@@ -128,8 +136,8 @@ pub view TopicField(topics: List<Text>, on.change: Change, chip: view(Text)) {
     }
     <input
       id={field_id}
-      aria-label="Topics"
-      placeholder="Type a topic and press Enter"
+      aria-label={label}
+      placeholder={placeholder}
       autocomplete="off"
       value={edit @typed}
       on.keydown={press_in_field(event)}

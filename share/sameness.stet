@@ -1,4 +1,4 @@
-// When two topics, or two guests' names, count as the same.
+// When two topics, two starters or two guests' names count as the same.
 import unicode
 
 // Returns a key that's equal for texts that read the same, whatever their capitals, their kinds
