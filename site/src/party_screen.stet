@@ -13,6 +13,7 @@ import ./party_menu { PartyMenu }
 import ./reveal { Reveal }
 import ./score_sheet { ScoreSheet }
 import ./topic_pool { TopicPool }
+import ./topic_starters { TopicStarters }
 
 table Tab | title: Str {
   game    | "Game"
@@ -99,11 +100,14 @@ view GameTab(party: PartyView, board: Scoreboard, latest: GameView?) {
   }
 }
 
-// Only the host may ask for the pool, so the screen doesn't wait for it.
-view TopicsTab(party_id: Text) {
+// Only the host may ask for the pool, so the screen doesn't wait for it, or for its code.
+lazy view TopicsTab(party_id: Text) {
   live pool = Server.topics.pool(party_id)
 
   if @pool is some(saved) {
-    <TopicPool party_id={party_id} pool={saved.map(topic => copy topic.text)}/>
+    <div class="stack">
+      <TopicPool party_id={party_id} pool={saved.map(topic => copy topic.text)}/>
+      <TopicStarters party_id={party_id} pool={saved}/>
+    </div>
   }
 }

@@ -5,6 +5,7 @@ import ../../src/topics
 import ./chip_field { ChipField }
 import ./list_changes { Change, Entry, Plan, once_saved }
 import ./topic_packs { Pack }
+import ./topic_starters { follow_topics }
 import ./unsaved_notice { UnsavedNotice }
 
 // What has been entered and couldn't be saved, by party. It lasts through a change of tab.
@@ -76,6 +77,8 @@ action save(party_id: Text, planned: Plan) {
     @unsaved[party_id] = planned.sent.on_top_of(@unsaved.get(party_id) else [])
     fail error
   }
+
+  follow_topics(party_id, planned)
 }
 
 view Packs(party_id: Text, pool: List<Text>) {

@@ -45,7 +45,7 @@ test "leaving the field enters what's in it, but going to another window doesn't
     tab.fire_event(css("input"), "blur")  // The field is still the page's focused element.
     expect saved_pool(party).size == 3
 
-    tab.click(each(css("h2"), "Guests", css(".topic", text: "One")))
+    tab.click(each(css(".pool h2"), "Guests", css(".topic", text: "One")))
     expect saved_pool(party) == ["One", "Two", "Three", "Four"]
   })
 }

@@ -1,9 +1,10 @@
 // The host's starters for each topic, through the page.
 import test_tabs { BrowserTab, css }
-import server/scenarios
+import server/scenarios { kill, wait }
 import ../main { play }
-import ../topics { lettered_party, starters_of, three_of }
-import ./hosting { open_topics, saved_pool }
+import ../parties { Gathering, gather }
+import ../topics { give, lettered_party, starters_of, three_of }
+import ./hosting { enter_topic, open_topics, saved_pool }
 import ./unsaved_topics { in_an_outage }
 
 with scenarios, test_tabs
@@ -23,7 +24,7 @@ test "a topic keeps its starters through a correction that's slow, too long or l
         tab.set_network(:late_request(3s))
         correct_topic(tab, "A", "Aple")
         correct_topic(tab, "Aple", "Apple")
-        scenarios.wait(30s)
+        wait(30s)
       }
       "too long" => {
         correct_topic(tab, "A", "x".repeat(81))
@@ -47,5 +48,142 @@ test "two corrections that are saved together each keep their own starters" {
     correct_topic(tab, "B", "A")
     expect starters_of(party, "Apple") == three_of("A") and starters_of(party, "A") == three_of("B")
     expect saved_pool(party).size == 8
+  })
+}
+
+fn toggle(tab: BrowserTab, topic: Str) { tab.click(css(".subject", text: topic)) }
+
+fn enter_starter(tab: BrowserTab, topic: Str, starter: Str) {
+  tab.type("Starters for {topic}", starter)
+  tab.press("enter")
+}
+
+fn red_starters(tab: BrowserTab) -> List<Text> { tab.texts(css(".own-starter.danger")) }
+
+// The pool has just "The wig", and its starters are open.
+fn at_the_wig() -> (Gathering, BrowserTab) {
+  party = gather()
+  tab = open_topics(party)
+  enter_topic(tab, "The wig")
+  toggle(tab, "The wig")
+  (party, tab)
+}
+
+test "the host pastes and types starters, and a repeat, a long one and a fourth aren't saved" {
+  play(() => {
+    (party, tab) = at_the_wig()
+    expect tab.texts(css(".count")) == ["0 starters"]
+    expect tab.has_text(
+      css(".topic-starters"),
+      "would be a blunder if this topic were the elephant",
+    )
+    pasted = "Windy out, isn't it?\nwindy out,  isn't it?\nWho's your barber?"
+    tab.paste("Starters for The wig", pasted)
+    two: List<Text> = ["Windy out, isn't it?", "Who's your barber?"]
+    expect starters_of(party, "The wig") == two and tab.texts(css(".own-starter")) == two
+
+    enter_starter(tab, "The wig", "x".repeat(81))
+    expect red_starters(tab) == ["x".repeat(81)] and starters_of(party, "The wig") == two
+    expect tab.has_text(css(".alert"), "A starter can have 80 characters")
+    tab.click(css(".own-starter.danger"))
+    for key in ["backspace", "enter"] { tab.press(key) }
+    three = two + ["x".repeat(80)]
+    expect red_starters(tab).is_empty() and starters_of(party, "The wig") == three
+
+    enter_starter(tab, "The wig", "Hats off!")
+    expect red_starters(tab) == ["Hats off!"] and tab.texts(css(".count")) == ["3 starters"]
+    expect tab.has_text(css(".alert"), "A topic holds 3 starters")
+
+    kill()
+    scenarios.start([])
+    expect starters_of(party, "The wig") == three
+    expect party.bo.send(Server.topics.pool(party.id)) fails e and e.kind is :forbidden
+    expect party.bo.send(Server.topics.change_starters(party.id, "The wig", [], three)) fails e
+      and e.kind is :forbidden
+  })
+}
+
+test "a repeat takes no room, and a red fourth starter is saved once there's room" {
+  play(() => {
+    (party, tab) = at_the_wig()
+    tab.paste("Starters for The wig", "One\nONE\nTwo\n\nThree; or so\ntwo\nFour")
+    expect starters_of(party, "The wig") == ["One", "Two", "Three; or so"]
+    expect red_starters(tab) == ["Four"]
+
+    tab.click(css(".own-starter", text: "One"))
+    enter_starter(tab, "The wig", "Uno")
+    expect starters_of(party, "The wig") == ["Two", "Three; or so", "Uno"]
+    tab.click("Remove: Two")
+    expect starters_of(party, "The wig") == ["Three; or so", "Uno", "Four"]
+    expect tab.count(css(".danger")) == 0
+  })
+}
+
+test "a starter that didn't reach the server stays red, when closed and through other changes" {
+  play(() => {
+    (party, tab) = at_the_wig()
+    in_an_outage(tab, () => {
+      enter_starter(tab, "The wig", "Hats off!")
+      toggle(tab, "The wig")
+    })
+
+    expect red_starters(tab) == ["Hats off!"] and tab.texts(css(".count")) == ["0 starters"]
+    for title in ["Guests", "Topics"] { tab.click(title) }
+    correct_topic(tab, "The wig", "The toupee")
+    expect red_starters(tab) == ["Hats off!"] and starters_of(party, "The toupee") == []
+    tab.click("Try again")
+    expect starters_of(party, "The toupee") == ["Hats off!"] and red_starters(tab).is_empty()
+  })
+}
+
+test "starters follow a correction, and an out-of-date screen can't bring their topic back" {
+  play(() => {
+    party = lettered_party()
+    party.ann.send(Server.topics.change_starters(party.id, "D", [], ["D3"]))
+    (tab, stale) = (open_topics(party), open_topics(party))
+    correct_topic(tab, "A", "Apple")
+    correct_topic(tab, "B", "c")
+    expect saved_pool(party).size == 7 and starters_of(party, "Apple") == three_of("A")
+    expect starters_of(party, "C") == three_of("C")
+
+    wait(2s)
+    toggle(stale, "D")
+    stale.set_network(:offline)
+    tab.click("Remove: D")
+    enter_starter(stale, "D", "D4")
+    stale.set_network(:ok)
+    wait(30s)
+    expect starters_of(party, "D") is none and red_starters(stale) == ["D4"]
+    expect stale.has_text(css(".topic-starters"), "“D” is no longer in the pool")
+
+    enter_topic(stale, "D")
+    expect starters_of(party, "D") == [] and red_starters(stale).is_empty()
+  })
+}
+
+test "each open topic has its own field, and the arrows stay among its starters" {
+  play(() => {
+    party = lettered_party()
+    tab = open_topics(party)
+    for topic in ["A", "B"] { toggle(tab, topic) }
+    tab.click("Starters for B")
+    for key in ["left", "home", "delete"] { tab.press(key) }
+    expect starters_of(party, "B") == ["B2", "B3"] and starters_of(party, "A") == three_of("A")
+    expect tab.is_focused("Starters for B") and saved_pool(party).size == 8
+  })
+}
+
+test "a phone shows how many starters each topic has, however long they are" {
+  play(() => {
+    (party, long) = (gather(), "x".repeat(80))
+    party.ann.send(Server.topics.change(party.id, [copy long, "The wig", "The will"], []))
+    give(party, long, [copy long, "Two"])
+    give(party, "The will", ["One"])
+    tab = open_topics(party)
+    tab.resize(390, 800)
+    expect tab.texts(css(".count")) == ["2 starters", "0 starters", "1 starter"]
+    toggle(tab, long)
+    expect not tab.overflows_horizontally(css(".topic-starters"))
+    expect not tab.overflows_horizontally(css("html"))
   })
 }
