@@ -4,6 +4,8 @@ import random
 import random { Rng }
 import ../share/limits { candidate_count }
 import ../share/sameness
+import ./game { Candidate, OwnStarters }
+import ./round { Round }
 import ./starters { by_theme }
 
 // Returns a generator for one deal. Its output can be predicted, so it never picks the elephant.
@@ -26,18 +28,51 @@ pub fn candidates(edit rng: Rng, pool: [Text], past_elephants: [Text]) -> List<T
   topics
 }
 
-// Deals new starters from the four themes that have come up least, so that each round asks about
-// different things.
-pub fn starters(edit rng: Rng, already_dealt: [Text]) -> [Text; 4] {
+// Takes one starter from each candidate in turn, and then from each of the deck's themes, until
+// there are four. One that has nothing new to give is passed over.
+pub fn next_round(edit rng: Rng, own: OwnStarters, earlier: [Round]) -> Round {
+  already_dealt = earlier.flat_map(past => past.starters)
+  var hand = Hand { used_keys: Set.of(already_dealt.map(starter => sameness.key(starter))) }
+  var givers = List<Candidate>()
+  for candidate in giving_order(edit rng, earlier) {
+    if hand.draw(edit rng, own[candidate]) { givers.push(candidate) }
+  }
+
+  for theme in theme_order(edit rng, already_dealt) { _ = hand.draw(edit rng, theme) }
+
+  // Or a starter's place would tell whether it's the deck's, and whose turn it was.
+  rng.shuffle(edit hand.starters)
+  [first, second, third, fourth] = hand.starters else panic("the deck outlasts a game")
+  Round { starters: [first, second, third, fourth], givers }
+}
+
+// The round that's being dealt. `used_keys` says how each of the game's starters reads, these too.
+type Hand { starters: List<Text> = [], used_keys: Set<Text> }
+
+// Returns false if the hand is full, or all that's offered has been dealt.
+fn Hand.draw(edit self, edit rng: Rng, offered: [Text]) -> Bool {
+  if @starters.size == 4 { return false }
+  fresh = offered.filter(starter => not @used_keys.has(sameness.key(starter)))
+  drawn = rng.choice(fresh) else return false
+  @used_keys.add(sameness.key(drawn))
+  @starters.push(drawn)
+  true
+}
+
+// Those that have given fewest go first, and ties are broken at random.
+fn giving_order(edit rng: Rng, earlier: [Round]) -> List<Candidate> {
+  var order = List.filled_by(candidate_count, position => Candidate(position))
+  rng.shuffle(edit order)
+  order.sort_by(candidate => earlier.count(past => past.givers.has(candidate)))
+  order
+}
+
+// The themes that have come up least go first, so that each round asks about different things.
+fn theme_order(edit rng: Rng, already_dealt: [Text]) -> List<List<Text>> {
   var themes = by_theme.map(theme => unused(theme, already_dealt))
   rng.shuffle(edit themes)
   themes.sort_by(theme => -theme.size)
-  var dealt: [Text; 4] = ["", "", "", ""]
-  for i in 0..4 {
-    dealt[i] = rng.choice(themes[i]) else panic("the deck outlasts a game")
-  }
-
-  dealt
+  themes
 }
 
 fn unused(theme: [Str], already_dealt: [Text]) -> List<Text> {

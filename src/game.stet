@@ -10,11 +10,15 @@ pub type Candidate = Int where 0 <= it < candidate_count
 
 pub type Status = playing | guessed(Candidate) | called_off
 
+// The starters that each candidate had when the game began. An older game's had none.
+pub type OwnStarters = [List<Text>; candidate_count]
+
 // `round` is the latest one, and `earlier` has those before it.
 pub data Game {
   latecomer_id: Text,
   insider_ids: List<Text>,
   candidates: List<Text>,
+  own_starters: OwnStarters = [[]; candidate_count],
   earlier: List<Round> = [],
   round: Round,
   status: Status = :playing,
@@ -73,7 +77,7 @@ pub fn Game.with_pick(self, seen_round: Int, insider_id: Str, choice: Choice) ->
   Game { ..self, round }
 }
 
-pub fn Game.with_another_round(self, seen_round: Int, starters: [Text; 4]) -> Game {
+pub fn Game.with_another_round(self, seen_round: Int, next: Round) -> Game {
   claim succeeds
     == (@status is :playing
       and seen_round == @round_number()
@@ -86,7 +90,7 @@ pub fn Game.with_another_round(self, seen_round: Int, starters: [Text; 4]) -> Ga
     fail calls.invalid("That was the last round. It's time to name the elephant.")
   }
 
-  Game { ..self, earlier: @rounds(), round: Round { starters } }
+  Game { ..self, earlier: @rounds(), round: next }
 }
 
 pub fn Game.with_guess(self, seen_round: Int, guess: Candidate) -> Game {

@@ -1,4 +1,4 @@
-const starters: [Text; 4] = ["a", "b", "c", "d"]
+const a_round = Round { starters: ["a", "b", "c", "d"] }
 
 // Cy is late, and Ann and Bo are in the know.
 pub fn new_game() -> Game {
@@ -6,7 +6,7 @@ pub fn new_game() -> Game {
     latecomer_id: "cy",
     insider_ids: ["ann", "bo"],
     candidates: List.filled_by(8, i => "Topic {i}"),
-    round: Round { starters },
+    round: a_round,
   }
 }
 
@@ -14,7 +14,7 @@ pub fn new_game() -> Game {
 pub fn after_rounds(count: Int) -> Game {
   var game = new_game()
   for number in 1..=count {
-    if number > 1 { game = game.with_another_round(number - 1, starters) }
+    if number > 1 { game = game.with_another_round(number - 1, a_round) }
     game = game.with_pick(number, "ann", 0).with_pick(number, "bo", 1)
   }
 
@@ -39,14 +39,13 @@ test "a pick can be changed until the tallies are in" {
 
 test "the latecomer waits for the tallies, has six rounds at most, and guesses once" {
   expect new_game().with_guess(1, 0) fails e and e.message == "Wait until everyone has picked."
-  expect new_game().with_another_round(1, starters) fails e and e.message.contains("Wait until")
-  expect after_rounds(6).with_another_round(6, starters) fails e
-    and e.message.contains("last round")
+  expect new_game().with_another_round(1, a_round) fails e and e.message.contains("Wait until")
+  expect after_rounds(6).with_another_round(6, a_round) fails e and e.message.contains("last round")
   expect after_rounds(1).with_guess(1, 0).with_guess(1, 1) fails e
     and e.message.contains("one guess")
 }
 
 test "a move that was meant for an earlier round is refused" {
   expect after_rounds(2).with_guess(1, 0) fails e and e.message.contains("This is round 2.")
-  expect after_rounds(1).with_another_round(1, starters).with_pick(1, "ann", 0) fails _
+  expect after_rounds(1).with_another_round(1, a_round).with_pick(1, "ann", 0) fails _
 }

@@ -2,6 +2,7 @@
 // that way, however alike the two look.
 import random
 import random { Rng }
+import ./starters { by_theme }
 
 pub type Person = ann | bo | cy | di
 
@@ -140,6 +141,55 @@ pub fn Model.take_step(edit self, step: Step) -> Bool {
   }
 
   true
+}
+
+// ## The deal
+
+// How many starters each candidate has given.
+type Given = [Int; 8]
+
+// Fails unless these rounds could have been dealt from the candidates' own starters. A shared one
+// may have been given by any of its owners, so this follows every way that it could have gone.
+pub fn check_deal(own: [List<Text>], rounds: [List<Text>]) {
+  var ways: List<Given> = [[0; 8]], dealt = List<Text>()
+  for round in rounds {
+    expect round.size == 4
+    ways = Set.of(ways.flat_map(given => ways_to_deal(own, round, dealt, given, []))).keys()
+    expect (round, ways.is_empty()) == (round, false)
+    dealt.extend(round.map(as_read))
+  }
+
+  expect Set.of(dealt).size == dealt.size
+}
+
+// `left` is the part of the round that has yet to be explained, and `givers` gave the rest.
+fn ways_to_deal(
+  own: [List<Text>],
+  left: [Text],
+  dealt: [Text],
+  given: Given,
+  givers: [Int],
+) -> List<Given> {
+  able = List.filled_by(8, i => i).filter(i => {
+    not givers.has(i) and own[i].any(starter => not dealt.has(as_read(starter)))
+  })
+
+  if left.is_empty() or able.is_empty() {
+    themes = left.filter_map(starter => by_theme.find_where(theme => theme.has(starter)))
+    return if Set.of(themes).size == left.size { [given] } else { [] }
+  }
+
+  var ways = List<Given>()
+  for giver in able.filter(i => able.all(other => given[i] <= given[other])) {
+    for starter in left.filter(starter => own[giver].has(starter)) {
+      var after = given
+      after[giver] += 1
+      rest = left.filter(other => other != starter)
+      ways.extend(ways_to_deal(own, rest, dealt + [as_read(starter)], after, givers + [giver]))
+    }
+  }
+
+  ways
 }
 
 // ## What each person is shown

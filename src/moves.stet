@@ -4,11 +4,11 @@ import server/backend { User }
 import ../share/limits { candidate_count, max_games, min_players }
 import ./access
 import ./dealer
-import ./game { Candidate, Game }
-import ./round { Choice, Round }
+import ./game { Candidate, Game, OwnStarters }
+import ./round { Choice }
 import ./scores
 import ./scores { PastGame }
-import ./state { State }
+import ./state { Party, State }
 
 // Everyone else who isn't sitting out becomes an insider.
 export mutation start(user: User, edit db: State, party_id: Text, latecomer_id: Text) {
@@ -54,12 +54,24 @@ fn deal(db: State, user: User, party_id: Str, latecomer_id: Str) -> Game {
 
   var rng = dealer.shuffler()
   revealed = past_elephants(scores.history(db, user, party_id))
+  candidates = dealer.candidates(edit rng, party.topics.map(topic => copy topic.text), revealed)
+  own_starters = own_starters_of(party, candidates)
   Game {
     latecomer_id,
     insider_ids: insiders_for(db, party_id, latecomer_id),
-    candidates: dealer.candidates(edit rng, party.topics.map(topic => copy topic.text), revealed),
-    round: Round { starters: dealer.starters(edit rng, []) },
+    candidates,
+    own_starters,
+    round: dealer.next_round(edit rng, own_starters, []),
   }
+}
+
+fn own_starters_of(party: Party, candidates: [Text]) -> OwnStarters {
+  var own: OwnStarters = [[]; candidate_count]
+  for position, candidate in candidates {
+    own[position] = party.starters_of(candidate).map(starter => Text(starter))
+  }
+
+  own
 }
 
 fn insiders_for(db: State, party_id: Str, latecomer_id: Str) -> List<Text> {
@@ -135,8 +147,8 @@ export mutation ask_for_more(
 
   saved = access.game_to_move_in(db, user, party_id, number, :ask_for_more)
   var rng = dealer.shuffler()
-  starters = dealer.starters(edit rng, saved.rounds().flat_map(past => past.starters))
-  db.games.put((party_id, number), saved.with_another_round(round_number, starters))
+  next = dealer.next_round(edit rng, saved.own_starters, saved.rounds())
+  db.games.put((party_id, number), saved.with_another_round(round_number, next))
 }
 
 export mutation guess(

@@ -6,7 +6,7 @@ import ./account { joined }
 import ./games { GameView }
 import ./main { play }
 import ./parties { Gathering, gather }
-import ./topics
+import ./topics { three_of }
 import ./guests
 import ./state { supper }
 
@@ -151,7 +151,7 @@ test "a party has room for 500 games" {
 // ## The draw
 
 // Whether these counts could be from equal chances. A fair draw fails less than once in a billion.
-fn looks_fair(counts: [Int]) -> Bool {
+pub fn looks_fair(counts: [Int]) -> Bool {
   (expected, freedom) = (F64(counts.sum()) / F64(counts.size), F64(counts.size - 1))
   var chi_square = 0.0
   for count in counts {
@@ -182,6 +182,28 @@ test "each position and each topic is as likely to be the elephant, whatever the
 
   expect looks_fair(by_position) and looks_fair(by_topic)
   expect looks_fair(by_first_candidate_and_position)
+}
+
+test "a topic is as likely to be a candidate with starters as without, and only those give any" {
+  set_time_limit(2m)
+  var before = supper(), by_topic = [0; 16]
+  (ann, pool) = (fake_user("ann"), List.filled_by(16, i => "Topic {i}"))
+  topics.change(ann, edit before, "p", pool, [])
+  for topic in pool[8..] {
+    topics.change_starters(ann, edit before, "p", topic, three_of(topic), [])
+  }
+
+  for _ in 0..1000 {
+    var db = copy before
+    start(ann, edit db, "p", "cy")
+    seen = games.show(ann, db, "p", 1)
+    for candidate in seen.candidates { by_topic[pool.find(candidate) else never] += 1 }
+    for starter in seen.rounds[0].starters.filter(it => it.starts_with("Topic")) {
+      expect seen.candidates.has(starter[..starter.size - 1])
+    }
+  }
+
+  expect looks_fair(by_topic)
 }
 
 // ## Races and failures

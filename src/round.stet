@@ -1,10 +1,16 @@
 // One round: four conversation starters, the insiders' picks, and the tallies that those make.
+import ./game { Candidate }
 
 // A starter's position in its round.
 pub type Choice = Int where 0 <= it < 4
 
-// `picks` is by insider, and is never sent to the page.
-pub data Round { starters: [Text; 4], picks: Map<Text, Choice> = Map() }
+// `picks` is by insider. `givers` has the candidates that each gave one of the starters, and the
+// deck gave the rest. Neither is ever sent to the page.
+pub data Round {
+  starters: [Text; 4],
+  picks: Map<Text, Choice> = Map(),
+  givers: List<Candidate> = [],
+}
 
 // A neglected starter is one that the page highlights.
 pub data Tally { votes: Int, is_neglected: Bool }

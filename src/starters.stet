@@ -1,5 +1,6 @@
-// The deck of conversation starters. Each is harmless small talk that would be a blunder at some
-// party, and each theme has one line of attack, so that steering away from it means something.
+// The deck of conversation starters, which fills a round when the candidates have too few of their
+// own. Each is harmless small talk that would be a blunder at some party, and each theme has one
+// line of attack, so that steering away from it means something.
 
 pub const by_theme: [[Str]] = [
   // Love

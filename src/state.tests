@@ -2,6 +2,7 @@
 // rule were weakened or removed.
 
 import ./game { after_rounds, new_game }
+import ./round { Round }
 
 const seat = Seat { joined_at: Moment.epoch() }
 
@@ -134,6 +135,8 @@ test "a party's host is on its guest list" {
 
 // ## Games
 
+const new_round = Round { starters: ["e", "f", "g", "h"] }
+
 fn add_game(edit db: State, number: Int, added: Game) { db.add_game("p", number, added, 3) }
 
 fn with_game(first: Game) -> State {
@@ -255,7 +258,7 @@ test "a pick is its insider's own, and final once tallied" {
 
 test "only the latecomer asks or guesses, after the tallies" {
   tallied = after_rounds(1)
-  moved = each(tallied.with_guess(1, 0), tallied.with_another_round(1, ["e", "f", "g", "h"]))
+  moved = each(tallied.with_guess(1, 0), tallied.with_another_round(1, new_round))
   expect may_move("cy", tallied, moved)
   expect not may_move(each("ann", "bo"), tallied, moved)
 
@@ -264,7 +267,7 @@ test "only the latecomer asks or guesses, after the tallies" {
   expect not may_move("cy", untallied, Game { ..untallied, earlier: untallied.rounds() })
 
   // One change can't open a round and guess, since that round has no tallies.
-  asked = tallied.with_another_round(1, ["e", "f", "g", "h"])
+  asked = tallied.with_another_round(1, new_round)
   expect not may_move("cy", tallied, Game { ..asked, status: :guessed(0) })
 }
 
