@@ -4,7 +4,7 @@ import random
 import random { Rng }
 import ../share/limits { candidate_count }
 import ../share/sameness
-import ./game { Candidate, OwnStarters }
+import ./game { Candidate, OwnStarters, every_candidate }
 import ./round { Round }
 import ./starters { by_theme }
 
@@ -61,7 +61,7 @@ fn Hand.draw(edit self, edit rng: Rng, offered: [Text]) -> Bool {
 
 // Those that have given fewest go first, and ties are broken at random.
 fn giving_order(edit rng: Rng, earlier: [Round]) -> List<Candidate> {
-  var order = List.filled_by(candidate_count, position => Candidate(position))
+  var order = copy every_candidate
   rng.shuffle(edit order)
   order.sort_by(candidate => earlier.count(past => past.givers.has(candidate)))
   order

@@ -8,6 +8,8 @@ import ./round { Choice, Round }
 // A candidate's position in its game.
 pub type Candidate = Int where 0 <= it < candidate_count
 
+pub const every_candidate = List.filled_by(candidate_count, position => Candidate(position))
+
 pub type Status = playing | guessed(Candidate) | called_off
 
 // The starters that each candidate had when the game began. An older game's had none.

@@ -1,20 +1,23 @@
 // What each guest is shown of a game.
 import server/backend { User }
+import ../share/sameness
 import ./access
 import ./access { Role }
 import ./account
-import ./game { Candidate, Game, Status }
+import ./game { Candidate, Game, Status, every_candidate }
 import ./round { Choice, Round, Tally }
 import ./state { State }
 
 pub data Insider { key id: Text, name: Text, has_picked: Bool }
 
-// `tallies` has one for each starter, once every insider has picked.
+// `tallies` has one for each starter, once every insider has picked. `owners` has, for each
+// starter, the candidates that had it among their own, once the guess is made.
 pub data RoundView {
   key number: Int,
   starters: List<Text>,
   my_pick: Choice?,
   tallies: List<Tally>?,
+  owners: List<List<Candidate>>?,
 }
 
 // `elephant` is none for whoever may not know it yet. `peanuts` is what each player scored.
@@ -127,10 +130,21 @@ fn rounds_seen_by(user: User, saved: Game) -> List<RoundView> {
   claim are_true_rounds(result, saved, user.id)
 
   rounds = saved.rounds()
+  own_keys = if saved.status is :guessed(_) { some(keys_by_candidate(saved)) } else { none }
   List.filled_by(rounds.size, index => RoundView {
     number: index + 1,
     starters: rounds[index].starters,
     my_pick: rounds[index].picks.get(user.id),
     tallies: rounds[index].tallies(saved.insider_ids),
+    owners: own_keys.map(keys => rounds[index].starters.map(starter => owners_of(starter, keys))),
   })
+}
+
+fn keys_by_candidate(saved: Game) -> List<List<Text>> {
+  saved.own_starters.map(own => own.map(starter => sameness.key(starter)))
+}
+
+fn owners_of(starter: Str, own_keys: [List<Text>]) -> List<Candidate> {
+  key = sameness.key(starter)
+  every_candidate.filter(candidate => own_keys[candidate].has(key))
 }

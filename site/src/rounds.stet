@@ -1,5 +1,6 @@
 // A round's starters, first to pick from and then with their tallies.
 import icons { Icon }
+import ../../src/game { Candidate }
 import ../../src/games { GameView, RoundView }
 import ../../src/moves
 import ../../src/round { Choice, Tally }
@@ -68,21 +69,35 @@ pub view TalliedRounds(game: GameView, rounds: List<RoundView>) {
             tally={tally}
             voter_count={game.insiders.size}
             is_mine={round.my_pick == position}
-          />
+          >
+            if round.owners is some(owners) { <Owners game={game} owners={owners[position]}/> }
+          </TallyRow>
         }
       </ul>
     </section>
   }
 }
 
-view TallyRow(starter: Str, tally: Tally, voter_count: Int, is_mine: Bool) {
+view TallyRow(starter: Str, tally: Tally, voter_count: Int, is_mine: Bool, children: view()) {
   <li class.neglected={tally.is_neglected}>
     <span class="bar" style.width="{tally.votes * 100 / max(voter_count, 1)}%"></span>
     <div>
       <p class="words">{starter}</p>
+      children()
       if is_mine { <p class="mine">"Your pick"</p> }
     </div>
     if tally.is_neglected { <span class="badge avoided">"Avoided"</span> }
     <span class="votes">{tally.votes.with_noun("vote", "votes")}</span>
   </li>
+}
+
+// The candidates that had a starter among their own.
+view Owners(game: GameView, owners: List<Candidate>) {
+  for owner in owners {
+    if owner == game.elephant {
+      <p class="owner of-elephant">"The elephant: {game.candidates[owner]}"</p>
+    } else {
+      <p class="owner">{game.candidates[owner]}</p>
+    }
+  }
 }
