@@ -4,6 +4,8 @@ import unicode
 import server/backend { User }
 import ../share/limits { max_starter_length, max_starters, max_topic_length, max_topics }
 import ./access
+import ./pack_starters { pack_starters }
+import ../share/topic_packs { Pack }
 import ../share/sameness
 import ./state { Party, Starter, State, Topic, TopicText }
 
@@ -38,6 +40,20 @@ export mutation change(
   })
 
   db.parties.put(party_id, Party { ..party, topics: with_added(kept, new_topics) })
+}
+
+// The pack's topics that are already in the pool get its starters too, if they have none.
+export mutation add_pack(user: User, edit db: State, party_id: Text, pack: Pack) {
+  party = access.hosted_party(db, user, party_id)
+  var topics = with_added(party.topics, pack.topics().map(text => Topic { text: topic_text(text) }))
+  offered = Map.of(pack.topics(), text => (sameness.key(text), pack_starters(text)))
+  for edit topic in topics {
+    if topic.starters.is_empty() and offered.get(sameness.key(topic.text)) is some(starters) {
+      topic = with_starters(topic, starters, [])
+    }
+  }
+
+  db.parties.put(party_id, Party { ..party, topics })
 }
 
 fn topic_text(typed: Str) -> TopicText {

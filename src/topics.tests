@@ -168,6 +168,45 @@ test "of five starters that are sent at once, just the three that are accepted a
   })
 }
 
+// ## Packs
+
+test "each of a pack's topics comes with three starters, and none repeats or names its topic"
+    with scenarios {
+  play(() => {
+    (party, pack) = (gather(), each(Pack.dinner_party, :wedding, :office))
+    party.ann.send(Server.topics.add_pack(party.id, pack))
+    pool = party.ann.send(Server.topics.pool(party.id))
+    expect saved(party) == pack.topics() and pool.all(topic => topic.starters.size == 3)
+    expect Set.of(pool.flat_map(topic => topic.starters.map(it => sameness.key(it)))).size == 36
+    for topic in pool {
+      expect not topic.starters.any(it => sameness.key(it).contains(sameness.key(topic.text)))
+    }
+  })
+}
+
+test "a pack gives starters to its topics that have none, however they're spelled" with scenarios {
+  play(() => {
+    party = gather()
+    add(party, ["Martin's new toupee", "LEE IS OUT  ON BAIL", "The wig", "Layoffs start on Monday"])
+    give(party, "Martin's new toupee", ["Hats off!"])
+    party.ann.send(Server.topics.add_pack(party.id, :dinner_party))
+    pool = party.ann.send(Server.topics.pool(party.id))
+    expect pool.map(topic => topic.starters.size) == [1, 3, 0, 0] + List.filled(10, 3)
+    expect starters_of(party, "LEE IS OUT  ON BAIL") == pack_starters("Lee is out on bail")
+  })
+}
+
+test "a pack is refused whole to a guest, or if the pool has no room for it" with scenarios {
+  play(() => {
+    party = gather()
+    adding = Server.topics.add_pack(party.id, :dinner_party)
+    expect party.bo.send(adding) fails e and e.kind is :forbidden
+    add(party, List.filled_by(49, i => "Topic {i}") + ["Lee is out on bail"])
+    expect party.ann.send(adding) fails e and e.message.contains("holds 60 topics")
+    expect saved(party).size == 50 and starters_of(party, "Lee is out on bail") == []
+  })
+}
+
 // ## Topics that read the same
 
 test "a topic that differs only in a doubled or an invisible space is a repeat" with scenarios {

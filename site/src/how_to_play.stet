@@ -1,4 +1,5 @@
 // The rules of the game, as a player needs them.
+import ../../share/limits { max_starters }
 import ../../share/scoring { max_rounds, prize }
 import ./layout { Shell }
 
@@ -14,6 +15,18 @@ view HowToPlayScreen() at "/how-to-play" in Shell {
       <h2>"For example"</h2>
       <p>
         "The elephant is “Sam got fired”. Nobody goes near “How's work?”, so that starter is highlighted, and the latecomer begins to wonder. But “Shall we split the bill?” got no votes either. Is it worth another round?"
+      </p>
+    </section>
+    <section>
+      <h2>"Where the starters come from"</h2>
+      <p>
+        "The host can give each topic up to {max_starters} starters of its own: harmless small talk that would be a blunder if that topic were the elephant. The topics in our packs come with theirs."
+      </p>
+      <p>
+        "Each round, four of the eight candidates give one starter each, and those that have given fewest go first. If they run short, our deck fills the round. The deal takes no notice of which is the elephant, so a round may have nothing that comes near it."
+      </p>
+      <p>
+        "The starters all look alike. After the guess, “Look back at the tallies” shows whose each one was."
       </p>
     </section>
     <section>

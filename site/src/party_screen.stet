@@ -106,7 +106,7 @@ lazy view TopicsTab(party_id: Text) {
 
   if @pool is some(saved) {
     <div class="stack">
-      <TopicPool party_id={party_id} pool={saved.map(topic => copy topic.text)}/>
+      <TopicPool party_id={party_id} pool={saved}/>
       <TopicStarters party_id={party_id} pool={saved}/>
     </div>
   }

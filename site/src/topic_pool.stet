@@ -1,20 +1,25 @@
 // Where the host writes the topics. Each one is saved as it's entered.
 import icons { Icon }
 import ../../share/limits { candidate_count, max_topics }
-import ../../src/topics
+import ../../share/topic_packs { Pack }
+import ../../src/topics { TopicView }
 import ./chip_field { ChipField }
 import ./list_changes { Change, Entry, Plan, once_saved }
-import ./topic_packs { Pack }
 import ./topic_starters { follow_topics }
 import ./unsaved_notice { UnsavedNotice }
 
 // What has been entered and couldn't be saved, by party. It lasts through a change of tab.
 var unsaved = Map<Text, List<Entry>>()
 
-pub view TopicPool(party_id: Text, pool: List<Text>) {
+pub view TopicPool(party_id: Text, pool: List<TopicView>) {
   // The pool as it will be once the changes that are on their way have been saved.
   live expected = {
-    var upcoming = copy pool
+    var upcoming = pool.map(topic => copy topic.text)
+    for call in Server.topics.add_pack.pending {
+      if call.args.party_id != party_id { continue }
+      upcoming = once_saved(upcoming, call.args.pack.topics(), [])
+    }
+
     for call in Server.topics.change.pending {
       if call.args.party_id != party_id { continue }
       upcoming = once_saved(upcoming, call.args.added, call.args.removed)
@@ -81,13 +86,16 @@ action save(party_id: Text, planned: Plan) {
   follow_topics(party_id, planned)
 }
 
-view Packs(party_id: Text, pool: List<Text>) {
+view Packs(party_id: Text, pool: List<TopicView>) {
+  live with_starters =
+    pool.filter(topic => not topic.starters.is_empty()).map(topic => copy topic.text)
+
   <div class="row">
-    <span class="muted">"Or add a dozen of ours:"</span>
+    <span class="muted">"Or add a dozen of ours, with their starters:"</span>
     for pack in Pack.all {
       <button
-        disabled={pack.topics().all(topic => pool.has(topic))}
-        on.click={await Server.topics.change(party_id, pack.topics(), [])}
+        disabled={pack.topics().all(topic => @with_starters.has(topic))}
+        on.click={await Server.topics.add_pack(party_id, pack)}
       >
         <Icon name={icons.plus}/>
         {pack.title()}

@@ -169,3 +169,11 @@ test "a starter's topic is named only after the guess, and an undealt one is nev
     }
   })
 }
+
+test "How to play explains where the starters come from" {
+  play(() => {
+    tab = joined("Di").open_tab("/how-to-play")
+    expect tab.has_text(css("main"), "The host can give each topic up to 3 starters of its own")
+    expect tab.has_text(css("main"), "four of the eight candidates give one starter each")
+  })
+}

@@ -1,6 +1,7 @@
 // The host's starters for each topic, through the page.
 import test_tabs { BrowserTab, css }
 import server/scenarios { kill, wait }
+import ../../share/topic_packs { Pack }
 import ../main { play }
 import ../parties { Gathering, gather }
 import ../topics { give, lettered_party, starters_of, three_of }
@@ -185,5 +186,17 @@ test "a phone shows how many starters each topic has, however long they are" {
     toggle(tab, long)
     expect not tab.overflows_horizontally(css(".topic-starters"))
     expect not tab.overflows_horizontally(css("html"))
+  })
+}
+
+test "a pack can be added for its starters, when the pool already has all of its topics" {
+  play(() => {
+    party = gather()
+    party.ann.send(Server.topics.change(party.id, Pack.dinner_party.topics(), []))
+    give(party, "The hosts are getting divorced", ["Mine"])
+    tab = open_topics(party)
+    tab.click("Dinner party")
+    expect tab.texts(css(".count")) == ["1 starter"] + List<Text>.filled(11, "3 starters")
+    expect tab.is_visible("12 of 60") and tab.is_disabled("Dinner party")
   })
 }

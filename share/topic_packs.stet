@@ -1,4 +1,5 @@
-// Ready-made topics, for a host who'd rather start playing than writing.
+// Ready-made topics, for a host who'd rather start playing than writing. Their starters are in
+// src/pack_starters.stet.
 
 pub type Pack = dinner_party | wedding | office
 
