@@ -43,7 +43,7 @@ button.starter[aria-pressed=true] { border-color: var(--primary); color: var(--p
 .bar { position: absolute; inset: 0 auto 0 0; z-index: -1; background: color-mix(in srgb, var(--primary-text) 22%, transparent) }
 .tallies li > div { flex: 1 }
 .mine { margin: 0; font-size: .8rem; font-weight: 700; color: var(--primary-text) }
-.words { font: 1.1rem/1.2 var(--font-heading) }
+.words { margin: 0; font: 1.1rem/1.2 var(--font-heading) }
 .owner { width: fit-content; margin: .2rem 0 0; font-size: .8rem; line-height: 1.3; color: var(--muted-foreground) }
 .of-elephant { padding: .15rem .5rem; border-radius: .5rem; font-weight: 700; color: var(--primary-foreground); background: var(--primary) }
 .votes { min-width: 3.2rem; font-size: .875rem; text-align: end; white-space: nowrap; color: var(--muted-foreground) }
