@@ -28,6 +28,12 @@ class Guest:
             return json.load(reply)
 
 
+def signed_in(username):
+    guest = Guest()
+    guest.call("account/sign_in", username=username, password="a-password")
+    return guest
+
+
 def wait_for_server():
     for _ in range(300):
         try:

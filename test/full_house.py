@@ -1,7 +1,8 @@
 #!/usr/bin/env python3
 """Plays the largest party on the built server: 12 guests, 60 long topics and 40 six-round games.
 
-The insiders pick at the same time, and every tally and score is compared with one counted here.
+Each topic has three long starters. The insiders pick at the same time, and every tally, score and
+look back is compared with one worked out here.
 """
 import random
 from concurrent.futures import ThreadPoolExecutor
@@ -15,6 +16,10 @@ def joined(name):
     guest = Guest()
     guest.call("account/join", name=name, username=name, password="a-long-password")
     return guest
+
+
+def starters_of(topic):
+    return [topic[:-1] + mark for mark in "🥇🥈🥉"]
 
 
 def play_round(latecomer, insiders, move):
@@ -40,6 +45,14 @@ def play_game(latecomer, insiders, party_id, number):
     elephant = insiders[0].call("games/latest", party_id=party_id)["elephant"]
     latecomer.call("moves/guess", **move, candidate=elephant)
 
+    seen = latecomer.call("games/latest", party_id=party_id)
+    named = {
+        starter: [seen["candidates"][owner] for owner in owners]
+        for played in seen["rounds"]
+        for starter, owners in zip(played["starters"], played["owners"])
+    }
+    assert named == {own: [topic] for topic in seen["candidates"] for own in starters_of(topic)}
+
 
 def play_party():
     guests = [joined(f"guest{i}") for i in range(12)]
@@ -47,6 +60,10 @@ def play_party():
     party_id = host.call("parties/create", name="Full house")
     topics = [f"{i:02}" + "🐘" * 78 for i in range(60)]
     host.call("topics/change", party_id=party_id, added=topics, removed=[])
+    for topic in topics:
+        added = starters_of(topic)
+        host.call("topics/change_starters", party_id=party_id, topic=topic, added=added, removed=[])
+
     code = host.call("parties/show", id=party_id)["code"]
     for guest in guests[1:]:
         guest.call("guests/join", code=code)

@@ -9,15 +9,9 @@ import re
 import shutil
 import urllib.error
 
-from built_server import Guest, running
+from built_server import running, signed_in
 
 OLD_CODE = "TBTH-MWVD"
-
-
-def signed_in(username):
-    guest = Guest()
-    guest.call("account/sign_in", username=username, password="a-password")
-    return guest
 
 
 def refusal(guest, export, **arguments):

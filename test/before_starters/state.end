@@ -1,0 +1,2 @@
+
+4086044989 16475 20 2 4048
