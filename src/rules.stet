@@ -127,6 +127,23 @@ pub State is saved_state.Stored {
     kept_topics = tx.keeps_rule("a game's candidates are topics of the pool", from_pool)
     proved require kept_topics
 
+    own_starters = all_starts(before, after, (party_id, started) => {
+      before.parties.get(party_id) is some(party) and has_starters_of(party, started)
+    })
+
+    kept_starters = tx.keeps_rule("a game starts with its candidates' own starters", own_starters)
+    proved require kept_starters
+
+    // The rule about picks keeps a round's starters as they were dealt.
+    no_repeats = all_starts(before, after, (_, started) => has_fresh_round(started))
+      and all_moves(
+        before,
+        after,
+        (_, was, now) => now.earlier == was.earlier or has_fresh_round(now),
+      )
+    kept_deals = tx.keeps_rule("no game has two starters that read the same", no_repeats)
+    proved require kept_deals
+
     is_kept = games.all_changes(before.games, ((party_id, _), old_game, new_game) => {
       match (old_game, new_game) {
         (none, _) => true
@@ -139,7 +156,8 @@ pub State is saved_state.Stored {
     proved require kept_results
 
     same_cast = all_moves(before, after, (_, was, now) => has_same_cast(was, now))
-    kept_cast = tx.keeps_rule("a game's players and candidates never change", same_cast)
+    kept_cast =
+      tx.keeps_rule("a game's players, candidates and their starters never change", same_cast)
     proved require kept_cast
 
     fair_votes = all_moves(before, after, (_, was, now) => has_fair_votes(was, now, user_id))
@@ -256,6 +274,21 @@ fn has_same_cast(was: Game, now: Game) -> Bool {
   now.latecomer_id == was.latecomer_id
     and now.insider_ids == was.insider_ids
     and now.candidates == was.candidates
+    and now.own_starters == was.own_starters
+}
+
+fn has_starters_of(party: Party, started: Game) -> Bool {
+  every_candidate.all(candidate => party.topics.any(topic => {
+    topic.text == started.candidates[candidate]
+      and topic.starters == started.own_starters[candidate]
+  }))
+}
+
+// Whether the latest round's starters read differently from each other and from all earlier ones.
+fn has_fresh_round(played: Game) -> Bool {
+  keys = played.round.starters.map(starter => sameness.key(starter))
+  Set.of(keys).size == keys.size
+    and played.earlier.all(past => past.starters.all(it => not keys.has(sameness.key(it))))
 }
 
 fn has_fair_votes(was: Game, now: Game, user_id: Str) -> Bool {

@@ -13,7 +13,7 @@ import ../share/limits {
 }
 import ../share/refusals
 import ../share/scoring { prize }
-import ./game { Candidate, Game }
+import ./game { Candidate, Game, every_candidate }
 import ../share/sameness
 
 // A form shows the message that follows each `where`.

@@ -220,6 +220,41 @@ test "a game's candidates are topics of the pool, word for word" {
   expect not is_allowed("ann", supper(), db => add_game(edit db, 1, shouted))
 }
 
+test "a game starts with its candidates' own starters, and keeps them" {
+  var before = supper(), party = party_of("ann"), fair = new_game()
+  party.topics[2] = Topic { text: "Topic 2", starters: ["Hm"] }
+  before.parties.put("p", party)
+  fair.own_starters[2] = ["Hm"]
+  expect is_allowed("ann", before, db => add_game(edit db, 1, fair))
+
+  var swapped = copy fair, padded = copy fair
+  swapped.own_starters.swap(2, 3)
+  padded.own_starters[7] = ["Hm"]
+  for unfair in [new_game(), swapped, padded] {
+    expect not is_allowed("ann", before, db => add_game(edit db, 1, unfair))
+    expect not may_move("ann", fair, unfair)
+  }
+}
+
+test "no game has two starters that read the same" {
+  twice = Round { starters: ["e", "f", "g", " E"] }
+  expect not is_allowed("ann", supper(), db => add_game(edit db, 1, Game {
+    ..new_game(),
+    round: twice,
+  }))
+
+  again = Round { starters: ["e", "f", "g", "A"] }
+  expect may_move("cy", after_rounds(1), after_rounds(1).with_another_round(1, new_round))
+  expect not may_move(
+    "cy",
+    after_rounds(1),
+    after_rounds(1).with_another_round(1, each(twice, again)),
+  )
+
+  // Nor can one be swapped in once it's been dealt.
+  expect not may_move("ann", new_game(), Game { ..new_game(), round: twice })
+}
+
 test "a game that's over never changes, so there's one guess" {
   guessed = after_rounds(1).with_guess(1, 0)
   expect not may_move("cy", guessed, after_rounds(1).with_guess(1, 3))
