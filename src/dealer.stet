@@ -31,8 +31,16 @@ pub fn candidates(edit rng: Rng, pool: [Text], past_elephants: [Text]) -> List<T
 // Takes one starter from each candidate in turn, and then from each of the deck's themes, until
 // there are four. One that has nothing new to give is passed over.
 pub fn next_round(edit rng: Rng, own: OwnStarters, earlier: [Round]) -> Round {
+  claim result.picks.size == 0
+  claim result.starters.all_distinct(starter => sameness.key(starter))
+  claim every starter in result.starters {
+    every past in earlier {
+      every dealt in past.starters { sameness.key(dealt) != sameness.key(starter) }
+    }
+  }
+
   already_dealt = earlier.flat_map(past => past.starters)
-  var hand = Hand { used_keys: Set.of(already_dealt.map(starter => sameness.key(starter))) }
+  var hand = Hand { earlier_keys: Set.of(already_dealt.map(starter => sameness.key(starter))) }
   var givers = List<Candidate>()
   for candidate in giving_order(edit rng, earlier) {
     if hand.draw(edit rng, own[candidate]) { givers.push(candidate) }
@@ -46,15 +54,20 @@ pub fn next_round(edit rng: Rng, own: OwnStarters, earlier: [Round]) -> Round {
   Round { starters: [first, second, third, fourth], givers }
 }
 
-// The round that's being dealt. `used_keys` says how each of the game's starters reads, these too.
-type Hand { starters: List<Text> = [], used_keys: Set<Text> }
+// The round that's being dealt. `earlier_keys` says how the earlier rounds' starters read.
+type Hand { starters: List<Text> = [], earlier_keys: Set<Text> }
+  claim @starters.all_distinct(starter => sameness.key(starter))
+  claim every starter in @starters { not @earlier_keys.has(sameness.key(starter)) }
+
+fn Hand.is_fresh(self, starter: Str) -> Bool {
+  key = sameness.key(starter)
+  not @earlier_keys.has(key) and not @starters.any(held => sameness.key(held) == key)
+}
 
 // Returns false if the hand is full, or all that's offered has been dealt.
 fn Hand.draw(edit self, edit rng: Rng, offered: [Text]) -> Bool {
   if @starters.size == 4 { return false }
-  fresh = offered.filter(starter => not @used_keys.has(sameness.key(starter)))
-  drawn = rng.choice(fresh) else return false
-  @used_keys.add(sameness.key(drawn))
+  drawn = rng.choice(offered.filter(starter => @is_fresh(starter))) else return false
   @starters.push(drawn)
   true
 }

@@ -92,6 +92,19 @@ spec fn are_true_rounds(seen: [RoundView], saved: Game, user_id: Str) -> Bool {
       and seen[index].starters == round.starters
       and seen[index].my_pick == round.picks.get(user_id)
       and seen[index].tallies == round.tallies(saved.insider_ids)
+      and are_true_owners(seen[index].owners, round, saved)
+  }
+}
+
+// After the guess, a starter's owners are just the candidates that had one that reads the same.
+spec fn are_true_owners(seen: List<List<Candidate>>?, round: Round, saved: Game) -> Bool {
+  owners = seen else return saved.status is not :guessed(_)
+  saved.status is :guessed(_) and owners.size == 4 and every place in 0..4 {
+    every candidate: Candidate {
+      owners[place].has(candidate) == any own in saved.own_starters[candidate] {
+        sameness.key(own) == sameness.key(round.starters[place])
+      }
+    }
   }
 }
 
@@ -141,10 +154,21 @@ fn rounds_seen_by(user: User, saved: Game) -> List<RoundView> {
 }
 
 fn keys_by_candidate(saved: Game) -> List<List<Text>> {
+  claim result.size == 8 and every candidate: Candidate {
+    every key: Text {
+      result[candidate].has(key)
+        == any own in saved.own_starters[candidate] { sameness.key(own) == key }
+    }
+  }
+
   saved.own_starters.map(own => own.map(starter => sameness.key(starter)))
 }
 
 fn owners_of(starter: Str, own_keys: [List<Text>]) -> List<Candidate> {
+  claim every candidate: Candidate {
+    result.has(candidate) == own_keys[candidate].has(sameness.key(starter))
+  }
+
   key = sameness.key(starter)
   every_candidate.filter(candidate => own_keys[candidate].has(key))
 }

@@ -42,6 +42,14 @@ export mutation start(user: User, edit db: State, party_id: Text, latecomer_id: 
 }
 
 fn deal(db: State, user: User, party_id: Str, latecomer_id: Str) -> Game {
+  claim if succeeds and db.parties.row(party_id) is some(saved) {
+    every position, candidate in result.candidates {
+      any topic in saved.topics {
+        topic.text == candidate and topic.starters == result.own_starters[position]
+      }
+    }
+  }
+
   party = access.hosted_party(db, user, party_id)
   if db.game_in_progress(party_id) is not none { fail calls.invalid("A game is already going.") }
   if db.games.count_under(party_id) >= max_games {
@@ -54,7 +62,7 @@ fn deal(db: State, user: User, party_id: Str, latecomer_id: Str) -> Game {
 
   var rng = dealer.shuffler()
   revealed = past_elephants(scores.history(db, user, party_id))
-  candidates = dealer.candidates(edit rng, party.topics.map(topic => copy topic.text), revealed)
+  candidates = dealer.candidates(edit rng, party.topic_texts(), revealed)
   own_starters = own_starters_of(party, candidates)
   Game {
     latecomer_id,
@@ -66,8 +74,12 @@ fn deal(db: State, user: User, party_id: Str, latecomer_id: Str) -> Game {
 }
 
 fn own_starters_of(party: Party, candidates: [Text]) -> OwnStarters {
+  claim every position, candidate in candidates { result[position] == party.starters_of(candidate) }
+
   var own: OwnStarters = [[]; candidate_count]
   for position, candidate in candidates {
+    invariant every done in 0..position { own[done] == party.starters_of(candidates[done]) }
+
     own[position] = party.starters_of(candidate).map(starter => Text(starter))
   }
 

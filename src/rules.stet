@@ -278,6 +278,12 @@ fn has_same_cast(was: Game, now: Game) -> Bool {
 }
 
 fn has_starters_of(party: Party, started: Game) -> Bool {
+  claim result == every position, candidate in started.candidates {
+    any topic in party.topics {
+      topic.text == candidate and topic.starters == started.own_starters[position]
+    }
+  }
+
   every_candidate.all(candidate => party.topics.any(topic => {
     topic.text == started.candidates[candidate]
       and topic.starters == started.own_starters[candidate]
@@ -286,6 +292,14 @@ fn has_starters_of(party: Party, started: Game) -> Bool {
 
 // Whether the latest round's starters read differently from each other and from all earlier ones.
 fn has_fresh_round(played: Game) -> Bool {
+  claim result
+    == (played.round.starters.all_distinct(starter => sameness.key(starter))
+      and every starter in played.round.starters {
+        every past in played.earlier {
+          every dealt in past.starters { sameness.key(dealt) != sameness.key(starter) }
+        }
+      })
+
   keys = played.round.starters.map(starter => sameness.key(starter))
   Set.of(keys).size == keys.size
     and played.earlier.all(past => past.starters.all(it => not keys.has(sameness.key(it))))

@@ -2,7 +2,7 @@
 // proof makes a call twice, the second time with that elephant swapped for any other, and compares
 // the replies or refusals. main.stet claims that no other code can reach an elephant at all.
 import server/backend { User }
-import ./game { Candidate }
+import ./game { Candidate, Game, OwnStarters }
 import ./games
 import ./scores
 import ./state { State }
@@ -41,6 +41,32 @@ pub fn results_keep_the_secret(db: State, user: User, swap: Swap, party_id: Text
   board = outcome(() => scores.board(user, db, party_id))
   other_board = outcome(() => scores.board(user, other, party_id))
   proof_only(identical(history, other_history) and identical(board, other_board))
+}
+
+// Until the guess, nobody's view of a game depends on the starters that its candidates have.
+pub fn views_keep_the_starters(
+  db: State,
+  user: User,
+  party_id: Text,
+  number: Int,
+  own_starters: OwnStarters,
+) -> ProofOnly<Bool> fails nothing {
+  claim result
+
+  saved = db.games.get((party_id, number)) else return proof_only(true)
+  if saved.status is :guessed(_) { return proof_only(true) }
+  other = with_game(db, party_id, number, Game { ..saved, own_starters })
+  shown = outcome(() => games.show(user, db, party_id, number))
+  other_shown = outcome(() => games.show(user, other, party_id, number))
+  latest = outcome(() => games.latest(user, db, party_id))
+  other_latest = outcome(() => games.latest(user, other, party_id))
+  proof_only(identical(shown, other_shown) and identical(latest, other_latest))
+}
+
+fn with_game(db: State, party_id: Str, number: Int, swapped: Game) -> State {
+  var other = copy db
+  other.games.put((party_id, number), swapped)
+  other
 }
 
 // These two don't call access.stet, or a mistake there would change the rule along with the code.

@@ -37,8 +37,21 @@ pub Topic is store.Row {
 // Whoever has `code` may join.
 pub data Party { name: PartyName, host_id: Text, code: Text, topics: List<Topic> = [] }
 
+pub fn Party.topic_texts(self) -> List<Text> {
+  claim result.size == @topics.size
+  claim every text in result {
+    any topic in @topics { topic.text == text }
+  }
+
+  @topics.map(topic => copy topic.text)
+}
+
 // A topic that isn't in the pool has none.
 pub fn Party.starters_of(self, text: Str) -> List<Starter> {
+  claim if any topic in @topics { topic.text == text } {
+    any topic in @topics { topic.text == text and topic.starters == result }
+  }
+
   @topics.first_where(topic => topic.text == text)?.starters else []
 }
 

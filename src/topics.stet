@@ -85,11 +85,25 @@ export mutation change_starters(
   added: List<Text>,
   removed: List<Text>,
 ) {
+  claim if succeeds {
+    (old db).parties.row(party_id) is some(was)
+      and db.parties.row(party_id) is some(now)
+      and was.host_id == user.id
+      and has_same_but_for_starters(was.topics, now.topics, topic)
+  }
+
   var party = access.hosted_party(db, user, party_id)
   position = party.topics.find_where(saved => saved.text == topic)
     else fail calls.invalid("That topic is no longer in the pool.")
   party.topics[position] = with_starters(party.topics[position], added, removed)
   db.parties.put(party_id, party)
+}
+
+// No topic comes or goes, and only this one's starters may differ.
+spec fn has_same_but_for_starters(was: [Topic], now: [Topic], text: Str) -> Bool {
+  now.size == was.size and every index in 0..was.size {
+    now[index].text == was[index].text and (was[index].text == text or now[index] == was[index])
+  }
 }
 
 fn with_starters(topic: Topic, added: [Text], removed: [Text]) -> Topic {
