@@ -11,12 +11,14 @@ import ./games { GameView }
 import ./guests
 import ./main { play }
 import ./model {
-  GameSight, Model, Move, Person, RoundSight, Sight, Step, first_names, steps_per_evening,
+  GameSight, Model, Move, Person, Pool, RoundSight, Sight, Step, check_deal, first_names,
+  first_pool, owners_in, steps_per_evening,
 }
 import ./moves { ready_party }
 import ./parties
 import ./round { Choice }
 import ./scores
+import ./topics { give }
 
 with scenarios
 
@@ -30,7 +32,8 @@ data Evening {
 }
 
 fn begin_evening() -> Evening {
-  (party, di) = (ready_party(), joined("Di"))
+  (party, di) = (ready_party(topic_count: 9), joined("Di"))
+  for topic, starters in first_pool() { give(party, topic, starters) }
   _ = di.send(Server.guests.join(party.code))
   Evening {
     party_id: party.id,
@@ -53,6 +56,13 @@ fn Evening.call_for(self, step: Step) -> Call {
     :make_host(guest) => client.new_call(Server.guests.make_host(id, @ids[Int(guest)]))
     :sit_out(guest, is_out) =>
       client.new_call(Server.guests.set_sitting_out(id, @ids[Int(guest)], is_out))
+    :change_pool(added, removed) => {
+      var originals = Map<Text, Text>()
+      if (added, removed) is (some(topic), some(original)) { originals[topic] = original }
+      client.new_call(Server.topics.change(id, listed(added), listed(removed), originals))
+    }
+    :change_starters(topic, added, removed) =>
+      client.new_call(Server.topics.change_starters(id, topic, listed(added), listed(removed)))
     :start(latecomer) => client.new_call(Server.moves.start(id, @ids[Int(latecomer)]))
     :pick(number, round, choice) =>
       client.new_call(Server.moves.pick(id, number, round, Choice(choice)))
@@ -61,6 +71,10 @@ fn Evening.call_for(self, step: Step) -> Call {
       client.new_call(Server.moves.guess(id, number, round, Candidate(candidate)))
     :call_off(number) => client.new_call(Server.moves.call_off(id, number))
   }
+}
+
+fn listed(text: Text?) -> List<Text> {
+  if text is some(one) { [one] } else { [] }
 }
 
 // A refusal has to be the route's own, and not the 500 of a broken rule.
@@ -79,9 +93,24 @@ fn Evening.take_step(edit self, step: Step) {
       @clients[Int(started.insiders[0])].send(Server.games.latest(@party_id))?.elephant
   }
 
+  if is_allowed and step.move is :guess(_, _, _) | :call_off(_) { @check_starters() }
   code = @clients[Int(@model.host)].send(Server.parties.show(@party_id)).code
   if not @codes.has(code) { @codes.push(code) }
   expect @codes.find(code) == @model.code
+}
+
+// The deal is the server's to make, so the model judges it once the game is over.
+fn Evening.check_starters(self) {
+  seen =
+    @clients[Int(@model.host)].send(Server.games.latest(@party_id)) else panic("there's a game")
+  played = @model.games[seen.number - 1]
+  own = seen.candidates.map(candidate => copy played.pool[candidate])
+  check_deal(own, seen.rounds.map(round => copy round.starters))
+  for round in seen.rounds {
+    expected = round.starters.map(starter => owners_in(own, starter))
+    named = round.owners.map(all => all.map(owners => owners.map(owner => Int(owner))))
+    expect named == if played.guess is none { none } else { some(expected) }
+  }
 }
 
 fn Evening.sight_of(self, viewer: Person) -> Sight? {
@@ -97,9 +126,19 @@ fn Evening.sight_of(self, viewer: Person) -> Sight? {
     host: @person_with(host.id),
     guests: Map.of(party.guests, guest => (@person_with(guest.id), guest.is_sitting_out)),
     names: Map.of(party.guests, guest => (@person_with(guest.id), copy guest.name)),
+    pool: @pool_seen_by(client),
     latest: client.send(Server.games.latest(@party_id)).map(seen => game_sight(seen)),
     totals: @ids.map(id => totals.get(id) else 0),
   }
+}
+
+fn Evening.pool_seen_by(self, client: TestClient) -> Pool? {
+  pool = client.send(Server.topics.pool(@party_id)) catch refusal {
+    expect refusal.kind is :forbidden
+    return none
+  }
+
+  Map.of(pool, topic => (copy topic.text, copy topic.starters))
 }
 
 fn Evening.person_with(self, id: Str) -> Person {
@@ -218,6 +257,22 @@ test "someone joins under a name while two guests are changing to it" (_order: s
       step_by(:di, :join(0, "Lee")),
       step_by(:bo, :rename("Bo", "Lee")),
       step_by(:cy, :rename("Cy", "LEE")),
+    ])
+  })
+}
+
+test "a starter meets its topic's correction, removal or last free place" (_order: sim.Seed) {
+  set_time_limit(5m)
+  rivals = each(
+    (Move.change_pool("Apple", "Topic 0"), Move.change_starters("Apple", "Cake?", none)),
+    (Move.change_pool(none, "Topic 0"), Move.change_pool("Topic 0", none)),
+    (Move.change_starters("Topic 0", "Cake?", none), Move.start(:cy)),
+  )
+  play(() => {
+    begin_evening().race([
+      step_by(:ann, :change_starters("Topic 0", "Tea?", none)),
+      step_by(:ann, rivals.0),
+      step_by(:ann, rivals.1),
     ])
   })
 }

@@ -7,7 +7,8 @@ import ./starters { by_theme }
 pub type Person = ann | bo | cy | di
 
 // A move in a game names the game and the round that its player was looking at. Joining names a
-// code, by how many came before it.
+// code, by how many came before it. A change that adds one topic and removes another is a
+// correction.
 pub type Move =
   | join(code: Int, new_name: Text?)
   | rename(old_name: Text, new_name: Text)
@@ -16,6 +17,8 @@ pub type Move =
   | remove(Person)
   | make_host(Person)
   | sit_out(Person, Bool)
+  | change_pool(added: Text?, removed: Text?)
+  | change_starters(topic: Text, added: Text?, removed: Text?)
   | start(Person)
   | pick(game: Int, round: Int, choice: Int)
   | ask_for_more(game: Int, round: Int)
@@ -24,10 +27,15 @@ pub type Move =
 
 pub data Step { by: Person, move: Move }
 
-// `elephant` is the server's to draw, so the test fills it in. `rounds` has each round's picks.
+// Each topic's starters.
+pub type Pool = Map<Text, List<Text>>
+
+// `elephant` is the server's to draw, so the test fills it in. `rounds` has each round's picks,
+// and `pool` is as it was when the game began.
 pub data ModelGame {
   latecomer: Person,
   insiders: List<Person>,
+  pool: Pool,
   elephant: Int? = none,
   rounds: List<Map<Person, Int>> = [Map()],
   guess: Int? = none,
@@ -51,12 +59,23 @@ pub const first_names: List<Text> = ["Ann", "Bo", "Cy", "Di"]
 // Names that people change to. They're few, so that they often clash.
 const new_names: List<Text> = ["BO", "cy", "Di", "Mary Jo", " mary  jo", "MaryJo"]
 
+// These are few too. The last reads as one of the deck's does.
+const new_starters: List<Text> = ["Nice day", "nice  DAY", "Tea?", "Cake?", "Well!", "HOW'S WORK?"]
+
+// Nine topics, of which the first six have starters.
+pub fn first_pool() -> Pool {
+  Map.of(List.filled_by(9, i => i), i => {
+    ("Topic {i}", if i < 6 { new_starters[i..i + 1] + ["Starter {i}"] } else { [] })
+  })
+}
+
 // `guests` says of each whether they're sitting out.
 pub data Model {
   host: Person = :ann,
   guests: Map<Person, Bool> = Map.of(Person.all, person => (person, false)),
   names: Map<Person, Text> = Map.of(Person.all, person => (person, copy first_names[Int(person)])),
   code: Int = 0,
+  pool: Pool = first_pool(),
   games: List<ModelGame> = [],
 }
 
@@ -78,6 +97,12 @@ fn Model.name_of(self, person: Person) -> Text { @names.get(person) else panic("
 
 fn as_read(name: Str) -> Text { name.lower_ascii().words().list().join(" ") }
 
+fn edited(list: [Text], added: Text?, removed: Text?) -> List<Text> {
+  var kept = list.filter(text => removed != text)
+  if added is some(new) and not kept.any(text => as_read(text) == as_read(new)) { kept.push(new) }
+  kept
+}
+
 fn Model.game_at(self, number: Int, round: Int) -> ModelGame? {
   game = try @games.get(number - 1)
   if game.is_going() and game.rounds.size == round { copy game } else { none }
@@ -97,7 +122,11 @@ pub fn Model.allows(self, step: Step) -> Bool {
     :remove(guest) => by == @host and @may_go(guest)
     :make_host(guest) => by == @host and @guests.has(guest)
     :sit_out(guest, _) => (by == @host or by == guest) and @guests.has(guest)
+    :change_pool(_, _) => by == @host
+    :change_starters(topic, added, removed) =>
+      by == @host and @pool.get(topic) is some(own) and edited(own, added, removed).size <= 3
     :start(latecomer) => by == @host
+      and @pool.size >= 8
       and @players().has(latecomer)
       and @players().size >= 3
       and not @games.any(game => game.is_going())
@@ -130,8 +159,16 @@ pub fn Model.take_step(edit self, step: Step) -> Bool {
     }
     :make_host(guest) => @host = guest
     :sit_out(guest, is_out) => @guests[guest] = is_out
+    :change_pool(added, removed) => {
+      inherited = @pool.get(removed else "") else []
+      @pool = Map.of(edited(@pool.keys(), added, removed), topic => {
+        (copy topic, @pool.get(topic) else inherited)
+      })
+    }
+    :change_starters(topic, added, removed) => @pool[topic] = edited(@pool[topic], added, removed)
     :start(latecomer) => @games.push(ModelGame {
       latecomer,
+      pool: @pool,
       insiders: @players().filter(player => player != latecomer),
     })
     :pick(number, round, choice) => @games[number - 1].rounds[round - 1][step.by] = choice
@@ -160,6 +197,11 @@ pub fn check_deal(own: [List<Text>], rounds: [List<Text>]) {
   }
 
   expect Set.of(dealt).size == dealt.size
+}
+
+// The positions of the candidates that the look back names under this starter.
+pub fn owners_in(own: [List<Text>], starter: Str) -> List<Int> {
+  List.filled_by(8, i => i).filter(i => own[i].any(it => as_read(it) == as_read(starter)))
 }
 
 // `left` is the part of the round that has yet to be explained, and `givers` gave the rest.
@@ -211,6 +253,7 @@ pub data Sight {
   host: Person,
   guests: Map<Person, Bool>,
   names: Map<Person, Text>,
+  pool: Pool?,
   latest: GameSight?,
   totals: List<Int>,
 }
@@ -222,6 +265,7 @@ pub fn Model.sight_of(self, viewer: Person) -> Sight? {
     host: @host,
     guests: @guests,
     names: Map.of(@guests.keys(), guest => (guest, @name_of(guest))),
+    pool: if viewer == @host { copy @pool } else { none },
     latest: @games.last().map(game => GameSight {
       number: @games.size,
       rounds: game.rounds.map(picks => RoundSight {
@@ -247,7 +291,7 @@ fn tallies_of(picks: Map<Person, Int>, insider_count: Int) -> List<(Int, Bool)>?
 
 // ## Choosing steps
 
-pub const steps_per_evening = 110
+pub const steps_per_evening = 130
 
 // Most steps are allowed, or a game would seldom get past its first round.
 pub fn Model.next_step(self, edit rng: Rng) -> Step {
@@ -261,6 +305,10 @@ pub fn Model.next_step(self, edit rng: Rng) -> Step {
 
 fn anyone(edit rng: Rng) -> Person { Person.all[rng.below(Person.all.size)] }
 
+fn any_topic(edit rng: Rng) -> Text {
+  "{if rng.chance(0.8) { "Topic" } else { "TOPIC" }} {rng.below(14)}"
+}
+
 // Now and then a move is meant for the game or the round before, or has an old code.
 fn Model.any_move(self, edit rng: Rng, by: Person) -> Move {
   code = if rng.chance(0.3) { rng.below(@code + 1) } else { @code }
@@ -269,7 +317,9 @@ fn Model.any_move(self, edit rng: Rng, by: Person) -> Move {
   game = @games.size - if rng.chance(0.1) { 1 } else { 0 }
   round = (@games.last()?.rounds.size else 1) - if rng.chance(0.1) { 1 } else { 0 }
   right_guess = @games.last()?.elephant else 0
-  match rng.below(110) {
+  (topic, other_topic) = (any_topic(edit rng), any_topic(edit rng))
+  (starter, old_starter) = (rng.choice(new_starters), rng.choice(@pool.get(topic) else []))
+  match rng.below(128) {
     0..=2 => :join(code, none)
     3..=4 => :leave
     5..=7 => :remove(anyone(edit rng))
@@ -282,7 +332,13 @@ fn Model.any_move(self, edit rng: Rng, by: Person) -> Move {
     98..=99 => :call_off(game)
     100..=102 => :join(code, new_name)
     103..=106 => :rename(@name_of(by), new_name)
-    else => :change_code
+    107..=109 => :change_code
+    110..=112 => :change_pool(topic, none)
+    113..=116 => :change_pool(other_topic, topic)
+    117 => :change_pool(none, topic)
+    118..=123 => :change_starters(topic, starter, none)
+    124..=126 => :change_starters(topic, starter, old_starter)
+    else => :change_starters(topic, none, old_starter)
   }
 }
 
@@ -297,6 +353,7 @@ test "the generated evenings get to a sixth round, a third game and the loss of 
   games = evenings.flat_map(model => model.games)
   expect games.count(game => game.rounds.size == 6) >= 5
   expect games.count(game => game.is_called_off) >= 50
+  expect games.count(game => game.pool != first_pool()) >= 100
   expect evenings.count(model => model.games.count(game => game.guess is not none) >= 3) >= 20
   expect evenings.count(
     model => model.games.any(game => game.insiders.any(insider => not model.guests.has(insider)))

@@ -13,7 +13,7 @@ import ./main
 import ./moves { picks, ready_party, start_game }
 import ./parties { Gathering }
 import ./scores { finish_game }
-import ./topics
+import ./topics { give, three_of }
 
 with scenarios
 
@@ -53,9 +53,10 @@ fn seat_di_out(di: TestClient, party: Gathering) {
 }
 
 // Bo is an insider. The secret is kept from the latecomer, from Di, who is sitting out, from Ed,
-// who isn't a guest, and from a visitor.
+// who isn't a guest, and from a visitor. Half of the topics have starters, and the deck fills in.
 fn secret_game(edit worlds: Worlds, latecomer_name: Str) -> Gathering {
   (party, di) = (ready_party(), joined("Di"))
+  for number in 0..6 { give(party, "Topic {number}", three_of("Starter {number}.")) }
   seat_di_out(di, party)
   latecomer = if latecomer_name == "Ann" { copy party.ann } else { copy party.cy }
   outsiders = [latecomer, copy di, joined("Ed"), anonymous()]
