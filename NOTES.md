@@ -1,7 +1,7 @@
 # Notes
 
 ## Open questions
-None.
+- Is 530 MB too much for one account to be able to store? README.md said 90 MB, which was for games of three. Each game now has to keep up to 24 of the host's starters, so only a lower limit on games or parties could hold that figure. The ticket gives none, so the limits stay and the figure has changed.
 
 ## Rules that must always hold
 Who may see what:
@@ -56,7 +56,7 @@ Starters:
 - The host can give a topic up to three starters of its own, of up to 80 characters each, at any time. They're typed, pasted, corrected and kept in red as topics are. A red one is tried again with her next change to that topic's starters.
 - Within a topic, starters that read the same count as one, and the first is kept. Two topics may share one.
 - A corrected topic keeps its starters, unless it's corrected into another topic of the pool, which keeps just its own. Removing a topic removes its starters.
-- A starter for a topic that has left the pool is refused, and doesn't bring the topic back.
+- A starter for a topic that has left the pool is refused, and doesn't bring the topic back. It stays in red until the host discards it, or enters that topic again, which then has none.
 - Each topic of a pack comes with three starters. Adding a pack also gives them to its topics that are in the pool, however they're spelled, and have none. A pack that the pool has no room for changes nothing.
 - In each round, four different candidates give one starter each, drawn at random from their own. Those that have given fewest in the game go first, and ties are broken at random. A shared starter counts only for the candidate that gave it.
 - A starter that reads the same as one already dealt in the game is passed over, whether it's a candidate's or the deck's.

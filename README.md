@@ -6,13 +6,14 @@ A party game for 3 to 12 friends, each on their own phone. One arrives late, and
     stet test           # runs the tests; add --scripts to play on the built server too
     stet prove          # proves the claims
 
-Create an account, throw a party, add topics and share the link. Type a topic and press Enter, or paste a list with one topic to a line. To try it alone, use three browser profiles. The tests and `stet run --watch` need Node 22.15 or later.
+Create an account, throw a party, add topics and share the link. Type a topic and press Enter, or paste a list with one topic to a line. Each topic can have up to three starters of its own, and a built-in deck fills any gaps. To try it alone, use three browser profiles. The tests and `stet run --watch` need Node 22.15 or later.
 
-NOTES.md has the rules. To read the code, start at src/round.stet and src/game.stet, which are the game, and then src/access.stet and src/rules.stet, which say who may see and change what. src/secrecy.stet proves that the elephant stays secret. The page starts in site/src/app.stet.
+NOTES.md has the rules. To read the code, start at src/round.stet and src/game.stet, which are the game, and src/dealer.stet, which deals it. Then read src/access.stet and src/rules.stet, which say who may see and change what. src/secrecy.stet proves that the elephant stays secret. The page starts in site/src/app.stet.
 
 ## What's proved
 - **The secret.** Until the guess, and for good if the game is called off, a game's view is the same whichever candidate is the elephant, for everyone but its insiders. That covers the latecomer, onlookers and strangers, and refusals too. Nor do the score board and the past elephants that a deal avoids depend on it, even for an insider. The compiler checks that a saved elephant is reached only through those views, the score board and the deal, and that no query or mutation outside src/games.stet, src/scores.stet and src/moves.stet calls them. A new one in those three files could misuse them, and is only tested. This says nothing of timing, of the log or of the size of an insider's replies.
 - **The draw.** The elephant is one draw among the eight, made after the candidates and the first starters are dealt. It's never refused or drawn again, and both are saved as they came. That each of the eight is then equally likely rests on the system's random numbers.
+- **The starters.** No round is dealt with two starters that read the same, or with one that reads as an earlier round's does, and none changes once it's dealt. A game saves the starters that its candidates had in the pool when it began, and those never change. Until the guess, and for good if the game is called off, nobody's view of it depends on them or names a starter's topic. Afterwards it names, under each starter, just the candidates that had one that reads the same. The compiler checks that asking for another round never reaches an elephant, and the first is dealt before there is one. A change to one topic's starters adds or removes no topic, and leaves the others' alone. Which starters read the same, and which ones a round gets, is only tested.
 - **The tallies.** In the view that a guest is sent, a round has tallies exactly when all of its insiders have picked. Each is the count of that starter's picks, and a starter is marked as neglected exactly when none has fewer. The pick that's shown is the guest's own, and the elephant that's shown is the real one.
 - **The start.** Only the host starts a game, and only once the last is over. Its players are just the guests who aren't sitting out, each listed once, its latecomer is the one whom the host chose, and its candidates are topics of the pool, word for word.
 - **The moves.** A pick is accepted exactly when an insider sends it for the open round. A guess or an ask is accepted exactly when the latecomer sends it after that round's tallies, and there's no ask after the sixth. The pick or the guess that's saved is the one that was sent. No mutation changes another insider's pick, or any pick once the tallies are in, or guesses or asks out of turn.
@@ -26,26 +27,27 @@ The rules about changes are in src/rules.stet. They cover mutations that are add
 
 ## What's only tested
 - Everything that the page draws and does, including the highlights.
-- That the whole server keeps its secrets, on every route. It's run twice with a different elephant, pick or topic, and an outsider's replies are compared. The tallies can still give a pick away, as when everyone agrees.
+- That the whole server keeps its secrets, on every route. It's run twice with a different elephant, pick, topic or starter, and an outsider's replies are compared. The tallies can still give a pick away, as when everyone agrees.
 - That the size of an insider's view doesn't change when the latecomer's name matches the elephant. The compiler checks that the server compresses no reply to a query or a mutation. The library still compresses a page's first screen, so an eavesdropper might learn the elephant from an insider who reloads dozens of times in one game.
 - That no route lets a stranger or a removed guest into a party, that no other reply gives the pool away, and the rest of what an invitation shows.
-- That a fair start, call-off, change of name or change to the guest list is accepted. Generated evenings compare those, and every move, with a plain model.
-- The deal: which candidates and starters come up, and that 4,000 draws look fair. That a game has eight different candidates, at least two insiders and at most six rounds is checked whenever one is made or changed.
+- That a fair start, call-off, change of name, or change to the guest list, the pool or a topic's starters is accepted. Generated evenings compare those, and every move, with a plain model.
+- The deal: which candidates and starters come up, whose turn it is to give one, how the deck fills in, and that 4,000 draws and orders look fair. That a game has eight different candidates, at least two insiders and at most six rounds is checked whenever one is made or changed.
 - That a topic keeps its wording on its way into the pool and onto the screen, and that a pasted list gives no more topics than it has lines. Also that each one is saved or shown as unsaved, and which ones count as repeats.
-- That the score sheet lists every finished game, the names that are shown, whose turn it is to be late, the limits on the pool, and the invitation codes, including their length, how they're tidied and that there are too many to guess.
+- The same for a topic's starters. Also that they follow a correction, what a pack adds, and that no other reply has one that hasn't been dealt.
+- That the score sheet lists every finished game, the order of its guests, the names that are shown, whose turn it is to be late, the limits on the pool, and the invitation codes, including their length, how they're tidied and that there are too many to guess.
 - That names count as the same just when topics would, what a refusal of a name or a username says, and that a full party says so first.
-- That an older party, with two guests of one name and a code of eight letters, still opens and plays.
+- That an older party, with two guests of one name and a code of eight letters, still opens and plays, and so does one from before topics had starters.
 - Races, in about 200 orders each, and lost replies, crashes and restarts.
 
-Nothing stops an insider from telling, or a latecomer from seating a second account before the game starts. In a game of three, each of the two insiders can work out the other's pick from the tallies.
+Nothing stops an insider from telling, or a latecomer from seating a second account before the game starts. In a game of three, each of the two insiders can work out the other's pick from the tallies. A host who is late knows whose the starters are, and anyone can read a pack's by adding it to a party of their own.
 
 ## Stet's parts
-The page uses the starter's look, data_table, tabs, menus, dialog, toasts, avatar, icons and list_keys. It leaves out combobox's MultiSelect for the topics, since that ends an entry at every comma, semicolon or tab, and has no setting to stop it. So site/src/chip_field.stet draws the chips itself. It has nothing to drag, upload or zoom, so it leaves out the parts for those.
+The page uses the starter's look, data_table, tabs, menus, dialog, toasts, avatar, icons and list_keys. It leaves out combobox's MultiSelect for the topics and starters, since that ends an entry at every comma, semicolon or tab, and has no setting to stop it. So site/src/chip_field.stet draws the chips itself. It has nothing to drag, upload or zoom, so it leaves out the parts for those.
 
 ## Putting it online
-**Anyone who can reach the server can sign up,** as often as they like, and one account can store about 90 MB.
+**Anyone who can reach the server can sign up,** as often as they like, and one account can store about 530 MB. That's 50 parties of 500 games, each with twelve players and the longest topics and starters, at 21 KB a game.
 
-Stet's pages are experimental. Run `stet accept` after any change to the saved types, and `stet release` to write the server, with the page in it, to out/.
+Stet's pages are experimental. Run `stet accept` after any change to the saved types, and `stet release` to write the server, with the page in it, to out/. A release from before topics had starters can't open this one's data, so back up before you upgrade.
 
 For a hosting service, run `stet release --verify --target x86_64-linux-gnu` and then `stet deploy docker`, which adds a Dockerfile and out/backup. Ship everything in out/, and give it these settings. It sends no mail, and has no admin.
 - HOST=0.0.0.0 serves other machines, and PORT is 8080 by default. HOSTS lists the names that people call it by, separated by commas, such as elephant.example.com. The server refuses any other, apart from an address or a local name such as localhost.

@@ -1,6 +1,7 @@
 // Proves that nothing which a guest is sent depends on an elephant that they may not know. Each
 // proof makes a call twice, the second time with that elephant swapped for any other, and compares
-// the replies or refusals. main.stet claims that no other code can reach an elephant at all.
+// the replies or refusals. main.stet claims that no other code can reach an elephant at all. The
+// last proof does the same for the candidates' own starters.
 import server/backend { User }
 import ./game { Candidate, Game, OwnStarters }
 import ./games
