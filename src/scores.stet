@@ -120,6 +120,7 @@ fn add_up(past_games: [PastGame], player_ids: [Text]) -> Scoreboard {
 
   var scores = Scoreboard {}, last_turns = Map<Text, Int>()
   for done, past in past_games {
+    // Each guest has their share of the games so far.
     invariant every id: Text {
       (scores.peanuts_by_guest.get(id) else 0)
         == past_games[..done].sum(earlier => share_of(earlier, id))

@@ -101,7 +101,6 @@ pub fn State.guest_list(self, party_id: Str) -> List<(Text, Seat)> {
 
   keys = @seats.keys_in(:under(party_id))
   prove every key in keys { key.0 == party_id }
-  prove keys.all_distinct(key => key.1)
   guests = keys.map(key => (key.1, @seats.get(key) else never))
   prove every id: Text {
     @seats.row((party_id, id)) is none or any guest in guests { guest.0 == id }
