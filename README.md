@@ -13,7 +13,7 @@ NOTES.md has the rules. To read the code, start at src/round.stet and src/game.s
 ## What's proved
 - **The secret.** Until the guess, and for good if the game is called off, a game's view is the same whichever candidate is the elephant, for everyone but its insiders. That covers the latecomer, onlookers and strangers, and refusals too. Nor do the score board and the past elephants that a deal avoids depend on it, even for an insider. The compiler checks that a saved elephant is reached only through those views, the score board and the deal, and that no query or mutation outside src/games.stet, src/scores.stet and src/moves.stet calls them. A new one in those three files could misuse them, and is only tested. This says nothing of timing, of the log or of the size of an insider's replies.
 - **The draw.** The elephant is one draw among the eight, made after the candidates and the first starters are dealt. It's never refused or drawn again, and both are saved as they came. That each of the eight is then equally likely rests on the system's random numbers.
-- **The starters.** No round is dealt with two starters that read the same, or with one that reads as an earlier round's does, and none changes once it's dealt. A game saves the starters that its candidates had in the pool when it began, and those never change. Until the guess, and for good if the game is called off, nobody's view of it depends on them or names a starter's topic. Afterwards it names, under each starter, just the candidates that had one that reads the same. The compiler checks that asking for another round never reaches an elephant, and the first is dealt before there is one. A change to one topic's starters adds or removes no topic, and leaves the others' alone. Which starters read the same, and which ones a round gets, is only tested.
+- **The starters.** No round is dealt with two starters that read the same, or with one that reads as an earlier round's does, and none changes once it's dealt. A game saves the starters that its candidates had in the pool when it began, and those never change. Until the guess, and for good if the game is called off, everyone's view of it has the starters that were dealt, and is the same whatever the candidates had and whichever gave them. Afterwards it names, under each starter, just the candidates that had one that reads the same. The compiler checks that asking for another round never reaches an elephant, and the first is dealt before there is one. A change to one topic's starters adds or removes no topic, and leaves the others' alone. Which starters read the same, and which ones a round gets, is only tested.
 - **The tallies.** In the view that a guest is sent, a round has tallies exactly when all of its insiders have picked. Each is the count of that starter's picks, and a starter is marked as neglected exactly when none has fewer. The pick that's shown is the guest's own, and the elephant that's shown is the real one.
 - **The start.** Only the host starts a game, and only once the last is over. Its players are just the guests who aren't sitting out, each listed once, its latecomer is the one whom the host chose, and its candidates are topics of the pool, word for word.
 - **The moves.** A pick is accepted exactly when an insider sends it for the open round. A guess or an ask is accepted exactly when the latecomer sends it after that round's tallies, and there's no ask after the sixth. The pick or the guess that's saved is the one that was sent. No mutation changes another insider's pick, or any pick once the tallies are in, or guesses or asks out of turn.

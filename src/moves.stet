@@ -157,6 +157,9 @@ export mutation ask_for_more(
     game_at(db, user, party_id, number, round_number + 1) is not none
   }
 
+  // So what's dealt can't depend on which candidate it is.
+  claim never uses access.elephant
+
   saved = access.game_to_move_in(db, user, party_id, number, :ask_for_more)
   var rng = dealer.shuffler()
   next = dealer.next_round(edit rng, saved.own_starters, saved.rounds())

@@ -5,6 +5,7 @@
 import server/backend { User }
 import ./game { Candidate, Game, OwnStarters }
 import ./games
+import ./round { Round }
 import ./scores
 import ./state { State }
 
@@ -44,19 +45,33 @@ pub fn results_keep_the_secret(db: State, user: User, swap: Swap, party_id: Text
   proof_only(identical(history, other_history) and identical(board, other_board))
 }
 
-// Until the guess, nobody's view of a game depends on the starters that its candidates have.
+// Until the guess, nobody's view of a game depends on the starters that its candidates have, or on
+// which of them gave those that were dealt.
 pub fn views_keep_the_starters(
   db: State,
   user: User,
   party_id: Text,
   number: Int,
   own_starters: OwnStarters,
+  givers: List<Candidate>,
 ) -> ProofOnly<Bool> fails nothing {
   claim result
 
   saved = db.games.get((party_id, number)) else return proof_only(true)
   if saved.status is :guessed(_) { return proof_only(true) }
-  other = with_game(db, party_id, number, Game { ..saved, own_starters })
+  spec real = saved
+  swapped = Game {
+    ..saved,
+    own_starters,
+    earlier: saved.earlier.map(past => Round { ..past, givers }),
+    round: Round { ..saved.round, givers },
+  }
+
+  prove every index, past in real.rounds() {
+    identical(swapped.rounds()[index], Round { ..past, givers })
+  }
+
+  other = with_game(db, party_id, number, swapped)
   shown = outcome(() => games.show(user, db, party_id, number))
   other_shown = outcome(() => games.show(user, other, party_id, number))
   latest = outcome(() => games.latest(user, db, party_id))
