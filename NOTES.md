@@ -1,29 +1,30 @@
 # Notes
 
 ## Open questions
-- Is 530 MB too much for one account to be able to store? README.md said 90 MB, which was for games of three. Each game now has to keep up to 24 of the host's starters, so only a lower limit on games or parties could hold that figure. The ticket gives none, so the limits stay and the figure has changed.
+- Should a game that has just two insiders be able to go on without one? The ticket makes no exception, but a game always has at least two, and with one the tallies would show everyone that person's pick. So it's refused, and the host can only wait or call the game off. That includes every game of three.
 
 ## Rules that must always hold
 Who may see what:
 - A stranger to a party sees nothing of it. With its invitation code they see its name, its host's name and how many guests it has, and they can join. If only their name keeps them out, they're told that it's taken.
 - Once a party's code has changed, the old one lets nobody in and shows nothing of the party.
 - A guest sees the guest list, the code, the scores and every game. Only the host sees the pool of topics.
-- Only a game's insiders are shown its elephant before the guess. The latecomer isn't, even if they're the host, and nor is anyone who's just watching.
+- Only a game's insiders are shown its elephant before the guess. The latecomer isn't, even if they're the host, and nor is anyone who's just watching, or whom the game has gone on without.
 - Except in the host's pool, nobody is shown a topic's starter before it's dealt, or which topic it belongs to before the guess. That goes for insiders too, and for good if the game is called off.
 - Nobody is shown what someone else picked, even after the game.
-- A round's tallies appear when all of its insiders have picked, and not before.
+- A round's tallies appear when all of its insiders have picked, and not before. Tallies that have appeared never change.
 - A starter is highlighted exactly when it has the fewest votes, including ties.
 
 Who may do what:
 - Only the host changes the party or its code, removes a guest, starts a game, calls one off or ends the party.
 - Nobody is put on a guest list by someone else, or renamed by someone else.
 - No join or change of name gives two guests at a party names that read the same, even when two people try at once. One that's refused changes no name and no guest list.
+- Only the host goes on without someone, and never without someone whose pick for the open round is in. A request applies only to the round that she was looking at, and one that's refused changes nothing.
 - A party has one game going at a time.
-- A game has one latecomer, at least two insiders and eight different candidates, one of which is the elephant. None of those changes once it has begun.
+- A game has one latecomer, at least two insiders and eight different candidates, one of which is the elephant. None of those changes once it has begun, except that it can go on without an insider, who is then out of it for good.
 - Each round has four starters. Each insider has one vote, which only they can cast or change, and only until the tallies appear.
 - Only the latecomer asks for another round or guesses, and only once the round's tallies are in.
 - The latecomer gets one guess. A game that's over never changes.
-- Everyone in a game gets the same score, and an earlier right guess always scores more.
+- Everyone who's still in a game at its guess gets the same score, and an earlier right guess always scores more. Someone whom it went on without gets none of it.
 
 Topics:
 - What the host enters as one topic is one topic, with its wording and punctuation intact, in the pool, among the candidates and at the reveal. That's so whether it's typed, pasted or corrected. Only the spaces around it are dropped.
@@ -63,7 +64,10 @@ Starters:
 - When fewer than four candidates have a starter to give, a built-in deck fills the round, from different themes. The four appear in random order, and look alike.
 - Once the guess is made, the look back names, under each starter, every candidate that had one that reads the same, even if the deck dealt it. The elephant stands out.
 - Before a round's tallies, the latecomer sees its starters and who has yet to pick.
-- If an insider never picks, the tallies never appear. The host can call the game off, and start another with that person sitting out.
+- While a round is open, the host can go on without any insider who has yet to pick, herself included, and is asked to confirm. If just two insiders are left, she's told why she can't instead.
+- No round waits for someone whom the game has gone on without, and their votes in earlier rounds still count there. They watch the rest, and still see their own earlier picks. They can leave or be removed.
+- They're also marked as sitting out. Undoing that, or leaving and joining again, only gets them into the next game.
+- A game's screen, its result and its look back name each person whom it went on without, and the first round that didn't wait for them, even once they've left the party.
 - The host chooses the latecomer, and is offered the last to arrive among those who have never been late, or else whoever has waited longest for a turn.
 - Someone who joins during a game watches it, and plays from the next one.
 - A guest can sit out, or be sat out by the host. That applies from the next game.
@@ -71,7 +75,7 @@ Starters:
 - An invitation code has twelve letters. An older party's code of eight works until it's changed.
 - Removing a guest changes the invitation code, so that they can't walk back in. Leaving doesn't.
 - The host can change the code at any time, even during a game, and nothing else changes with it. They don't approve who joins.
-- A game that's called off scores nothing, and its elephant is never revealed to anyone who wasn't one of its insiders.
+- A game that's called off scores nothing, and its elephant is never revealed to anyone who wasn't one of its insiders at the end.
 - The Scores tab lists the present guests with their totals, highest first, and ties in the guest list's order. It does so before the first game too.
 - Peanuts stay with the party when a guest leaves, and are theirs again if they come back.
 - An insider's screen keeps the elephant covered until they peek.
