@@ -22,12 +22,13 @@ pub fn Round.is_complete(self, insider_ids: [Text]) -> Bool {
   insider_ids.all(id => @picks.has(id))
 }
 
-// Returns a tally for each starter, or none while anyone has yet to pick.
+// Returns a tally for each starter, or none while anyone has yet to pick. Every pick counts, even
+// if whoever made it is no longer an insider.
 pub fn Round.tallies(self, insider_ids: [Text]) -> List<Tally>? {
   claim (result is none) == any id in insider_ids { @picks.get(id) is none }
   claim if result is some(tallies) {
     tallies.size == 4 and every choice in 0..4 {
-      tallies[choice].votes == insider_ids.count(id => @picks.get(id) == choice)
+      tallies[choice].votes == @picks.values().count(picked => picked == choice)
     }
   }
 
@@ -43,11 +44,12 @@ pub fn Round.tallies(self, insider_ids: [Text]) -> List<Tally>? {
   }
 
   claim if result is some(tallies) {
-    tallies[0].votes + tallies[1].votes + tallies[2].votes + tallies[3].votes == insider_ids.size
+    tallies[0].votes + tallies[1].votes + tallies[2].votes + tallies[3].votes == @picks.size
   }
 
   if not @is_complete(insider_ids) { return none }
-  counts = List.filled_by(4, choice => insider_ids.count(id => @picks.get(id) == choice))
+  choices = @picks.values()
+  counts = List.filled_by(4, choice => choices.count(picked => picked == choice))
   fewest = counts.min() else never
   counts.map(votes => Tally { votes, is_neglected: votes == fewest })
 }

@@ -19,3 +19,10 @@ test "there are no tallies while an insider has yet to pick, whoever else has" {
   round.picks["stranger"] = 1
   expect round.tallies(["ann", "bo"]) is none
 }
+
+test "the tallies stay as they were when a voter is no longer an insider" {
+  var round = Round { starters: ["a", "b", "c", "d"] }
+  for choice, voter in ["ann", "bo", "di", "ed"] { round.picks[voter] = choice }
+  expect round.tallies(["ann", "bo", "di"])
+    == List.filled(4, Tally { votes: 1, is_neglected: true })
+}

@@ -67,7 +67,7 @@ pub view TalliedRounds(game: GameView, rounds: List<RoundView>) {
           <TallyRow
             starter={round.starters[position]}
             tally={tally}
-            voter_count={game.insiders.size}
+            voter_count={tallies.sum(it => it.votes)}
             is_mine={round.my_pick == position}
           >
             if round.owners is some(owners) { <Owners game={game} owners={owners[position]}/> }
