@@ -47,9 +47,11 @@ fn set_up_party(name: Str) -> Customer {
   cy.send(Server.guests.leave(id))
   host.send(Server.parties.change_code(id))
   _ = cy.send(Server.guests.join(host.send(Server.parties.show(id)).code))
+  di = joined("di-{name}")
+  go_on_without_di(host, di, id)
 
   Customer {
-    people: [copy host, bo, cy],
+    people: [copy host, bo, cy, di],
     refused: [(signed_out, "/_calls/account/my_name")],
     leavers: [(leaver, host.new_call(Server.guests.remove(id, leaver_id)))],
   }
@@ -68,6 +70,17 @@ fn play_games(host: TestClient, bo: TestClient, cy: TestClient, id: Str) {
   host.send(Server.moves.guess(id, 1, 2, 0))
   host.send(Server.moves.start(id, host_id))
   host.send(Server.moves.call_off(id, 2))
+}
+
+// This takes a third insider, so Di joins for one game.
+fn go_on_without_di(host: TestClient, di: TestClient, id: Str) {
+  _ = di.send(Server.guests.join(host.send(Server.parties.show(id)).code))
+  everyone = host.send(Server.parties.show(id)).guests
+  di_id = everyone[4].id
+  host.send(Server.moves.start(id, everyone[0].id))
+  host.send(Server.moves.go_on_without(id, 3, 1, di_id))
+  host.send(Server.moves.call_off(id, 3))
+  di.send(Server.guests.set_sitting_out(id, di_id, false))
 }
 
 // Bo sits out and hosts for a moment, and everything is then as it was.

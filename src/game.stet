@@ -15,7 +15,11 @@ pub type Status = playing | guessed(Candidate) | called_off
 // The starters that each candidate had when the game began. An older game's had none.
 pub type OwnStarters = [List<Text>; candidate_count]
 
-// `round` is the latest one, and `earlier` has those before it.
+// Someone whom the game went on without. `from_round` is the first that didn't wait for them.
+pub data Absence { id: Text, from_round: RoundNumber }
+
+// `round` is the latest one, and `earlier` has those before it. `insider_ids` has only those who
+// are still in the game, so its picks, its secret and its peanuts are theirs alone.
 pub data Game {
   latecomer_id: Text,
   insider_ids: List<Text>,
@@ -24,6 +28,7 @@ pub data Game {
   earlier: List<Round> = [],
   round: Round,
   status: Status = :playing,
+  absences: List<Absence> = [],
 }
   where insider_ids.size >= min_players - 1
     and not insider_ids.has(latecomer_id)
@@ -101,6 +106,29 @@ pub fn Game.with_guess(self, seen_round: Int, guess: Candidate) -> Game {
 
   @check_latecomer_may_move(seen_round)
   Game { ..self, status: :guessed(guess) }
+}
+
+pub fn Game.without(self, seen_round: Int, insider_id: Str) -> Game {
+  claim succeeds
+    == (@status is :playing
+      and seen_round == @round_number()
+      and @insider_ids.has(insider_id)
+      and @round.picks.get(insider_id) is none
+      and @insider_ids.count(id => id != insider_id) >= 2)
+
+  @check_current(seen_round)
+  if not @insider_ids.has(insider_id) {
+    fail calls.invalid("They aren't an insider, so the game isn't waiting for their pick.")
+  }
+
+  if @round.picks.has(insider_id) { fail calls.invalid("Their pick is in, so they play on.") }
+  insider_ids = @insider_ids.filter(id => id != insider_id)
+  if insider_ids.size < min_players - 1 {
+    fail calls.invalid("A game needs two insiders, or the tallies would give away a pick.")
+  }
+
+  absence = Absence { id: insider_id, from_round: @round_number() }
+  Game { ..self, insider_ids, absences: @absences + [absence] }
 }
 
 pub fn Game.called_off(self) -> Game {

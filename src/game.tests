@@ -10,6 +10,10 @@ pub fn new_game() -> Game {
   }
 }
 
+pub fn game_of_five() -> Game {
+  Game { ..new_game(), insider_ids: ["ann", "bo", "di", "ed"] }
+}
+
 // Returns a game that's waiting for its latecomer after this many rounds.
 pub fn after_rounds(count: Int) -> Game {
   var game = new_game()
@@ -48,4 +52,17 @@ test "the latecomer waits for the tallies, has six rounds at most, and guesses o
 test "a move that was meant for an earlier round is refused" {
   expect after_rounds(2).with_guess(1, 0) fails e and e.message.contains("This is round 2.")
   expect after_rounds(1).with_another_round(1, a_round).with_pick(1, "ann", 0) fails _
+}
+
+test "a game goes on without one insider after another, until two are left" {
+  game = game_of_five().without(1, "bo").with_pick(1, "ann", 0).with_pick(1, "di", 0)
+  expect not game.is_tallied() and not game.has_player("bo")
+  expect game.without(1, "bo") fails e and e.message.contains("aren't an insider")
+
+  smallest = game.without(1, "ed")
+  expect smallest.is_tallied() and smallest.absences.map(absence => absence.id) == ["bo", "ed"]
+  for two_left in [new_game(), smallest.with_another_round(1, a_round)] {
+    expect two_left.without(two_left.round_number(), "ann") fails e
+      and e.message.contains("needs two insiders")
+  }
 }

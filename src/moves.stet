@@ -8,7 +8,7 @@ import ./game { Candidate, Game, OwnStarters }
 import ./round { Choice }
 import ./scores
 import ./scores { PastGame }
-import ./state { Party, State }
+import ./state { Party, Seat, State }
 
 // Everyone else who isn't sitting out becomes an insider.
 export mutation start(user: User, edit db: State, party_id: Text, latecomer_id: Text) {
@@ -186,6 +186,30 @@ export mutation guess(
 
   saved = access.game_to_move_in(db, user, party_id, number, :guess)
   db.games.put((party_id, number), saved.with_guess(round_number, candidate))
+}
+
+// The insider is out of this game for good, and sits out the next unless that's undone.
+export mutation go_on_without(
+  user: User,
+  edit db: State,
+  party_id: Text,
+  number: Int,
+  round_number: Int,
+  insider_id: Text,
+) {
+  claim succeeds
+    == (game_at(old db, user, party_id, number, round_number) is some(was)
+      and (old db).parties.row(party_id)?.host_id == user.id
+      and (old db).has_guest(party_id, insider_id)
+      and was.insider_ids.has(insider_id)
+      and was.round.picks.get(insider_id) is none
+      and was.insider_ids.count(id => id != insider_id) >= 2)
+
+  _ = access.hosted_party(db, user, party_id)
+  going_on = access.game(db, user, party_id, number).without(round_number, insider_id)
+  seat = access.seat(db, user, party_id, insider_id)
+  db.games.put((party_id, number), going_on)
+  db.seats.put((party_id, insider_id), Seat { ..seat, is_sitting_out: true })
 }
 
 export mutation call_off(user: User, edit db: State, party_id: Text, number: Int) {

@@ -128,6 +128,7 @@ test "a removed guest can't look at a game that they played, or move in it" with
       Server.moves.ask_for_more(party.id, 1, 1),
       Server.moves.guess(party.id, 1, 1, 0),
       Server.moves.call_off(party.id, 1),
+      Server.moves.go_on_without(party.id, 1, 1, party.guest("Ann").id),
       Server.guests.leave(party.id),
       Server.guests.make_host(party.id, party.guest("Cy").id),
     ] {
@@ -146,6 +147,86 @@ test "a party has room for 500 games" {
   }
 
   expect start(ann, edit db, "p", "cy") fails calls.CallError(e) and e.message.contains("500 games")
+}
+
+// ## Going on without someone
+
+// Returns a party in its first round, and its fourth and fifth guests, Di and Ed.
+pub fn five_in_play(latecomer: Str = "Cy") -> (Gathering, TestClient, TestClient) {
+  (party, di, ed) = (ready_party(), joined("Di"), joined("Ed"))
+  for guest in [copy di, copy ed] { _ = guest.send(Server.guests.join(party.code)) }
+  start_game(party, latecomer)
+  (party, di, ed)
+}
+
+// Has Ann go on without this guest, in the latest round.
+pub fn goes_on_without(name: Str, party: Gathering) {
+  (seen, id) = (seen_by(party.ann, party), party.guest(name).id)
+  party.ann.send(Server.moves.go_on_without(party.id, seen.number, seen.rounds.size, id))
+}
+
+// Each round's tallies, with a star on those that are highlighted.
+pub fn tallies_seen_by(guest: TestClient, party: Gathering) -> List<Text> {
+  seen_by(guest, party).rounds.map(round => {
+    tallies = round.tallies else return "open"
+    tallies.map(tally => "{tally.votes}{if tally.is_neglected { "*" } else { "" }}").join(" ")
+  })
+}
+
+test "a late host goes on without an insider, who then sits out and only watches" with scenarios {
+  play(() => {
+    (party, di, ed) = five_in_play(latecomer: "Ann")
+    picks(party.bo, party, 1)
+    for insider in [copy party.cy, copy di] { picks(insider, party, 3) }
+    goes_on_without("Ed", party)
+    expect party.guest("Ed").is_sitting_out and seen_by(ed, party).role is :onlooker
+    for guest in [copy party.ann, ed] {
+      expect tallies_seen_by(guest, party) == ["0* 1 0* 2"]
+      expect seen_by(guest, party).elephant is none
+    }
+
+    party.ann.send(Server.guests.remove(party.id, party.guest("Ed").id))
+  })
+}
+
+test "the host can go on without herself, and then without another as she watches" with scenarios {
+  play(() => {
+    (party, di, _) = five_in_play()
+    for name in ["Ann", "Ed"] { goes_on_without(name, party) }
+    expect goes_on_without("Di", party) fails e and e.message.contains("needs two insiders")
+    expect not party.guest("Di").is_sitting_out
+    for insider in [copy party.bo, di] { picks(insider, party, 2) }
+    expect tallies_seen_by(party.ann, party) == ["0* 0* 2 0*"]
+  })
+}
+
+test "a request to go on that's refused says why, and changes nothing" with scenarios {
+  play(() => {
+    (party, di, ed) = five_in_play()
+    _ = joined("Flo").send(Server.guests.join(party.code))
+    for insider in [copy party.ann, copy party.bo, di, ed] { picks(insider, party, 0) }
+    party.cy.send(Server.moves.ask_for_more(party.id, 1, 1))
+    picks(party.bo, party, 1)
+    expect_refusal(party, party.bo, 2, "Ed", "Only the host can do that.")
+    expect_refusal(party, party.ann, 2, "Bo", "Their pick is in")
+    expect_refusal(party, party.ann, 2, "Cy", "They aren't an insider")
+    expect_refusal(party, party.ann, 2, "Flo", "They aren't an insider")
+    expect_refusal(party, party.ann, 1, "Ed", "This is round 2.")
+    party.ann.send(Server.moves.call_off(party.id, 1))
+    expect_refusal(party, party.ann, 2, "Ed", "called this game off")
+
+    // Nor does it land in the next game, which is in that round.
+    start_game(party, "Cy")
+    expect_refusal(party, party.ann, 1, "Ed", "called this game off")
+  })
+}
+
+fn expect_refusal(party: Gathering, sender: TestClient, round: Int, name: Str, reason: Str) {
+  (game, guest_list) = (seen_by(party.ann, party), party.ann.send(Server.parties.show(party.id)))
+  expect sender.send(Server.moves.go_on_without(party.id, 1, round, party.guest(name).id)) fails e
+    and e.message.contains(reason)
+  expect seen_by(party.ann, party) == game
+  expect party.ann.send(Server.parties.show(party.id)) == guest_list
 }
 
 // ## The draw

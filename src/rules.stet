@@ -157,8 +157,23 @@ pub State is saved_state.Stored {
 
     same_cast = all_moves(before, after, (_, was, now) => has_same_cast(was, now))
     kept_cast =
-      tx.keeps_rule("a game's players, candidates and their starters never change", same_cast)
+      tx.keeps_rule("a game's latecomer, candidates and their starters never change", same_cast)
     proved require kept_cast
+
+    same_insiders = all_moves(before, after, (party_id, was, now) => {
+      (now.insider_ids == was.insider_ids and now.absences == was.absences)
+        or (before.is_host(party_id, user_id) and after.has_gone_on(party_id, was, now))
+    })
+
+    kept_insiders = tx.keeps_rule(
+      "only the host takes an insider out, and not once they've picked",
+      same_insiders,
+    )
+    proved require kept_insiders
+
+    same_tallies = all_moves(before, after, (_, was, now) => has_same_tallies(was, now))
+    kept_tallies = tx.keeps_rule("tallies that have appeared never change", same_tallies)
+    proved require kept_tallies
 
     fair_votes = all_moves(before, after, (_, was, now) => has_fair_votes(was, now, user_id))
     kept_votes = tx.keeps_rule("a pick is its insider's own, and final once tallied", fair_votes)
@@ -239,6 +254,7 @@ fn State.may_start(self, key: (Text, Int), started: Game, user_id: Str) -> Bool 
     and @games.get((party_id, number - 1))?.status != :playing
     and started.status is :playing
     and started.earlier.is_empty()
+    and started.absences.is_empty()
     and started.round.picks.size == 0
 }
 
@@ -272,9 +288,30 @@ fn all_moves(before: State, after: State, is_fair: pure fn(Str, Game, Game) -> B
 
 fn has_same_cast(was: Game, now: Game) -> Bool {
   now.latecomer_id == was.latecomer_id
-    and now.insider_ids == was.insider_ids
     and now.candidates == was.candidates
     and now.own_starters == was.own_starters
+}
+
+// Whether the game has lost one insider who had yet to pick, who is now sitting out.
+fn State.has_gone_on(self, party_id: Str, was: Game, now: Game) -> Bool {
+  absence = now.absences.last() else return false
+  was.insider_ids.has(absence.id)
+    and not was.round.picks.has(absence.id)
+    and not now.round.picks.has(absence.id)
+    and absence.from_round == was.earlier.size + 1
+    and now.absences == was.absences + [copy absence]
+    and now.insider_ids == was.insider_ids.filter(id => id != absence.id)
+    and not @is_ready(party_id, absence.id)
+}
+
+fn has_same_tallies(was: Game, now: Game) -> Bool {
+  (old_rounds, new_rounds) = (was.rounds(), now.rounds())
+  for index, round in old_rounds {
+    tallies = round.tallies(was.insider_ids) else continue
+    if new_rounds.get(index)?.tallies(now.insider_ids) != tallies { return false }
+  }
+
+  true
 }
 
 fn has_starters_of(party: Party, started: Game) -> Bool {

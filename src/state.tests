@@ -1,7 +1,7 @@
 // These tests break each rule on purpose. The mutations never do, so nothing else would notice if a
 // rule were weakened or removed.
 
-import ./game { after_rounds, new_game }
+import ./game { Absence, after_rounds, game_of_five, new_game }
 import ./round { Round }
 
 const seat = Seat { joined_at: Moment.epoch() }
@@ -182,6 +182,9 @@ test "the host starts a fresh game once the last is over" {
   expect not is_allowed("ann", over, db => add_game(edit db, 3, new_game()))
   expect not is_allowed("ann", over, db => add_game(edit db, 2, after_rounds(1)))
   expect not is_allowed("ann", with_game(new_game()), db => add_game(edit db, 2, new_game()))
+
+  deserted = Game { ..new_game(), absences: [Absence { id: "di", from_round: 1 }] }
+  expect not is_allowed("ann", over, db => add_game(edit db, 2, deserted))
 }
 
 test "no party has too many games" {
@@ -266,11 +269,73 @@ test "a game that's over never changes, so there's one guess" {
   )
 }
 
-test "a game's players and candidates never change" {
+test "a game's players aren't swapped, and its candidates never change" {
   was = new_game()
   expect not may_move("ann", was, Game { ..was, latecomer_id: "di" })
   expect not may_move("ann", was, Game { ..was, insider_ids: ["ann", "di"] })
   expect not may_move("ann", was, Game { ..was, candidates: was.candidates.reversed() })
+}
+
+test "only the host takes an insider out, and not once they've picked" {
+  (was, fair) = (game_of_five(), game_of_five().without(1, "ed"))
+  expect may_move("ann", was, fair)
+  expect not may_move(each("bo", "cy", "ed"), was, fair)
+
+  picked = was.with_pick(1, "ed", 0)
+  expect not may_move("ann", picked, Game { ..fair, round: picked.round })
+
+  // It says who went and when, takes nobody else, and is for good.
+  for unfair in [
+    Game { ..fair, absences: [] },
+    Game { ..fair, absences: [Absence { id: "di", from_round: 1 }] },
+    Game { ..fair, absences: [Absence { id: "ed", from_round: 2 }] },
+    Game { ..fair, insider_ids: ["ann", "bo"] },
+    Game { ..was, absences: fair.absences },
+    Game { ..was, absences: [Absence { id: "flo", from_round: 1 }] },
+  ] {
+    expect not may_move("ann", was, unfair)
+  }
+
+  expect not may_move("ann", fair, was)
+  expect not may_move("ann", fair, Game {
+    ..fair.without(1, "di"),
+    absences: [Absence { id: "di", from_round: 1 }],
+  })
+
+  // Nor can the host leave a vote behind as she goes.
+  expect not may_move("ann", was, Game {
+    ..was.without(1, "ann"),
+    round: was.with_pick(1, "ann", 0).round,
+  })
+}
+
+test "someone whom a game goes on without is sat out, and may then leave" {
+  var before = with_game(game_of_five())
+  before.seats.insert(("p", "di"), seat)
+  going_on = game_of_five().without(1, "di")
+  expect not is_allowed("ann", before, db => db.games.put(("p", 1), going_on))
+  expect is_allowed("ann", before, db => {
+    db.games.put(("p", 1), going_on)
+    db.seats.put(("p", "di"), Seat { ..seat, is_sitting_out: true })
+  })
+
+  expect not is_allowed("di", before, db => db.seats.remove(("p", "di")))
+  before.games.put(("p", 1), going_on)
+  expect is_allowed("di", before, db => db.seats.remove(("p", "di")))
+}
+
+// Other rules forbid each way to change them too, so this asks the rule itself.
+test "tallies that have appeared never change" {
+  var was = game_of_five()
+  for choice, id in ["ann", "bo", "di", "ed"] { was = was.with_pick(1, id, choice) }
+  was = was.with_another_round(1, new_round)
+  expect has_same_tallies(was, was.without(2, "ed"))
+
+  var uncounted = was.without(2, "ed")
+  _ = uncounted.earlier[0].picks.swap_remove("ed")
+  for changed in [uncounted, game_of_five(), Game { ..was, insider_ids: ["ann", "flo"] }] {
+    expect not has_same_tallies(was, changed)
+  }
 }
 
 test "a pick is its insider's own, and final once tallied" {
