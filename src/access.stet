@@ -43,7 +43,7 @@ pub fn seat(db: State, user: User, party_id: Str, guest_id: Str) -> Seat {
 
 // ## Games
 
-// An onlooker joined after the game began, or is sitting it out.
+// An onlooker joined after the game began or is sitting it out, or else it went on without them.
 pub type Role = insider | latecomer | onlooker
 pub type Move = pick | ask_for_more | guess
 

@@ -10,6 +10,9 @@ import ./state { State }
 
 pub data Insider { key id: Text, name: Text, has_picked: Bool }
 
+// Someone whom the game went on without.
+pub data Absentee { key id: Text, name: Text, from_round: Int, is_me: Bool }
+
 // `tallies` has one for each starter, once every insider has picked. `owners` has, for each
 // starter, the candidates that had it among their own, once the guess is made.
 pub data RoundView {
@@ -27,6 +30,7 @@ pub data GameView {
   role: Role,
   latecomer: Text,
   insiders: List<Insider>,
+  absentees: List<Absentee>,
   candidates: List<Text>,
   rounds: List<RoundView>,
   status: Status,
@@ -74,6 +78,7 @@ spec fn is_true_view(seen: GameView, db: State, user_id: Str) -> Bool {
     and seen.elephant == (if may_know { elephant } else { none })
     and seen.peanuts == db.worth(seen.party_id, seen.number)
     and are_true_insiders(seen.insiders, saved)
+    and are_true_absentees(seen.absentees, saved, user_id)
     and are_true_rounds(seen.rounds, saved, user_id)
 }
 
@@ -81,6 +86,14 @@ spec fn are_true_insiders(seen: [Insider], saved: Game) -> Bool {
   seen.size == saved.insider_ids.size and every index in 0..seen.size {
     id = saved.insider_ids[index]
     seen[index].id == id and seen[index].has_picked == (saved.round.picks.get(id) is not none)
+  }
+}
+
+spec fn are_true_absentees(seen: [Absentee], saved: Game, user_id: Str) -> Bool {
+  seen.size == saved.absences.size and every index, absence in saved.absences {
+    seen[index].id == absence.id
+      and seen[index].from_round == absence.from_round
+      and seen[index].is_me == (absence.id == user_id)
   }
 }
 
@@ -123,6 +136,7 @@ fn view_of(db: State, user: User, party_id: Str, number: Int) -> GameView {
     role: access.role(user, saved),
     latecomer: account.name_of(db, saved.latecomer_id),
     insiders: insiders(db, saved),
+    absentees: absentees(db, user, saved),
     candidates: saved.candidates,
     rounds: rounds_seen_by(user, saved),
     status: saved.status,
@@ -136,6 +150,15 @@ fn insiders(db: State, saved: Game) -> List<Insider> {
     id,
     name: account.name_of(db, id),
     has_picked: saved.round.picks.has(id),
+  })
+}
+
+fn absentees(db: State, user: User, saved: Game) -> List<Absentee> {
+  saved.absences.map(absence => Absentee {
+    id: absence.id,
+    name: account.name_of(db, absence.id),
+    from_round: absence.from_round,
+    is_me: absence.id == user.id,
   })
 }
 

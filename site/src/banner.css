@@ -10,3 +10,5 @@
 .stakes li { display: grid; place-items: center; width: 1.9rem; height: 1.9rem; margin: 0; border-radius: 50%; background: #ffffff1f }
 .stakes .lost { opacity: .5; text-decoration: line-through }
 .stakes .current { width: 2.6rem; height: 2.6rem; font-size: 1.2rem; font-weight: 700; color: var(--plum); background: var(--mustard) }
+
+.absences { flex: 1 1 100%; padding-top: .6rem; border-top: 1px solid #ffffff1f }

@@ -2,6 +2,7 @@
 import icons { Icon }
 import ../../share/scoring { RoundNumber, max_rounds, prize }
 import ../../src/games { GameView }
+import ./absences { Absences }
 import ./elephant { Elephant }
 
 pub view Banner(game: GameView) {
@@ -14,6 +15,10 @@ pub view Banner(game: GameView) {
         <p class="eyebrow">"You're late"</p>
         <h2>"Why has everyone gone quiet?"</h2>
         <p>"Watch what they won't talk about."</p>
+      } else if game.absentees.any(absentee => absentee.is_me) {
+        <p class="eyebrow">"You're watching the rest"</p>
+        <h2>"The game went on without you"</h2>
+        <p>"You get none of its peanuts. Don't tell {game.latecomer} what you know."</p>
       } else {
         <p class="eyebrow">"You're watching this one"</p>
         <h2>"{game.latecomer} has just walked in"</h2>
@@ -21,6 +26,9 @@ pub view Banner(game: GameView) {
       }
     </div>
     <Stakes round_number={game.rounds.size}/>
+    if not game.absentees.is_empty() {
+      <div class="absences" role="status"><Absences game={game}/></div>
+    }
   </div>
 }
 

@@ -1,6 +1,7 @@
 // How a game ended.
 import ../../src/game { Candidate }
 import ../../src/games { GameView }
+import ./absences { Absences }
 import ./elephant { Elephant }
 
 pub view Reveal(game: GameView, children: view()) {
@@ -18,6 +19,7 @@ pub view Reveal(game: GameView, children: view()) {
         <p class="eyebrow">"Game {game.number} is still going"</p>
         <h2>"Nobody has mentioned it yet"</h2>
       }
+      <Absences game={game}/>
       children()
     </div>
   </div>

@@ -1,0 +1,1 @@
+.absence { margin: 0 }
