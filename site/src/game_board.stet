@@ -2,6 +2,7 @@
 import widgets/dialog
 import ../../src/games { GameView }
 import ../../src/moves
+import ./absences { GoOnControls }
 import ./banner { Banner }
 import ./candidates { CandidateList, GuessPanel }
 import ./rounds { OpenRound, TalliedRounds }
@@ -21,6 +22,7 @@ pub view GameBoard(game: GameView, is_host: Bool) {
             <p class="muted" role="status">"{game.latecomer} is thinking. Keep a straight face."</p>
           }
         }
+        if is_host { <GoOnControls game={game}/> }
       </div>
       <div class="suspects">
         if game.role is :latecomer {

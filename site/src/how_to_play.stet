@@ -30,8 +30,14 @@ view HowToPlayScreen() at "/how-to-play" in Shell {
       </p>
     </section>
     <section>
+      <h2>"If someone wanders off"</h2>
+      <p>
+        "The host can go on without an insider who has yet to pick, as long as two are left. That person watches the rest of the game, gets none of its peanuts and is marked as sitting out, but their earlier votes still count."
+      </p>
+    </section>
+    <section>
       <h2>"Peanuts"</h2>
-      <p>"A right guess feeds everyone who played. A wrong one scores nothing."</p>
+      <p>"A right guess feeds everyone who played to the end. A wrong one scores nothing."</p>
       <dl class="stats">
         for round in 1..=max_rounds {
           <div><dt>"After round {round}"</dt><dd>{prize(round)}</dd></div>

@@ -1,12 +1,17 @@
 // Going on without someone, as the host, the one who wandered off and everyone else see it.
 import test_tabs { BrowserTab, css }
 import server/scenarios { TestClient, kill, wait }
+import ../account { joined }
 import ../guests
 import ../main { play }
-import ../moves { elephant_known_to, five_in_play, goes_on_without, picks, seen_by, start_game }
+import ../moves {
+  elephant_known_to, five_in_play, goes_on_without, party_in_play, picks, ready_party, seen_by,
+  start_game,
+}
 import ../parties { Gathering }
 import ../scores { finish_game }
-import ./playing { at_party }
+import ./playing { at_party, expect_to_fit }
+import ./scoring { standings }
 
 with scenarios, test_tabs
 
@@ -25,6 +30,105 @@ fn drawn(tab: BrowserTab, round: Int) -> Text {
 }
 
 fn absences(tab: BrowserTab) -> List<Text> { tab.texts(css(".absence")) }
+
+fn offers(tab: BrowserTab) -> List<Text> { tab.texts(css(".go-on button")) }
+
+test "the host backs out and then confirms, and the game is played out without Ed" {
+  play(() => {
+    (party, di, ed) = five_in_play()
+    tabs =
+      [copy party.ann, copy party.bo, copy party.cy, copy ed].map(guest => at_party(guest, party))
+    ann = tabs[0]
+    expect offers(ann) == ["Ann", "Bo", "Di", "Ed"].map(name => "Go on without {name}")
+    for insider in [copy party.ann, copy party.bo] { picks(insider, party, 0) }
+    picks(di, party, 1)
+    wait(2s)
+    expect tabs.map(tab => offers(tab)) == [["Go on without Ed"], [], [], []]
+
+    as_it_was = seen_by(party.ann, party)
+    ann.click("Go on without Ed")
+    ann.click("Keep waiting")
+    expect seen_by(party.ann, party) == as_it_was and not party.guest("Ed").is_sitting_out
+    ann.click("Go on without Ed")
+    ann.click("Go on without them")
+    wait(2s)
+    for tab in tabs {
+      expect drawn(tab, 1) == "2 1 0* 0*" and offers(tab) == []
+      expect absences(tab) == ["The game went on without Ed from round 1."]
+    }
+
+    party.cy.send(Server.moves.ask_for_more(party.id, 1, 1))
+    for insider in [copy party.ann, copy party.bo, di] { picks(insider, party, 3) }
+    party.cy.send(Server.moves.guess(party.id, 1, 2, elephant_known_to(party.ann, party)))
+    wait(2s)
+    ann.click("Scores")
+    expect standings(ann) == ["Ann 7", "Bo 7", "Cy 7", "Di 7", "Ed 0"]
+    expect party.guest("Ed").is_sitting_out
+    start_game(party, "Cy")
+    expect seen_by(ed, party).insiders.map(insider => insider.name) == ["Ann", "Bo", "Di"]
+  })
+}
+
+test "a host who is late or watching is offered it too" {
+  is_late = each(true, false)
+  play(() => {
+    (party, di, _) = five_in_play(latecomer: if is_late { "Ann" } else { "Cy" })
+    flo = joined("Flo")
+    _ = flo.send(Server.guests.join(party.code))
+    if not is_late {
+      party.ann.send(Server.guests.make_host(party.id, party.guest("Flo").id))
+    }
+
+    picks(party.bo, party, 1)
+    for insider in [if is_late { copy party.cy } else { copy party.ann }, di] {
+      picks(insider, party, 3)
+    }
+
+    tab = at_party(if is_late { copy party.ann } else { flo }, party)
+    tab.click("Go on without Ed")
+    tab.click("Go on without them")
+    expect drawn(tab, 1) == "0* 1 0* 2" and not tab.is_visible("Peek at the elephant")
+  })
+}
+
+test "with two insiders, the host is told why she can't go on without one" {
+  play(() => {
+    party = party_in_play()
+    tab = at_party(party.ann, party)
+    expect offers(tab) == [] and tab.has_text(css(".board"), "A game needs two insiders")
+  })
+}
+
+test "if he picks while she's being asked, he plays on and she's told why, even a round later" {
+  (has_moved_on, reason) = each((false, "Their pick is in"), (true, "This is round 2."))
+  play(() => {
+    (party, di, ed) = five_in_play()
+    for insider in [copy party.ann, copy party.bo] { picks(insider, party, 0) }
+    picks(di, party, 1)
+    ann = at_party(party.ann, party)
+    ann.click("Go on without Ed")
+    picks(ed, party, 2)
+    if has_moved_on { party.cy.send(Server.moves.ask_for_more(party.id, 1, 1)) }
+    wait(2s)
+    ann.click("Go on without them")
+    expect ann.has_text(css("body"), reason)
+    expect drawn(ann, 1) == "2 1 1 0*" and absences(ann) == []
+    expect not party.guest("Ed").is_sitting_out
+  })
+}
+
+test "a request whose reply is lost is sent again, and counts once" {
+  play(() => {
+    (party, _, _) = five_in_play()
+    ann = at_party(party.ann, party)
+    ann.click("Go on without Ed")
+    ann.set_network(:lost_reply(1))
+    ann.click("Go on without them")
+    wait(1m)
+    expect absences(ann) == ["The game went on without Ed from round 1."]
+    expect not ann.has_text(css("body"), "aren't an insider")
+  })
+}
 
 test "earlier tallies stay as they were, through a restart and in the look back" {
   play(() => {
@@ -105,5 +209,32 @@ test "leaving and joining again doesn't get someone back into the game" {
     ed.send(Server.guests.leave(party.id))
     _ = ed.send(Server.guests.join(party.code))
     expect_to_watch(at_party(ed, party), ed, party)
+  })
+}
+
+test "the longest name fits a phone, in the offer, the question and what's said afterwards" {
+  set_time_limit(2m)
+  play(() => {
+    (party, name) = (ready_party(), "W".repeat(30))
+    _ = joined(name).send(Server.guests.join(party.code))
+    start_game(party, "Cy")
+    tab = at_party(party.ann, party)
+    tab.resize(360, 800)
+    expect_to_fit(tab)
+    expect not tab.overflows_horizontally(css(".go-on"))
+    tab.click("Go on without {name}")
+    expect not tab.overflows_horizontally(css("dialog[open]"))
+    tab.click("Go on without them")
+    expect_to_fit(tab)
+    finish_game(party, party.cy, [copy party.ann, copy party.bo], 1, true)
+    expect_to_fit(tab)
+    expect absences(tab).size == 1 and not tab.overflows_horizontally(css(".reveal"))
+  })
+}
+
+test "How to play explains it" {
+  play(() => {
+    tab = joined("Di").open_tab("/how-to-play")
+    expect tab.has_text(css("main"), "The host can go on without an insider who has yet to pick")
   })
 }

@@ -148,7 +148,7 @@ test "the longest names and topics fit a phone, on every screen of a game" {
   })
 }
 
-fn expect_to_fit(tab: BrowserTab) {
+pub fn expect_to_fit(tab: BrowserTab) {
   wait(2s)
   expect not tab.overflows_horizontally(css("html"))
 }
