@@ -69,6 +69,8 @@ fn Evening.call_for(self, step: Step) -> Call {
     :ask_for_more(number, round) => client.new_call(Server.moves.ask_for_more(id, number, round))
     :guess(number, round, candidate) =>
       client.new_call(Server.moves.guess(id, number, round, Candidate(candidate)))
+    :go_on_without(number, round, insider) =>
+      client.new_call(Server.moves.go_on_without(id, number, round, @ids[Int(insider)]))
     :call_off(number) => client.new_call(Server.moves.call_off(id, number))
   }
 }
@@ -127,7 +129,7 @@ fn Evening.sight_of(self, viewer: Person) -> Sight? {
     guests: Map.of(party.guests, guest => (@person_with(guest.id), guest.is_sitting_out)),
     names: Map.of(party.guests, guest => (@person_with(guest.id), copy guest.name)),
     pool: @pool_seen_by(client),
-    latest: client.send(Server.games.latest(@party_id)).map(seen => game_sight(seen)),
+    latest: client.send(Server.games.latest(@party_id)).map(seen => @game_sight(seen)),
     totals: @ids.map(id => totals.get(id) else 0),
   }
 }
@@ -145,7 +147,7 @@ fn Evening.person_with(self, id: Str) -> Person {
   Person.all[@ids.find(id) else panic("who is that?")]
 }
 
-fn game_sight(seen: GameView) -> GameSight {
+fn Evening.game_sight(self, seen: GameView) -> GameSight {
   GameSight {
     number: seen.number,
     rounds: seen.rounds.map(round => RoundSight {
@@ -154,6 +156,7 @@ fn game_sight(seen: GameView) -> GameSight {
         tallies => tallies.map(tally => (tally.votes, tally.is_neglected))
       ),
     }),
+    out_from: Map.of(seen.absentees, absentee => (@person_with(absentee.id), absentee.from_round)),
     guess: if seen.status is :guessed(candidate) { candidate } else { none },
     is_called_off: seen.status is :called_off,
     knows_elephant: seen.elephant is not none,
@@ -234,6 +237,25 @@ test "the last pick meets a change of mind, a guess, an ask or a call-off" (_ord
     }
 
     evening.race([step_by(:di, :pick(1, 1, 2)), rivals.0, rivals.1])
+  })
+}
+
+test "going on without someone meets a pick, a new host or another such request" (
+  _order: sim.Seed,
+) {
+  set_time_limit(5m)
+  rivals = each(
+    (step_by(:di, :pick(1, 1, 2)), step_by(:di, :leave)),
+    (step_by(:ann, :go_on_without(1, 1, :bo)), step_by(:bo, :pick(1, 1, 1))),
+    (step_by(:ann, :make_host(:di)), step_by(:di, :sit_out(:di, false))),
+  )
+  play(() => {
+    var evening = begin_evening()
+    for earlier in [step_by(:ann, :start(:cy)), step_by(:ann, :pick(1, 1, 0))] {
+      evening.take_step(earlier)
+    }
+
+    evening.race([step_by(:ann, :go_on_without(1, 1, :di)), rivals.0, rivals.1])
   })
 }
 

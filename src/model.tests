@@ -23,6 +23,7 @@ pub type Move =
   | pick(game: Int, round: Int, choice: Int)
   | ask_for_more(game: Int, round: Int)
   | guess(game: Int, round: Int, candidate: Int)
+  | go_on_without(game: Int, round: Int, insider: Person)
   | call_off(game: Int)
 
 pub data Step { by: Person, move: Move }
@@ -31,23 +32,31 @@ pub data Step { by: Person, move: Move }
 pub type Pool = Map<Text, List<Text>>
 
 // `elephant` is the server's to draw, so the test fills it in. `rounds` has each round's picks,
-// and `pool` is as it was when the game began.
+// and `insiders` and `pool` are as they were when the game began. `out_from` has the round from
+// which it went on without someone.
 pub data ModelGame {
   latecomer: Person,
   insiders: List<Person>,
   pool: Pool,
   elephant: Int? = none,
   rounds: List<Map<Person, Int>> = [Map()],
+  out_from: Map<Person, Int> = Map(),
   guess: Int? = none,
   is_called_off: Bool = false,
 }
 
 fn ModelGame.is_going(self) -> Bool { @guess is none and not @is_called_off }
 
-fn ModelGame.is_tallied(self) -> Bool { @rounds[@rounds.size - 1].size == @insiders.size }
+fn ModelGame.voters_in(self, round: Int) -> List<Person> {
+  @insiders.filter(insider => @out_from.get(insider) is not some(from) or round < from)
+}
+
+fn ModelGame.voters(self) -> List<Person> { @voters_in(@rounds.size) }
+
+fn ModelGame.is_tallied(self) -> Bool { @rounds[@rounds.size - 1].size == @voters().size }
 
 fn ModelGame.has_player(self, person: Person) -> Bool {
-  person == @latecomer or @insiders.has(person)
+  person == @latecomer or @voters().has(person)
 }
 
 fn ModelGame.peanuts(self) -> Int {
@@ -131,13 +140,18 @@ pub fn Model.allows(self, step: Step) -> Bool {
       and @players().size >= 3
       and not @games.any(game => game.is_going())
     :pick(number, round, _) =>
-      @game_at(number, round) is some(game) and game.insiders.has(by) and not game.is_tallied()
+      @game_at(number, round) is some(game) and game.voters().has(by) and not game.is_tallied()
     :ask_for_more(number, round) => @game_at(number, round) is some(game)
       and game.latecomer == by
       and game.is_tallied()
       and round < 6
     :guess(number, round, _) =>
       @game_at(number, round) is some(game) and game.latecomer == by and game.is_tallied()
+    :go_on_without(number, round, insider) => by == @host
+      and @game_at(number, round) is some(game)
+      and game.voters().has(insider)
+      and not game.rounds[round - 1].has(insider)
+      and game.voters().size > 2
     :call_off(number) => by == @host and @games.get(number - 1)?.is_going() == true
   }
 }
@@ -174,6 +188,10 @@ pub fn Model.take_step(edit self, step: Step) -> Bool {
     :pick(number, round, choice) => @games[number - 1].rounds[round - 1][step.by] = choice
     :ask_for_more(number, _) => @games[number - 1].rounds.push(Map())
     :guess(number, _, candidate) => @games[number - 1].guess = candidate
+    :go_on_without(number, round, insider) => {
+      @games[number - 1].out_from[insider] = round
+      @guests[insider] = true
+    }
     :call_off(number) => @games[number - 1].is_called_off = true
   }
 
@@ -242,6 +260,7 @@ pub data RoundSight { my_pick: Int?, tallies: List<(Int, Bool)>? }
 pub data GameSight {
   number: Int,
   rounds: List<RoundSight>,
+  out_from: Map<Person, Int>,
   guess: Int?,
   is_called_off: Bool,
   knows_elephant: Bool,
@@ -268,13 +287,14 @@ pub fn Model.sight_of(self, viewer: Person) -> Sight? {
     pool: if viewer == @host { copy @pool } else { none },
     latest: @games.last().map(game => GameSight {
       number: @games.size,
-      rounds: game.rounds.map(picks => RoundSight {
-        my_pick: picks.get(viewer),
-        tallies: tallies_of(picks, game.insiders.size),
+      rounds: List.filled_by(game.rounds.size, index => RoundSight {
+        my_pick: game.rounds[index].get(viewer),
+        tallies: tallies_of(game.rounds[index], game.voters_in(index + 1).size),
       }),
+      out_from: game.out_from,
       guess: game.guess,
       is_called_off: game.is_called_off,
-      knows_elephant: game.insiders.has(viewer) or game.guess is not none,
+      knows_elephant: game.voters().has(viewer) or game.guess is not none,
       peanuts: game.peanuts(),
     }),
     totals: Person.all.map(
@@ -319,7 +339,7 @@ fn Model.any_move(self, edit rng: Rng, by: Person) -> Move {
   right_guess = @games.last()?.elephant else 0
   (topic, other_topic) = (any_topic(edit rng), any_topic(edit rng))
   (starter, old_starter) = (rng.choice(new_starters), rng.choice(@pool.get(topic) else []))
-  match rng.below(128) {
+  match rng.below(150) {
     0..=2 => :join(code, none)
     3..=4 => :leave
     5..=7 => :remove(anyone(edit rng))
@@ -338,7 +358,11 @@ fn Model.any_move(self, edit rng: Rng, by: Person) -> Move {
     117 => :change_pool(none, topic)
     118..=123 => :change_starters(topic, starter, none)
     124..=126 => :change_starters(topic, starter, old_starter)
-    else => :change_starters(topic, none, old_starter)
+    127 => :change_starters(topic, none, old_starter)
+
+    // A game of four can only lose one insider, and there's more to go wrong after its first round.
+    _ if round == 1 and rng.chance(0.9) => :pick(game, round, rng.below(4))
+    else => :go_on_without(game, round, anyone(edit rng))
   }
 }
 
@@ -353,6 +377,8 @@ test "the generated evenings get to a sixth round, a third game and the loss of 
   games = evenings.flat_map(model => model.games)
   expect games.count(game => game.rounds.size == 6) >= 5
   expect games.count(game => game.is_called_off) >= 50
+  expect games.count(game => game.out_from.any((_, round) => round > 1) and game.guess is not none)
+    >= 20
   expect games.count(game => game.pool != first_pool()) >= 100
   expect evenings.count(model => model.games.count(game => game.guess is not none) >= 3) >= 20
   expect evenings.count(

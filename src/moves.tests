@@ -322,6 +322,42 @@ test "picks that are sent at once both count, and two asks bring one round" (_or
   })
 }
 
+test "if Ed picks just as Ann goes on without him, just one of them counts" (_order: sim.Seed)
+    with scenarios {
+  set_time_limit(2m)
+  play(() => {
+    (party, di, ed) = five_in_play()
+    for insider in [copy party.ann, copy party.bo] { picks(insider, party, 0) }
+    picks(di, party, 1)
+    rivals = [
+      ed.new_call(Server.moves.pick(party.id, 1, 1, 2)),
+      party.ann.new_call(Server.moves.go_on_without(party.id, 1, 1, party.guest("Ed").id)),
+    ]
+    replies = simulate(only: [], () => tasks.map(rivals, call => call.send()))
+    is_out = replies[1].status() == 200
+    expect replies.map(reply => reply.status()) == if is_out { [403, 200] } else { [200, 400] }
+    expect is_out or replies[1].contains("Their pick is in")
+    expect party.guest("Ed").is_sitting_out == is_out
+    for guest in [copy party.ann, copy party.bo, copy party.cy, di, ed] {
+      expect tallies_seen_by(guest, party) == [if is_out { "2 1 0* 0*" } else { "2 1 1 0*" }]
+      expect seen_by(guest, party).absentees.size == if is_out { 1 } else { 0 }
+    }
+  })
+}
+
+test "going on is saved once and whole, even if the server crashes or its disk fails"
+    with scenarios {
+  play(() => {
+    (party, _, _) = five_in_play()
+    going_on = Server.moves.go_on_without(party.id, 1, 1, party.guest("Ed").id)
+    same_call = party.ann.with_header("idempotency-key", "going-on")
+    _ = simulate(() => same_call.post_call(going_on))
+    expect party.guest("Ed").is_sitting_out == (seen_by(party.bo, party).absentees.size == 1)
+    same_call.send(going_on)
+    expect party.guest("Ed").is_sitting_out and seen_by(party.bo, party).absentees.size == 1
+  })
+}
+
 test "a guess is saved once, even if the server crashes or its disk fails" with scenarios {
   play(() => {
     party = party_in_play()

@@ -10,7 +10,7 @@ import ../share/limits { candidate_count }
 import ./account { UserName, joined }
 import ./guests
 import ./main
-import ./moves { picks, ready_party, start_game }
+import ./moves { goes_on_without, picks, ready_party, start_game, tallies_seen_by }
 import ./parties { Gathering }
 import ./scores { finish_game }
 import ./topics { give, three_of }
@@ -99,6 +99,27 @@ test "nothing gives the elephant away to a late host, through all six rounds" {
       picks(party.bo, party, 1)
       picks(party.cy, party, 2)
     }
+  })
+}
+
+test "nothing gives the elephant away to a late host who goes on without someone" {
+  set_time_limit(5m)
+
+  // The guess is meant to reveal it.
+  two_worlds.run(play_rigged, except: ["POST /_calls/moves/guess"], worlds => {
+    (party, di, ed) = (ready_party(), joined("Di"), joined("Ed"))
+    for guest in [copy di, ed] { _ = guest.send(Server.guests.join(party.code)) }
+    _ = worlds.secretly_either(
+      owner: party.bo,
+      outsiders: [copy party.ann],
+      () => start_with(0, party, "Ann"),
+      () => start_with(7, party, "Ann"),
+    )
+
+    picks(party.bo, party, 1)
+    for insider in [copy party.cy, di] { picks(insider, party, 3) }
+    goes_on_without("Ed", party)
+    expect tallies_seen_by(party.ann, party) == ["0* 1 0* 2"]
   })
 }
 
