@@ -2,7 +2,7 @@
 """Plays the largest party on the built server: 12 guests, 60 long topics and 40 six-round games.
 
 Each topic has three long starters. The insiders pick at the same time, and every tally, score and
-look back is compared with one worked out here.
+look back is compared with one worked out here. One more game goes on without nine of its insiders.
 """
 import random
 from concurrent.futures import ThreadPoolExecutor
@@ -54,6 +54,32 @@ def play_game(latecomer, insiders, party_id, number):
     assert named == {own: [topic] for topic in seen["candidates"] for own in starters_of(topic)}
 
 
+def play_dwindling_game(guests, ids, party_id):
+    host, number = guests[0], GAMES + 1
+    host.call("moves/start", party_id=party_id, latecomer_id=ids[0])
+    tallies, absences, present = [], [], len(guests)
+    for round_number, leaver_count in enumerate([0, 1, 2, 3, 2, 1], start=1):
+        move = {"party_id": party_id, "number": number, "round_number": round_number}
+        for _ in range(leaver_count):
+            present -= 1
+            host.call("moves/go_on_without", **move, insider_id=ids[present])
+            absences.append((ids[present], round_number))
+
+        play_round(host, guests[1:present], move)
+        tallies.append(host.call("games/latest", party_id=party_id)["rounds"][-1]["tallies"])
+        if round_number < ROUNDS:
+            host.call("moves/ask_for_more", **move)
+
+    elephant = guests[1].call("games/latest", party_id=party_id)["elephant"]
+    host.call("moves/guess", **move, candidate=elephant)
+    seen = guests[-1].call("games/latest", party_id=party_id)
+    assert [played["tallies"] for played in seen["rounds"]] == tallies
+    assert [(gone["id"], gone["from_round"]) for gone in seen["absentees"]] == absences
+
+    totals = host.call("scores/board", party_id=party_id)["peanuts_by_guest"]
+    assert [totals[id] for id in ids] == [GAMES + 1] * 3 + [GAMES] * 9
+
+
 def play_party():
     guests = [joined(f"guest{i}") for i in range(12)]
     host = guests[0]
@@ -77,6 +103,7 @@ def play_party():
     board = host.call("scores/board", party_id=party_id)
     assert board["peanuts_by_guest"] == {id: GAMES for id in ids}
     assert len({game["elephant"] for game in board["results"]}) == GAMES
+    play_dwindling_game(guests, ids, party_id)
 
 
 with running():

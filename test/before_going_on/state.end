@@ -1,0 +1,2 @@
+
+4286571351 22983 29 2 4183
