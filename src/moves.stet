@@ -205,6 +205,32 @@ export mutation go_on_without(
       and was.round.picks.get(insider_id) is none
       and was.insider_ids.count(id => id != insider_id) >= 2)
 
+  // It's the insider who was named that goes, and nothing else in the game changes.
+  claim if succeeds {
+    (old db).games.row((party_id, number)) is some(was)
+      and db.games.row((party_id, number)) is some(now)
+      and identical(now, Game { ..was, insider_ids: now.insider_ids, absences: now.absences })
+      and now.insider_ids == was.insider_ids.filter(id => id != insider_id)
+      and now.absences.size == was.absences.size + 1
+      and now.absences[was.absences.size].id == insider_id
+      and now.absences[was.absences.size].from_round == round_number
+  }
+
+  claim if succeeds { db.seats.row((party_id, insider_id))?.is_sitting_out == true }
+  claim db.games.differs_only_at(old db.games, (party_id, number))
+  claim db.seats.differs_only_at(old db.seats, (party_id, insider_id))
+  claim if fails { identical((db.games, db.seats), old (db.games, db.seats)) }
+
+  // Whoever is left, the tallies aren't one person's pick, and nobody waits for the one who went.
+  claim if succeeds {
+    db.games.row((party_id, number)) is some(now)
+      and now.insider_ids.size >= 2
+      and not now.has_player(insider_id)
+  }
+
+  // So a late host learns nothing of it from the answer.
+  claim never uses access.elephant
+
   _ = access.hosted_party(db, user, party_id)
   going_on = access.game(db, user, party_id, number).without(round_number, insider_id)
   seat = access.seat(db, user, party_id, insider_id)

@@ -305,6 +305,12 @@ fn State.has_gone_on(self, party_id: Str, was: Game, now: Game) -> Bool {
 }
 
 fn has_same_tallies(was: Game, now: Game) -> Bool {
+  // Losing an insider is safe, since a round's tallies count its picks.
+  claim if identical((now.earlier, now.round), (was.earlier, was.round))
+      and now.insider_ids.all(id => was.insider_ids.has(id)) {
+    result
+  }
+
   (old_rounds, new_rounds) = (was.rounds(), now.rounds())
   for index, round in old_rounds {
     tallies = round.tallies(was.insider_ids) else continue

@@ -22,7 +22,9 @@ pub view GoOnControls(game: GameView) {
 
   if not @waiting_for.is_empty() {
     if game.insiders.size < min_players {
-      <small class="muted">"A game needs two insiders, so this one can't go on without either."</small>
+      <small class="muted">
+        "A game needs two insiders, so this one can't go on without either."
+      </small>
     } else {
       <div class="row go-on">
         for insider in @waiting_for {
@@ -53,6 +55,8 @@ view GoOnDialog(name: Str, on.accept, on.close) {
 
 pub view Absences(game: GameView) {
   for absentee in game.absentees {
-    <p class="absence">"The game went on without {absentee.name} from round {absentee.from_round}."</p>
+    <p class="absence">
+      "The game went on without {absentee.name} from round {absentee.from_round}."
+    </p>
   }
 }
