@@ -1,6 +1,6 @@
 # Don't Mention the Elephant
 
-A party game for 3 to 12 friends, each on their own phone. One arrives late, and everyone else knows the awkward subject. Each round, the insiders privately pick the conversation starter that's furthest from it. The latecomer sees only the tallies, with the neglected starters highlighted, and either asks for another round or names the elephant from eight candidates. The sooner they get it, the more everyone scores.
+A party game for 3 to 12 friends, each on their own phone. One arrives late, and everyone else knows the awkward subject. Each round, the insiders privately pick the conversation starter that's furthest from it. The latecomer sees only the tallies, with the neglected starters highlighted, and either asks for another round or names the elephant from eight candidates. The sooner they get it, the more everyone scores. If an insider wanders off, the host can go on without them.
 
     stet run --watch    # serves it at http://127.0.0.1:8081, with no settings and no data
     stet test           # runs the tests; add --scripts to play on the built server too
@@ -11,14 +11,15 @@ Create an account, throw a party, add topics and share the link. Type a topic an
 NOTES.md has the rules. To read the code, start at src/round.stet and src/game.stet, which are the game, and src/dealer.stet, which deals it. Then read src/access.stet and src/rules.stet, which say who may see and change what. src/secrecy.stet proves that the elephant stays secret. The page starts in site/src/app.stet.
 
 ## What's proved
-- **The secret.** Until the guess, and for good if the game is called off, a game's view is the same whichever candidate is the elephant, for everyone but its insiders. That covers the latecomer, onlookers and strangers, and refusals too. Nor do the score board and the past elephants that a deal avoids depend on it, even for an insider. The compiler checks that a saved elephant is reached only through those views, the score board and the deal, and that no query or mutation outside src/games.stet, src/scores.stet and src/moves.stet calls them. A new one in those three files could misuse them, and is only tested. This says nothing of timing, of the log or of the size of an insider's replies.
+- **The secret.** Until the guess, and for good if the game is called off, a game's view is the same whichever candidate is the elephant, for everyone but its insiders. That covers the latecomer, onlookers, strangers and anyone whom it has gone on without, and refusals too. Nor do the score board and the past elephants that a deal avoids depend on it, even for an insider. The compiler checks that a saved elephant is reached only through those views, the score board and the deal, and that no query or mutation outside src/games.stet, src/scores.stet and src/moves.stet calls them. A new one in those three files could misuse them, and is only tested. This says nothing of timing, of the log or of the size of an insider's replies.
 - **The draw.** The elephant is one draw among the eight, made after the candidates and the first starters are dealt. It's never refused or drawn again, and both are saved as they came. That each of the eight is then equally likely rests on the system's random numbers.
 - **The starters.** No round is dealt with two starters that read the same, or with one that reads as an earlier round's does, and none changes once it's dealt. A game saves the starters that its candidates had in the pool when it began, and those never change. Until the guess, and for good if the game is called off, everyone's view of it has the starters that were dealt, and is the same whatever the candidates had and whichever gave them. Afterwards it names, under each starter, just the candidates that had one that reads the same. The compiler checks that asking for another round never reaches an elephant, and the first is dealt before there is one. A change to one topic's starters adds or removes no topic, and leaves the others' alone. Which starters read the same, and which ones a round gets, is only tested.
-- **The tallies.** In the view that a guest is sent, a round has tallies exactly when all of its insiders have picked. Each is the count of that starter's picks, and a starter is marked as neglected exactly when none has fewer. The pick that's shown is the guest's own, and the elephant that's shown is the real one.
+- **The tallies.** In the view that a guest is sent, a round has tallies exactly when all of its insiders have picked. Each is the count of that starter's picks, and a starter is marked as neglected exactly when none has fewer. No mutation changes tallies that have appeared. The pick that's shown is the guest's own, and the elephant that's shown is the real one.
 - **The start.** Only the host starts a game, and only once the last is over. Its players are just the guests who aren't sitting out, each listed once, its latecomer is the one whom the host chose, and its candidates are topics of the pool, word for word.
 - **The moves.** A pick is accepted exactly when an insider sends it for the open round. A guess or an ask is accepted exactly when the latecomer sends it after that round's tallies, and there's no ask after the sixth. The pick or the guess that's saved is the one that was sent. No mutation changes another insider's pick, or any pick once the tallies are in, or guesses or asks out of turn.
-- **One guess.** No mutation changes a game that's over, or any game's elephant, players or candidates, except to delete it with its party.
-- **The score.** A game is worth its round's prize if the guess was right, and otherwise nothing. An earlier round's prize is always larger. Every guest is shown that same worth, and each one's total is the sum of the games that they played in, as insider or latecomer.
+- **Going on without someone.** A request is accepted exactly when the host sends it for the open round, about a guest who is an insider and has yet to pick, and two other insiders are left. It takes just that person out of the game, marks them as sitting out, and changes no pick, starter or other game. One that's refused changes no game and no seat. No mutation changes a game's insiders in any other way, so nobody gets back in. Every guest's view lists whom it went on without, and from which round. The names in that list, and the reason for a refusal, are only tested.
+- **One guess.** No mutation changes a game that's over, or any game's elephant, latecomer or candidates, except to delete it with its party.
+- **The score.** A game is worth its round's prize if the guess was right, and otherwise nothing. An earlier round's prize is always larger. Every guest is shown that same worth, and each one's total is the sum of the games that they played to the end, as insider or latecomer.
 - **The party.** Only its guests are answered when they ask for it, its games or its scores, and only the host when they ask for the pool. Joining takes its code, once what was typed has been tidied. Only the host changes or ends it, removes another guest or calls off a game. Nobody is added or renamed by someone else, joins a full party, or leaves or is removed while they're playing. Removing a guest changes the code, and a party that ends leaves no guests, games or elephants behind. Nobody is seated at a 51st party, and no party starts a 501st game.
 - **The names.** No join or change of name gives two guests at a party names that read the same, and an older party gains no new such pair. A join or a change saves the name that was given. Which names read the same is only tested.
 - **The code.** A request to change it is accepted exactly when the host sends it. The party then has a different code, and its topics, guests and games stay as they were. A code gets someone a seat or an invitation only from a party that has that code now. That an old one is never drawn again rests on the system's random numbers.
@@ -36,18 +37,18 @@ The rules about changes are in src/rules.stet. They cover mutations that are add
 - The same for a topic's starters. Also that they follow a correction, what a pack adds, and that no other reply has one that hasn't been dealt.
 - That the score sheet lists every finished game, the order of its guests, the names that are shown, whose turn it is to be late, the limits on the pool, and the invitation codes, including their length, how they're tidied and that there are too many to guess.
 - That names count as the same just when topics would, what a refusal of a name or a username says, and that a full party says so first.
-- That an older party, with two guests of one name and a code of eight letters, still opens and plays, and so does one from before topics had starters.
+- That an older party, with two guests of one name and a code of eight letters, still opens and plays, and so do those from before topics had starters, and before a game could go on without someone.
 - Races, in about 200 orders each, and lost replies, crashes and restarts.
 
-Nothing stops an insider from telling, or a latecomer from seating a second account before the game starts. In a game of three, each of the two insiders can work out the other's pick from the tallies. A host who is late knows whose the starters are, and anyone can read a pack's by adding it to a party of their own.
+Nothing stops an insider from telling, even one whom the game has gone on without, or a latecomer from seating a second account before the game starts. In a round with two insiders, each can work out the other's pick from the tallies. A host who is late knows whose the starters are, and anyone can read a pack's by adding it to a party of their own.
 
 ## Stet's parts
-The page uses the starter's look, data_table, tabs, menus, dialog, toasts, avatar, icons and list_keys. It leaves out combobox's MultiSelect for the topics and starters, since that ends an entry at every comma, semicolon or tab, and has no setting to stop it. So site/src/chip_field.stet draws the chips itself. It has nothing to drag, upload or zoom, so it leaves out the parts for those.
+The page uses the starter's look, data_table, tabs, menus, dialog, toasts, avatar, icons and list_keys. It leaves out combobox's MultiSelect for the topics and starters, since that ends an entry at every comma, semicolon or tab, and has no setting to stop it. So site/src/chip_field.stet draws the chips itself. The question before going on without someone is an AlertDialog, since `dialog.confirm` would vanish if they picked meanwhile, and the host wouldn't be told why. It has nothing to drag, upload or zoom, so it leaves out the parts for those.
 
 ## Putting it online
 **Anyone who can reach the server can sign up,** as often as they like, and one account can store about 530 MB. That's 50 parties of 500 games, each with twelve players and the longest topics and starters, at 21 KB a game.
 
-Stet's pages are experimental. Run `stet accept` after any change to the saved types, and `stet release` to write the server, with the page in it, to out/. A release from before topics had starters can't open this one's data, so back up before you upgrade.
+Stet's pages are experimental. Run `stet accept` after any change to the saved types, and `stet release` to write the server, with the page in it, to out/. A release from before a game could go on without someone can't open this one's data, so back up before you upgrade.
 
 For a hosting service, run `stet release --verify --target x86_64-linux-gnu` and then `stet deploy docker`, which adds a Dockerfile and out/backup. Ship everything in out/, and give it these settings. It sends no mail, and has no admin.
 - HOST=0.0.0.0 serves other machines, and PORT is 8080 by default. HOSTS lists the names that people call it by, separated by commas, such as elephant.example.com. The server refuses any other, apart from an address or a local name such as localhost.
