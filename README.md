@@ -11,20 +11,24 @@ Create an account, throw a party, add topics and share the link. Type a topic an
 NOTES.md has the rules. To read the code, start at src/round.stet and src/game.stet, which are the game, and src/dealer.stet, which deals it. Then read src/access.stet and src/rules.stet, which say who may see and change what. src/secrecy.stet proves that the elephant stays secret. The page starts in site/src/app.stet.
 
 ## What's proved
-- **The secret.** Until the guess, and for good if the game is called off, a game's view is the same whichever candidate is the elephant, for everyone but its insiders. That covers the latecomer, onlookers, strangers and anyone whom it has gone on without, and refusals too. Nor do the score board and the past elephants that a deal avoids depend on it, even for an insider. The compiler checks that a saved elephant is reached only through those views, the score board and the deal, and that no query or mutation outside src/games.stet, src/scores.stet and src/moves.stet calls them. A new one in those three files could misuse them, and is only tested. This says nothing of timing, of the log or of the size of an insider's replies.
-- **The draw.** The elephant is one draw among the eight, made after the candidates and the first starters are dealt. It's never refused or drawn again, and both are saved as they came. That each of the eight is then equally likely rests on the system's random numbers.
-- **The starters.** No round is dealt with two starters that read the same, or with one that reads as an earlier round's does, and none changes once it's dealt. A game saves the starters that its candidates had in the pool when it began, and those never change. Until the guess, and for good if the game is called off, everyone's view of it has the starters that were dealt, and is the same whatever the candidates had and whichever gave them. Afterwards it names, under each starter, just the candidates that had one that reads the same. The compiler checks that asking for another round never reaches an elephant, and the first is dealt before there is one. A change to one topic's starters adds or removes no topic, and leaves the others' alone. Which starters read the same, and which ones a round gets, is only tested.
-- **The tallies.** In the view that a guest is sent, a round has tallies exactly when all of its insiders have picked. Each is the count of that starter's picks, and a starter is marked as neglected exactly when none has fewer. No mutation changes tallies that have appeared. The pick that's shown is the guest's own, and the elephant that's shown is the real one.
-- **The start.** Only the host starts a game, and only once the last is over. Its players are just the guests who aren't sitting out, each listed once, its latecomer is the one whom the host chose, and its candidates are topics of the pool, word for word.
-- **The moves.** A pick is accepted exactly when an insider sends it for the open round. A guess or an ask is accepted exactly when the latecomer sends it after that round's tallies, and there's no ask after the sixth. The pick or the guess that's saved is the one that was sent. No mutation changes another insider's pick, or any pick once the tallies are in, or guesses or asks out of turn.
-- **Going on without someone.** A request is accepted exactly when the host sends it for the open round, about a guest who is an insider and has yet to pick, and two other insiders are left. It takes just that person out of the game, marks them as sitting out, and changes no pick, starter or other game. One that's refused changes no game and no seat. No mutation changes a game's insiders in any other way, so nobody gets back in. Every guest's view lists whom it went on without, and from which round. The names in that list, and the reason for a refusal, are only tested.
-- **One guess.** No mutation changes a game that's over, or any game's elephant, latecomer or candidates, except to delete it with its party.
-- **The score.** A game is worth its round's prize if the guess was right, and otherwise nothing. An earlier round's prize is always larger. Every guest is shown that same worth, and each one's total is the sum of the games that they played to the end, as insider or latecomer.
-- **The party.** Only its guests are answered when they ask for it, its games or its scores, and only the host when they ask for the pool. Joining takes its code, once what was typed has been tidied. Only the host changes or ends it, removes another guest or calls off a game. Nobody is added or renamed by someone else, joins a full party, or leaves or is removed while they're playing. Removing a guest changes the code, and a party that ends leaves no guests, games or elephants behind. Nobody is seated at a 51st party, and no party starts a 501st game.
-- **The names.** No join or change of name gives two guests at a party names that read the same, and an older party gains no new such pair. A join or a change saves the name that was given. Which names read the same is only tested.
-- **The code.** A request to change it is accepted exactly when the host sends it. The party then has a different code, and its topics, guests and games stay as they were. A code gets someone a seat or an invitation only from a party that has that code now. That an old one is never drawn again rests on the system's random numbers.
+These are about what the server saves and answers. What the page does with that is only tested.
 
-The rules about changes are in src/rules.stet. They cover mutations that are added later, and are also checked on every save. A new query needs claims of its own. The proofs stop at what a query or a mutation returns, and say nothing of a call that panics. They take Stet's store, sign-in, routing and JSON on trust.
+- **The secret.** Until the guess, and for good if the game is called off, only its insiders are told the elephant. Anyone else who asks for the game gets the same answer or refusal, whichever candidate it is. That covers the latecomer, onlookers, strangers and anyone whom it has gone on without. Until then it doesn't affect anyone's score board either, or which topics the next game avoids. The compiler checks that no other code reads an elephant, but it wouldn't notice a new query or mutation in src/games.stet, src/scores.stet or src/moves.stet misusing one. This says nothing of timing, of the log or of the size of an insider's replies.
+- **The draw.** The elephant is one draw among the eight, made after the candidates and the first starters are dealt. It's never drawn again, and the game is saved just as it was dealt and drawn. That each of the eight is equally likely rests on the system's random numbers.
+- **The starters.** The deal never looks at the elephant. No game has two starters that read the same, and none changes once it's dealt. A game keeps the starters that its candidates had when it began. Until the guess, and for good if it's called off, it shows the starters that were dealt, and not the others or whose they are. Afterwards it names, under each starter, just the candidates that had one that reads the same. Changing one topic's starters adds or removes no topic, and leaves the other topics' starters alone. Which starters a round gets is only tested, and so is the shuffle that keeps their order from showing where they came from.
+- **The tallies.** A guest is sent a round's tallies exactly when all of its insiders have picked. Each is the count of that starter's picks, and a starter is marked as neglected exactly when none has fewer. Tallies that have appeared never change. The pick that a guest is shown is their own, and the elephant is the real one.
+- **The start.** Only the host starts a game, and only once the last is over. Its players are just the guests who aren't sitting out, each listed once. Its latecomer is the one whom the host chose, and its candidates are topics of the pool, word for word.
+- **The moves.** A pick is accepted exactly when an insider sends it for the open round. A guess, or a request for another round, is accepted exactly when the latecomer sends it after that round's tallies, and there's no seventh round. The pick or the guess that's saved is the one that was sent. Nobody changes someone else's pick, or any pick once the tallies are in, and nobody guesses or asks out of turn.
+- **Going on without someone.** A request is accepted exactly when the host sends it for the open round, about an insider who has yet to pick, and two other insiders are left. It takes just that person out of the game, marks them as sitting out, and changes no pick, starter or other game. One that's refused changes no game and no guest list. A game's insiders change in no other way, so nobody gets back in. Every guest is told whom it went on without, and from which round. The names in that list, and the reason for a refusal, are only tested.
+- **One guess.** A game that's over never changes, and nor does any game's elephant, latecomer or candidates. They're only deleted with their party.
+- **The score.** A game is worth its round's prize if the guess was right, and otherwise nothing. An earlier round's prize is always larger. Every guest is shown that same worth, and each one's total is the sum of the games that they played to the end, as insider or latecomer.
+- **The party.** Only its guests are answered when they ask for it, its games or its scores, and only the host when they ask for the pool. Only the host changes or ends it, removes another guest or calls off a game. Nobody is added or renamed by someone else, joins a full party, or leaves or is removed while they're playing. A party that ends leaves no guests, games or elephants behind. Nobody who is at 50 parties joins or throws another, and no party starts a 501st game.
+- **The names.** No join or change of name gives two guests at a party names that read the same, though an older party may already have such a pair. A new name that's given on joining a party is saved as it was given. That's only tested for signing up and for a change of name.
+- **The code.** A request to join a party, or to see its invitation, only works with the code that the party has now. That no other request lets a stranger in is only tested. A request to change the code is accepted exactly when the host sends it. The party then has a different code, and its topics, guests and games stay as they were. Removing a guest changes it too. That an old code is never drawn again rests on the system's random numbers.
+
+"Read the same" means that share/sameness.stet finds no difference, apart from capitals, spaces and most invisible marks. That's only tested, and some texts that look alike get past it, as REVIEWS.md shows.
+
+The rules in src/rules.stet say what may change, and who may change it. They're also checked on every save, and cover mutations that are added later. The other proofs cover only today's queries and mutations, so a new one needs claims of its own. No proof says anything of a call that panics, and all take Stet's store, sign-in, routing and JSON on trust.
 
 ## What's only tested
 - Everything that the page draws and does, including the highlights.
