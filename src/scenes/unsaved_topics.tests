@@ -8,7 +8,7 @@ import ./hosting { enter_topic, open_topics, saved_pool }
 
 with scenarios, test_tabs
 
-fn red_topics(tab: BrowserTab) -> List<Text> { tab.texts(css(".topic.danger")) }
+pub fn red_topics(tab: BrowserTab) -> List<Text> { tab.texts(css(".topic.danger")) }
 
 // Lasts until the page has given up on whatever `act` sent.
 pub fn in_an_outage(tab: BrowserTab, act: fn()) {

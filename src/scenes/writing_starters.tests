@@ -10,7 +10,7 @@ import ./unsaved_topics { in_an_outage }
 
 with scenarios, test_tabs
 
-fn correct_topic(tab: BrowserTab, topic: Str, correction: Str) {
+pub fn correct_topic(tab: BrowserTab, topic: Str, correction: Str) {
   tab.click(css(".topic", text: topic))
   tab.type(css("#topic-field"), correction)
   tab.press("enter")
