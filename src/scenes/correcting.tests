@@ -2,6 +2,7 @@
 import test_tabs { BrowserTab, css }
 import server/scenarios
 import ../main { play }
+import ../parties { Gathering }
 import ../topics { lettered_party, starters_of, three_of }
 import ./hosting { enter_topic, open_topics, saved_pool }
 import ./unsaved_topics { in_an_outage, red_topics }
@@ -44,5 +45,70 @@ test "a correction that's too long still replaces its original, once that has be
 
     correct_topic(tab, "Kiwi", "C")
     expect saved_pool(party).size == 7 and starters_of(party, "C") == three_of("C")
+  })
+}
+
+// ## Any number of tries
+
+// How a try is worded, compared with the one before.
+type Wording = same | in_capitals | new | too_long
+
+// `original` is the saved topic that has the starters, and `latest` is her newest wording of it.
+type Chip = original | latest
+type Act = correct(Chip, Wording) | open(Chip) | add_another | change_tab
+data Try { act: Act, is_offline: Bool }
+
+fn Wording.after(self, latest: Text, number: Int) -> Text {
+  match self {
+    :same => latest
+    :in_capitals => latest.upper_ascii()
+    :new => "Kiwi {number}"
+    :too_long => "Kiwi {number}" + "!".repeat(80)
+  }
+}
+
+// Returns her newest wording.
+fn make_try(tab: BrowserTab, act: Act, number: Int, original: Text, latest: Text) -> Text {
+  match act {
+    :correct(chip, wording) => {
+      correction = wording.after(latest, number)
+      correct_topic(tab, if chip is :original { original } else { latest }, correction)
+      return correction
+    }
+    :open(chip) => open_and_leave(tab, if chip is :original { original } else { latest })
+    :add_another => enter_topic(tab, "Pear {number}")
+    :change_tab => for title in ["Guests", "Topics"] { tab.click(title) }
+  }
+
+  latest
+}
+
+fn holders(party: Gathering) -> List<Text> {
+  saved_pool(party).filter(topic => starters_of(party, topic) == three_of("B"))
+}
+
+test "whatever the tries, one topic has the starters, and in the end it's the last wording" (
+  tries: [Try; 4],
+) {
+  set_time_limit(5m)
+  play(() => {
+    party = lettered_party()
+    tab = open_topics(party)
+    var original = "B", latest = "Kiwi"
+    in_an_outage(tab, () => correct_topic(tab, original, latest))
+    for number, next in tries {
+      (act, was) = (next.act, copy latest)
+      if next.is_offline and act is not :change_tab {
+        in_an_outage(tab, () => { latest = make_try(tab, act, number, original, was) })
+      } else {
+        latest = make_try(tab, act, number, original, was)
+      }
+
+      expect holders(party) == [copy if red_topics(tab).has(latest) { original } else { latest }]
+      original = holders(party)[0]
+    }
+
+    correct_topic(tab, latest, "Lime")
+    expect holders(party) == ["Lime"] and not saved_pool(party).has(original)
   })
 }
