@@ -29,6 +29,7 @@ Who may do what:
 Topics:
 - What the host enters as one topic is one topic, with its wording and punctuation intact, in the pool, among the candidates and at the reveal. That's so whether it's typed, pasted or corrected. Only the spaces around it are dropped.
 - A pasted list never gives more topics than it has lines.
+- A corrected topic keeps its starters, however many tries it takes, unless it's corrected into another topic of the pool.
 
 Starters:
 - Which starters are dealt, and their order, never depends on which candidate is the elephant.
@@ -50,13 +51,13 @@ Starters:
 - Enter ends a typed topic, and so does moving to something else on the page.
 - A pasted list is saved at once, without its blank lines. A line is one topic however many commas or tabs it has. Whatever was being typed stays in the field, and only a paste of a single line joins it.
 - A topic that can't be saved stays on the screen whole, in red. That's one of over 80 characters, one that the pool has no room for, or one that didn't reach the server. It's tried again with the host's next change, and lasts through a change of tab, but not a reload.
-- A corrected topic stays in the pool until its correction is saved.
+- A corrected topic stays in the pool until its correction is saved. Opening it and leaving it unchanged doesn't part them. If it's corrected again meanwhile, the latest correction takes its place, and an earlier one that reads differently becomes a new topic.
 - Topics that read the same count as one, and the first is kept. They may differ in capitals, in the spaces around them, in the kind or number of spaces between words, or in invisible marks.
 - Topics that have been a revealed elephant are left out of the candidates while there are eight others. Each candidate is equally likely to be the elephant.
 - A game has up to six rounds. A right guess scores 10, 7, 5, 3, 2 or 1 peanuts, by the round that it follows, and a wrong one scores none.
 - The host can give a topic up to three starters of its own, of up to 80 characters each, at any time. They're typed, pasted, corrected and kept in red as topics are. A red one is tried again with her next change to that topic's starters.
 - Within a topic, starters that read the same count as one, and the first is kept. Two topics may share one.
-- A corrected topic keeps its starters, unless it's corrected into another topic of the pool, which keeps just its own. Removing a topic removes its starters.
+- If a topic is corrected into another topic of the pool, that one keeps just its own starters. Removing a topic removes its starters.
 - A starter for a topic that has left the pool is refused, and doesn't bring the topic back. It stays in red until the host discards it, or enters that topic again, which then has none.
 - Each topic of a pack comes with three starters. Adding a pack also gives them to its topics that are in the pool, however they're spelled, and have none. A pack that the pool has no room for changes nothing.
 - In each round, four different candidates give one starter each, drawn at random from their own. Those that have given fewest in the game go first, and ties are broken at random. A shared starter counts only for the candidate that gave it.

@@ -19,9 +19,18 @@ pub data Change { entered: List<Entry> = [], removed: List<Text> = [] }
 pub fn Change.on_top_of(self, waiting: [Entry]) -> List<Entry> {
   var entries = waiting.filter(entry => not @removed.has(entry.text))
   for entry in @entered {
+    if entry.original == entry.text { continue }  // It was opened, and left as it was.
     if entries.find_where(earlier => earlier.text == entry.original) is some(position) {
       entries[position].text = entry.text
     } else {
+      // A correction that's made again isn't a repeat of its earlier try.
+      key = sameness.key(entry.text)
+      entries.retain(earlier => {
+        entry.original is none
+          or earlier.original != entry.original
+          or sameness.key(earlier.text) != key
+      })
+
       // Only the latest correction of an original takes its place.
       for edit earlier in entries {
         if earlier.original == entry.original { earlier.original = none }
