@@ -52,14 +52,14 @@ test "two corrections that are saved together each keep their own starters" {
   })
 }
 
-fn toggle(tab: BrowserTab, topic: Str) { tab.click(css(".subject", text: topic)) }
+pub fn toggle(tab: BrowserTab, topic: Str) { tab.click(css(".subject", text: topic)) }
 
-fn enter_starter(tab: BrowserTab, topic: Str, starter: Str) {
+pub fn enter_starter(tab: BrowserTab, topic: Str, starter: Str) {
   tab.type("Starters for {topic}", starter)
   tab.press("enter")
 }
 
-fn red_starters(tab: BrowserTab) -> List<Text> { tab.texts(css(".own-starter.danger")) }
+pub fn red_starters(tab: BrowserTab) -> List<Text> { tab.texts(css(".own-starter.danger")) }
 
 // The pool has just "The wig", and its starters are open.
 fn at_the_wig() -> (Gathering, BrowserTab) {
