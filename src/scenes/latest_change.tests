@@ -1,7 +1,11 @@
 // The host's latest change is saved or shown in red, whenever an outage ends.
+import random
+import random { Rng }
+import sim
 import test_tabs { BrowserTab, css }
 import server/scenarios { wait }
 import ../main { play }
+import ../parties { Gathering }
 import ../topics { lettered_party, letters, starters_of, three_of }
 import ./hosting { enter_topic, open_topics, saved_pool }
 import ./unsaved_topics { in_an_outage, red_topics }
@@ -93,5 +97,124 @@ test "a lost removal is red, until it's tried again or discarded" {
     tab.click(button)
     expect saved_pool(party) == left and tab.texts(css(".topic")) == left
     expect tab.count(css(".danger")) == 0
+  })
+}
+
+// ## Any changes, at any times
+
+// What she writes. A is never removed, and the starters are A's. Each wording begins with its
+// item's name, so its chips can be found however it has been corrected.
+table Item | start: Str | chip: Str {
+  a        | "A"        | ".topic"
+  b        | "B"        | ".topic"
+  new      | "N"        | ".topic"
+  a1       | "A1"       | ".own-starter"
+  a2       | "A2"       | ".own-starter"
+  a4       | "A4"       | ".own-starter"
+}
+
+fn Item.is_topic(self) -> Bool { @chip == ".topic" }
+
+fn Item.among(self, texts: [Text]) -> List<Text> { texts.filter(text => text.starts_with(@start)) }
+
+fn Item.saved(self, party: Gathering) -> List<Text> {
+  pool = party.ann.send(Server.topics.pool(party.id))
+  if @is_topic() { return @among(pool.map(topic => copy topic.text)) }
+  @among(pool.filter(topic => topic.text.starts_with("A")).flat_map(topic => topic.starters))
+}
+
+// Returns the field that it's written in.
+fn Item.open(self, tab: BrowserTab) -> Text {
+  if @is_topic() { return css("#topic-field") }
+  field = css(".topic-starters input")
+  if not tab.is_visible(field) { toggle(tab, Item.a.among(tab.texts(css(".subject")))[0]) }
+  field
+}
+
+fn Item.write(self, tab: BrowserTab, was: Text?, text: Str) {
+  field = @open(tab)
+  if was is some(wording) { tab.click(css(@chip, text: wording)) }
+  tab.type(field, text)
+  tab.press("enter")
+}
+
+// Removing a red correction leaves its original, so she removes that too.
+fn Item.remove(self, tab: BrowserTab, wording: Str) {
+  _ = @open(tab)
+  tab.click("Remove: {wording}")
+  for original in @among(tab.texts(css("{@chip}:not(.danger)"))) { tab.click("Remove: {original}") }
+}
+
+// Her latest wording of each item, or none if she has removed it.
+type Wanted = Map<Item, Text?>
+
+fn change_one(tab: BrowserTab, edit rng: Rng, edit wanted: Wanted, item: Item, number: Int) {
+  if wanted[item] is some(wording) and item is not :a and rng.chance(0.4) {
+    item.remove(tab, wording)
+    wanted[item] = none
+  } else {
+    item.write(tab, wanted[item], "{item.start} v{number}")
+    wanted[item] = "{item.start} v{number}"
+  }
+}
+
+fn change_network(tab: BrowserTab, edit rng: Rng) {
+  match rng.below(10) {
+    0..=4 => tab.set_network(:offline)
+    5 => tab.set_network(:lost_reply(2), optional: true)
+    6 => tab.set_network(:lost_request(8), optional: true)
+    else => tab.set_network(:ok)
+  }
+}
+
+fn expect_saved_or_red(tab: BrowserTab, party: Gathering, wanted: Wanted) {
+  for item, latest in wanted {
+    _ = item.open(tab)
+    (saved, red) = (item.saved(party), item.among(tab.texts(css("{item.chip}.danger"))))
+
+    // A saved wording is only red if it's still to be removed.
+    expect red.all(text => text == latest or saved.has(text))
+    if latest is some(wording) {
+      expect (item, saved == [copy wording]) == (item, not red.has(wording))
+    } else {
+      expect (item, red) == (item, saved)
+    }
+  }
+}
+
+test "whenever outages begin and end, each latest change is saved or red, and then wins" (
+  seed: sim.Seed,
+) {
+  set_time_limit(5m)
+  play(() => {
+    party = lettered_party()
+    party.ann.send(Server.topics.change_starters(party.id, "A", [], ["A3"]))
+    tab = open_topics(party)
+    var rng = random.new(seed), item = Item.a, has_lost_b = false
+    var wanted: Wanted =
+      Map.of(Item.all, it => (it, if it is :new | :a4 { none } else { some(Text(it.start)) }))
+
+    for number in 0..12 {
+      change_network(tab, edit rng)
+      wait([0s, 1s, 8s, 20s, 35s][rng.below(5)])
+      if rng.chance(0.5) { item = Item.all[rng.below(Item.all.size)] }
+      change_one(tab, edit rng, edit wanted, item, number)
+      if wanted[:b] is none { has_lost_b = true }
+      wait([0s, 0s, 15s][rng.below(3)])
+    }
+
+    tab.set_network(:ok)
+    wait(2m)
+    expect_saved_or_red(tab, party, wanted)
+    for card in [".pool", ".topic-starters"] {
+      retry = css("{card} button", text: "Try again")
+      if tab.is_visible(retry) { tab.click(retry) }
+    }
+
+    expect_saved_or_red(tab, party, wanted)
+    expect tab.count(css(".chip .danger")) == 0
+    if wanted[:b] is some(b) {
+      expect starters_of(party, b) == if has_lost_b { [] } else { three_of("B") }
+    }
   })
 }
