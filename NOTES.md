@@ -30,6 +30,7 @@ Topics:
 - What the host enters as one topic is one topic, with its wording and punctuation intact, in the pool, among the candidates and at the reveal. That's so whether it's typed, pasted or corrected. Only the spaces around it are dropped.
 - A pasted list never gives more topics than it has lines.
 - A corrected topic keeps its starters, however many tries it takes, unless it's corrected into another topic of the pool.
+- The host's latest change to a topic or a starter is either saved or shown in red, and no earlier one undoes it.
 
 Starters:
 - Which starters are dealt, and their order, never depends on which candidate is the elephant.
@@ -51,11 +52,13 @@ Starters:
 - Enter ends a typed topic, and so does moving to something else on the page.
 - A pasted list is saved at once, without its blank lines. A line is one topic however many commas or tabs it has. Whatever was being typed stays in the field, and only a paste of a single line joins it.
 - A topic that can't be saved stays on the screen whole, in red. That's one of over 80 characters, one that the pool has no room for, or one that didn't reach the server. It's tried again with the host's next change, and lasts through a change of tab, but not a reload.
+- A removal that didn't reach the server leaves its topic red and crossed out, and is tried again in the same way. Discarding the red ones keeps that topic, and so does adding a pack that has it.
+- A red topic that reads the same as a saved one waits until that one is corrected or removed. Removing a red correction leaves its original.
 - A corrected topic stays in the pool until its correction is saved. Opening it and leaving it unchanged doesn't part them. If it's corrected again meanwhile, the latest correction takes its place, and an earlier one that reads differently becomes a new topic.
 - Topics that read the same count as one, and the first is kept. They may differ in capitals, in the spaces around them, in the kind or number of spaces between words, or in invisible marks.
 - Topics that have been a revealed elephant are left out of the candidates while there are eight others. Each candidate is equally likely to be the elephant.
 - A game has up to six rounds. A right guess scores 10, 7, 5, 3, 2 or 1 peanuts, by the round that it follows, and a wrong one scores none.
-- The host can give a topic up to three starters of its own, of up to 80 characters each, at any time. They're typed, pasted, corrected and kept in red as topics are. A red one is tried again with her next change to that topic's starters.
+- The host can give a topic up to three starters of its own, of up to 80 characters each, at any time. They're typed, pasted, corrected and kept in red as topics are. A red one is tried again with her next change to that topic's starters. One that's written while its topic's correction is on its way follows that correction.
 - Within a topic, starters that read the same count as one, and the first is kept. Two topics may share one.
 - If a topic is corrected into another topic of the pool, that one keeps just its own starters. Removing a topic removes its starters.
 - A starter for a topic that has left the pool is refused, and doesn't bring the topic back. It stays in red until the host discards it, or enters that topic again, which then has none.

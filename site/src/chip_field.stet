@@ -2,55 +2,77 @@
 // since that ends an entry at each comma or semicolon, and these are sentences.
 import unicode
 import widgets/list_keys
-import ./list_changes { Change, Entry }
+import ./list_changes { Change, Chip }
 
 pub view ChipField(
   field_id: HtmlName,
   label: Text,
   placeholder: Text,
-  items: List<Text>,
+  items: List<Chip>,
   on.change: Change,
-  chip: view(Text),
+  chip: view(Chip),
 ) {
   var typed = ""
-  var correcting: Text? = none  // It's still one of `items` until its correction is entered.
+  var opened: Chip? = none  // It's still one of `items` until its correction is entered.
   var announcement = ""
+
+  // It may have been saved or turned red since it was opened.
+  live correcting = @opened.map(was => {
+    if items.has(was) { was } else { items.last_where(item => item.text == was.text) else was }
+  })
+
   live shown = items.filter(item => @correcting != item)
 
-  fn change(entered: List<Entry>, removed: List<Text>) {
-    new = entered.map(entry => entry.text).filter(item => not items.has(item))
-    if not removed.is_empty() { @announcement = "Removed: {removed.join(". ")}" }
+  // Once it has been read out, it would only be stale text for a screen reader to come across.
+  task forget_announcement {
+    run while not @announcement.is_empty()
+    restart on @announcement
+
+    await sleep(10s)
+    @announcement = ""
+  }
+
+  fn report(change: Change) {
+    entered = if change.corrected is some((_, text)) { [text] + change.added } else { change.added }
+    new = entered.filter(text => not items.any(item => item.text == text))
+    gone = change.removed.map(item => item.text)
+    if not gone.is_empty() { @announcement = "Removed: {gone.join(". ")}" }
     if not new.is_empty() { @announcement = "Added: {new.join(". ")}" }
-    if entered.size + removed.size > 0 { on.change(Change { entered, removed }) }
+    if entered.size + gone.size > 0 { on.change(change) }
   }
 
   // Enters what's in the field, in the same change as anything else that's added or removed.
-  fn enter(take added: List<Text> = [], take removed: List<Text> = []) {
+  fn enter(take added: List<Text> = [], take removed: List<Chip> = []) {
     if not @typed.is_blank() { added.push(unicode.trim(@typed)) }
-    var entered = added.map(item => Entry { text: item })
+    var corrected: (Chip, Text)? = none
     if @correcting is some(original) {
-      if entered.is_empty() { removed.push(original) } else { entered[0].original = original }
+      if added.is_empty() {
+        removed.push(original)
+      } else {
+        // Of a list that's pasted over it, that's the first line, unless one is unchanged.
+        corrected = (original, added.remove(added.find(original.text) else 0))
+      }
     }
 
-    change(entered, removed)
+    report(Change { removed, corrected, added })
     clear()
   }
 
   fn clear() {
     @typed = ""
-    @correcting = none
+    @opened = none
   }
 
-  fn correct(item: Text) {
+  fn correct(item: Chip) {
     enter()
-    @typed = item
-    @correcting = item
-    @announcement = "Editing: {item}"
+    @typed = item.text
+    @opened = item
+    @announcement = "Editing: {item.text}"
     Window.focus(field_id)
-    Window.place_caret(field_id, item)
+    Window.place_caret(field_id, item.text)
   }
 
-  fn remove(item: Text) {
+  fn remove(item: Chip) {
     enter(removed: [item])
     Window.focus(field_id)
   }
@@ -65,11 +87,7 @@ pub view ChipField(
     if lines.size > 1 or (is_alone and text.has('\n')) {
       event.prevent_default()
       @typed = unselected
-      if is_alone {
-        enter(added: lines)
-      } else {
-        change(lines.map(item => Entry { text: item }), [])
-      }
+      if is_alone { enter(added: lines) } else { report(Change { added: lines }) }
     }
   }
 
@@ -87,7 +105,7 @@ pub view ChipField(
     event.prevent_default()
   }
 
-  fn press_on_chip(event: KeyEvent, position: Size, item: Text) {
+  fn press_on_chip(event: KeyEvent, position: Size, item: Chip) {
     if list_keys.move_for(event.key, :row) is some(move) {
       focus_place(
         list_keys.item_after(move, position, @shown.size + 1, :stop, _ => true) else position
@@ -119,14 +137,18 @@ pub view ChipField(
   }
 
   <div id="{field_id}-chips" class="multi-select" on.click={Window.focus(field_id)}>
-    for position, item in @shown key item {
+    for position, item in @shown key (item.text, item.state is :unsaved) {
       // A press keeps the focus in the field, or entering its text would move the chips mid-click.
-      <span class="chip" on.mousedown={event.prevent_default()}>
+      <span
+        class="chip"
+        class.unremoved={item.state is :unremoved}
+        on.mousedown={event.prevent_default()}
+      >
         <button class="plain" tabindex="-1" on.click={correct(item)}>chip(item)</button>
         <button
           class="chip-remove"
           tabindex="-1"
-          aria-label="Remove: {item}"
+          aria-label="Remove: {item.text}"
           on.click={remove(item)}
           on.keydown={press_on_chip(event, position, item)}
         >

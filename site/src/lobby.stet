@@ -4,6 +4,7 @@ import icons { Icon }
 import ../../share/limits { candidate_count, min_players }
 import ../../src/moves
 import ../../src/parties { Guest, PartyView }
+import ./saving
 
 pub view Lobby(party: PartyView, next_latecomer_id: Text?) {
   live players = party.guests.filter(guest => not guest.is_sitting_out)
@@ -58,7 +59,7 @@ view StartForm(party_id: Text, players: List<Guest>, suggested_id: Text) {
     suggested_id
   }
 
-  <form class="row" on.submit={await Server.moves.start(party_id, @latecomer_id)}>
+  <form class="row" on.submit={await start(party_id, @latecomer_id)}>
     <label>
       "Who's late?"
       <select value={@latecomer_id} on.change={@chosen_id = value}>
@@ -67,4 +68,10 @@ view StartForm(party_id: Text, players: List<Guest>, suggested_id: Text) {
     </label>
     <button class="primary">"Start the game"</button>
   </form>
+}
+
+// The game is dealt from the pool as she left it, so it waits for her changes.
+fn start(party_id: Text, latecomer_id: Text) {
+  await until not saving.is_saving(party_id)
+  await Server.moves.start(party_id, latecomer_id)
 }

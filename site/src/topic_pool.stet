@@ -4,38 +4,25 @@ import ../../share/limits { candidate_count, max_topics }
 import ../../share/topic_packs { Pack }
 import ../../src/topics { TopicView }
 import ./chip_field { ChipField }
-import ./list_changes { Change, Entry, Plan, once_saved }
-import ./topic_starters { follow_topics }
+import ./list_changes { Change }
+import ./saving
+import ./saving { ListId }
 import ./unsaved_notice { UnsavedNotice }
 
-// What has been entered and couldn't be saved, by party. It lasts through a change of tab.
-var unsaved = Map<Text, List<Entry>>()
-
 pub view TopicPool(party_id: Text, pool: List<TopicView>) {
-  // The pool as it will be once the changes that are on their way have been saved.
-  live expected = {
-    var upcoming = pool.map(topic => copy topic.text)
+  // A pack's topics show while it's on its way.
+  live saved = {
+    var upcoming = Map.of(pool, topic => (copy topic.text, copy topic.starters))
     for call in Server.topics.add_pack.pending {
       if call.args.party_id != party_id { continue }
-      upcoming = once_saved(upcoming, call.args.pack.topics(), [])
-    }
-
-    for call in Server.topics.change.pending {
-      if call.args.party_id != party_id { continue }
-      upcoming = once_saved(upcoming, call.args.added, call.args.removed)
+      for topic in call.args.pack.topics() { _ = upcoming.get_or_insert(topic, []) }
     }
 
     upcoming
   }
 
-  live waiting = (@unsaved.get(party_id) else []).filter(entry => not @expected.has(entry.text))
-  live waiting_topics = Set.of(@waiting.map(entry => entry.text)).keys()
-
-  fn apply(change: Change) {
-    planned = change.plan(:topic, @expected, @waiting)
-    @unsaved[party_id] = planned.held
-    if planned.added.size + planned.removed.size > 0 { save(party_id, planned) }
-  }
+  live list = ListId { party_id }
+  live chips = saving.chips(@list, @saved)
 
   <div class="card stack pool">
     <div class="row">
@@ -49,20 +36,19 @@ pub view TopicPool(party_id: Text, pool: List<TopicView>) {
       field_id="topic-field"
       label="Topics"
       placeholder="Type a topic and press Enter"
-      items={@expected + @waiting_topics}
-      on.change={apply(value)}
+      items={@chips}
+      on.change={saving.apply(@list, @saved, value)}
     >
       view chip(topic) {
-        <span class="topic" class.danger={not @expected.has(topic)}>{topic}</span>
+        <span class="topic" class.danger={topic.is_red()}>{topic.text}</span>
       }
     </ChipField>
-    if not @waiting_topics.is_empty() {
+    if @chips.any(chip => chip.is_red()) {
       <UnsavedNotice
         kind={:topic}
-        texts={@waiting_topics}
-        is_full={@expected.size >= max_topics}
-        on.retry={apply(Change {})}
-        on.discard={apply(Change { removed: @waiting_topics })}
+        chips={@chips}
+        on.retry={saving.apply(@list, @saved, Change {})}
+        on.discard={saving.discard_red(@list, @saved)}
       />
     }
     <Packs party_id={party_id} pool={pool}/>
@@ -70,20 +56,6 @@ pub view TopicPool(party_id: Text, pool: List<TopicView>) {
       <div><a class="button primary" href="/parties/{party_id}">"On to the game"</a></div>
     }
   </div>
-}
-
-// This outlives the view, so that a failure after a change of tab loses nothing either.
-action save(party_id: Text, planned: Plan) {
-  overlap if running
-
-  await Server.topics.change(
-    party_id, planned.added, planned.removed, planned.originals,
-  ) catch error {
-    @unsaved[party_id] = planned.sent.on_top_of(@unsaved.get(party_id) else [])
-    fail error
-  }
-
-  follow_topics(party_id, planned)
 }
 
 view Packs(party_id: Text, pool: List<TopicView>) {
@@ -95,7 +67,10 @@ view Packs(party_id: Text, pool: List<TopicView>) {
     for pack in Pack.all {
       <button
         disabled={pack.topics().all(topic => @with_starters.has(topic))}
-        on.click={await Server.topics.add_pack(party_id, pack)}
+        on.click={
+          saving.keep_topics(party_id, pack.topics())
+          await Server.topics.add_pack(party_id, pack)
+        }
       >
         <Icon name={icons.plus}/>
         {pack.title()}

@@ -7,3 +7,4 @@ li :global(.multi-select) { min-height: 0 }
 .subject { flex: 1; min-width: 0 }
 .count { flex: none }
 .subject, .own-starter { margin: 0; white-space: normal; overflow-wrap: anywhere }
+.unremoved { text-decoration: line-through }

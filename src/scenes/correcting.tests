@@ -21,6 +21,7 @@ test "a lost correction keeps the starters when it's made again, or its original
     tab = open_topics(party)
     in_an_outage(tab, () => correct_topic(tab, "B", "Kiwi"))
     expect tab.texts(css(".topic")).has("B") and red_topics(tab) == ["Kiwi"]
+    expect tab.screen().contains("can't be reached")
 
     if each("made again", "opened") == "made again" {
       correct_topic(tab, "B", "Kiwi")
@@ -31,6 +32,7 @@ test "a lost correction keeps the starters when it's made again, or its original
 
     expect saved_pool(party) == ["A", "C", "D", "E", "F", "G", "H", "Kiwi"]
     expect starters_of(party, "Kiwi") == three_of("B") and tab.count(css(".danger")) == 0
+    expect not tab.screen().contains("can't be reached")
   })
 }
 
@@ -45,6 +47,27 @@ test "a correction that's too long still replaces its original, once that has be
 
     correct_topic(tab, "Kiwi", "C")
     expect saved_pool(party).size == 7 and starters_of(party, "C") == three_of("C")
+  })
+}
+
+test "a topic keeps its starters if it's one line of a list that's pasted over it" {
+  play(() => {
+    party = lettered_party()
+    tab = open_topics(party)
+    tab.click(css(".topic", text: "B"))
+    tab.press("ctrl+a")
+    tab.paste(css("#topic-field"), "Kiwi\nB")
+    expect starters_of(party, "B") == three_of("B") and starters_of(party, "Kiwi") == []
+  })
+}
+
+test "a topic keeps its starters if it's corrected into one that's only red" {
+  play(() => {
+    party = lettered_party()
+    tab = open_topics(party)
+    in_an_outage(tab, () => enter_topic(tab, "Kiwi"))
+    correct_topic(tab, "B", "Kiwi")
+    expect starters_of(party, "Kiwi") == three_of("B") and saved_pool(party).size == 8
   })
 }
 

@@ -5,6 +5,7 @@ import sim
 import test_tabs { BrowserTab, css }
 import server/scenarios { wait }
 import ../main { play }
+import ../moves { seen_by }
 import ../parties { Gathering }
 import ../topics { lettered_party, letters, starters_of, three_of }
 import ./hosting { enter_topic, open_topics, saved_pool }
@@ -46,6 +47,7 @@ test "a topic that's typed and removed in an outage doesn't come back" {
     tab = open_topics(party)
     twenty_seconds_apart(tab, () => enter_topic(tab, "Oops"), () => tab.click("Remove: Oops"))
     expect tab.texts(css(".topic")) == letters and tab.count(css(".danger")) == 0
+    expect not tab.screen().contains("Oops")
 
     enter_topic(tab, "Pear")
     expect saved_pool(party) == letters + ["Pear"]
@@ -100,6 +102,105 @@ test "a lost removal is red, until it's tried again or discarded" {
   })
 }
 
+test "a change that's made late in an outage is saved when that ends, with the earlier ones" {
+  play(() => {
+    party = lettered_party()
+    tab = open_topics(party)
+    tab.set_network(:offline)
+    correct_topic(tab, "A", "Apple")
+    wait(20s)
+    enter_topic(tab, "Pear")
+    wait(15s)
+    tab.set_network(:ok)
+    wait(20s)
+    expect saved_pool(party) == letters[1..] + ["Apple", "Pear"]
+    expect not tab.screen().contains("can't be reached")
+  })
+}
+
+test "a correction waits in red, and isn't merged, if the topic that gave up its words stays" {
+  play(() => {
+    party = lettered_party()
+    tab = open_topics(party)
+    in_an_outage(tab, () => {
+      correct_topic(tab, "A", "Apple")
+      correct_topic(tab, "B", "A")
+    })
+
+    tab.click("Remove: Apple")
+    expect red_topics(tab) == ["A"] and saved_pool(party) == letters
+    expect tab.has_text(css(".pool .alert"), "One that reads the same as another waits")
+    tab.click(css(".topic:not(.danger)", text: "A"))
+    enter_topic(tab, "a")
+    expect starters_of(party, "a") == three_of("A") and red_topics(tab) == ["A"]
+    correct_topic(tab, "a", "Apricot")
+    expect starters_of(party, "Apricot") == three_of("A")
+    expect starters_of(party, "A") == three_of("B")
+  })
+}
+
+test "a correction that turns red while it's open still replaces its original" {
+  play(() => {
+    party = lettered_party()
+    tab = open_topics(party)
+    in_an_outage(tab, () => {
+      correct_topic(tab, "A", "Aple")
+      tab.click(css(".topic", text: "Aple"))
+    })
+
+    enter_topic(tab, "Apple")
+    expect saved_pool(party) == letters[1..] + ["Apple"] and red_topics(tab).is_empty()
+    expect starters_of(party, "Apple") == three_of("A")
+  })
+}
+
+test "a starter follows a correction that's on its way, and is red if its topic was removed" {
+  play(() => {
+    party = lettered_party()
+    tab = open_topics(party)
+    toggle(tab, "A")
+    tab.click("Remove: A3")
+    tab.set_network(:offline)
+    correction = each("Apple", "")
+    correct_topic(tab, "A", correction)
+    enter_starter(tab, "A", "Tea?")
+    tab.set_network(:ok)
+    wait(30s)
+    if correction.is_empty() {
+      expect tab.texts(css(".own-starter.danger")) == ["Tea?"] and saved_pool(party) == letters[1..]
+    } else {
+      expect starters_of(party, "Apple") == ["A1", "A2", "Tea?"]
+    }
+  })
+}
+
+test "a lost removal doesn't undo a pack that's added afterwards" {
+  play(() => {
+    (party, topic) = (lettered_party(), "Lee is out on bail")
+    tab = open_topics(party)
+    enter_topic(tab, topic)
+    in_an_outage(tab, () => tab.click("Remove: {topic}"))
+    tab.click("Dinner party")
+    enter_topic(tab, "Pear")
+    expect saved_pool(party).has(topic) and red_topics(tab).is_empty()
+  })
+}
+
+test "a game that's started on a slow line is dealt from the pool as she left it" {
+  play(() => {
+    party = lettered_party()
+    tab = open_topics(party)
+    tab.set_network(:offline)
+    correct_topic(tab, "A", "Aple")
+    correct_topic(tab, "Aple", "Apple")
+    tab.click("Game")
+    tab.click("Start the game")
+    tab.set_network(:ok)
+    wait(30s)
+    expect seen_by(party.bo, party).candidates.has("Apple")
+  })
+}
+
 // ## Any changes, at any times
 
 // What she writes. A is never removed, and the starters are A's. Each wording begins with its
@@ -131,10 +232,17 @@ fn Item.open(self, tab: BrowserTab) -> Text {
   field
 }
 
+// A topic's starters are drawn afresh when its correction is saved, so she may have to start over.
 fn Item.write(self, tab: BrowserTab, was: Text?, text: Str) {
-  field = @open(tab)
-  if was is some(wording) { tab.click(css(@chip, text: wording)) }
-  tab.type(field, text)
+  for _ in 0..2 {
+    field = @open(tab)
+    rows = tab.texts(css(".subject"))
+    if was is some(wording) { tab.click(css(@chip, text: wording)) }
+    if tab.is_visible(field) { tab.type(field, text) }
+    if @is_topic() or tab.texts(css(".subject")) == rows { break }
+    wait(2s)  // The page ignores keys that were meant for a field that has just gone.
+  }
+
   tab.press("enter")
 }
 

@@ -1,0 +1,94 @@
+// An outbox against a plain list that takes each change at once. The words are few, so that one
+// change often takes those that another gave up.
+import random
+import random { Rng }
+
+const words: List<Text> = ["A", "a", "B", "C", "X", "Y"]
+
+fn first_pool() -> Saved { Map.of(["A", "B", "C"], text => (Text(text), ["{text}1"])) }
+
+// As the server makes a change.
+fn changed(pool: Saved, edits: [Edit]) -> Saved {
+  var after = copy pool
+  after.retain((text, _) => not edits.any(it => it.original == text))
+  for next in edits {
+    text = next.text else continue
+    if after.any((other, _) => other.equals_no_case_ascii(text)) { continue }
+    after[text] = pool.get(next.original else "") else []
+  }
+
+  after
+}
+
+// `wanted` is the plain list, and `call` is on its way to `server`.
+data Desk {
+  outbox: Outbox = Outbox(:topic),
+  server: Saved = first_pool(),
+  wanted: Saved = first_pool(),
+  call: List<Edit> = [],
+}
+
+fn Desk.apply(edit self, change: Change) {
+  @outbox.see(@server)
+  @outbox.apply(change, Moment.epoch())
+}
+
+// A correction into what has only been typed takes its place, so the capitals may differ.
+fn Desk.chip(self, text: Str) -> Chip {
+  var shown = copy @outbox
+  shown.see(@server)
+  shown.chips().last_where(chip => chip.text.equals_no_case_ascii(text))
+    else panic("{text} isn't on the screen")
+}
+
+fn Desk.make_change(edit self, edit rng: Rng) {
+  text = copy words[rng.below(words.size)]
+  original = rng.choice(@wanted.keys())
+  if original is none or rng.chance(0.25) {
+    @apply(Change { added: [copy text] })
+    @wanted = changed(@wanted, [Edit { text }])
+  } else if rng.chance(0.8) {
+    @apply(Change { corrected: (@chip(original else never), text) })
+    @wanted = changed(@wanted, [Edit { original, text }])
+  } else {
+    @apply(Change {})  // or removing a red correction would leave its original
+    @apply(Change { removed: [@chip(original else never)] })
+    @wanted = changed(@wanted, [Edit { original }])
+  }
+}
+
+fn Desk.end_call(edit self, is_saved: Bool, is_answered: Bool) {
+  if @call.is_empty() { return }
+  if is_saved { @server = changed(@server, @call) }
+  @outbox.end_send(is_saved and is_answered)
+  @call = []
+  if is_saved and not is_answered { @outbox.due_since = none }
+}
+
+fn Desk.send(edit self) {
+  if @call.is_empty() and @outbox.due_since is not none { @call = @outbox.send() }
+}
+
+test "whichever calls fail, the pool ends as if each change had been saved at once" (seed: u32) {
+  var rng = random.new(seed)
+  for _ in 0..100 {
+    var desk = Desk {}
+    for _ in 0..8 {
+      desk.make_change(edit rng)
+      if rng.chance(0.5) { desk.end_call(rng.chance(0.4), rng.chance(0.7)) }
+      if rng.chance(0.3) { desk.outbox.due_since = none }
+      desk.send()
+    }
+
+    desk.end_call(false, true)
+    desk.apply(Change {})
+    desk.send()
+    desk.end_call(true, true)
+    expect desk.outbox.is_empty()
+    expect desk.server.keys().map(sameness.key).sorted()
+      == desk.wanted.keys().map(sameness.key).sorted()
+    for text, starters in desk.wanted {
+      if not starters.is_empty() { expect desk.server.get(text) == starters }
+    }
+  }
+}

@@ -1,0 +1,138 @@
+// Saves the host's changes to the topics and their starters. What's here outlives the Topics tab,
+// so a failure after a change of tab loses nothing.
+import calls { CallError }
+import ../../src/topics
+import ./list_changes { Change, Chip, Edit, Outbox, Saved, originals, texts }
+
+// A party's pool, or one topic's starters.
+pub data ListId { party_id: Text, topic: Text? = none }
+
+var outboxes = Map<ListId, Outbox>()
+
+// A call is tried for 30 s. A change that has waited behind one for most of that has had its try.
+const longest_wait = 25s
+
+fn outbox(list: ListId, saved: Saved) -> Outbox {
+  var found = @outboxes.get(list) else Outbox(if list.topic is none { :topic } else { :starter })
+  found.see(saved)
+  found
+}
+
+// In each of these, `saved` is the list as the server last gave it.
+pub fn chips(list: ListId, saved: Saved) -> List<Chip> { outbox(list, saved).chips() }
+
+pub fn apply(list: ListId, saved: Saved, change: Change) {
+  @outboxes[list] = outbox(list, saved)
+  @outboxes[list].apply(change, Clock.now())
+}
+
+pub fn discard_red(list: ListId, saved: Saved) {
+  @outboxes[list] = outbox(list, saved)
+  @outboxes[list].discard_red()
+  apply(list, saved, Change {})
+}
+
+pub fn keep_topics(party_id: Text, wanted: List<Text>) {
+  if edit @outboxes.get(ListId { party_id }) is some(pool) { pool.keep(wanted) }
+}
+
+pub fn topics_with_unsaved_starters(party_id: Text) -> List<Text> {
+  @outboxes.keys().filter(list => list.party_id == party_id).filter_map(list => list.topic)
+}
+
+pub fn is_saving(party_id: Text) -> Bool { save.running_for(party_id) }
+
+// If the field's own handler made a call that failed, Stet would quote what was typed in a notice,
+// and leave that up after she had corrected or removed it.
+task start_saving {
+  restart on @outboxes
+
+  for list in @outboxes.keys() { save(list.party_id) }
+}
+
+// A party has one call on its way at a time, since what the next should say depends on whether
+// this one is saved.
+action save(party_id: Text) {
+  skip if running for party_id
+
+  var failure: CallError? = none
+  while next_due(party_id) is some(list) {
+    await send(list) catch error {
+      give_up_waiting(party_id, error)
+      if @outboxes[list].due_since is none { failure = error }
+    }
+
+    if @outboxes.get(list)?.is_empty() == true { _ = @outboxes.swap_remove(list) }
+  }
+
+  if failure is some(error) { fail error }
+}
+
+// Starters go first, while their topic still has the name that they know it by.
+fn next_due(party_id: Text) -> ListId? {
+  due = @outboxes.keys().filter(list => {
+    list.party_id == party_id and @outboxes[list].due_since is not none
+  })
+
+  due.min_by(list => list.topic is none)
+}
+
+fn send(list: ListId) {
+  edits = @outboxes[list].send()
+  if edits.is_empty() { return }
+  (added, removed) = (texts(edits), originals(edits))
+  {
+    if list.topic is some(topic) {
+      await Server.topics.change_starters(list.party_id, topic, added, removed)
+    } else {
+      await Server.topics.change(list.party_id, added, removed, corrections(edits))
+      follow_topics(list.party_id, edits)
+    }
+  } catch error {
+    @outboxes[list].end_send(false)
+    fail error
+  }
+
+  @outboxes[list].end_send(true)
+}
+
+// Each correction's original.
+fn corrections(edits: [Edit]) -> Map<Text, Text> {
+  var found = Map<Text, Text>()
+  for next in edits {
+    if (next.text, next.original) is (some(text), some(original)) { found[text] = original }
+  }
+
+  found
+}
+
+// Turns red the changes that were waiting behind a call that failed, unless they're recent. If it
+// may have been saved, all of them turn red, and her next change goes by what the list then shows.
+fn give_up_waiting(party_id: Text, error: CallError) {
+  now = Clock.now()
+  for list in @outboxes.keys().filter(list => list.party_id == party_id) {
+    since = @outboxes[list].due_since else continue
+    if error.kind is :uncertain or now - since > longest_wait { @outboxes[list].due_since = none }
+  }
+}
+
+// Once a change to the pool is saved, the unsaved starters go the way of the saved ones. They
+// follow a corrected topic, go with a removed one, and aren't inherited by a new one.
+fn follow_topics(party_id: Text, edits: [Edit]) {
+  before = copy @outboxes
+  for next in edits {
+    list = ListId { party_id, topic: next.original else continue }
+
+    // What she wrote while its topic was being removed is sent, to be refused and shown in red.
+    if next.text is not none or before.get(list)?.due_since is none {
+      _ = @outboxes.swap_remove(list)
+    }
+  }
+
+  for topic in texts(edits) { _ = @outboxes.swap_remove(ListId { party_id, topic }) }
+  for topic, original in corrections(edits) {
+    if before.get(ListId { party_id, topic: original }) is some(starters) {
+      @outboxes[ListId { party_id, topic }] = starters
+    }
+  }
+}
