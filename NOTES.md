@@ -73,6 +73,7 @@ Starters:
 - They're also marked as sitting out. Undoing that, or leaving and joining again, only gets them into the next game.
 - A game's screen, its result and its look back name each person whom it went on without, and the first round that didn't wait for them, even once they've left the party.
 - The host chooses the latecomer, and is offered the last to arrive among those who have never been late, or else whoever has waited longest for a turn.
+- Her choice lasts through changes of tab and screen, until that party's next game starts, or her page shows that they're no longer playing. Then she gets the usual offer, even if they come back. A reload forgets it.
 - Someone who joins during a game watches it, and plays from the next one.
 - A guest can sit out, or be sat out by the host. That applies from the next game.
 - Nobody leaves or is removed while they're playing in a game. The host has to hand the party over before leaving.

@@ -6,7 +6,20 @@ import ../../src/moves
 import ../../src/parties { Guest, PartyView }
 import ./saving
 
-pub view Lobby(party: PartyView, next_latecomer_id: Text?) {
+// Whom the host has chosen to be late, and for which game.
+data Choice { game_number: Int, guest_id: Text }
+
+var choices = Map<Text, Choice>()  // by party, so that it lasts through a change of tab or screen
+
+// For good, so that they aren't late after all if they come back.
+pub fn forget_choice_unless_playing(party: PartyView) {
+  choice = @choices.get(party.id) else return
+  if not party.guests.any(guest => guest.id == choice.guest_id and not guest.is_sitting_out) {
+    _ = @choices.swap_remove(party.id)
+  }
+}
+
+pub view Lobby(party: PartyView, game_number: Int, next_latecomer_id: Text?) {
   live players = party.guests.filter(guest => not guest.is_sitting_out)
   live has_players = @players.size >= min_players
   live has_topics = party.topic_count >= candidate_count
@@ -30,7 +43,7 @@ pub view Lobby(party: PartyView, next_latecomer_id: Text?) {
     } else if not @has_topics {
       <div><a class="button primary" href="/parties/{party.id}?tab=topics">"Add topics"</a></div>
     } else if @has_players {
-      <StartForm party_id={party.id} players={@players} suggested_id={next_latecomer_id else ""}/>
+      <StartForm party_id={party.id} game_number={game_number} players={@players} suggested_id={next_latecomer_id else ""}/>
     } else {
       <p class="muted">"You can start as soon as there are {min_players} of you."</p>
     }
@@ -49,20 +62,17 @@ view Need(is_met: Bool, children: view()) {
   </li>
 }
 
-view StartForm(party_id: Text, players: List<Guest>, suggested_id: Text) {
-  var chosen_id = ""
-
-  // The suggestion follows the guest list until the host chooses someone who's still playing.
-  live latecomer_id = if players.any(player => player.id == @chosen_id) {
-    @chosen_id
-  } else {
-    suggested_id
+view StartForm(party_id: Text, game_number: Int, players: List<Guest>, suggested_id: Text) {
+  // The suggestion follows the guest list until the host chooses someone for this game.
+  live latecomer_id = match @choices.get(party_id) {
+    some(choice) if choice.game_number == game_number => copy choice.guest_id
+    else => suggested_id
   }
 
   <form class="row" on.submit={await start(party_id, @latecomer_id)}>
     <label>
       "Who's late?"
-      <select value={@latecomer_id} on.change={@chosen_id = value}>
+      <select value={@latecomer_id} on.change={@choices[party_id] = Choice { game_number, guest_id: value }}>
         for player in players { <option value={player.id}>{player.name}</option> }
       </select>
     </label>

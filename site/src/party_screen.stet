@@ -8,7 +8,7 @@ import ./game_board { GameBoard }
 import ./guest_list { GuestList }
 import ./invitation { InviteCard }
 import ./layout { Shell }
-import ./lobby { Lobby }
+import ./lobby { Lobby, forget_choice_unless_playing }
 import ./party_menu { PartyMenu }
 import ./reveal { Reveal }
 import ./score_sheet { ScoreSheet }
@@ -29,6 +29,13 @@ view PartyScreen(id: Text, edit tab: Tab = :game) at "/parties/{id}" in Shell {
   live offered = Tab.all.filter(it => it is not :topics or @party.is_host)
   live shown: Tab = if @offered.has(@tab) { @tab } else { :game }
   live is_my_move = @latest is some(game) and is_waiting_for_me(game)
+
+  // This is here, and not in the lobby, since they may sit out while she's on another tab.
+  task follow_guests {
+    restart on @party
+
+    forget_choice_unless_playing(@party)
+  }
 
   <title>"{if @is_my_move { "Your move · " } else { "" }}{@party.name}"</title>
   <main class="flow">
@@ -93,7 +100,7 @@ view GameTab(party: PartyView, board: Scoreboard, latest: GameView?) {
         </Reveal>
       }
       <div class="columns">
-        <Lobby party={party} next_latecomer_id={board.next_latecomer_id}/>
+        <Lobby party={party} game_number={(latest?.number else 0) + 1} next_latecomer_id={board.next_latecomer_id}/>
         <InviteCard party={party}/>
       </div>
     </div>
