@@ -4,8 +4,8 @@ import server/scenarios { wait }
 import ../account { joined }
 import ../guests
 import ../main { play }
-import ../moves { start_game }
-import ../parties { gather }
+import ../moves { elephant_known_to, picks, start_game }
+import ../parties { Gathering, PartyName, gather }
 import ../scores { finish_game }
 import ../topics { give, letters }
 import ./playing { at_party }
@@ -41,5 +41,65 @@ test "starters with long words stay in their buttons, and a long name stays in t
     expect bo.texts(css(".stats dd")).has(name)
     expect not bo.overflows_horizontally(css(".stats dd"))
     expect not bo.overflows_horizontally(css("html"))
+  })
+}
+
+// ## Every screen
+
+// The longest text of its kind, with nowhere to break.
+fn unbroken(mark: Str, length: Int) -> Text { mark + "W".repeat(length - mark.size) }
+
+// These leave out what's meant to be wider than its box: text for screen readers, and a table that
+// scrolls.
+const boxes = "html, :is(button, a, label, p, li, dd, td, h1, h2, h3, .card):not(.sr-only)"
+
+fn expect_whole(tabs: [BrowserTab]) {
+  wait(2s)
+  for tab in tabs {
+    expect (tab.address(), tab.overflows_horizontally(css(boxes))) == (tab.address(), false)
+  }
+}
+
+test "with the longest words everywhere, nothing spills out of its box on any screen" {
+  set_time_limit(5m)
+  width = each(390, 1100)
+  play(() => {
+    (ann, bo, cy, di) = (
+      joined(unbroken("a", 30)),
+      joined(unbroken("b", 30)),
+      joined(unbroken("c", 30)),
+      joined(unbroken("d", 30)),
+    )
+    id = ann.send(Server.parties.create(PartyName(unbroken("", 60))))
+    party = Gathering { id, code: ann.send(Server.parties.show(id)).code, ann, bo, cy }
+    for guest in [copy bo, copy cy, copy di] { _ = guest.send(Server.guests.join(party.code)) }
+    ann.send(Server.topics.change(id, letters.map(letter => unbroken(letter, 80)), []))
+    for letter in letters {
+      give(party, unbroken(letter, 80), [unbroken("{letter}1", 80)])
+    }
+
+    tabs = [at_party(ann, party), at_party(cy, party)]
+    for tab in tabs { tab.resize(width, 800) }
+    expect_whole(tabs)
+
+    start_game(party, unbroken("c", 30))
+    picks(ann, party, 0)
+    wait(2s)
+    tabs[0].click("Peek at the elephant")
+    expect_whole(tabs)
+    for insider in [copy bo, copy di] { picks(insider, party, 1) }
+    expect_whole(tabs)
+    cy.send(Server.moves.guess(id, 1, 1, elephant_known_to(ann, party)))
+    expect_whole(tabs)
+
+    for title in ["Guests", "Scores", "Topics"] {
+      tabs[0].click(title)
+      expect_whole(tabs[..1])
+    }
+
+    for address in ["/parties/{id}/games/1", "/join/{party.code}", "/", "/account"] {
+      tabs[0].visit(address)
+      expect_whole(tabs[..1])
+    }
   })
 }
