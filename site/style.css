@@ -21,7 +21,7 @@ h2 { font-size: 1.4rem }
 h1, h2, h3 { font-family: var(--font-heading) }
 
 /* A name or a topic may be one long word. */
-h1, h2, h3, p, li, .field-error { overflow-wrap: anywhere }
+h1, h2, h3, p, li, dd, td.wrap, .field-error { overflow-wrap: anywhere }
 
 form.card { max-width: none }
 .flow > section { border-top: 1px solid var(--border) }

@@ -14,6 +14,7 @@
   font: 1.15rem/1.25 var(--font-heading);
   text-align: start;
   white-space: normal;
+  overflow-wrap: anywhere;
   background: var(--muted);
 }
 

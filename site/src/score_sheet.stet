@@ -72,7 +72,7 @@ view Totals(results: List<GameResult>) {
     <div><dt>"Party peanuts"</dt><dd>{results.sum(game => game.peanuts)}</dd></div>
     <div><dt>"Elephants named"</dt><dd>"{@wins.size} of {results.size}"</dd></div>
     if @wins.min_by(game => (game.rounds, game.number)) is some(best) {
-      <div>
+      <div class="quickest">
         <dt>"Quickest guess"</dt>
         <dd>{best.latecomer}</dd>
         <dd>"After {best.rounds.with_noun("round", "rounds")}"</dd>

@@ -49,8 +49,7 @@ test "starters with long words stay in their buttons, and a long name stays in t
 // The longest text of its kind, with nowhere to break.
 fn unbroken(mark: Str, length: Int) -> Text { mark + "W".repeat(length - mark.size) }
 
-// These leave out what's meant to be wider than its box: text for screen readers, and a table that
-// scrolls.
+// Text for screen readers is meant to be wider than its box.
 const boxes = "html, :is(button, a, label, p, li, dd, td, h1, h2, h3, .card):not(.sr-only)"
 
 fn expect_whole(tabs: [BrowserTab]) {
