@@ -14,6 +14,14 @@ pub State is saved_state.Stored {
     kept_names = tx.keeps_rule("nobody sets someone else's name", own_name)
     proved require kept_names
 
+    // This isn't an invariant, since an older name may break it.
+    is_legible = names.all_changes(before.names, (_, old_name, new_name) => {
+      new_name == old_name or new_name is not some(name) or legibility.fault_in(name) is none
+    })
+
+    kept_legible = tx.keeps_rule("a new name is visible, and disturbs no other text", is_legible)
+    proved require kept_legible
+
     own_party = parties.all_changes(before.parties, (_, old_party, new_party) => {
       if old_party is some(party) {
         party.host_id == user_id

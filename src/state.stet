@@ -14,6 +14,7 @@ import ../share/limits {
 import ../share/refusals
 import ../share/scoring { prize }
 import ./game { Candidate, Game, every_candidate }
+import ./legibility
 import ../share/sameness
 
 // A form shows the message that follows each `where`.

@@ -36,6 +36,16 @@ test "nobody sets someone else's name" {
   expect not is_allowed("ann", supper(), db => db.names.put("bo", "Bo"))
 }
 
+test "a new name is visible, and disturbs no other text" {
+  name = UserName(each("\u{200e}", "\u{202e}oB", "One\nTwo", "Bo\u{0}"))
+  expect not is_allowed("bo", supper(), db => db.names.put("bo", name))
+  expect not is_allowed("ed", supper(), db => db.names.put("ed", name))
+
+  var before = supper()
+  before.names.put("bo", name)
+  expect is_allowed("bo", before, db => db.names.put("bo", name))
+}
+
 test "only its host changes a party" {
   expect is_allowed("ann", supper(), db => db.parties.put("p", party_of("bo")))
   expect not is_allowed("bo", supper(), db => db.parties.put("p", party_of("bo")))

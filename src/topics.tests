@@ -5,6 +5,7 @@ import tasks
 import server/scenarios
 import server/two_worlds
 import ./dealer
+import ./legibility { all_with }
 import ./main { play }
 import ./parties { Gathering, gather }
 import ./state { UserName, supper }
@@ -230,6 +231,11 @@ const subjects: List<Text> = [
   "ab c",
   "👩\u{200d}🚒 quit",
   "👩🚒 quit",
+  "👩🏽\u{200d}🚒 quit",
+  "👩🏽🚒 quit",
+  "❤\u{fe0f}\u{200d}🔥",
+  "❤\u{fe0f}🔥",
+  "🏴 lost",
   "🏴\u{e0067}\u{e0062}\u{e0073}\u{e0063}\u{e0074}\u{e007f} lost",
   "🏴\u{e0067}\u{e0062}\u{e0077}\u{e006c}\u{e0073}\u{e007f} lost",
 ]
@@ -273,6 +279,26 @@ test "two guests' names count as the same just when they would as topics" (seed:
       } else {
         db.set_name("cy", UserName(wanted))
       }
+    }
+  }
+}
+
+// What's on each side of a mark. In none of these is it part of an emoji.
+const surroundings: List<(Text, Text)> = [
+  ("", "Bo"), ("B", "o"), ("Bo", ""), ("علی", "رضا"), ("e", "\u{301}"), ("1", "2"), ("👩", "Bo"),
+  ("Bo", "👧"), ("👩 ", "👧"), ("🏴", ""), ("👩\u{200d}👧", ""),
+]
+
+test "no invisible mark makes another topic or starter, or one by itself" {
+  marks = all_with(["Default_Ignorable_Code_Point", "Cc"]).filter(mark => not mark.is_space())
+  for mark in marks {
+    expect topic_text("{mark}") fails _
+    expect with_starters(Topic { text: "A" }, ["{mark}"], []) fails _
+    for (before, after) in surroundings {
+      both = [before + after, "{before}{mark}{after}"]
+      pool = with_added([], both.map(typed => Topic { text: topic_text(typed) }))
+      starters = with_starters(Topic { text: "A" }, both, []).starters
+      expect (both, pool.size, starters.size) == (both, 1, 1)
     }
   }
 }
