@@ -18,6 +18,7 @@ Who may do what:
 - Only the host changes the party or its code, removes a guest, starts a game, calls one off or ends the party.
 - Nobody is put on a guest list by someone else, or renamed by someone else.
 - No join or change of name gives two guests at a party names that read the same, even when two people try at once. One that's refused changes no name and no guest list.
+- A new name has something visible, and no control character, line break or mark that changes the direction of writing.
 - Only the host goes on without someone, and never without someone whose pick for the open round is in. A request applies only to the round that she was looking at, and one that's refused changes nothing.
 - A party has one game going at a time.
 - A game has one latecomer, at least two insiders and eight different candidates, one of which is the elephant. None of those changes once it has begun, except that it can go on without an insider, who is then out of it for good.
@@ -44,6 +45,7 @@ Starters:
 - A party holds up to 12 guests and 60 topics. A game needs three guests who aren't sitting out, and eight topics.
 - Someone can be at up to 50 parties at a time, and a party has up to 500 games, counting those that were called off.
 - Someone has one name, at all of their parties. Two names count as the same just when they would as topics, and people who share no party may share one.
+- A new name that won't do is refused at its field, with the reason, whether it's given on signing up, on joining a party or as a change. That includes one with a tab, or a left-to-right or right-to-left mark. An older name like that stays until its owner changes it.
 - Someone whose name is taken at a party is asked for another when they try to join, by its link or by its code. If the party is full, or they're at too many, they're told that instead.
 - A change of name is refused if another guest has that name at any of their parties, and the refusal names one of those.
 - A guest who's sitting out keeps their name. One who leaves or is removed frees it.
@@ -55,7 +57,10 @@ Starters:
 - A removal that didn't reach the server leaves its topic red and crossed out, and is tried again in the same way. Discarding the red ones keeps that topic, and so does adding a pack that has it.
 - A red topic that reads the same as a saved one waits until that one is corrected or removed. Removing a red correction leaves its original.
 - A corrected topic stays in the pool until its correction is saved. Opening it and leaving it unchanged doesn't part them. If it's corrected again meanwhile, the latest correction takes its place, and an earlier one that reads differently becomes a new topic.
-- Topics that read the same count as one, and the first is kept. They may differ in capitals, in the spaces around them, in the kind or number of spaces between words, or in invisible marks.
+- Topics that read the same count as one, and the first is kept. They may differ in capitals, in the spaces around them, in the kind or number of spaces between words, or in invisible marks that aren't part of an emoji.
+- The marks that are part of an emoji are a joiner between two pictures, and the tags of the English, Scottish and Welsh flags. A variation selector makes no difference, so a heart is the same topic in black or in red.
+- A name, a topic or a starter with nothing visible counts as blank. One that's accepted keeps its invisible marks.
+- An older pool keeps the topics and starters that now count as blanks or repeats, and they can still be dealt.
 - Topics that have been a revealed elephant are left out of the candidates while there are eight others. Each candidate is equally likely to be the elephant.
 - A game has up to six rounds. A right guess scores 10, 7, 5, 3, 2 or 1 peanuts, by the round that it follows, and a wrong one scores none.
 - The host can give a topic up to three starters of its own, of up to 80 characters each, at any time. They're typed, pasted, corrected and kept in red as topics are. A red one is tried again with her next change to that topic's starters. One that's written while its topic's correction is on its way follows that correction.

@@ -3,6 +3,7 @@ import calls
 import calls { Edit }
 import unicode
 import server/backend { Password, Session, User }
+import ./legibility
 import ./state { database, State }
 
 pub type UserName = state.UserName
@@ -25,6 +26,7 @@ export mutation join(
   username: Text,
   password: Password,
 ) by anyone {
+  legibility.check_new_name(name)
   backend.sign_up(edit session, unicode.trim(username), password, database, (draft, user) => {
     draft.state.names.insert(user.id, name)
   }) catch calls.CallError(refusal) {
@@ -47,6 +49,7 @@ export mutation rename(user: User, edit db: State, name: Edit<UserName>) -> User
   }
 
   new_name = name.over(name_of(db, user.id))
+  if new_name != name_of(db, user.id) { legibility.check_new_name(new_name) }
   db.set_name(user.id, new_name)
   new_name
 }

@@ -4,6 +4,7 @@ import server/backend { Tx, User }
 import ./access
 import ./account
 import ./invitation_code
+import ./legibility
 import ./parties
 import ./state { Party, Seat, State, UserName }
 
@@ -52,6 +53,10 @@ export mutation join(
   claim if succeeds { db.has_no_new_namesakes(old db) }
 
   (id, _) = access.inviting_party(db, code)
+  if name is some(new_name) and new_name != account.name_of(db, user.id) {
+    legibility.check_new_name(new_name)
+  }
+
   if not db.seats.has((id, user.id)) {
     db.add_guest(id, user.id, name else account.name_of(db, user.id), tx.now)
   }

@@ -1,10 +1,17 @@
 // What a new name may have in it. An older one is kept as it is, so this isn't part of UserName.
+import calls
 import unicode
 import ../share/sameness
 
+pub fn check_new_name(name: Str) {
+  claim succeeds == (fault_in(name) is none)
+
+  if fault_in(name) is some(reason) { fail calls.invalid(reason, field: "name") }
+}
+
 // Returns what to tell someone whose new name won't do, or none if it will.
 pub fn fault_in(name: Str) -> Text? {
-  if sameness.key(name).is_empty() { return "Enter a name of up to 30 characters." }
+  if sameness.is_blank(name) { return "Enter a name of up to 30 characters." }
   for character in name.chars {
     if disruption(character) is some(kind) { return "A name can't have {kind}." }
   }

@@ -57,8 +57,13 @@ export mutation add_pack(user: User, edit db: State, party_id: Text, pack: Pack)
 }
 
 fn topic_text(typed: Str) -> TopicText {
-  TopicText.of(unicode.trim(typed))
-    else fail calls.invalid("Write each topic in up to {max_topic_length} characters.")
+  if TopicText.of(unicode.trim(typed)) is some(text) and not sameness.is_blank(text) { return text }
+  fail calls.invalid("Write each topic in up to {max_topic_length} characters.")
+}
+
+fn starter_text(typed: Str) -> Starter {
+  if Starter.of(unicode.trim(typed)) is some(text) and not sameness.is_blank(text) { return text }
+  fail calls.invalid("Write each starter in up to {max_starter_length} characters.")
 }
 
 // Two candidates that read the same would make a guess a coin toss, so a repeat is skipped.
@@ -110,8 +115,7 @@ fn with_starters(topic: Topic, added: [Text], removed: [Text]) -> Topic {
   var starters = topic.starters.filter(starter => not removed.has(starter))
   var keys = Set.of(starters.map(starter => sameness.key(starter)))
   for typed in added {
-    starter = Starter.of(unicode.trim(typed))
-      else fail calls.invalid("Write each starter in up to {max_starter_length} characters.")
+    starter = starter_text(typed)
     if not keys.add(sameness.key(starter)) { continue }
     if starters.size >= max_starters {
       fail calls.invalid("A topic holds {max_starters} starters. Remove one to make room.")

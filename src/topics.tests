@@ -221,7 +221,7 @@ test "a topic that differs only in a doubled or an invisible space is a repeat" 
   })
 }
 
-// No two of these read the same, though some nearly do. The last two are flags.
+// No two of these read the same, though some nearly do. The last three are flags.
 const subjects: List<Text> = [
   "the will",
   "thewill",
@@ -240,7 +240,7 @@ const subjects: List<Text> = [
   "🏴\u{e0067}\u{e0062}\u{e0077}\u{e006c}\u{e0073}\u{e007f} lost",
 ]
 
-const gaps: List<Text> = [" ", "  ", "\t", "\u{a0}", " \u{200b} ", "\u{3000}"]
+const gaps: List<Text> = [" ", "  ", "\t", "\u{a0}", " \u{200b} ", "\u{3000}", "\u{2800}"]
 const edges: List<Text> = ["", " ", "\u{200b}", "\u{200e} ", "\u{2060}", "\u{ad}", "\u{feff}"]
 
 // Spells a subject in some other way that reads the same.
@@ -263,8 +263,9 @@ test "however they're spelled, the pool has each subject once, as it was first w
 test "however they're spelled, past elephants are left out of the deal" (seed: u32) {
   var rng = random.new(seed)
   written = subjects.map(subject => disguised(edit rng, subject))
-  past = subjects[..2].map(subject => disguised(edit rng, subject))
-  expect dealer.candidates(edit rng, written, past).sorted() == written[2..].sorted()
+  past_count = subjects.size - 8
+  past = subjects[..past_count].map(subject => disguised(edit rng, subject))
+  expect dealer.candidates(edit rng, written, past).sorted() == written[past_count..].sorted()
 }
 
 test "two guests' names count as the same just when they would as topics" (seed: u32) {
@@ -291,6 +292,7 @@ const surroundings: List<(Text, Text)> = [
 
 test "no invisible mark makes another topic or starter, or one by itself" {
   marks = all_with(["Default_Ignorable_Code_Point", "Cc"]).filter(mark => not mark.is_space())
+    + ['\u{fff9}', '\u{fffc}']
   for mark in marks {
     expect topic_text("{mark}") fails _
     expect with_starters(Topic { text: "A" }, ["{mark}"], []) fails _

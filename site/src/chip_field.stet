@@ -2,6 +2,7 @@
 // since that ends an entry at each comma or semicolon, and these are sentences.
 import unicode
 import widgets/list_keys
+import ../../share/sameness
 import ./list_changes { Change, Chip }
 
 pub view ChipField(
@@ -43,7 +44,11 @@ pub view ChipField(
 
   // Enters what's in the field, in the same change as anything else that's added or removed.
   fn enter(take added: List<Text> = [], take removed: List<Chip> = []) {
-    if not @typed.is_blank() { added.push(unicode.trim(@typed)) }
+    // An older topic may have nothing visible, and opening it mustn't remove it.
+    if not sameness.is_blank(@typed) or @correcting?.text == @typed {
+      added.push(unicode.trim(@typed))
+    }
+
     var corrected: (Chip, Text)? = none
     if @correcting is some(original) {
       if added.is_empty() {
@@ -80,10 +85,11 @@ pub view ChipField(
   // The browser would run a list's lines together, so it's only left to paste part of one item.
   fn paste(event: TextEvent) {
     text = event.text.replace("\r", "\n")
-    lines = text.lines().map(line => Text(unicode.trim(line))).filter(line => not line.is_blank())
+    lines =
+      text.lines().map(line => Text(unicode.trim(line))).filter(line => not sameness.is_blank(line))
     (start, end) = event.selection else (@typed.size, @typed.size)
     unselected = "{@typed[..start]}{@typed[end..]}"
-    is_alone = unselected.is_blank()
+    is_alone = sameness.is_blank(unselected)
     if lines.size > 1 or (is_alone and text.has('\n')) {
       event.prevent_default()
       @typed = unselected
