@@ -66,7 +66,18 @@ fn ModelGame.peanuts(self) -> Int {
 pub const first_names: List<Text> = ["Ann", "Bo", "Cy", "Di"]
 
 // Names that people change to. They're few, so that they often clash.
-const new_names: List<Text> = ["BO", "cy", "Di", "Mary Jo", " mary  jo", "MaryJo"]
+const new_names: List<Text> = [
+  "BO",
+  "cy",
+  "Di",
+  "Mary Jo",
+  " mary  jo",
+  "MaryJo",
+  "Bo\u{200d}",
+  "\u{202e}oB",
+  "\u{3164}",
+  "One\nTwo",
+]
 
 // These are few too. The last reads as one of the deck's does.
 const new_starters: List<Text> = ["Nice day", "nice  DAY", "Tea?", "Cake?", "Well!", "HOW'S WORK?"]
@@ -104,7 +115,14 @@ fn Model.is_free_for(self, person: Person, name: Str) -> Bool {
 
 fn Model.name_of(self, person: Person) -> Text { @names.get(person) else panic("they have one") }
 
-fn as_read(name: Str) -> Text { name.lower_ascii().words().list().join(" ") }
+// These know only the marks that the steps use.
+fn as_read(name: Str) -> Text {
+  name.replace("\u{200d}", "").replace("\u{3164}", "").lower_ascii().words().list().join(" ")
+}
+
+fn is_legible(name: Str) -> Bool {
+  not as_read(name).is_empty() and not name.contains("\u{202e}") and not name.contains("\n")
+}
 
 fn edited(list: [Text], added: Text?, removed: Text?) -> List<Text> {
   var kept = list.filter(text => removed != text)
@@ -121,10 +139,13 @@ pub fn Model.allows(self, step: Step) -> Bool {
   by = step.by
   if step.move is not :join(_, _) | :rename(_, _) and not @guests.has(by) { return false }
   match step.move {
-    :join(code, new_name) => code == @code and @is_free_for(by, new_name else @name_of(by))
+    :join(code, new_name) => code == @code
+      and @is_free_for(by, new_name else @name_of(by))
+      and (new_name is not some(name) or is_legible(name))
 
     // A name that has since been changed on another screen isn't overwritten.
     :rename(old_name, new_name) => (@name_of(by) == old_name or @name_of(by) == new_name)
+      and is_legible(new_name)
       and (not @guests.has(by) or @is_free_for(by, new_name))
     :change_code => by == @host
     :leave => @may_go(by)
@@ -326,7 +347,7 @@ pub fn Model.next_step(self, edit rng: Rng) -> Step {
 fn anyone(edit rng: Rng) -> Person { Person.all[rng.below(Person.all.size)] }
 
 fn any_topic(edit rng: Rng) -> Text {
-  "{if rng.chance(0.8) { "Topic" } else { "TOPIC" }} {rng.below(14)}"
+  "{if rng.chance(0.8) { "Topic" } else { "TOP\u{200d}IC" }} {rng.below(14)}"
 }
 
 // Now and then a move is meant for the game or the round before, or has an old code.
