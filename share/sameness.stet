@@ -34,6 +34,8 @@ fn is_invisible(character: Char) -> Bool {
 
 // Whether this mark changes which emoji is drawn. A variation selector only changes its style.
 fn shapes_emoji(characters: [Char], position: Size) -> Bool {
+  require position < characters.size
+
   match characters[position] {
     '\u{200d}' => ends_with_picture(characters[..position])
       and characters.get(position + 1) is some(next)
@@ -50,10 +52,15 @@ fn ends_with_picture(characters: [Char]) -> Bool {
 }
 
 // The first and last code of each range.
-const pictures = unicode.property_ranges("Extended_Pictographic") else panic("it's in the tables")
+const pictures = ranges_of("Extended_Pictographic")
+
+fn ranges_of(property: Str) -> List<(Int, Int)> {
+  codes = unicode.property_ranges(property) else panic("Unicode has that property")
+  codes.chunks(2).map(range => (range[0], range[1]))
+}
 
 fn is_picture(character: Char) -> Bool {
-  pictures.chunks(2).any(range => range[0] <= Int(character) <= range[1])
+  pictures.any(((first, last)) => first <= Int(character) <= last)
 }
 
 // England's, Scotland's and Wales's are the only emoji that are spelled with tags.
@@ -64,6 +71,8 @@ const flags: [Str] = [
 ]
 
 fn is_in_flag(characters: [Char], position: Size) -> Bool {
+  require position < characters.size
+
   start = characters[..position].find_last_where(it => it == '🏴') else return false
   flags.any(flag => {
     end = start + flag.char_count()
