@@ -54,7 +54,7 @@ pub view ChipField(
       if added.is_empty() {
         removed.push(original)
       } else {
-        // Of a list that's pasted over it, that's the first line, unless one is unchanged.
+        // If a list is pasted over it, its correction is the first line, unless one is unchanged.
         corrected = (original, added.remove(added.find(original.text) else 0))
       }
     }

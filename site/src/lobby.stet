@@ -43,7 +43,12 @@ pub view Lobby(party: PartyView, game_number: Int, next_latecomer_id: Text?) {
     } else if not @has_topics {
       <div><a class="button primary" href="/parties/{party.id}?tab=topics">"Add topics"</a></div>
     } else if @has_players {
-      <StartForm party_id={party.id} game_number={game_number} players={@players} suggested_id={next_latecomer_id else ""}/>
+      <StartForm
+        party_id={party.id}
+        game_number={game_number}
+        players={@players}
+        suggested_id={next_latecomer_id else ""}
+      />
     } else {
       <p class="muted">"You can start as soon as there are {min_players} of you."</p>
     }
@@ -72,7 +77,10 @@ view StartForm(party_id: Text, game_number: Int, players: List<Guest>, suggested
   <form class="row" on.submit={await start(party_id, @latecomer_id)}>
     <label>
       "Who's late?"
-      <select value={@latecomer_id} on.change={@choices[party_id] = Choice { game_number, guest_id: value }}>
+      <select
+        value={@latecomer_id}
+        on.change={@choices[party_id] = Choice { game_number, guest_id: value }}
+      >
         for player in players { <option value={player.id}>{player.name}</option> }
       </select>
     </label>

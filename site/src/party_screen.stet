@@ -100,7 +100,11 @@ view GameTab(party: PartyView, board: Scoreboard, latest: GameView?) {
         </Reveal>
       }
       <div class="columns">
-        <Lobby party={party} game_number={(latest?.number else 0) + 1} next_latecomer_id={board.next_latecomer_id}/>
+        <Lobby
+          party={party}
+          game_number={(latest?.number else 0) + 1}
+          next_latecomer_id={board.next_latecomer_id}
+        />
         <InviteCard party={party}/>
       </div>
     </div>

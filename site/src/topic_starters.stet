@@ -12,7 +12,7 @@ import ./unsaved_notice { UnsavedNotice }
 pub view TopicStarters(party_id: Text, pool: List<TopicView>) {
   // These were removed or corrected before their starters reached the server.
   live gone = saving.topics_with_unsaved_starters(party_id)
-    .filter(text => { not pool.any(topic => topic.text == text) })
+    .filter(text => not pool.any(topic => topic.text == text))
 
   <section class="card stack topic-starters">
     <h2>"Each topic's starters"</h2>

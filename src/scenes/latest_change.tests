@@ -2,6 +2,7 @@
 import random
 import random { Rng }
 import sim
+import test_server
 import test_tabs { BrowserTab, css }
 import server/scenarios { wait }
 import ../main { play }
@@ -115,6 +116,23 @@ test "a change that's made late in an outage is saved when that ends, with the e
     wait(20s)
     expect saved_pool(party) == letters[1..] + ["Apple", "Pear"]
     expect not tab.screen().contains("can't be reached")
+  })
+}
+
+test "the later correction wins if the earlier was saved, and the page was never told" {
+  play(() => {
+    party = lettered_party()
+    tab = open_topics(party)
+    tab.set_network(:lost_reply(test_server.every_time))
+    correct_topic(tab, "A", "Aple")
+    wait(20s)
+    correct_topic(tab, "Aple", "Apple")
+    wait(each(15s, 30s, 2m))
+    tab.set_network(:ok)
+    wait(1m)
+    enter_topic(tab, "Pear")
+    expect saved_pool(party) == letters[1..] + ["Apple", "Pear"]
+    expect starters_of(party, "Apple") == three_of("A")
   })
 }
 
