@@ -1,7 +1,9 @@
 # Notes
 
 ## Open questions
-- Should a game that has just two insiders be able to go on without one? The ticket makes no exception, but a game always has at least two, and with one the tallies would show everyone that person's pick. So it's refused, and the host can only wait or call the game off. That includes every game of three.
+- If "B" has a red correction, "Kiwi", and the host corrects "B" again to different words, "Lime", should "Kiwi" be dropped? "Lime" replaces "B" and has its starters. "Kiwi" is saved too, as a new topic, which is what happened before the ticket.
+- Should someone whose older name is blank, or has a control character or a direction mark, have to change it before joining another party? The ticket refuses only a new name, so they can join with it, unless it counts as taken.
+- Should a party's name follow the rules for a guest's? The ticket speaks only of guests, so a party's can still be invisible or have a direction mark.
 
 ## Rules that must always hold
 Who may see what:
@@ -74,6 +76,7 @@ Starters:
 - Once the guess is made, the look back names, under each starter, every candidate that had one that reads the same, even if the deck dealt it. The elephant stands out.
 - Before a round's tallies, the latecomer sees its starters and who has yet to pick.
 - While a round is open, the host can go on without any insider who has yet to pick, herself included, and is asked to confirm. If just two insiders are left, she's told why she can't instead.
+- Nobody takes over from a host who is absent.
 - No round waits for someone whom the game has gone on without, and their votes in earlier rounds still count there. They watch the rest, and still see their own earlier picks. They can leave or be removed.
 - They're also marked as sitting out. Undoing that, or leaving and joining again, only gets them into the next game.
 - A game's screen, its result and its look back name each person whom it went on without, and the first round that didn't wait for them, even once they've left the party.
