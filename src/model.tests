@@ -144,7 +144,7 @@ pub fn Model.allows(self, step: Step) -> Bool {
       and (new_name is not some(name) or is_legible(name))
 
     // A name that has since been changed on another screen isn't overwritten.
-    :rename(old_name, new_name) => (@name_of(by) == old_name or @name_of(by) == new_name)
+    :rename(old_name, new_name) => @name_of(by) == old_name
       and is_legible(new_name)
       and (not @guests.has(by) or @is_free_for(by, new_name))
     :change_code => by == @host
