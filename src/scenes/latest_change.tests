@@ -136,6 +136,46 @@ test "the later correction wins if the earlier was saved, and the page was never
   })
 }
 
+test "later changes win if a correction may have been saved, and the screen is out of date" {
+  play(() => {
+    party = lettered_party()
+    tab = open_topics(party)
+    toggle(tab, "A")
+    tab.set_network(:lost_reply(test_server.every_time), only: "/_calls/topics/")
+    correct_topic(tab, "A", "Aple")
+    wait(90s)
+    tab.click("Remove: A1")
+    correct_topic(tab, "Aple", "Apple")
+    tab.set_network(:ok)
+    wait(1m)
+    expect saved_pool(party) == letters[1..] + ["Apple"]
+    expect starters_of(party, "Apple") == ["A2", "A3"]
+  })
+}
+
+test "a starter's removal is red if its topic was corrected on another device" {
+  play(() => {
+    party = lettered_party()
+    stale = open_topics(party)
+    toggle(stale, "A")
+    stale.set_network(:offline)
+    stale.click("Remove: A1")
+    party.ann.send(
+      Server.topics.change(
+        party.id,
+        ["Apple"],
+        ["A"],
+        Map.of(["Apple"], it => (Text(it), Text("A"))),
+      )
+    )
+    stale.set_network(:ok)
+    wait(30s)
+    expect stale.texts(css(".own-starter.danger")) == ["A1"]
+    stale.click("Discard them")
+    expect stale.count(css(".danger")) == 0
+  })
+}
+
 test "a correction waits in red, and isn't merged, if the topic that gave up its words stays" {
   play(() => {
     party = lettered_party()
