@@ -57,6 +57,7 @@ Starters:
 - A pasted list is saved at once, without its blank lines. A line is one topic however many commas or tabs it has. Whatever was being typed stays in the field, and only a paste of a single line joins it.
 - A topic that can't be saved stays on the screen whole, in red. That's one of over 80 characters, one that the pool has no room for, or one that didn't reach the server. It's tried again with the host's next change, and lasts through a change of tab, but not a reload.
 - A removal that didn't reach the server leaves its topic red and crossed out, and is tried again in the same way. Discarding the red ones keeps that topic, and so does adding a pack that has it.
+- If the page can't tell whether a change was saved, it asks the server until it knows. Later changes wait for that, and so does "Start the game".
 - A red topic that reads the same as a saved one waits until that one is corrected or removed. Removing a red correction leaves its original.
 - A corrected topic stays in the pool until its correction is saved. Opening it and leaving it unchanged doesn't part them. If it's corrected again meanwhile, the latest correction takes its place, and an earlier one that reads differently becomes a new topic.
 - Topics that read the same count as one, and the first is kept. They may differ in capitals, in the spaces around them, in the kind or number of spaces between words, or in invisible marks that aren't part of an emoji.
@@ -68,7 +69,7 @@ Starters:
 - The host can give a topic up to three starters of its own, of up to 80 characters each, at any time. They're typed, pasted, corrected and kept in red as topics are. A red one is tried again with her next change to that topic's starters. One that's written while its topic's correction is on its way follows that correction.
 - Within a topic, starters that read the same count as one, and the first is kept. Two topics may share one.
 - If a topic is corrected into another topic of the pool, that one keeps just its own starters. Removing a topic removes its starters.
-- A starter for a topic that has left the pool is refused, and doesn't bring the topic back. It stays in red until the host discards it, or enters that topic again, which then has none.
+- A starter for a topic that has left the pool is refused, and doesn't bring the topic back. It stays in red until the host discards it, or enters that topic again, which then has none. So does a starter's removal.
 - Each topic of a pack comes with three starters. Adding a pack also gives them to its topics that are in the pool, however they're spelled, and have none. A pack that the pool has no room for changes nothing.
 - In each round, four different candidates give one starter each, drawn at random from their own. Those that have given fewest in the game go first, and ties are broken at random. A shared starter counts only for the candidate that gave it.
 - A starter that reads the same as one already dealt in the game is passed over, whether it's a candidate's or the deck's.

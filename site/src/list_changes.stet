@@ -1,6 +1,7 @@
 // The host's changes to the pool or to one topic's starters, from the field until they're saved.
 import ../../share/limits { max_starter_length, max_starters, max_topic_length, max_topics }
 import ../../share/sameness
+import ../../src/topics { TopicView }
 
 // What a list holds.
 pub table Kind | max_count: Int | max_length: Int {
@@ -43,6 +44,14 @@ pub fn once_saved(list: [Text], edits: [Edit]) -> List<Text> {
 // A list as the server has it, with each text's starters if it's a topic.
 pub type Saved = Map<Text, List<Text>>
 
+pub fn saved_topics(pool: [TopicView]) -> Saved {
+  Map.of(pool, topic => (copy topic.text, copy topic.starters))
+}
+
+pub fn saved_starters(starters: [Text]) -> Saved {
+  Map.of(starters, text => (copy text, List<Text>()))
+}
+
 // One list's unsaved changes. `sent` edits `saved`, and `waiting` edits what that will give. A
 // topic that's changed twice has just one edit in `waiting`, so no earlier one is left to undo it.
 pub type Outbox {
@@ -50,7 +59,6 @@ pub type Outbox {
   saved: Saved = Map(),
   sent: List<Edit> = [],
   waiting: List<Edit> = [],
-  is_sending: Bool = false,
 
   // When she last changed the list, unless that has had its try.
   pub due_since: Moment? = none,
@@ -226,35 +234,31 @@ fn find_repeat(list: [Text], edits: [Edit]) -> Size? {
 
 // Returns the edits for the server, if there are any. Call `end_send` before sending more.
 pub fn Outbox.send(edit self) -> List<Edit> {
-  @see(copy @saved)
   (ready, held) = @sort_out()
   removed = originals(ready)
   @waiting = held.map(it => if it.replaces_one_of(removed) { Edit { text: it.text } } else { it })
   @sent = copy ready
-  @is_sending = not ready.is_empty()
   @due_since = none
   ready
 }
 
 pub fn Outbox.end_send(edit self, is_saved: Bool) {
-  @is_sending = false
-  if is_saved {
-    @saved = @expected_with_starters()
-    @sent = []
-  }
+  if is_saved { @saved = @expected_with_starters() } else { @waiting = combined(@sent, @waiting) }
+  @sent = []
+  @drop_needless()
 }
 
-// Catches up with the list as the server has it. Only that tells what became of a send that failed,
-// since one whose answer was lost may have been saved.
-pub fn Outbox.see(edit self, saved: Saved) {
-  if not @is_sending {
-    // If topics only traded their words, it takes their starters to tell.
-    was_saved = saved.keys() == @expected()
-      and (saved.keys() != @saved.keys() or saved == @expected_with_starters())
-    if not was_saved { @waiting = combined(@sent, @waiting) }
-    @sent = []
-  }
+// Whether what was sent has been saved, to judge by the list as the server now has it.
+pub fn Outbox.shows_in(self, now: Saved) -> Bool {
+  (added, removed, expected) = (texts(@sent), originals(@sent), @expected_with_starters())
 
+  // If topics only traded their words, it takes their starters to tell.
+  if added.sorted() == removed.sorted() { return added.all(it => now.get(it) == expected.get(it)) }
+  (added + removed).all(text => now.has(text) == expected.has(text))
+}
+
+// Catches up with the list on the screen.
+pub fn Outbox.see(edit self, saved: Saved) {
   @saved = saved
   @drop_needless()
 }

@@ -60,9 +60,8 @@ fn Desk.make_change(edit self, edit rng: Rng) {
 fn Desk.end_call(edit self, is_saved: Bool, is_answered: Bool) {
   if @call.is_empty() { return }
   if is_saved { @server = changed(@server, @call) }
-  @outbox.end_send(is_saved and is_answered)
+  @outbox.end_send(if is_answered { is_saved } else { @outbox.shows_in(@server) })
   @call = []
-  if is_saved and not is_answered { @outbox.due_since = none }
 }
 
 fn Desk.send(edit self) {

@@ -2,7 +2,7 @@
 // so a failure after a change of tab loses nothing.
 import calls { CallError }
 import ../../src/topics
-import ./list_changes { Change, Chip, Edit, Outbox, Saved, originals, texts }
+import ./list_changes { Change, Chip, Edit, Outbox, Saved, originals, saved_starters, saved_topics, texts }
 
 // A party's pool, or one topic's starters.
 pub data ListId { party_id: Text, topic: Text? = none }
@@ -32,6 +32,11 @@ pub fn discard_red(list: ListId, saved: Saved) {
   apply(list, saved, Change {})
 }
 
+// For the starters of a topic that has left the pool.
+pub fn red_chips(list: ListId) -> List<Chip> {
+  (@outboxes.get(list)?.chips() else []).filter(chip => chip.is_red())
+}
+
 pub fn keep_topics(party_id: Text, wanted: List<Text>) {
   if edit @outboxes.get(ListId { party_id }) is some(pool) { pool.keep(wanted) }
 }
@@ -58,7 +63,7 @@ action save(party_id: Text) {
   var failure: CallError? = none
   while next_due(party_id) is some(list) {
     await send(list) catch error {
-      give_up_waiting(party_id, error)
+      give_up_waiting(party_id)
       if @outboxes[list].due_since is none { failure = error }
     }
 
@@ -80,20 +85,40 @@ fn next_due(party_id: Text) -> ListId? {
 fn send(list: ListId) {
   edits = @outboxes[list].send()
   if edits.is_empty() { return }
-  (added, removed) = (texts(edits), originals(edits))
-  {
-    if list.topic is some(topic) {
-      await Server.topics.change_starters(list.party_id, topic, added, removed)
-    } else {
-      await Server.topics.change(list.party_id, added, removed, corrections(edits))
-      follow_topics(list.party_id, edits)
+  await call(list, edits) catch error {
+    if error.kind is not :uncertain or not await was_saved(list) {
+      @outboxes[list].end_send(false)
+      fail error
     }
-  } catch error {
-    @outboxes[list].end_send(false)
-    fail error
   }
 
   @outboxes[list].end_send(true)
+  if list.topic is none { follow_topics(list.party_id, edits) }
+}
+
+fn call(list: ListId, edits: List<Edit>) {
+  (added, removed) = (texts(edits), originals(edits))
+  if list.topic is some(topic) {
+    await Server.topics.change_starters(list.party_id, topic, added, removed)
+  } else {
+    await Server.topics.change(list.party_id, added, removed, corrections(edits))
+  }
+}
+
+// For a call whose answer was lost. The screen may be from before it, so this waits for the server.
+fn was_saved(list: ListId) -> Bool {
+  loop {
+    pool = await Server.topics.pool(list.party_id) catch error {
+      if error.kind is :forbidden | :not_found { return false }
+      await sleep(2s)
+      continue
+    }
+
+    Server.refresh()
+    if list.topic is none { return @outboxes[list].shows_in(saved_topics(pool)) }
+    topic = pool.first_where(it => it.text == list.topic) else return false
+    return @outboxes[list].shows_in(saved_starters(topic.starters))
+  }
 }
 
 // Each correction's original.
@@ -106,13 +131,12 @@ fn corrections(edits: [Edit]) -> Map<Text, Text> {
   found
 }
 
-// Turns red the changes that were waiting behind a call that failed, unless they're recent. If it
-// may have been saved, all of them turn red, and her next change goes by what the list then shows.
-fn give_up_waiting(party_id: Text, error: CallError) {
+// Turns red the changes that were waiting behind a call that failed, unless they're recent.
+fn give_up_waiting(party_id: Text) {
   now = Clock.now()
   for list in @outboxes.keys().filter(list => list.party_id == party_id) {
     since = @outboxes[list].due_since else continue
-    if error.kind is :uncertain or now - since > longest_wait { @outboxes[list].due_since = none }
+    if now - since > longest_wait { @outboxes[list].due_since = none }
   }
 }
 

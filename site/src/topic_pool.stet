@@ -4,7 +4,7 @@ import ../../share/limits { candidate_count, max_topics }
 import ../../share/topic_packs { Pack }
 import ../../src/topics { TopicView }
 import ./chip_field { ChipField }
-import ./list_changes { Change }
+import ./list_changes { Change, saved_topics }
 import ./saving
 import ./saving { ListId }
 import ./unsaved_notice { UnsavedNotice }
@@ -12,7 +12,7 @@ import ./unsaved_notice { UnsavedNotice }
 pub view TopicPool(party_id: Text, pool: List<TopicView>) {
   // A pack's topics show while it's on its way.
   live saved = {
-    var upcoming = Map.of(pool, topic => (copy topic.text, copy topic.starters))
+    var upcoming = saved_topics(pool)
     for call in Server.topics.add_pack.pending {
       if call.args.party_id != party_id { continue }
       for topic in call.args.pack.topics() { _ = upcoming.get_or_insert(topic, []) }

@@ -4,7 +4,7 @@ import page
 import ../../share/limits { max_starters }
 import ../../src/topics { TopicView }
 import ./chip_field { ChipField }
-import ./list_changes { Change }
+import ./list_changes { Change, Chip, saved_starters }
 import ./saving
 import ./saving { ListId }
 import ./unsaved_notice { UnsavedNotice }
@@ -30,7 +30,7 @@ view TopicRow(party_id: Text, topic: TopicView) {
   var id = page.uuid()
   var is_open = saving.topics_with_unsaved_starters(party_id).has(topic.text)
   live list = ListId { party_id, topic: topic.text }
-  live saved = Map.of(topic.starters, starter => (copy starter, List<Text>()))
+  live saved = saved_starters(topic.starters)
   live chips = saving.chips(@list, @saved)
 
   <li>
@@ -54,11 +54,7 @@ view TopicRow(party_id: Text, topic: TopicView) {
         }
       </ChipField>
     } else {
-      for position, starter in @chips.filter(chip => chip.is_red()) key position {
-        <p class="own-starter danger" class.unremoved={starter.state is :unremoved}>
-          {starter.text}
-        </p>
-      }
+      for position, starter in @chips.filter(chip => chip.is_red()) key position { <RedStarter starter={starter}/> }
     }
     if @chips.any(chip => chip.is_red()) {
       <UnsavedNotice
@@ -73,15 +69,19 @@ view TopicRow(party_id: Text, topic: TopicView) {
 
 view Stranded(party_id: Text, topic: Text) {
   live list = ListId { party_id, topic }
-  live red = saving.chips(@list, Map()).filter(chip => chip.is_red())
+  live red = saving.red_chips(@list)
 
   if not @red.is_empty() {
     <div class="alert danger stack" role="alert">
       <p>"“{topic}” is no longer in the pool, so these starters weren't saved."</p>
-      for starter in @red key starter.text { <p class="own-starter danger">{starter.text}</p> }
+      for position, starter in @red key position { <RedStarter starter={starter}/> }
       <div class="row">
         <button on.click={saving.discard_red(@list, Map())}>"Discard them"</button>
       </div>
     </div>
   }
+}
+
+view RedStarter(starter: Chip) {
+  <p class="own-starter danger" class.unremoved={starter.state is :unremoved}>{starter.text}</p>
 }
