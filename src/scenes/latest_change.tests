@@ -298,7 +298,10 @@ fn Item.write(self, tab: BrowserTab, was: Text?, text: Str) {
     if was is some(wording) { tab.click(css(@chip, text: wording)) }
     if tab.is_visible(field) { tab.type(field, text) }
     if @is_topic() or tab.texts(css(".subject")) == rows { break }
-    wait(2s)  // The page ignores keys that were meant for a field that has just gone.
+
+    // The page ignores keys that were meant for a field that has just gone.
+    wait(2s)
+    tab.click(@open(tab))
   }
 
   tab.press("enter")
