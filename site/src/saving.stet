@@ -2,7 +2,9 @@
 // so a failure after a change of tab loses nothing.
 import calls { CallError }
 import ../../src/topics
-import ./list_changes { Change, Chip, Edit, Outbox, Saved, originals, saved_starters, saved_topics, texts }
+import ./list_changes {
+  Change, Chip, Edit, Outbox, Saved, originals, saved_starters, saved_topics, texts,
+}
 
 // A party's pool, or one topic's starters.
 pub data ListId { party_id: Text, topic: Text? = none }

@@ -54,7 +54,9 @@ view TopicRow(party_id: Text, topic: TopicView) {
         }
       </ChipField>
     } else {
-      for position, starter in @chips.filter(chip => chip.is_red()) key position { <RedStarter starter={starter}/> }
+      for position, starter in @chips.filter(chip => chip.is_red()) key position {
+        <RedStarter starter={starter}/>
+      }
     }
     if @chips.any(chip => chip.is_red()) {
       <UnsavedNotice
