@@ -1,7 +1,7 @@
 import server/access_test { Customer }
 import server/request_search
 import server/scenarios { TestClient }
-import ./account { joined }
+import ./account { signed_up }
 import ./main { play }
 import ./parties
 import ./guests
@@ -27,9 +27,9 @@ test "no request breaks a rule" (seed: request_search.Seed) with scenarios {
 
 // This is called for each of two parties, on one server.
 fn set_up_party(name: Str) -> Customer {
-  (host, bo, cy) = (joined(name), joined("bo-{name}"), joined("cy-{name}"))
-  leaver = joined("left-{name}")
-  signed_out = joined("old-{name}")
+  (host, bo, cy) = (signed_up(name), signed_up("bo-{name}"), signed_up("cy-{name}"))
+  leaver = signed_up("left-{name}")
+  signed_out = signed_up("old-{name}")
   expect signed_out.post("/_calls/sign_out", "").status() == 204
 
   id = host.send(Server.parties.create("Party of {name}"))
@@ -47,7 +47,7 @@ fn set_up_party(name: Str) -> Customer {
   cy.send(Server.guests.leave(id))
   host.send(Server.parties.change_code(id))
   _ = cy.send(Server.guests.join(host.send(Server.parties.show(id)).code))
-  di = joined("di-{name}")
+  di = signed_up("di-{name}")
   go_on_without_di(host, di, id)
 
   Customer {

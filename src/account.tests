@@ -1,18 +1,18 @@
-// Scenes get their users from `joined` and `join_by_form`.
 import test_tabs { BrowserTab, css, open_tab }
 import server/scenarios { TestClient, anonymous, as_user }
 import ./main { play }
 
-pub fn joined(name: Str) -> TestClient { joined_as(name, name) }
+// Returns someone who has an account, and is at no party.
+pub fn signed_up(name: Str) -> TestClient { signed_up_as(name, name) }
 
-pub fn joined_as(name: Str, username: Str) -> TestClient {
+pub fn signed_up_as(name: Str, username: Str) -> TestClient {
   signing_up = Server.account.join(name, username, "a-password")
   as_user(username).with_login(anonymous().post_call(signing_up))
 }
 
 pub fn saved_name(client: TestClient) -> UserName { client.send(Server.account.my_name()) }
 
-pub fn join_by_form(tab: BrowserTab, name: Str, username: Str? = none) {
+pub fn sign_up_by_form(tab: BrowserTab, name: Str, username: Str? = none) {
   tab.click("I'm new here")
   tab.type("What your friends call you", name)
   tab.type("Username", username else name)
@@ -28,7 +28,7 @@ fn sign_in_by_form(tab: BrowserTab, username: Str, password: Str) {
 
 test "signing in takes the right password, which its owner can change" with scenarios, test_tabs {
   play(() => {
-    (_, tab) = (joined("Ann"), open_tab("/account"))
+    (_, tab) = (signed_up("Ann"), open_tab("/account"))
     sign_in_by_form(tab, "ann", "a-wrong-one")
     expect tab.is_visible("Those details don't match an account.")
     sign_in_by_form(tab, "ann ", "a-password")
@@ -45,8 +45,8 @@ test "signing in takes the right password, which its owner can change" with scen
 
 test "a username that's taken is refused, and explained" with scenarios, test_tabs {
   play(() => {
-    (_, tab) = (joined("Ann"), open_tab("/"))
-    join_by_form(tab, "ann")
+    (_, tab) = (signed_up("Ann"), open_tab("/"))
+    sign_up_by_form(tab, "ann")
     expect tab.has_text(css("form"), "That username is taken.")
   })
 }
@@ -56,7 +56,7 @@ test "a username that won't do is refused at its field, with what it may be"
   username = each("x".repeat(70), "   ")
   play(() => {
     tab = open_tab("/")
-    join_by_form(tab, "Ann", username: username)
+    sign_up_by_form(tab, "Ann", username: username)
     expect not tab.screen().contains("email")
     expect tab.attribute("Username", "aria-invalid") == "true"
     expect tab.has_text(css(".field-error"), "A username is 1 to 64 letters")
@@ -90,7 +90,7 @@ test "any sign-up is accepted, or refused at a field that's at fault" (pieces: [
     and typed.trim() is not "" | "." | ".." | "ann"
 
   play(() => {
-    _ = joined("ann")
+    _ = signed_up("ann")
     for password in ["short", "password", "a-password"] {
       var at_fault = List<Text>()
       if not is_good_username { at_fault.push("username") }
@@ -108,7 +108,7 @@ test "any sign-up is accepted, or refused at a field that's at fault" (pieces: [
 test "someone can change what they're called" with scenarios, test_tabs {
   play(() => {
     tab = open_tab("/account")
-    join_by_form(tab, "Ann")
+    sign_up_by_form(tab, "Ann")
     tab.type("What your friends call you", "Annie")
     tab.click("Change name")
     tab.visit("/")
@@ -118,7 +118,7 @@ test "someone can change what they're called" with scenarios, test_tabs {
 
 test "the rules show what each round is worth" with scenarios, test_tabs {
   play(() => {
-    tab = joined("Ann").open_tab("/")
+    tab = signed_up("Ann").open_tab("/")
     tab.click("How to play")
     expect tab.texts(css(".stats dd")) == ["10", "7", "5", "3", "2", "1"]
   })

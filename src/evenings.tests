@@ -5,7 +5,7 @@ import random { Rng }
 import sim
 import tasks
 import server/scenarios { Call, TestClient }
-import ./account { UserName, joined }
+import ./account { UserName, signed_up }
 import ./game { Candidate }
 import ./games { GameView }
 import ./guests
@@ -32,9 +32,9 @@ data Evening {
 }
 
 fn begin_evening() -> Evening {
-  (party, di) = (ready_party(topic_count: 9), joined("Di"))
+  party = ready_party(topic_count: 9)
   for topic, starters in first_pool() { give(party, topic, starters) }
-  _ = di.send(Server.guests.join(party.code))
+  di = party.new_guest("Di")
   Evening {
     party_id: party.id,
     clients: [copy party.ann, copy party.bo, copy party.cy, di],

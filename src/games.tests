@@ -1,17 +1,17 @@
 // What a game keeps secret, and from whom.
 import server/scenarios { TestClient, anonymous }
 import server/two_worlds
-import ./account { joined }
 import ./guests
 import ./main { play }
-import ./moves { elephant_known_to, party_in_play, picks, ready_party, seen_by, start_game }
-import ./parties { Gathering }
+import ./moves {
+  elephant_known_to, four_in_play, party_in_play, picks, ready_party, seen_by, start_game,
+}
 
 test "neither a late host nor an onlooker is shown the elephant before the guess" with scenarios {
   play(() => {
-    (party, onlooker) = (ready_party(), joined("Di"))
+    party = ready_party()
     start_game(party, "Ann")
-    _ = onlooker.send(Server.guests.join(party.code))
+    onlooker = party.new_guest("Di")
     picks(party.bo, party, 0)
     picks(party.cy, party, 1)
     for guest in [copy party.ann, copy onlooker] {
@@ -56,7 +56,7 @@ test "nobody can tell what an insider has picked while the round is open" with s
 
   // With three insiders, no outsider's one pick brings the tallies, which are meant to differ.
   two_worlds.run(play, worlds => {
-    (party, di) = party_of_four()
+    (party, di) = four_in_play()
     outsiders = [copy party.ann, copy party.bo, copy party.cy, anonymous()]
     _ = worlds.secretly_either(
       owner: di,
@@ -79,7 +79,7 @@ test "nobody can tell what an insider has picked while the round is open" with s
 test "the tallies don't show who picked what, even once the game is over" with scenarios {
   set_time_limit(5m)
   two_worlds.run(play, worlds => {
-    (party, di) = party_of_four()
+    (party, di) = four_in_play()
     picks(party.ann, party, 1)
     _ = worlds.secretly_either(
       owner: di,
@@ -98,12 +98,4 @@ test "the tallies don't show who picked what, even once the game is over" with s
     for insider in [copy party.ann, copy party.bo, di] { picks(insider, party, 1) }
     party.cy.send(Server.moves.guess(party.id, 1, 2, 0))
   })
-}
-
-// Cy is late, and Di is a third insider.
-fn party_of_four() -> (Gathering, TestClient) {
-  (party, di) = (ready_party(), joined("Di"))
-  _ = di.send(Server.guests.join(party.code))
-  start_game(party, "Cy")
-  (party, di)
 }

@@ -2,7 +2,7 @@ import calls { Edit }
 import sim
 import tasks
 import server/scenarios
-import ./account { joined, joined_as }
+import ./account { signed_up, signed_up_as }
 import ./invitation_code
 import ./main { play }
 import ./parties { gather }
@@ -10,7 +10,7 @@ import ./state { supper }
 
 test "a code lets someone in once, however it's typed" with scenarios {
   play(() => {
-    (party, di) = (gather(), joined("Di"))
+    (party, di) = (gather(), signed_up("Di"))
     expect di.send(Server.guests.join("AAAA-AAAA")) fails e and e.message.contains("No party has")
     expect di.send(Server.guests.invitation(party.code))
       == Invitation { party_name: "Supper", host: "Ann", guest_count: 3, is_accepted: false }
@@ -26,7 +26,7 @@ test "eleven people race for the last nine seats, and nine get one" (_order: sim
   set_time_limit(2m)
   play(() => {
     party = gather()
-    friends = List.filled_by(11, i => joined("friend-{i}"))
+    friends = List.filled_by(11, i => signed_up("friend-{i}"))
     simulate(only: [], () => {
       replies = tasks.map_index(11, i => friends[i].post_call(Server.guests.join(party.code)))
       expect replies.count(reply => reply.status() == 200) == 9
@@ -82,7 +82,7 @@ test "a second Bo can't join, and a guest can't become one" with scenarios {
   play(() => {
     party = gather()
     refusal = "The name “Bo” is taken at Supper. Choose another."
-    expect joined_as("Bo", "another-bo").send(Server.guests.join(party.code)) fails e
+    expect signed_up_as("Bo", "another-bo").send(Server.guests.join(party.code)) fails e
       and e.message == refusal
     expect party.cy.send(Server.account.rename(Edit.of("Cy", "Bo"))) fails e
       and e.message == refusal
@@ -94,7 +94,7 @@ test "of two who want one name at the same moment, just one gets it" (_order: si
     with scenarios {
   set_time_limit(2m)
   play(() => {
-    (party, kims) = (gather(), [joined_as("Kim", "kim-1"), joined_as("Kim", "kim-2")])
+    (party, kims) = (gather(), [signed_up_as("Kim", "kim-1"), signed_up_as("Kim", "kim-2")])
     joins = kims.map(kim => kim.new_call(Server.guests.join(party.code)))
     renames = [
       party.bo.new_call(Server.account.rename(Edit.of("Bo", "Lee"))),

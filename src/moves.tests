@@ -2,7 +2,7 @@ import sim
 import tasks
 import server/backend { fake_user }
 import server/scenarios { TestClient, kill, wait }
-import ./account { joined }
+import ./account { signed_up }
 import ./games { GameView }
 import ./main { play }
 import ./parties { Gathering, gather }
@@ -26,6 +26,22 @@ pub fn party_in_play() -> Gathering {
   party = ready_party()
   start_game(party, "Cy")
   party
+}
+
+// The same, with Di as a third insider.
+pub fn four_in_play() -> (Gathering, TestClient) {
+  party = ready_party()
+  di = party.new_guest("Di")
+  start_game(party, "Cy")
+  (party, di)
+}
+
+// Returns a party in its first round, and its fourth and fifth guests, Di and Ed.
+pub fn five_in_play(latecomer: Str = "Cy") -> (Gathering, TestClient, TestClient) {
+  party = ready_party()
+  (di, ed) = (party.new_guest("Di"), party.new_guest("Ed"))
+  start_game(party, latecomer)
+  (party, di, ed)
 }
 
 pub fn seen_by(guest: TestClient, party: Gathering) -> GameView {
@@ -85,8 +101,8 @@ test "the latecomer hears two rounds, names the elephant, and everyone scores" w
 
 test "each move is refused to those whose move it isn't" with scenarios {
   play(() => {
-    (party, onlooker, stranger) = (party_in_play(), joined("Di"), joined("Ed"))
-    _ = onlooker.send(Server.guests.join(party.code))
+    party = party_in_play()
+    (onlooker, stranger) = (party.new_guest("Di"), signed_up("Ed"))
     for guest in [copy party.cy, copy onlooker] {
       expect picks(guest, party, 0) fails e and e.message == "Only this game's insiders can pick."
     }
@@ -106,8 +122,7 @@ test "each move is refused to those whose move it isn't" with scenarios {
 test "an onlooker can leave a game, but a player can't until it's called off" with scenarios {
   play(() => {
     party = party_in_play()
-    (leaving, onlooker) = (Server.guests.leave(party.id), joined("Di"))
-    _ = onlooker.send(Server.guests.join(party.code))
+    (leaving, onlooker) = (Server.guests.leave(party.id), party.new_guest("Di"))
     onlooker.send(leaving)
     expect party.cy.send(leaving) fails e and e.message.contains("middle of their game")
     expect party.ann.send(Server.guests.remove(party.id, party.guest("Bo").id)) fails _
@@ -150,14 +165,6 @@ test "a party has room for 500 games" {
 }
 
 // ## Going on without someone
-
-// Returns a party in its first round, and its fourth and fifth guests, Di and Ed.
-pub fn five_in_play(latecomer: Str = "Cy") -> (Gathering, TestClient, TestClient) {
-  (party, di, ed) = (ready_party(), joined("Di"), joined("Ed"))
-  for guest in [copy di, copy ed] { _ = guest.send(Server.guests.join(party.code)) }
-  start_game(party, latecomer)
-  (party, di, ed)
-}
 
 // Has Ann go on without this guest, in the latest round.
 pub fn goes_on_without(name: Str, party: Gathering) {
@@ -203,7 +210,7 @@ test "the host can go on without herself, and then without another as she watche
 test "a request to go on that's refused says why, and changes nothing" with scenarios {
   play(() => {
     (party, di, ed) = five_in_play()
-    _ = joined("Flo").send(Server.guests.join(party.code))
+    _ = party.new_guest("Flo")
     for insider in [copy party.ann, copy party.bo, di, ed] { picks(insider, party, 0) }
     party.cy.send(Server.moves.ask_for_more(party.id, 1, 1))
     picks(party.bo, party, 1)

@@ -1,5 +1,5 @@
 import server/scenarios { TestClient, anonymous }
-import ./account { joined }
+import ./account { signed_up }
 import ./main { play }
 import ./moves { party_in_play }
 import ./guests
@@ -8,11 +8,18 @@ import ./guests
 pub data Gathering { id: Text, code: Text, ann: TestClient, bo: TestClient, cy: TestClient }
 
 pub fn gather() -> Gathering {
-  (ann, bo, cy) = (joined("Ann"), joined("Bo"), joined("Cy"))
+  (ann, bo, cy) = (signed_up("Ann"), signed_up("Bo"), signed_up("Cy"))
   id = ann.send(Server.parties.create("Supper"))
   code = ann.send(Server.parties.show(id)).code
   for guest in [copy bo, copy cy] { _ = guest.send(Server.guests.join(code)) }
   Gathering { id, code, ann, bo, cy }
+}
+
+// Signs someone up, and has them join the party.
+pub fn Gathering.new_guest(self, name: Str) -> TestClient {
+  guest = signed_up(name)
+  _ = guest.send(Server.guests.join(@code))
+  guest
 }
 
 pub fn Gathering.guest(self, name: Str) -> Guest {
@@ -26,7 +33,7 @@ pub fn Gathering.names(self) -> List<Text> {
 
 test "throwing a party takes an account" with scenarios {
   play(() => {
-    expect not joined("ann").send(Server.parties.create("Supper")).is_empty()
+    expect not signed_up("ann").send(Server.parties.create("Supper")).is_empty()
     expect anonymous().send(Server.parties.create("Supper")) fails e and e.kind is :signed_out
   })
 }
@@ -39,7 +46,7 @@ test "people see the parties that they're in, newest first, and no others" with 
     expect cards.map(card => "{card.name} {card.host} {card.guest_count}")
       == ["Brunch Bo 1", "Supper Ann 3"]
     expect party.cy.send(Server.parties.mine()).size == 1
-    expect joined("Di").send(Server.parties.show(party.id)) fails e and e.kind is :not_found
+    expect signed_up("Di").send(Server.parties.show(party.id)) fails e and e.kind is :not_found
   })
 }
 
@@ -63,7 +70,7 @@ test "only the host renames a party or ends it, which leaves other parties alone
 test "someone can be at 50 parties, and has to leave one to throw or join another" with scenarios {
   set_time_limit(2m)
   play(() => {
-    (party, di) = (gather(), joined("Di"))
+    (party, di) = (gather(), signed_up("Di"))
     ids = List.filled_by(50, i => di.send(Server.parties.create("Party {i}")))
     for call in [Server.parties.create("One more"), Server.guests.join(party.code)] {
       expect di.send(call) fails e and e.message.contains("50 parties")

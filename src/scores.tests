@@ -1,5 +1,4 @@
 import server/scenarios { TestClient }
-import ./account { joined }
 import ./guests
 import ./main { play }
 import ./moves { elephant_known_to, picks, ready_party, seen_by, start_game }
@@ -34,9 +33,9 @@ fn next_latecomer(party: Gathering) -> Text? {
 
 test "each guest has the peanuts of the games that they played in" with scenarios {
   play(() => {
-    (party, di) = (ready_party(), joined("Di"))
+    party = ready_party()
     start_game(party, "Cy")
-    _ = di.send(Server.guests.join(party.code))
+    di = party.new_guest("Di")
     finish_game(party, party.cy, [copy party.ann, copy party.bo], 1, true)
     party.bo.send(Server.guests.set_sitting_out(party.id, party.guest("Bo").id, true))
     start_game(party, "Di")

@@ -7,7 +7,7 @@ import server/scenarios { Reply, TestClient, anonymous, kill }
 import server/two_worlds
 import server/two_worlds { Worlds }
 import ../share/limits { candidate_count }
-import ./account { UserName, joined }
+import ./account { UserName, signed_up }
 import ./guests
 import ./main
 import ./moves { goes_on_without, picks, ready_party, start_game, tallies_seen_by }
@@ -55,11 +55,11 @@ fn seat_di_out(di: TestClient, party: Gathering) {
 // Bo is an insider. The secret is kept from the latecomer, from Di, who is sitting out, from Ed,
 // who isn't a guest, and from a visitor. Half of the topics have starters, and the deck fills in.
 fn secret_game(edit worlds: Worlds, latecomer_name: Str) -> Gathering {
-  (party, di) = (ready_party(), joined("Di"))
+  (party, di) = (ready_party(), signed_up("Di"))
   for number in 0..6 { give(party, "Topic {number}", three_of("Starter {number}.")) }
   seat_di_out(di, party)
   latecomer = if latecomer_name == "Ann" { copy party.ann } else { copy party.cy }
-  outsiders = [latecomer, copy di, joined("Ed"), anonymous()]
+  outsiders = [latecomer, copy di, signed_up("Ed"), anonymous()]
   _ = worlds.secretly_either(
     owner: party.bo,
     outsiders: outsiders,
@@ -107,8 +107,8 @@ test "nothing gives the elephant away to a late host who goes on without someone
 
   // The guess is meant to reveal it.
   two_worlds.run(play_rigged, except: ["POST /_calls/moves/guess"], worlds => {
-    (party, di, ed) = (ready_party(), joined("Di"), joined("Ed"))
-    for guest in [copy di, ed] { _ = guest.send(Server.guests.join(party.code)) }
+    party = ready_party()
+    (di, _) = (party.new_guest("Di"), party.new_guest("Ed"))
     _ = worlds.secretly_either(
       owner: party.bo,
       outsiders: [copy party.ann],

@@ -14,7 +14,7 @@ fn add(party: Gathering, topics: List<Text>) {
   party.ann.send(Server.topics.change(party.id, topics, []))
 }
 
-fn saved(party: Gathering) -> List<Text> {
+pub fn saved_pool(party: Gathering) -> List<Text> {
   party.ann.send(Server.topics.pool(party.id)).map(topic => copy topic.text)
 }
 
@@ -23,7 +23,7 @@ test "topics are trimmed, and one that's already there is skipped" with scenario
     party = gather()
     add(party, [" The café ", "The will", "THE CAFÉ"])
     party.ann.send(Server.topics.change(party.id, ["The toupee"], ["The will", "Never there"]))
-    expect saved(party) == ["The café", "The toupee"]
+    expect saved_pool(party) == ["The café", "The toupee"]
   })
 }
 
@@ -34,7 +34,7 @@ test "a topic that's blank, too long or one too many is refused, with its batch"
       expect add(party, ["Fine", bad]) fails e and e.message.contains("up to 80 characters")
     }
 
-    expect saved(party).is_empty()
+    expect saved_pool(party).is_empty()
     add(party, List.filled_by(60, i => "Topic {i}"))
     expect add(party, ["One more"]) fails e and e.message.contains("holds 60 topics")
   })
@@ -122,7 +122,7 @@ test "a corrected topic keeps its starters, and one that's merged or removed los
     correct(party, "B", "c")
     party.ann.send(Server.topics.change_starters(party.id, "F", [], three_of("F")))
     correct(party, "G", "F")
-    expect saved(party) == ["C", "D", "F", "H", "Apple", "e"]
+    expect saved_pool(party) == ["C", "D", "F", "H", "Apple", "e"]
     expect starters_of(party, "C") == three_of("C") and starters_of(party, "F") == []
 
     party.ann.send(Server.topics.change(party.id, [], ["D"]))
@@ -177,7 +177,7 @@ test "each of a pack's topics comes with three starters, and none repeats or nam
     (party, pack) = (gather(), each(Pack.dinner_party, :wedding, :office))
     party.ann.send(Server.topics.add_pack(party.id, pack))
     pool = party.ann.send(Server.topics.pool(party.id))
-    expect saved(party) == pack.topics() and pool.all(topic => topic.starters.size == 3)
+    expect saved_pool(party) == pack.topics() and pool.all(topic => topic.starters.size == 3)
     expect Set.of(pool.flat_map(topic => topic.starters.map(it => sameness.key(it)))).size == 36
     for topic in pool {
       expect not topic.starters.any(it => sameness.key(it).contains(sameness.key(topic.text)))
@@ -204,7 +204,7 @@ test "a pack is refused whole to a guest, or if the pool has no room for it" wit
     expect party.bo.send(adding) fails e and e.kind is :forbidden
     add(party, List.filled_by(49, i => "Topic {i}") + ["Lee is out on bail"])
     expect party.ann.send(adding) fails e and e.message.contains("holds 60 topics")
-    expect saved(party).size == 50 and starters_of(party, "Lee is out on bail") == []
+    expect saved_pool(party).size == 50 and starters_of(party, "Lee is out on bail") == []
   })
 }
 
@@ -217,7 +217,7 @@ test "a topic that differs only in a doubled or an invisible space is a repeat" 
       "Sam was fired",
       each("Sam  was fired", "Sam\u{a0}was fired", "Sam was fired\u{200b}"),
     ])
-    expect saved(party) == ["Sam was fired"]
+    expect saved_pool(party) == ["Sam was fired"]
   })
 }
 

@@ -1,7 +1,7 @@
 // Throwing a party, joining one and managing its guests, through the page.
 import test_tabs { BrowserTab, css, open_tab }
 import server/scenarios { becomes_true }
-import ../account { join_by_form, joined }
+import ../account { sign_up_by_form, signed_up }
 import ../main { play }
 import ../parties { gather }
 
@@ -11,7 +11,7 @@ fn guest_names(tab: BrowserTab) -> List<Text> { tab.texts(css(".guests strong"))
 
 test "a host throws a party, and a new friend follows its link" {
   play(() => {
-    host = joined("Ann").open_tab("/")
+    host = signed_up("Ann").open_tab("/")
     expect not host.is_visible("Your parties")
     host.type("Party name", "Supper")
     host.click("Throw a party")
@@ -22,7 +22,7 @@ test "a host throws a party, and a new friend follows its link" {
 
     friend = open_tab("/join/{code}", browser: "phone")
     friend.click("I already have an account")
-    join_by_form(friend, "Bo")
+    sign_up_by_form(friend, "Bo")
     expect friend.is_visible("Ann invites you to") and friend.is_visible("Supper")
     expect friend.is_visible("1 guest so far, and one elephant.")
     friend.click("Join the party")
@@ -34,7 +34,7 @@ test "a host throws a party, and a new friend follows its link" {
 
 test "a wrong code is explained, and the right one lists the party" {
   play(() => {
-    (party, tab) = (gather(), joined("Di").open_tab("/"))
+    (party, tab) = (gather(), signed_up("Di").open_tab("/"))
     tab.type("Invitation code", "nope")
     tab.click("Join")
     expect tab.is_visible("No party has that code. Ask your host for a new one.")

@@ -1,7 +1,7 @@
 // The host changes the invitation code, through the page.
 import test_tabs { BrowserTab, css }
 import server/scenarios { becomes_true, kill, start, wait }
-import ../account { joined }
+import ../account { signed_up }
 import ../guests
 import ../main { play }
 import ../moves { elephant_known_to, party_in_play, picks }
@@ -20,8 +20,8 @@ fn saved_code(party: Gathering) -> Text { party.ann.send(Server.parties.show(par
 test "a guest who has left is kept out by a new code, even after a restart" {
   address = each("", "?tab=guests")
   play(() => {
-    (party, di) = (gather(), joined("Di"))
-    _ = di.send(Server.guests.join(party.code))
+    party = gather()
+    di = party.new_guest("Di")
     di.send(Server.guests.leave(party.id))
     link = di.open_tab("/join/{party.code}")
     ann = party.ann.open_tab("/parties/{party.id}{address}")
@@ -45,13 +45,13 @@ test "a guest who has left is kept out by a new code, even after a restart" {
     link.type("Invitation code", party.code)
     link.click("Join")
     expect link.is_visible(no_party)
-    expect joined("Ed").send(Server.guests.join(code)) == party.id
+    expect signed_up("Ed").send(Server.guests.join(code)) == party.id
 
     kill()
     start([])
     expect di.send(Server.guests.join(party.code)) fails e and e.message == no_party
     expect di.send(Server.guests.invitation(party.code)) fails e and e.message == no_party
-    expect joined("Flo").send(Server.guests.join(code)) == party.id
+    expect signed_up("Flo").send(Server.guests.join(code)) == party.id
     expect party.names() == ["Ann", "Bo", "Cy", "Ed", "Flo"]
   })
 }

@@ -4,7 +4,7 @@ import random { Rng }
 import sim
 import test_tabs { BrowserTab, css }
 import server/scenarios { TestClient, wait }
-import ../account { joined }
+import ../account { signed_up }
 import ../guests
 import ../main { play }
 import ../moves { ready_party, seen_by, start_game }
@@ -15,19 +15,14 @@ import ./playing { at_party }
 
 with scenarios, test_tabs
 
-fn party_of_four() -> (Gathering, TestClient) {
-  (party, di) = (ready_party(), joined("Di"))
-  _ = di.send(Server.guests.join(party.code))
-  (party, di)
-}
-
 fn expect_listed(tab: BrowserTab, party: Gathering, name: Str) {
   expect (name, tab.value("Who's late?")) == (name, party.guest(name).id)
 }
 
 test "her choice lasts through changes of tab, until its game starts or they sit out" {
   play(() => {
-    (party, di) = party_of_four()
+    party = ready_party()
+    di = party.new_guest("Di")
     tab = at_party(party.ann, party)
     expect_listed(tab, party, "Di")
     tab.type("Who's late?", "Bo")
@@ -96,7 +91,8 @@ test "whatever happens, the latecomer is her choice for that game, or else the u
 ) {
   set_time_limit(2m)
   play(() => {
-    (supper, di) = party_of_four()
+    supper = ready_party()
+    di = supper.new_guest("Di")
     id = supper.ann.send(Server.parties.create("Brunch"))
     brunch = Gathering { ..supper, id, code: supper.ann.send(Server.parties.show(id)).code }
     brunch.ann.send(Server.topics.add_pack(id, :office))

@@ -3,8 +3,8 @@ import test_tabs { BrowserTab, css }
 import server/scenarios
 import ../main { play }
 import ../parties { Gathering }
-import ../topics { lettered_party, starters_of, three_of }
-import ./hosting { enter_topic, open_topics, saved_pool }
+import ../topics { saved_pool, lettered_party, starters_of, three_of }
+import ./hosting { enter_topic, open_topics }
 import ./unsaved_topics { in_an_outage, red_topics }
 import ./writing_starters { correct_topic }
 

@@ -1,7 +1,7 @@
 // Whole games whose candidates have starters of their own, and the look back at them.
 import test_tabs { BrowserTab, css }
 import server/scenarios { TestClient, kill }
-import ../account { joined }
+import ../account { signed_up }
 import ../games
 import ../guests
 import ../main { play }
@@ -132,9 +132,9 @@ fn expect_only_dealt(guest: TestClient, party: Gathering) {
 
 test "a starter's topic is named only after the guess, and an undealt one is never sent" {
   play(() => {
-    (party, di) = (lettered_party(), joined("Di"))
+    party = lettered_party()
     start_game(party, "Cy")
-    _ = di.send(Server.guests.join(party.code))
+    di = party.new_guest("Di")
     guests = [copy party.bo, copy party.cy, copy di]
     for round in 1..=2 {
       if round == 2 { party.cy.send(Server.moves.ask_for_more(party.id, 1, 1)) }
@@ -172,7 +172,7 @@ test "a starter's topic is named only after the guess, and an undealt one is nev
 
 test "How to play explains where the starters come from" {
   play(() => {
-    tab = joined("Di").open_tab("/how-to-play")
+    tab = signed_up("Di").open_tab("/how-to-play")
     expect tab.has_text(css("main"), "The host can give each topic up to 3 starters of its own")
     expect tab.has_text(css("main"), "four of the eight candidates give one starter each")
   })

@@ -1,7 +1,7 @@
 // Going on without someone, as the host, the one who wandered off and everyone else see it.
 import test_tabs { BrowserTab, css }
 import server/scenarios { TestClient, kill, wait }
-import ../account { joined }
+import ../account { signed_up }
 import ../guests
 import ../main { play }
 import ../moves {
@@ -73,8 +73,7 @@ test "a host who is late or watching is offered it too" {
   is_late = each(true, false)
   play(() => {
     (party, di, _) = five_in_play(latecomer: if is_late { "Ann" } else { "Cy" })
-    flo = joined("Flo")
-    _ = flo.send(Server.guests.join(party.code))
+    flo = party.new_guest("Flo")
     if not is_late {
       party.ann.send(Server.guests.make_host(party.id, party.guest("Flo").id))
     }
@@ -216,7 +215,7 @@ test "the longest name fits a phone, in the offer, the question and what's said 
   set_time_limit(2m)
   play(() => {
     (party, name) = (ready_party(), "W".repeat(30))
-    _ = joined(name).send(Server.guests.join(party.code))
+    _ = party.new_guest(name)
     start_game(party, "Cy")
     tab = at_party(party.ann, party)
     tab.resize(360, 800)
@@ -234,7 +233,7 @@ test "the longest name fits a phone, in the offer, the question and what's said 
 
 test "How to play explains it" {
   play(() => {
-    tab = joined("Di").open_tab("/how-to-play")
+    tab = signed_up("Di").open_tab("/how-to-play")
     expect tab.has_text(css("main"), "The host can go on without an insider who has yet to pick")
   })
 }

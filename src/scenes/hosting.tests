@@ -1,12 +1,12 @@
 // What the host does to get a game going, through the page.
 import test_tabs { BrowserTab, css }
 import server/scenarios { wait }
-import ../account { joined }
+import ../account { signed_up }
 import ../guests
 import ../main { play }
 import ../moves { party_in_play, ready_party, seen_by }
 import ../parties { Gathering, gather }
-import ../topics
+import ../topics { saved_pool }
 
 with scenarios, test_tabs
 
@@ -17,10 +17,6 @@ pub fn open_topics(party: Gathering) -> BrowserTab {
 pub fn enter_topic(tab: BrowserTab, topic: Str) {
   tab.type(css("input"), topic)
   tab.press("enter")
-}
-
-pub fn saved_pool(party: Gathering) -> List<Text> {
-  party.ann.send(Server.topics.pool(party.id)).map(topic => copy topic.text)
 }
 
 test "the host types topics, removes one and adds a pack" {
@@ -79,7 +75,7 @@ test "the lobby says what a game still needs, and only the host is offered the s
     ann.click("On to the game")
     expect not ann.is_visible("Start the game")
 
-    _ = joined("Di").send(Server.guests.join(party.code))
+    _ = party.new_guest("Di")
     wait(2s)
     expect bo.texts(css(".needs li")) == ["3 players", "12 topics"]
     expect bo.is_visible("Waiting for Ann to start the game.")

@@ -8,8 +8,8 @@ import server/scenarios { wait }
 import ../main { play }
 import ../moves { seen_by }
 import ../parties { Gathering }
-import ../topics { lettered_party, letters, starters_of, three_of }
-import ./hosting { enter_topic, open_topics, saved_pool }
+import ../topics { saved_pool, lettered_party, letters, starters_of, three_of }
+import ./hosting { enter_topic, open_topics }
 import ./unsaved_topics { in_an_outage, red_topics }
 import ./writing_starters { correct_topic, enter_starter, toggle }
 

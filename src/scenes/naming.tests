@@ -1,7 +1,7 @@
 // A name that's taken at a party, through the page.
 import test_tabs { BrowserTab, css }
 import server/scenarios { TestClient }
-import ../account { UserName, joined, joined_as, saved_name }
+import ../account { UserName, signed_up, signed_up_as, saved_name }
 import ../guests
 import ../main { play }
 import ../parties { Gathering, PartyName, gather }
@@ -16,17 +16,11 @@ fn taken(name: Str, party_name: Str = "Supper") -> Text {
 
 fn refusals(tab: BrowserTab) -> List<Text> { tab.texts(css(".field-error, .form-error")) }
 
-fn new_guest(party: Gathering, name: Str) -> TestClient {
-  guest = joined(name)
-  _ = guest.send(Server.guests.join(party.code))
-  guest
-}
-
 test "a second Sam is told that the name is taken, and joins under another" {
   play(() => {
-    (party, sam) = (gather(), joined_as("sam", "another-sam"))
+    (party, sam) = (gather(), signed_up_as("sam", "another-sam"))
     for guest in [copy party.bo, copy party.cy] { guest.send(Server.guests.leave(party.id)) }
-    _ = new_guest(party, "Sam")
+    _ = party.new_guest("Sam")
     tab = sam.open_tab("/join/{party.code}")
     expect not tab.is_visible("Another name")
     tab.click("Join the party")
@@ -46,7 +40,7 @@ test "a second Sam is told that the name is taken, and joins under another" {
 
 test "a new name that's taken at another of their parties is refused, and they aren't seated" {
   play(() => {
-    (party, bo, di) = (gather(), joined_as("Bo", "another-bo"), joined("Di"))
+    (party, bo, di) = (gather(), signed_up_as("Bo", "another-bo"), signed_up("Di"))
     brunch = di.send(Server.parties.create("Brunch"))
     _ = bo.send(Server.guests.join(di.send(Server.parties.show(brunch)).code))
     tab = bo.open_tab("/join/{party.code}")
@@ -65,7 +59,7 @@ test "a new name that's taken at another of their parties is refused, and they a
 
 test "someone who types the code is asked for another name too, for that code alone" {
   play(() => {
-    (party, tab) = (gather(), joined_as("Bo", "another-bo").open_tab("/"))
+    (party, tab) = (gather(), signed_up_as("Bo", "another-bo").open_tab("/"))
     tab.type("Invitation code", party.code)
     tab.click("Join")
     expect refusals(tab) == [taken("Bo")] and tab.is_visible(everywhere)
@@ -83,7 +77,7 @@ test "someone who types the code is asked for another name too, for that code al
 test "a guest who's sitting out keeps her name, and frees it when she leaves" {
   play(() => {
     party = gather()
-    mary_jo = new_guest(party, "Mary Jo")
+    mary_jo = party.new_guest("Mary Jo")
     mary_jo.send(Server.guests.set_sitting_out(party.id, party.guest("Mary Jo").id, true))
     (tab, field) = (party.bo.open_tab("/account"), "What your friends call you")
     tab.type(field, "mary  jo")
@@ -108,8 +102,8 @@ test "a guest who's sitting out keeps her name, and frees it when she leaves" {
 
 test "a full party says that it's full, whatever the name" {
   play(() => {
-    (party, sam) = (gather(), joined_as("Sam", "another-sam"))
-    for name in ["Sam"] + List.filled_by(8, i => "Guest {i}") { _ = new_guest(party, name) }
+    (party, sam) = (gather(), signed_up_as("Sam", "another-sam"))
+    for name in ["Sam"] + List.filled_by(8, i => "Guest {i}") { _ = party.new_guest(name) }
     tab = sam.open_tab("/join/{party.code}")
     tab.click("Join the party")
     expect tab.is_visible("That party is full. It has room for 12.")
@@ -125,7 +119,7 @@ test "a full party says that it's full, whatever the name" {
 
 test "a refusal with the longest names fits on a phone" {
   play(() => {
-    (host, namesake) = (joined("W".repeat(30)), joined_as("W".repeat(30), "another"))
+    (host, namesake) = (signed_up("W".repeat(30)), signed_up_as("W".repeat(30), "another"))
     id = host.send(Server.parties.create(PartyName("W".repeat(60))))
     tab = namesake.open_tab("/join/{host.send(Server.parties.show(id)).code}")
     tab.resize(390, 800)

@@ -1,10 +1,12 @@
 // A game, as each of its players sees it.
 import test_tabs { BrowserTab, css }
 import server/scenarios { TestClient, wait }
-import ../account { joined }
+import ../account { signed_up }
 import ../guests
 import ../main { play }
-import ../moves { elephant_known_to, party_in_play, picks, ready_party, seen_by, start_game }
+import ../moves {
+  elephant_known_to, four_in_play, party_in_play, picks, ready_party, seen_by, start_game,
+}
 import ../parties { Gathering }
 import ../topics
 
@@ -24,8 +26,8 @@ fn latest_starters(party: Gathering) -> List<Text> {
 
 test "an insider peeks at the elephant, and nobody else can" {
   play(() => {
-    (party, onlooker) = (party_in_play(), joined("Di"))
-    _ = onlooker.send(Server.guests.join(party.code))
+    party = party_in_play()
+    onlooker = party.new_guest("Di")
     (bo, topic) = (at_party(party.bo, party), elephant_topic(party))
     expect bo.is_visible("Don't tell Cy") and bo.texts(css(".secret")) != [copy topic]
     bo.click("Peek at the elephant")
@@ -41,9 +43,7 @@ test "an insider peeks at the elephant, and nobody else can" {
 
 test "the tallies appear with the last pick, and the least picked are highlighted" {
   play(() => {
-    (party, di) = (ready_party(), joined("Di"))
-    _ = di.send(Server.guests.join(party.code))
-    start_game(party, "Cy")
+    (party, di) = four_in_play()
     (ann, cy, starters) =
       (at_party(party.ann, party), at_party(party.cy, party), latest_starters(party))
     ann.click(starters[0])
@@ -70,8 +70,7 @@ test "the tallies appear with the last pick, and the least picked are highlighte
 test "when every starter has a vote, those with the fewest are still highlighted" {
   play(() => {
     party = ready_party()
-    friends = ["Di", "Ed", "Flo", "Gus"].map(name => joined(name))
-    for friend in friends { _ = friend.send(Server.guests.join(party.code)) }
+    friends = ["Di", "Ed", "Flo", "Gus"].map(name => party.new_guest(name))
     start_game(party, "Cy")
     for insider in [copy party.ann, copy party.bo] { picks(insider, party, 1) }
     for i, choice in [0, 2, 2, 3] { picks(friends[i], party, choice) }
@@ -130,8 +129,7 @@ test "the longest names and topics fit a phone, on every screen of a game" {
     (party, name) = (ready_party(topic_count: 0), "W".repeat(30))
     long_topics = List.filled_by(8, i => "{i}" + "W".repeat(79))
     party.ann.send(Server.topics.change(party.id, long_topics, []))
-    late = joined(name)
-    _ = late.send(Server.guests.join(party.code))
+    late = party.new_guest(name)
     tab = at_party(party.ann, party)
     tab.resize(390, 800)
     expect_to_fit(tab)

@@ -1,7 +1,7 @@
 // The scores and past games, as the page shows them.
 import test_tabs { BrowserTab, css }
 import server/scenarios
-import ../account { joined }
+import ../account { signed_up }
 import ../guests
 import ../main { play }
 import ../moves { ready_party, seen_by, start_game }
@@ -12,10 +12,10 @@ with scenarios, test_tabs
 
 test "the score sheet and the guest list add up three games" {
   play(() => {
-    (party, di) = (ready_party(), joined("Di"))
+    party = ready_party()
     start_game(party, "Cy")
     finish_game(party, party.cy, [copy party.ann, copy party.bo], 4, true)
-    _ = di.send(Server.guests.join(party.code))
+    di = party.new_guest("Di")
     start_game(party, "Di")
     finish_game(party, di, [copy party.ann, copy party.bo, copy party.cy], 2, true)
     start_game(party, "Bo")
@@ -50,8 +50,8 @@ pub fn standings(tab: BrowserTab) -> List<Text> {
 
 test "the Scores tab lists the guests, highest first, and ties in the guest list's order" {
   play(() => {
-    (party, abe) = (ready_party(), joined("Abe"))
-    _ = abe.send(Server.guests.join(party.code))
+    party = ready_party()
+    abe = party.new_guest("Abe")
     tab = party.bo.open_tab("/parties/{party.id}?tab=scores")
     expect standings(tab) == ["Ann 0", "Bo 0", "Cy 0", "Abe 0"]
 
@@ -61,7 +61,7 @@ test "the Scores tab lists the guests, highest first, and ties in the guest list
     start_game(party, "Cy")
     finish_game(party, party.cy, [copy party.bo, copy abe], 1, true)
     party.cy.send(Server.guests.leave(party.id))
-    _ = joined("Di").send(Server.guests.join(party.code))
+    _ = party.new_guest("Di")
     tab.reload()
     expect standings(tab) == ["Bo 17", "Abe 17", "Ann 7", "Di 0"]
   })

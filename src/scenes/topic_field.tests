@@ -3,7 +3,8 @@ import test_tabs { BrowserTab, css }
 import server/scenarios
 import ../main { play }
 import ../parties { Gathering, gather }
-import ./hosting { enter_topic, open_topics, saved_pool }
+import ../topics { saved_pool }
+import ./hosting { enter_topic, open_topics }
 
 with scenarios, test_tabs
 

@@ -4,7 +4,8 @@ import server/scenarios { wait }
 import ../main { play }
 import ../moves { ready_party }
 import ../parties { gather }
-import ./hosting { enter_topic, open_topics, saved_pool }
+import ../topics { saved_pool }
+import ./hosting { enter_topic, open_topics }
 
 with scenarios, test_tabs
 

@@ -2,12 +2,12 @@
 import calls { Edit }
 import test_tabs { css, open_tab }
 import server/scenarios { anonymous }
-import ../account { UserName, join_by_form, joined, joined_as, saved_name }
+import ../account { UserName, sign_up_by_form, signed_up, signed_up_as, saved_name }
 import ../guests
 import ../main { play }
 import ../parties { gather }
-import ../topics { starters_of }
-import ./hosting { open_topics, saved_pool }
+import ../topics { saved_pool, starters_of }
+import ./hosting { open_topics }
 import ./writing_starters { toggle }
 
 with scenarios, test_tabs
@@ -24,10 +24,10 @@ test "nobody joins under a name that passes for Bo's, is blank or has a line bre
     ("One\nTwo", "a line break"),
   )
   play(() => {
-    (party, di, wanted) = (gather(), joined("Di"), UserName(name))
+    (party, di, wanted) = (gather(), signed_up("Di"), UserName(name))
     signing_up = anonymous().post_call(Server.account.join(wanted, "another", "a-password"))
     if reason == "is taken" {
-      expect joined_as(name, "yet-another").send(Server.guests.join(party.code)) fails e
+      expect signed_up_as(name, "yet-another").send(Server.guests.join(party.code)) fails e
         and e.message.contains(reason)
     } else {
       expect signing_up.status() == 400 and signing_up.text_at("message").contains(reason)
@@ -48,10 +48,10 @@ test "each form says why a name is refused, at its field" {
   play(() => {
     (party, field) = (gather(), "What your friends call you")
     (signing_up, renaming) = (open_tab("/"), party.cy.open_tab("/account"))
-    join_by_form(signing_up, "\u{202e}oB", username: "another")
+    sign_up_by_form(signing_up, "\u{202e}oB", username: "another")
     renaming.type(field, "\u{202e}oB")
     renaming.click("Change name")
-    joining = joined_as("Bo", "another-bo").open_tab("/join/{party.code}")
+    joining = signed_up_as("Bo", "another-bo").open_tab("/join/{party.code}")
     joining.click("Join the party")
     joining.type("Another name", "\u{202e}oB")
     joining.click("Join the party")
@@ -67,7 +67,7 @@ test "Hebrew, Arabic and Persian names are welcome, and kept as they were entere
     party = gather()
     names: List<Text> = ["שרה", "مُحَمَّد", "علی\u{200c}رضا"]
     for number, name in names {
-      _ = joined_as(name, "guest{number}").send(Server.guests.join(party.code))
+      _ = signed_up_as(name, "guest{number}").send(Server.guests.join(party.code))
     }
 
     expect party.names()[3..] == names

@@ -4,7 +4,8 @@ import server/scenarios { wait }
 import ../main { play }
 import ../moves { picks, start_game }
 import ../parties { Gathering, gather }
-import ./hosting { enter_topic, open_topics, saved_pool }
+import ../topics { saved_pool }
+import ./hosting { enter_topic, open_topics }
 import ./playing { at_party, elephant_topic }
 
 with scenarios, test_tabs

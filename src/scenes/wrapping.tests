@@ -1,7 +1,7 @@
 // Whatever people write wraps, and can be read in full.
 import test_tabs { BrowserTab, css }
 import server/scenarios { wait }
-import ../account { joined }
+import ../account { signed_up }
 import ../guests
 import ../main { play }
 import ../moves { elephant_known_to, picks, start_game }
@@ -24,8 +24,7 @@ test "starters with long words stay in their buttons, and a long name stays in t
     ]
     party.ann.send(Server.topics.change(party.id, letters, []))
     for position, starter in starters { give(party, letters[position], [copy starter]) }
-    latecomer = joined(name)
-    _ = latecomer.send(Server.guests.join(party.code))
+    latecomer = party.new_guest(name)
     start_game(party, name)
 
     bo = at_party(party.bo, party)
@@ -64,10 +63,10 @@ test "with the longest words everywhere, nothing spills out of its box on any sc
   width = each(390, 1100)
   play(() => {
     (ann, bo, cy, di) = (
-      joined(unbroken("a", 30)),
-      joined(unbroken("b", 30)),
-      joined(unbroken("c", 30)),
-      joined(unbroken("d", 30)),
+      signed_up(unbroken("a", 30)),
+      signed_up(unbroken("b", 30)),
+      signed_up(unbroken("c", 30)),
+      signed_up(unbroken("d", 30)),
     )
     id = ann.send(Server.parties.create(PartyName(unbroken("", 60))))
     party = Gathering { id, code: ann.send(Server.parties.show(id)).code, ann, bo, cy }

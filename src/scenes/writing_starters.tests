@@ -4,8 +4,8 @@ import server/scenarios { kill, wait }
 import ../../share/topic_packs { Pack }
 import ../main { play }
 import ../parties { Gathering, gather }
-import ../topics { give, lettered_party, starters_of, three_of }
-import ./hosting { enter_topic, open_topics, saved_pool }
+import ../topics { saved_pool, give, lettered_party, starters_of, three_of }
+import ./hosting { enter_topic, open_topics }
 import ./unsaved_topics { in_an_outage }
 
 with scenarios, test_tabs
