@@ -1,9 +1,10 @@
 // Throwing a party, joining one and managing its guests, through the page.
 import test_tabs { BrowserTab, css, open_tab }
 import server/scenarios { becomes_true }
-import ../account { sign_up_by_form, signed_up }
+import ../account { signed_up }
 import ../main { play }
 import ../parties { gather }
+import ./helpers { sign_up_by_form }
 
 with scenarios, test_tabs
 

@@ -2,16 +2,15 @@
 import random
 import random { Rng }
 import sim
-import test_tabs { BrowserTab, css }
-import server/scenarios { TestClient, wait }
-import ../account { signed_up }
+import test_tabs { BrowserTab }
+import server/scenarios { wait }
 import ../guests
 import ../main { play }
 import ../moves { ready_party, seen_by, start_game }
 import ../parties { Gathering }
 import ../scores { finish_game }
 import ../topics
-import ./playing { at_party }
+import ./helpers { at_party }
 
 with scenarios, test_tabs
 

@@ -3,10 +3,8 @@ import test_tabs { BrowserTab, css }
 import server/scenarios
 import ../main { play }
 import ../parties { Gathering }
-import ../topics { saved_pool, lettered_party, starters_of, three_of }
-import ./hosting { enter_topic, open_topics }
-import ./unsaved_topics { in_an_outage, red_topics }
-import ./writing_starters { correct_topic }
+import ../topics { lettered_party, saved_pool, starters_of, three_of }
+import ./helpers { correct_topic, enter_topic, in_an_outage, open_topics, red_topics, topic_field }
 
 with scenarios, test_tabs
 
@@ -56,7 +54,7 @@ test "a topic keeps its starters if it's one line of a list that's pasted over i
     tab = open_topics(party)
     tab.click(css(".topic", text: "B"))
     tab.press("ctrl+a")
-    tab.paste(css("#topic-field"), "Kiwi\nB")
+    tab.paste(topic_field(), "Kiwi\nB")
     expect starters_of(party, "B") == three_of("B") and starters_of(party, "Kiwi") == []
   })
 }

@@ -1,7 +1,6 @@
 // Whole games whose candidates have starters of their own, and the look back at them.
 import test_tabs { BrowserTab, css }
 import server/scenarios { TestClient, kill }
-import ../account { signed_up }
 import ../games
 import ../guests
 import ../main { play }
@@ -10,8 +9,7 @@ import ../parties { Gathering, gather }
 import ../scores { finish_game }
 import ../starters { by_theme }
 import ../topics { give, lettered_party, letters, three_of }
-import ./playing { at_party }
-import ./scoring { standings }
+import ./helpers { at_party, standings }
 
 with scenarios, test_tabs
 
@@ -167,13 +165,5 @@ test "a starter's topic is named only after the guess, and an undealt one is nev
       expect seen_by(guest, party).rounds[0].owners is none
       expect named_under(look_back(guest, party)).values() == [[], [], [], []]
     }
-  })
-}
-
-test "How to play explains where the starters come from" {
-  play(() => {
-    tab = signed_up("Di").open_tab("/how-to-play")
-    expect tab.has_text(css("main"), "The host can give each topic up to 3 starters of its own")
-    expect tab.has_text(css("main"), "four of the eight candidates give one starter each")
   })
 }

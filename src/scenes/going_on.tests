@@ -1,7 +1,6 @@
 // Going on without someone, as the host, the one who wandered off and everyone else see it.
 import test_tabs { BrowserTab, css }
 import server/scenarios { TestClient, kill, wait }
-import ../account { signed_up }
 import ../guests
 import ../main { play }
 import ../moves {
@@ -10,8 +9,8 @@ import ../moves {
 }
 import ../parties { Gathering }
 import ../scores { finish_game }
-import ./playing { at_party, expect_to_fit }
-import ./scoring { standings }
+import ./helpers { at_party, standings }
+import ./playing { expect_to_fit }
 
 with scenarios, test_tabs
 
@@ -228,12 +227,5 @@ test "the longest name fits a phone, in the offer, the question and what's said 
     finish_game(party, party.cy, [copy party.ann, copy party.bo], 1, true)
     expect_to_fit(tab)
     expect absences(tab).size == 1 and not tab.overflows_horizontally(css(".reveal"))
-  })
-}
-
-test "How to play explains it" {
-  play(() => {
-    tab = signed_up("Di").open_tab("/how-to-play")
-    expect tab.has_text(css("main"), "The host can go on without an insider who has yet to pick")
   })
 }

@@ -4,7 +4,7 @@ import server/scenarios { wait }
 import ../main { play }
 import ../moves { party_in_play, picks, seen_by }
 import ../parties { Gathering }
-import ./playing { at_party, elephant_topic }
+import ./helpers { at_party, elephant_topic }
 
 with scenarios, test_tabs
 

@@ -1,23 +1,14 @@
 // What the host does to get a game going, through the page.
-import test_tabs { BrowserTab, css }
+import test_tabs { css }
 import server/scenarios { wait }
-import ../account { signed_up }
 import ../guests
 import ../main { play }
 import ../moves { party_in_play, ready_party, seen_by }
-import ../parties { Gathering, gather }
+import ../parties { gather }
 import ../topics { saved_pool }
+import ./helpers { enter_topic, open_topics }
 
 with scenarios, test_tabs
-
-pub fn open_topics(party: Gathering) -> BrowserTab {
-  party.ann.open_tab("/parties/{party.id}?tab=topics")
-}
-
-pub fn enter_topic(tab: BrowserTab, topic: Str) {
-  tab.type(css("input"), topic)
-  tab.press("enter")
-}
 
 test "the host types topics, removes one and adds a pack" {
   play(() => {

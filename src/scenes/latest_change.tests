@@ -8,10 +8,11 @@ import server/scenarios { wait }
 import ../main { play }
 import ../moves { seen_by }
 import ../parties { Gathering }
-import ../topics { saved_pool, lettered_party, letters, starters_of, three_of }
-import ./hosting { enter_topic, open_topics }
-import ./unsaved_topics { in_an_outage, red_topics }
-import ./writing_starters { correct_topic, enter_starter, toggle }
+import ../topics { lettered_party, letters, saved_pool, starters_of, three_of }
+import ./helpers {
+  correct_topic, enter_starter, enter_topic, in_an_outage, open_topics, red_starters, red_topics,
+  toggle_starters, topic_field,
+}
 
 with scenarios, test_tabs
 
@@ -59,7 +60,7 @@ test "a starter that's typed and removed in an outage doesn't come back" {
   play(() => {
     party = lettered_party()
     tab = open_topics(party)
-    toggle(tab, "D")
+    toggle_starters(tab, "D")
     tab.click("Remove: D3")
     twenty_seconds_apart(
       tab,
@@ -140,7 +141,7 @@ test "later changes win if a correction may have been saved, and the screen is o
   play(() => {
     party = lettered_party()
     tab = open_topics(party)
-    toggle(tab, "A")
+    toggle_starters(tab, "A")
     tab.set_network(:lost_reply(test_server.every_time), only: "/_calls/topics/")
     correct_topic(tab, "A", "Aple")
     wait(90s)
@@ -157,7 +158,7 @@ test "a starter's removal is red if its topic was corrected on another device" {
   play(() => {
     party = lettered_party()
     stale = open_topics(party)
-    toggle(stale, "A")
+    toggle_starters(stale, "A")
     stale.set_network(:offline)
     stale.click("Remove: A1")
     party.ann.send(
@@ -170,7 +171,7 @@ test "a starter's removal is red if its topic was corrected on another device" {
     )
     stale.set_network(:ok)
     wait(30s)
-    expect stale.texts(css(".own-starter.danger")) == ["A1"]
+    expect red_starters(stale) == ["A1"]
     stale.click("Discard them")
     expect stale.count(css(".danger")) == 0
   })
@@ -216,7 +217,7 @@ test "a starter follows a correction that's on its way, and is red if its topic 
   play(() => {
     party = lettered_party()
     tab = open_topics(party)
-    toggle(tab, "A")
+    toggle_starters(tab, "A")
     tab.click("Remove: A3")
     tab.set_network(:offline)
     correction = each("Apple", "")
@@ -225,7 +226,7 @@ test "a starter follows a correction that's on its way, and is red if its topic 
     tab.set_network(:ok)
     wait(30s)
     if correction.is_empty() {
-      expect tab.texts(css(".own-starter.danger")) == ["Tea?"] and saved_pool(party) == letters[1..]
+      expect red_starters(tab) == ["Tea?"] and saved_pool(party) == letters[1..]
     } else {
       expect starters_of(party, "Apple") == ["A1", "A2", "Tea?"]
     }
@@ -284,9 +285,12 @@ fn Item.saved(self, party: Gathering) -> List<Text> {
 
 // Returns the field that it's written in.
 fn Item.open(self, tab: BrowserTab) -> Text {
-  if @is_topic() { return css("#topic-field") }
+  if @is_topic() { return topic_field() }
   field = css(".topic-starters input")
-  if not tab.is_visible(field) { toggle(tab, Item.a.among(tab.texts(css(".subject")))[0]) }
+  if not tab.is_visible(field) {
+    toggle_starters(tab, Item.a.among(tab.texts(css(".subject")))[0])
+  }
+
   field
 }
 

@@ -1,10 +1,11 @@
 // A name that's taken at a party, through the page.
-import test_tabs { BrowserTab, css }
-import server/scenarios { TestClient }
-import ../account { UserName, signed_up, signed_up_as, saved_name }
+import test_tabs { css }
+import server/scenarios
+import ../account { UserName, saved_name, signed_up, signed_up_as }
 import ../guests
 import ../main { play }
-import ../parties { Gathering, PartyName, gather }
+import ../parties { PartyName, gather }
+import ./helpers { refusals }
 
 with scenarios, test_tabs
 
@@ -13,8 +14,6 @@ const everywhere = "This will be your name at all of your parties."
 fn taken(name: Str, party_name: Str = "Supper") -> Text {
   "The name “{name}” is taken at {party_name}. Choose another."
 }
-
-fn refusals(tab: BrowserTab) -> List<Text> { tab.texts(css(".field-error, .form-error")) }
 
 test "a second Sam is told that the name is taken, and joins under another" {
   play(() => {

@@ -1,24 +1,15 @@
 // A game, as each of its players sees it.
 import test_tabs { BrowserTab, css }
-import server/scenarios { TestClient, wait }
-import ../account { signed_up }
-import ../guests
+import server/scenarios { wait }
 import ../main { play }
 import ../moves {
   elephant_known_to, four_in_play, party_in_play, picks, ready_party, seen_by, start_game,
 }
 import ../parties { Gathering }
 import ../topics
+import ./helpers { at_party, elephant_topic }
 
 with scenarios, test_tabs
-
-pub fn at_party(guest: TestClient, party: Gathering) -> BrowserTab {
-  guest.open_tab("/parties/{party.id}")
-}
-
-pub fn elephant_topic(party: Gathering) -> Text {
-  copy seen_by(party.ann, party).candidates[elephant_known_to(party.ann, party)]
-}
 
 fn latest_starters(party: Gathering) -> List<Text> {
   copy (seen_by(party.ann, party).rounds.last() else never).starters

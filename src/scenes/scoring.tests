@@ -1,12 +1,11 @@
 // The scores and past games, as the page shows them.
-import test_tabs { BrowserTab, css }
+import test_tabs { css }
 import server/scenarios
-import ../account { signed_up }
 import ../guests
 import ../main { play }
 import ../moves { ready_party, seen_by, start_game }
 import ../scores { finish_game }
-import ./playing { at_party }
+import ./helpers { at_party, standings }
 
 with scenarios, test_tabs
 
@@ -41,11 +40,6 @@ test "the score sheet and the guest list add up three games" {
     expect tab.is_visible("Cy got it after 4 rounds! Every player gets 3 peanuts.")
     expect tab.texts(css(".tallies h3")) == ["Round 1", "Round 2", "Round 3", "Round 4"]
   })
-}
-
-pub fn standings(tab: BrowserTab) -> List<Text> {
-  (names, totals) = (tab.texts(css(".standings strong")), tab.texts(css(".standings .number")))
-  List.filled_by(names.size, place => "{names[place]} {totals[place]}")
 }
 
 test "the Scores tab lists the guests, highest first, and ties in the guest list's order" {

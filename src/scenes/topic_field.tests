@@ -4,7 +4,7 @@ import server/scenarios
 import ../main { play }
 import ../parties { Gathering, gather }
 import ../topics { saved_pool }
-import ./hosting { enter_topic, open_topics }
+import ./helpers { correct_topic, enter_topic, open_topics, topic_field }
 
 with scenarios, test_tabs
 
@@ -19,13 +19,13 @@ test "a topic that's being corrected stays saved, and Escape puts it back" {
   play(() => {
     (party, tab) = three_topics()
     tab.click(css(".topic", text: "Two"))
-    expect tab.value(css("input")) == "Two" and tab.is_focused(css("input"))
+    expect tab.value(topic_field()) == "Two" and tab.is_focused(topic_field())
     expect tab.texts(css(".topic")) == ["One", "Three"]
-    tab.type(css("input"), "Deux")
+    tab.type(topic_field(), "Deux")
     expect saved_pool(party) == ["One", "Two", "Three"]
 
     tab.press("escape")
-    expect tab.value(css("input")) == "" and tab.texts(css(".topic")) == ["One", "Two", "Three"]
+    expect tab.value(topic_field()) == "" and tab.texts(css(".topic")) == ["One", "Two", "Three"]
     expect saved_pool(party) == ["One", "Two", "Three"]
   })
 }
@@ -33,8 +33,7 @@ test "a topic that's being corrected stays saved, and Escape puts it back" {
 test "a topic that's corrected to nothing, or to a repeat, is removed" {
   play(() => {
     (party, tab) = three_topics()
-    tab.click(css(".topic", text: "Two"))
-    enter_topic(tab, each("", "One", "ONE"))
+    correct_topic(tab, "Two", each("", "One", "ONE"))
     expect saved_pool(party) == ["One", "Three"] and tab.texts(css(".topic")) == ["One", "Three"]
   })
 }
@@ -42,8 +41,8 @@ test "a topic that's corrected to nothing, or to a repeat, is removed" {
 test "leaving the field enters what's in it, but going to another window doesn't" {
   play(() => {
     (party, tab) = three_topics()
-    tab.type(css("input"), "Four")
-    tab.fire_event(css("input"), "blur")  // The field is still the page's focused element.
+    tab.type(topic_field(), "Four")
+    tab.fire_event(topic_field(), "blur")  // The field is still the page's focused element.
     expect saved_pool(party).size == 3
 
     tab.click(each(css(".pool h2"), "Guests", css(".topic", text: "One")))
@@ -55,23 +54,23 @@ test "removing one topic keeps the correction of another" {
   play(() => {
     (party, tab) = three_topics()
     tab.click(css(".topic", text: "Three"))
-    tab.type(css("input"), "Trois")
+    tab.type(topic_field(), "Trois")
     tab.click("Remove: One")
-    expect saved_pool(party) == ["Two", "Trois"] and tab.is_focused(css("input"))
+    expect saved_pool(party) == ["Two", "Trois"] and tab.is_focused(topic_field())
   })
 }
 
 test "Backspace in the empty field takes back the last topic, unless it's being held down" {
   play(() => {
     (party, tab) = three_topics()
-    tab.type(css("input"), "x")
+    tab.type(topic_field(), "x")
     tab.key_down("backspace")
     tab.key_repeat("backspace")
     tab.key_up("backspace")
-    expect tab.value(css("input")) == ""
+    expect tab.value(topic_field()) == ""
 
     tab.press("backspace")
-    expect tab.value(css("input")) == "Three"
+    expect tab.value(topic_field()) == "Three"
     tab.press("s")
     tab.press("enter")
     expect saved_pool(party) == ["One", "Two", "Threes"]
@@ -82,14 +81,14 @@ test "the arrows go through the topics, where Delete removes one and Backspace c
   play(() => {
     (party, tab) = three_topics()
     for key in ["left", "left", "right", "right"] { tab.press(key) }
-    expect tab.is_focused(css("input"))
+    expect tab.is_focused(topic_field())
 
     for key in ["left", "left", each("delete", "enter")] { tab.press(key) }
-    expect saved_pool(party) == ["One", "Three"] and tab.is_focused(css("input"))
+    expect saved_pool(party) == ["One", "Three"] and tab.is_focused(topic_field())
     expect tab.has_text(css(".pool"), "Removed: Two")
 
     for key in ["left", "home", "left", "backspace"] { tab.press(key) }
-    expect tab.value(css("input")) == "One" and tab.is_focused(css("input"))
+    expect tab.value(topic_field()) == "One" and tab.is_focused(topic_field())
   })
 }
 

@@ -1,30 +1,19 @@
 // What the host enters is either saved, or stays on the screen in red until it can be.
 import test_tabs { BrowserTab, css }
-import server/scenarios { wait }
+import server/scenarios
 import ../main { play }
 import ../moves { ready_party }
 import ../parties { gather }
 import ../topics { saved_pool }
-import ./hosting { enter_topic, open_topics }
+import ./helpers { correct_topic, enter_topic, in_an_outage, open_topics, red_topics, topic_field }
 
 with scenarios, test_tabs
-
-pub fn red_topics(tab: BrowserTab) -> List<Text> { tab.texts(css(".topic.danger")) }
-
-// Lasts until the page has given up on whatever `act` sent.
-pub fn in_an_outage(tab: BrowserTab, act: fn()) {
-  tab.set_network(:offline)
-  act()
-  wait(1m)
-  tab.set_network(:ok)
-  wait(20s)
-}
 
 test "a pasted line that holds only an invisible space is a blank one" {
   play(() => {
     party = gather()
     tab = open_topics(party)
-    tab.paste(css("input"), "One\n\u{200b}\nTwo")
+    tab.paste(topic_field(), "One\n\u{200b}\nTwo")
     expect saved_pool(party) == ["One", "Two"] and tab.count(css(".topic")) == 2
   })
 }
@@ -33,7 +22,7 @@ test "a list that's too big fills the pool, and the rest waits for room" {
   play(() => {
     party = gather()
     (tab, lines) = (open_topics(party), List.filled_by(62, i => "Topic {i}"))
-    tab.paste(css("input"), lines.join("\n"))
+    tab.paste(topic_field(), lines.join("\n"))
     enter_topic(tab, "One more")
     expect saved_pool(party) == lines[..60]
     expect red_topics(tab) == ["Topic 60", "Topic 61", "One more"]
@@ -51,8 +40,7 @@ test "topics that are typed in an outage wait to be sent again" {
     in_an_outage(tab, () => {
       for topic in ["One", "Twoo", "Oops"] { enter_topic(tab, topic) }
       tab.click("Remove: Oops")
-      tab.click(css(".topic", text: "Twoo"))
-      enter_topic(tab, "Two")
+      correct_topic(tab, "Twoo", "Two")
     })
 
     expect saved_pool(party).is_empty() and red_topics(tab) == ["One", "Two"]
@@ -102,8 +90,7 @@ test "a topic that's corrected twice stays until its latest correction is saved"
       enter_topic(tab, "First try")
     })
 
-    tab.click(css(".topic", text: "Topic 0"))
-    enter_topic(tab, "x".repeat(81))
+    correct_topic(tab, "Topic 0", "x".repeat(81))
     expect saved_pool(party) == ["Topic 0", "First try"] and red_topics(tab) == ["x".repeat(81)]
   })
 }
@@ -135,13 +122,12 @@ fn take_turn(tab: BrowserTab, edit wanted: Wanted, act: Act, written: Text) {
       wanted[written] = none
     }
     :pasted => {
-      tab.paste(css("input"), "{written}\n \u{feff}\u{200b}\nAlso {written}\n")
+      tab.paste(topic_field(), "{written}\n \u{feff}\u{200b}\nAlso {written}\n")
       for line in [copy written, "Also {written}"] { wanted[line] = none }
     }
     :corrected(place) => {
       topic = chips[chips.size - place]
-      tab.click(css(".topic", text: topic))
-      enter_topic(tab, written)
+      correct_topic(tab, topic, written)
       earlier = give_up(edit wanted, topic)
       wanted[written] = if red.has(topic) { earlier } else { copy topic }
     }

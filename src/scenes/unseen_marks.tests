@@ -2,13 +2,12 @@
 import calls { Edit }
 import test_tabs { css, open_tab }
 import server/scenarios { anonymous }
-import ../account { UserName, sign_up_by_form, signed_up, signed_up_as, saved_name }
+import ../account { UserName, saved_name, signed_up, signed_up_as }
 import ../guests
 import ../main { play }
 import ../parties { gather }
 import ../topics { saved_pool, starters_of }
-import ./hosting { open_topics }
-import ./writing_starters { toggle }
+import ./helpers { open_topics, refusals, sign_up_by_form, toggle_starters, topic_field }
 
 with scenarios, test_tabs
 
@@ -56,8 +55,7 @@ test "each form says why a name is refused, at its field" {
     joining.type("Another name", "\u{202e}oB")
     joining.click("Join the party")
     for tab in [signing_up, renaming, joining] {
-      expect tab.texts(css(".field-error, .form-error"))
-        == ["A name can't have a mark that changes the direction of writing."]
+      expect refusals(tab) == ["A name can't have a mark that changes the direction of writing."]
     }
   })
 }
@@ -80,10 +78,10 @@ test "a pasted line is a repeat or a blank whatever its invisible marks, unless 
     tab = open_topics(party)
     lines: List<Text> = ["The ex", "The ex\u{200d}", "\u{3164}", "Our 👩\u{200d}👧", "Our 👩👧"]
     kept = lines[..1] + lines[3..]
-    tab.paste(css("#topic-field"), lines.join("\n"))
+    tab.paste(topic_field(), lines.join("\n"))
     expect saved_pool(party) == kept
 
-    toggle(tab, "The ex")
+    toggle_starters(tab, "The ex")
     tab.paste("Starters for The ex", lines.join("\n"))
     expect starters_of(party, "The ex") == kept and tab.count(css(".danger")) == 0
   })
@@ -93,7 +91,7 @@ test "typing only invisible marks enters nothing" {
   play(() => {
     party = gather()
     tab = open_topics(party)
-    tab.type(css("#topic-field"), "\u{3164} \u{200e}")
+    tab.type(topic_field(), "\u{3164} \u{200e}")
     tab.press("enter")
     expect saved_pool(party).is_empty() and tab.count(css(".chip")) == 0
   })

@@ -5,13 +5,14 @@ import ../main { play }
 import ../moves { picks, start_game }
 import ../parties { Gathering, gather }
 import ../topics { saved_pool }
-import ./hosting { enter_topic, open_topics }
-import ./playing { at_party, elephant_topic }
+import ./helpers {
+  at_party, correct_topic, elephant_topic, enter_topic, open_topics, red_topics, topic_field,
+}
 
 with scenarios, test_tabs
 
 fn paste_topics(tab: BrowserTab, text: Str) {
-  tab.paste(css("input"), text)
+  tab.paste(topic_field(), text)
   tab.press("enter")
 }
 
@@ -19,14 +20,14 @@ test "a typed topic isn't ended by its commas, but by Enter" {
   play(() => {
     party = gather()
     tab = open_topics(party)
-    tab.type(css("input"), "Martin, the best man, is drunk")
+    tab.type(topic_field(), "Martin, the best man, is drunk")
     expect saved_pool(party).is_empty() and tab.has_text(css(".pool"), "one topic to a line")
 
     tab.press("enter")
     expect saved_pool(party) == ["Martin, the best man, is drunk"] and tab.is_visible("1 of 60")
     tab.reload()
     expect tab.texts(css(".topic")) == ["Martin, the best man, is drunk"]
-    expect tab.is_visible("1 of 60") and tab.value(css("input")) == ""
+    expect tab.is_visible("1 of 60") and tab.value(topic_field()) == ""
   })
 }
 
@@ -65,11 +66,11 @@ test "a pasted list is saved at once, and isn't run together with what's being t
   play(() => {
     party = gather()
     tab = open_topics(party)
-    tab.paste(css("input"), "One line,\twith its ending\r\n")
+    tab.paste(topic_field(), "One line,\twith its ending\r\n")
     expect saved_pool(party) == ["One line,\twith its ending"]
 
-    tab.type(css("input"), "Sam owes Jo ")
-    tab.paste(css("input"), "\"The will\nThe toupee\"\n\"The will\n")
+    tab.type(topic_field(), "Sam owes Jo ")
+    tab.paste(topic_field(), "\"The will\nThe toupee\"\n\"The will\n")
     expect saved_pool(party)[1..] == ["\"The will", "The toupee\""]
     paste_topics(tab, each("$1,000", "$1,000\n"))
     expect saved_pool(party)[3..] == ["Sam owes Jo $1,000"]
@@ -83,8 +84,8 @@ test "a list that's pasted over a topic takes its place" {
     enter_topic(tab, "Café 🐘")
     tab.click(css(".topic"))
     tab.press("ctrl+a")
-    tab.paste(css("input"), "Yes, tea\nNo, coffee")
-    expect saved_pool(party) == ["Yes, tea", "No, coffee"] and tab.value(css("input")) == ""
+    tab.paste(topic_field(), "Yes, tea\nNo, coffee")
+    expect saved_pool(party) == ["Yes, tea", "No, coffee"] and tab.value(topic_field()) == ""
   })
 }
 
@@ -96,7 +97,7 @@ test "a pasted list can fill the pool, and a line that's too long waits to be sh
       (List.filled_by(60, i => "{i.zero_pad(2)}," + "🐘".repeat(77)), ",".repeat(81))
     paste_topics(tab, "{too_long}\n  {longest.join("  \n  ")}")
     expect saved_pool(party) == longest and tab.is_visible("60 of 60")
-    expect tab.texts(css(".topic.danger")) == [too_long]
+    expect red_topics(tab) == [too_long]
   })
 }
 
@@ -106,7 +107,7 @@ test "a topic with a comma that's too long stays whole, until it's shortened" {
     tab = open_topics(party)
     too_long = "a".repeat(40) + "," + "b".repeat(40)
     enter_topic(tab, too_long)
-    expect saved_pool(party).is_empty() and tab.texts(css(".topic.danger")) == [copy too_long]
+    expect saved_pool(party).is_empty() and red_topics(tab) == [copy too_long]
     expect tab.has_text(css(".alert"), "isn't saved yet")
 
     tab.click(css(".topic"))
@@ -200,8 +201,7 @@ test "whatever a topic says, and however it's entered, it's saved and played as 
         :pasted_in_a_list => list.add(text + if has_windows_endings { "\r\n" } else { "\n" })
         :corrected => {
           enter_topic(tab, "A draft")
-          tab.click(css(".topic", text: "A draft"))
-          enter_topic(tab, text)
+          correct_topic(tab, "A draft", text)
         }
         :reopened => {
           enter_topic(tab, text)

@@ -8,7 +8,7 @@ import ../moves { elephant_known_to, picks, start_game }
 import ../parties { Gathering, PartyName, gather }
 import ../scores { finish_game }
 import ../topics { give, letters }
-import ./playing { at_party }
+import ./helpers { at_party }
 
 with scenarios, test_tabs
 

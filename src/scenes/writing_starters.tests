@@ -4,17 +4,13 @@ import server/scenarios { kill, wait }
 import ../../share/topic_packs { Pack }
 import ../main { play }
 import ../parties { Gathering, gather }
-import ../topics { saved_pool, give, lettered_party, starters_of, three_of }
-import ./hosting { enter_topic, open_topics }
-import ./unsaved_topics { in_an_outage }
+import ../topics { give, lettered_party, saved_pool, starters_of, three_of }
+import ./helpers {
+  correct_topic, enter_starter, enter_topic, in_an_outage, open_topics, red_starters,
+  toggle_starters,
+}
 
 with scenarios, test_tabs
-
-pub fn correct_topic(tab: BrowserTab, topic: Str, correction: Str) {
-  tab.click(css(".topic", text: topic))
-  tab.type(css("#topic-field"), correction)
-  tab.press("enter")
-}
 
 test "a topic keeps its starters through a correction that's slow, too long or lost" {
   play(() => {
@@ -52,21 +48,12 @@ test "two corrections that are saved together each keep their own starters" {
   })
 }
 
-pub fn toggle(tab: BrowserTab, topic: Str) { tab.click(css(".subject", text: topic)) }
-
-pub fn enter_starter(tab: BrowserTab, topic: Str, starter: Str) {
-  tab.type("Starters for {topic}", starter)
-  tab.press("enter")
-}
-
-pub fn red_starters(tab: BrowserTab) -> List<Text> { tab.texts(css(".own-starter.danger")) }
-
 // The pool has just "The wig", and its starters are open.
 fn at_the_wig() -> (Gathering, BrowserTab) {
   party = gather()
   tab = open_topics(party)
   enter_topic(tab, "The wig")
-  toggle(tab, "The wig")
+  toggle_starters(tab, "The wig")
   (party, tab)
 }
 
@@ -125,7 +112,7 @@ test "a starter that didn't reach the server stays red, when closed and through 
     (party, tab) = at_the_wig()
     in_an_outage(tab, () => {
       enter_starter(tab, "The wig", "Hats off!")
-      toggle(tab, "The wig")
+      toggle_starters(tab, "The wig")
     })
 
     expect red_starters(tab) == ["Hats off!"] and tab.texts(css(".count")) == ["0 starters"]
@@ -148,7 +135,7 @@ test "starters follow a correction, and an out-of-date screen can't bring their 
     expect starters_of(party, "C") == three_of("C")
 
     wait(2s)
-    toggle(stale, "D")
+    toggle_starters(stale, "D")
     stale.set_network(:offline)
     tab.click("Remove: D")
     enter_starter(stale, "D", "D4")
@@ -166,7 +153,7 @@ test "each open topic has its own field, and the arrows stay among its starters"
   play(() => {
     party = lettered_party()
     tab = open_topics(party)
-    for topic in ["A", "B"] { toggle(tab, topic) }
+    for topic in ["A", "B"] { toggle_starters(tab, topic) }
     tab.click("Starters for B")
     for key in ["left", "home", "delete"] { tab.press(key) }
     expect starters_of(party, "B") == ["B2", "B3"] and starters_of(party, "A") == three_of("A")
@@ -183,7 +170,7 @@ test "a phone shows how many starters each topic has, however long they are" {
     tab = open_topics(party)
     tab.resize(390, 800)
     expect tab.texts(css(".count")) == ["2 starters", "0 starters", "1 starter"]
-    toggle(tab, long)
+    toggle_starters(tab, long)
     expect not tab.overflows_horizontally(css(".topic-starters"))
     expect not tab.overflows_horizontally(css("html"))
   })
