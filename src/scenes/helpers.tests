@@ -2,7 +2,7 @@
 import test_tabs { BrowserTab, css }
 import server/scenarios { TestClient, wait }
 import ../moves { elephant_known_to, seen_by }
-import ../parties { Gathering }
+import ../parties { Gathering, gather }
 
 // Lasts until the page has given up on whatever `act` sent.
 pub fn in_an_outage(tab: BrowserTab, act: fn()) {
@@ -11,6 +11,17 @@ pub fn in_an_outage(tab: BrowserTab, act: fn()) {
   wait(1m)
   tab.set_network(:ok)
   wait(20s)
+}
+
+// The page gives up on a change after 30 s, so the outage may end between the two.
+pub fn twenty_seconds_apart(tab: BrowserTab, first: fn(), second: fn()) {
+  tab.set_network(:offline)
+  first()
+  wait(20s)
+  second()
+  wait(each(15s, 5s, 2m))
+  tab.set_network(:ok)
+  wait(1m)
 }
 
 // ## Forms
@@ -58,6 +69,14 @@ pub fn topic_field() -> Text { css("#topic-field") }
 pub fn enter_topic(tab: BrowserTab, topic: Str) {
   tab.type(topic_field(), topic)
   tab.press("enter")
+}
+
+// Returns a party whose pool is One, Two and Three, and the tab that they were typed in.
+pub fn three_topics() -> (Gathering, BrowserTab) {
+  party = gather()
+  tab = open_topics(party)
+  for topic in ["One", "Two", "Three"] { enter_topic(tab, topic) }
+  (party, tab)
 }
 
 pub fn correct_topic(tab: BrowserTab, topic: Str, correction: Str) {

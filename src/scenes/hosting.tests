@@ -5,54 +5,8 @@ import ../guests
 import ../main { play }
 import ../moves { party_in_play, ready_party, seen_by }
 import ../parties { gather }
-import ../topics { saved_pool }
-import ./helpers { enter_topic, open_topics }
 
 with scenarios, test_tabs
-
-test "the host types topics, removes one and adds a pack" {
-  play(() => {
-    party = gather()
-    tab = open_topics(party)
-    for topic in ["The toupee", "The will", "the TOUPEE"] { enter_topic(tab, topic) }
-    expect tab.texts(css(".topic")) == ["The toupee", "The will"]
-    tab.click(css(".chip:nth-of-type(2) .chip-remove"))
-    expect saved_pool(party) == ["The toupee"]
-    tab.click(each("Dinner party", "Family wedding", "Office party"))
-    expect tab.is_visible("13 of 60")
-  })
-}
-
-test "a topic that's too long stays on the screen, and isn't saved" {
-  play(() => {
-    party = gather()
-    tab = open_topics(party)
-    enter_topic(tab, "x".repeat(81))
-    enter_topic(tab, "The will")
-    expect tab.count(css(".chip")) == 2 and tab.has_text(css(".alert"), "isn't saved yet")
-    expect saved_pool(party) == ["The will"]
-  })
-}
-
-test "topics that are typed on a bad connection are all saved" {
-  play(() => {
-    party = gather()
-    tab = open_topics(party)
-    tab.set_network(each(:late_request(3s), :lost_reply(1)))
-    for topic in ["One", "Two", "Three"] { enter_topic(tab, topic) }
-    expect tab.count(css(".chip")) == 3
-    wait(30s)
-    expect saved_pool(party).sorted() == ["One", "Three", "Two"]
-  })
-}
-
-test "a guest has no tab of topics, even by its address" {
-  play(() => {
-    party = gather()
-    tab = party.bo.open_tab("/parties/{party.id}?tab=topics")
-    expect not tab.is_visible("Topics") and not tab.is_visible("The pool of topics")
-  })
-}
 
 test "the lobby says what a game still needs, and only the host is offered the start" {
   play(() => {

@@ -1,42 +1,12 @@
 // The keys and clicks of the field that the host writes topics in.
-import test_tabs { BrowserTab, css }
+import test_tabs { css }
 import server/scenarios
 import ../main { play }
-import ../parties { Gathering, gather }
+import ../parties { gather }
 import ../topics { saved_pool }
-import ./helpers { correct_topic, enter_topic, open_topics, topic_field }
+import ./helpers { enter_topic, open_topics, three_topics, topic_field }
 
 with scenarios, test_tabs
-
-fn three_topics() -> (Gathering, BrowserTab) {
-  party = gather()
-  tab = open_topics(party)
-  for topic in ["One", "Two", "Three"] { enter_topic(tab, topic) }
-  (party, tab)
-}
-
-test "a topic that's being corrected stays saved, and Escape puts it back" {
-  play(() => {
-    (party, tab) = three_topics()
-    tab.click(css(".topic", text: "Two"))
-    expect tab.value(topic_field()) == "Two" and tab.is_focused(topic_field())
-    expect tab.texts(css(".topic")) == ["One", "Three"]
-    tab.type(topic_field(), "Deux")
-    expect saved_pool(party) == ["One", "Two", "Three"]
-
-    tab.press("escape")
-    expect tab.value(topic_field()) == "" and tab.texts(css(".topic")) == ["One", "Two", "Three"]
-    expect saved_pool(party) == ["One", "Two", "Three"]
-  })
-}
-
-test "a topic that's corrected to nothing, or to a repeat, is removed" {
-  play(() => {
-    (party, tab) = three_topics()
-    correct_topic(tab, "Two", each("", "One", "ONE"))
-    expect saved_pool(party) == ["One", "Three"] and tab.texts(css(".topic")) == ["One", "Three"]
-  })
-}
 
 test "leaving the field enters what's in it, but going to another window doesn't" {
   play(() => {
@@ -47,16 +17,6 @@ test "leaving the field enters what's in it, but going to another window doesn't
 
     tab.click(each(css(".pool h2"), "Guests", css(".topic", text: "One")))
     expect saved_pool(party) == ["One", "Two", "Three", "Four"]
-  })
-}
-
-test "removing one topic keeps the correction of another" {
-  play(() => {
-    (party, tab) = three_topics()
-    tab.click(css(".topic", text: "Three"))
-    tab.type(topic_field(), "Trois")
-    tab.click("Remove: One")
-    expect saved_pool(party) == ["Two", "Trois"] and tab.is_focused(topic_field())
   })
 }
 

@@ -1,13 +1,12 @@
 // Marks that can't be seen, in names, topics and starters.
 import calls { Edit }
-import test_tabs { css, open_tab }
+import test_tabs { open_tab }
 import server/scenarios { anonymous }
 import ../account { UserName, saved_name, signed_up, signed_up_as }
 import ../guests
 import ../main { play }
 import ../parties { gather }
-import ../topics { saved_pool, starters_of }
-import ./helpers { open_topics, refusals, sign_up_by_form, toggle_starters, topic_field }
+import ./helpers { refusals, sign_up_by_form }
 
 with scenarios, test_tabs
 
@@ -69,30 +68,5 @@ test "Hebrew, Arabic and Persian names are welcome, and kept as they were entere
     }
 
     expect party.names()[3..] == names
-  })
-}
-
-test "a pasted line is a repeat or a blank whatever its invisible marks, unless they join an emoji" {
-  play(() => {
-    party = gather()
-    tab = open_topics(party)
-    lines: List<Text> = ["The ex", "The ex\u{200d}", "\u{3164}", "Our 👩\u{200d}👧", "Our 👩👧"]
-    kept = lines[..1] + lines[3..]
-    tab.paste(topic_field(), lines.join("\n"))
-    expect saved_pool(party) == kept
-
-    toggle_starters(tab, "The ex")
-    tab.paste("Starters for The ex", lines.join("\n"))
-    expect starters_of(party, "The ex") == kept and tab.count(css(".danger")) == 0
-  })
-}
-
-test "typing only invisible marks enters nothing" {
-  play(() => {
-    party = gather()
-    tab = open_topics(party)
-    tab.type(topic_field(), "\u{3164} \u{200e}")
-    tab.press("enter")
-    expect saved_pool(party).is_empty() and tab.count(css(".chip")) == 0
   })
 }

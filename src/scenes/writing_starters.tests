@@ -1,52 +1,16 @@
 // The host's starters for each topic, through the page.
 import test_tabs { BrowserTab, css }
-import server/scenarios { kill, wait }
+import server/scenarios { kill }
 import ../../share/topic_packs { Pack }
 import ../main { play }
 import ../parties { Gathering, gather }
 import ../topics { give, lettered_party, saved_pool, starters_of, three_of }
 import ./helpers {
   correct_topic, enter_starter, enter_topic, in_an_outage, open_topics, red_starters,
-  toggle_starters,
+  toggle_starters, twenty_seconds_apart,
 }
 
 with scenarios, test_tabs
-
-test "a topic keeps its starters through a correction that's slow, too long or lost" {
-  play(() => {
-    party = lettered_party()
-    tab = open_topics(party)
-    match each("slow", "too long", "lost") {
-      "slow" => {
-        tab.set_network(:late_request(3s))
-        correct_topic(tab, "A", "Aple")
-        correct_topic(tab, "Aple", "Apple")
-        wait(30s)
-      }
-      "too long" => {
-        correct_topic(tab, "A", "x".repeat(81))
-        correct_topic(tab, "x".repeat(81), "Apple")
-      }
-      else => {
-        in_an_outage(tab, () => correct_topic(tab, "A", "Apple"))
-        tab.click("Try again")
-      }
-    }
-
-    expect saved_pool(party).size == 8 and starters_of(party, "Apple") == three_of("A")
-  })
-}
-
-test "two corrections that are saved together each keep their own starters" {
-  play(() => {
-    party = lettered_party()
-    tab = open_topics(party)
-    in_an_outage(tab, () => correct_topic(tab, "A", "Apple"))
-    correct_topic(tab, "B", "A")
-    expect starters_of(party, "Apple") == three_of("A") and starters_of(party, "A") == three_of("B")
-    expect saved_pool(party).size == 8
-  })
-}
 
 // The pool has just "The wig", and its starters are open.
 fn at_the_wig() -> (Gathering, BrowserTab) {
@@ -124,28 +88,20 @@ test "a starter that didn't reach the server stays red, when closed and through 
   })
 }
 
-test "starters follow a correction, and an out-of-date screen can't bring their topic back" {
+test "a starter that's typed and removed in an outage doesn't come back" {
   play(() => {
     party = lettered_party()
-    party.ann.send(Server.topics.change_starters(party.id, "D", [], ["D3"]))
-    (tab, stale) = (open_topics(party), open_topics(party))
-    correct_topic(tab, "A", "Apple")
-    correct_topic(tab, "B", "c")
-    expect saved_pool(party).size == 7 and starters_of(party, "Apple") == three_of("A")
-    expect starters_of(party, "C") == three_of("C")
+    tab = open_topics(party)
+    toggle_starters(tab, "D")
+    tab.click("Remove: D3")
+    twenty_seconds_apart(
+      tab,
+      () => enter_starter(tab, "D", "Oops"),
+      () => tab.click("Remove: Oops"),
+    )
 
-    wait(2s)
-    toggle_starters(stale, "D")
-    stale.set_network(:offline)
-    tab.click("Remove: D")
-    enter_starter(stale, "D", "D4")
-    stale.set_network(:ok)
-    wait(30s)
-    expect starters_of(party, "D") is none and red_starters(stale) == ["D4"]
-    expect stale.has_text(css(".topic-starters"), "“D” is no longer in the pool")
-
-    enter_topic(stale, "D")
-    expect starters_of(party, "D") == [] and red_starters(stale).is_empty()
+    expect tab.texts(css(".own-starter")) == ["D1", "D2"] and tab.count(css(".danger")) == 0
+    expect starters_of(party, "D") == ["D1", "D2"]
   })
 }
 

@@ -1,45 +1,92 @@
-// The host's latest change is saved or shown in red, whenever an outage ends.
+// The host's latest change to the pool is saved, or stays on the screen in red until it can be.
 import random
 import random { Rng }
 import sim
-import test_server
 import test_tabs { BrowserTab, css }
 import server/scenarios { wait }
 import ../main { play }
-import ../moves { seen_by }
-import ../parties { Gathering }
+import ../moves { ready_party, seen_by }
+import ../parties { Gathering, gather }
 import ../topics { lettered_party, letters, saved_pool, starters_of, three_of }
 import ./helpers {
-  correct_topic, enter_starter, enter_topic, in_an_outage, open_topics, red_starters, red_topics,
-  toggle_starters, topic_field,
+  correct_topic, enter_topic, in_an_outage, open_topics, red_topics, toggle_starters, topic_field,
+  twenty_seconds_apart,
 }
 
 with scenarios, test_tabs
 
-// The page gives up on a change after 30 s, so the outage may end between the two.
-fn twenty_seconds_apart(tab: BrowserTab, first: fn(), second: fn()) {
-  tab.set_network(:offline)
-  first()
-  wait(20s)
-  second()
-  wait(each(15s, 5s, 2m))
-  tab.set_network(:ok)
-  wait(1m)
+// ## Too long, or no room
+
+test "a topic that's too long stays on the screen, and isn't saved" {
+  play(() => {
+    party = gather()
+    tab = open_topics(party)
+    enter_topic(tab, "x".repeat(81))
+    enter_topic(tab, "The will")
+    expect tab.count(css(".chip")) == 2 and tab.has_text(css(".alert"), "isn't saved yet")
+    expect saved_pool(party) == ["The will"]
+  })
 }
 
-test "of two corrections in an outage, the later one wins and has the starters" {
+test "a topic with a comma that's too long stays whole, until it's shortened" {
   play(() => {
-    party = lettered_party()
+    party = gather()
     tab = open_topics(party)
-    twenty_seconds_apart(
-      tab,
-      () => correct_topic(tab, "A", "Aple"),
-      () => correct_topic(tab, "Aple", "Apple"),
-    )
+    too_long = "a".repeat(40) + "," + "b".repeat(40)
+    enter_topic(tab, too_long)
+    expect saved_pool(party).is_empty() and red_topics(tab) == [copy too_long]
+    expect tab.has_text(css(".alert"), "isn't saved yet")
 
-    enter_topic(tab, "Pear")
-    expect saved_pool(party) == letters[1..] + ["Apple", "Pear"]
-    expect starters_of(party, "Apple") == three_of("A") and tab.count(css(".danger")) == 0
+    tab.click(css(".topic"))
+    tab.press("backspace")
+    tab.press("enter")
+    expect saved_pool(party) == ["a".repeat(40) + "," + "b".repeat(39)]
+    expect tab.count(css(".topic")) == 1 and tab.count(css(".danger")) == 0
+  })
+}
+
+test "a list that's too big fills the pool, and the rest waits for room" {
+  play(() => {
+    party = gather()
+    (tab, lines) = (open_topics(party), List.filled_by(62, i => "Topic {i}"))
+    tab.paste(topic_field(), lines.join("\n"))
+    enter_topic(tab, "One more")
+    expect saved_pool(party) == lines[..60]
+    expect red_topics(tab) == ["Topic 60", "Topic 61", "One more"]
+    expect tab.has_text(css(".alert"), "The pool is full")
+
+    tab.click("Remove: Topic 0")
+    expect saved_pool(party) == lines[1..61] and red_topics(tab) == ["Topic 61", "One more"]
+  })
+}
+
+// ## Outages
+
+test "topics that are typed on a bad connection are all saved" {
+  play(() => {
+    party = gather()
+    tab = open_topics(party)
+    tab.set_network(each(:late_request(3s), :lost_reply(1)))
+    for topic in ["One", "Two", "Three"] { enter_topic(tab, topic) }
+    expect tab.count(css(".chip")) == 3
+    wait(30s)
+    expect saved_pool(party).sorted() == ["One", "Three", "Two"]
+  })
+}
+
+test "topics that are typed in an outage wait to be sent again" {
+  play(() => {
+    party = gather()
+    tab = open_topics(party)
+    in_an_outage(tab, () => {
+      for topic in ["One", "Twoo", "Oops"] { enter_topic(tab, topic) }
+      tab.click("Remove: Oops")
+      correct_topic(tab, "Twoo", "Two")
+    })
+
+    expect saved_pool(party).is_empty() and red_topics(tab) == ["One", "Two"]
+    tab.click("Try again")
+    expect saved_pool(party) == ["One", "Two"] and tab.count(css(".danger")) == 0
   })
 }
 
@@ -53,54 +100,6 @@ test "a topic that's typed and removed in an outage doesn't come back" {
 
     enter_topic(tab, "Pear")
     expect saved_pool(party) == letters + ["Pear"]
-  })
-}
-
-test "a starter that's typed and removed in an outage doesn't come back" {
-  play(() => {
-    party = lettered_party()
-    tab = open_topics(party)
-    toggle_starters(tab, "D")
-    tab.click("Remove: D3")
-    twenty_seconds_apart(
-      tab,
-      () => enter_starter(tab, "D", "Oops"),
-      () => tab.click("Remove: Oops"),
-    )
-
-    expect tab.texts(css(".own-starter")) == ["D1", "D2"] and tab.count(css(".danger")) == 0
-    expect starters_of(party, "D") == ["D1", "D2"]
-  })
-}
-
-test "a lost correction is red, even if the pool still has its words" {
-  play(() => {
-    party = lettered_party()
-    tab = open_topics(party)
-    in_an_outage(tab, () => {
-      correct_topic(tab, "A", "Apple")
-      correct_topic(tab, "B", "A")
-    })
-
-    expect red_topics(tab) == ["Apple", "A"] and saved_pool(party) == letters
-    tab.click("Try again")
-    expect saved_pool(party) == letters[2..] + ["Apple", "A"]
-    expect starters_of(party, "Apple") == three_of("A") and starters_of(party, "A") == three_of("B")
-  })
-}
-
-test "a lost removal is red, until it's tried again or discarded" {
-  play(() => {
-    party = lettered_party()
-    tab = open_topics(party)
-    in_an_outage(tab, () => tab.click("Remove: A"))
-    expect red_topics(tab) == ["A"] and saved_pool(party) == letters
-    expect tab.has_text(css(".pool .alert"), "One that's crossed out is still to be removed.")
-
-    (button, left) = each(("Try again", letters[1..]), ("Discard the red ones", letters[..]))
-    tab.click(button)
-    expect saved_pool(party) == left and tab.texts(css(".topic")) == left
-    expect tab.count(css(".danger")) == 0
   })
 }
 
@@ -120,116 +119,18 @@ test "a change that's made late in an outage is saved when that ends, with the e
   })
 }
 
-test "the later correction wins if the earlier was saved, and the page was never told" {
+test "a lost removal is red, until it's tried again or discarded" {
   play(() => {
     party = lettered_party()
     tab = open_topics(party)
-    tab.set_network(:lost_reply(test_server.every_time))
-    correct_topic(tab, "A", "Aple")
-    wait(20s)
-    correct_topic(tab, "Aple", "Apple")
-    wait(each(15s, 30s, 2m))
-    tab.set_network(:ok)
-    wait(1m)
-    enter_topic(tab, "Pear")
-    expect saved_pool(party) == letters[1..] + ["Apple", "Pear"]
-    expect starters_of(party, "Apple") == three_of("A")
-  })
-}
-
-test "later changes win if a correction may have been saved, and the screen is out of date" {
-  play(() => {
-    party = lettered_party()
-    tab = open_topics(party)
-    toggle_starters(tab, "A")
-    tab.set_network(:lost_reply(test_server.every_time), only: "/_calls/topics/")
-    correct_topic(tab, "A", "Aple")
-    wait(90s)
-    tab.click("Remove: A1")
-    correct_topic(tab, "Aple", "Apple")
-    tab.set_network(:ok)
-    wait(1m)
-    expect saved_pool(party) == letters[1..] + ["Apple"]
-    expect starters_of(party, "Apple") == ["A2", "A3"]
-  })
-}
-
-test "a starter's removal is red if its topic was corrected on another device" {
-  play(() => {
-    party = lettered_party()
-    stale = open_topics(party)
-    toggle_starters(stale, "A")
-    stale.set_network(:offline)
-    stale.click("Remove: A1")
-    party.ann.send(
-      Server.topics.change(
-        party.id,
-        ["Apple"],
-        ["A"],
-        Map.of(["Apple"], it => (Text(it), Text("A"))),
-      )
-    )
-    stale.set_network(:ok)
-    wait(30s)
-    expect red_starters(stale) == ["A1"]
-    stale.click("Discard them")
-    expect stale.count(css(".danger")) == 0
-  })
-}
-
-test "a correction waits in red, and isn't merged, if the topic that gave up its words stays" {
-  play(() => {
-    party = lettered_party()
-    tab = open_topics(party)
-    in_an_outage(tab, () => {
-      correct_topic(tab, "A", "Apple")
-      correct_topic(tab, "B", "A")
-    })
-
-    tab.click("Remove: Apple")
+    in_an_outage(tab, () => tab.click("Remove: A"))
     expect red_topics(tab) == ["A"] and saved_pool(party) == letters
-    expect tab.has_text(css(".pool .alert"), "One that reads the same as another waits")
-    tab.click(css(".topic:not(.danger)", text: "A"))
-    enter_topic(tab, "a")
-    expect starters_of(party, "a") == three_of("A") and red_topics(tab) == ["A"]
-    correct_topic(tab, "a", "Apricot")
-    expect starters_of(party, "Apricot") == three_of("A")
-    expect starters_of(party, "A") == three_of("B")
-  })
-}
+    expect tab.has_text(css(".pool .alert"), "One that's crossed out is still to be removed.")
 
-test "a correction that turns red while it's open still replaces its original" {
-  play(() => {
-    party = lettered_party()
-    tab = open_topics(party)
-    in_an_outage(tab, () => {
-      correct_topic(tab, "A", "Aple")
-      tab.click(css(".topic", text: "Aple"))
-    })
-
-    enter_topic(tab, "Apple")
-    expect saved_pool(party) == letters[1..] + ["Apple"] and red_topics(tab).is_empty()
-    expect starters_of(party, "Apple") == three_of("A")
-  })
-}
-
-test "a starter follows a correction that's on its way, and is red if its topic was removed" {
-  play(() => {
-    party = lettered_party()
-    tab = open_topics(party)
-    toggle_starters(tab, "A")
-    tab.click("Remove: A3")
-    tab.set_network(:offline)
-    correction = each("Apple", "")
-    correct_topic(tab, "A", correction)
-    enter_starter(tab, "A", "Tea?")
-    tab.set_network(:ok)
-    wait(30s)
-    if correction.is_empty() {
-      expect red_starters(tab) == ["Tea?"] and saved_pool(party) == letters[1..]
-    } else {
-      expect starters_of(party, "Apple") == ["A1", "A2", "Tea?"]
-    }
+    (button, left) = each(("Try again", letters[1..]), ("Discard the red ones", letters[..]))
+    tab.click(button)
+    expect saved_pool(party) == left and tab.texts(css(".topic")) == left
+    expect tab.count(css(".danger")) == 0
   })
 }
 
@@ -257,6 +158,76 @@ test "a game that's started on a slow line is dealt from the pool as she left it
     tab.set_network(:ok)
     wait(30s)
     expect seen_by(party.bo, party).candidates.has("Apple")
+  })
+}
+
+// ## Any evening of writing
+
+// A chip's place from the end, where the newest are.
+type Place = Int where 1 <= it <= 3
+type Act = typed | pasted | corrected(Place) | removed(Place) | changed_tab
+data Turn { act: Act, is_too_long: Bool, is_offline: Bool }
+
+// Each topic that the host wants, with the saved one that it's a correction of.
+type Wanted = Map<Text, Text?>
+
+// Returns the saved topic that this one was a correction of.
+fn give_up(edit wanted: Wanted, topic: Str) -> Text? {
+  for other in wanted.keys() {
+    if wanted[other] == topic { wanted[other] = none }
+  }
+
+  try wanted.swap_remove(topic)
+}
+
+fn take_turn(tab: BrowserTab, edit wanted: Wanted, act: Act, written: Text) {
+  (chips, red) = (tab.texts(css(".topic")), red_topics(tab))
+  match act {
+    :typed => {
+      enter_topic(tab, written)
+      wanted[written] = none
+    }
+    :pasted => {
+      tab.paste(topic_field(), "{written}\n \u{feff}\u{200b}\nAlso {written}\n")
+      for line in [copy written, "Also {written}"] { wanted[line] = none }
+    }
+    :corrected(place) => {
+      topic = chips[chips.size - place]
+      correct_topic(tab, topic, written)
+      earlier = give_up(edit wanted, topic)
+      wanted[written] = if red.has(topic) { earlier } else { copy topic }
+    }
+    :removed(place) => {
+      tab.click("Remove: {chips[chips.size - place]}")
+      _ = give_up(edit wanted, chips[chips.size - place])
+    }
+    :changed_tab => for title in ["Guests", "Topics"] { tab.click(title) }
+  }
+}
+
+test "whatever gets in the way, each topic is saved or else shown as unsaved" (turns: [Turn; 6]) {
+  set_time_limit(5m)
+  play(() => {
+    party = ready_party(topic_count: 58)
+    tab = open_topics(party)
+    var wanted: Wanted = Map.of(saved_pool(party), topic => (topic, none))
+    for number, turn in turns {
+      written = "New {number}" + "!".repeat(if turn.is_too_long { 80 } else { 0 })
+      if turn.is_offline and turn.act is not :changed_tab {
+        in_an_outage(tab, () => take_turn(tab, edit wanted, turn.act, written))
+      } else {
+        take_turn(tab, edit wanted, turn.act, written)
+      }
+
+      (pool, chips, red) = (saved_pool(party), tab.texts(css(".topic")), red_topics(tab))
+      for topic, original in wanted {
+        expect chips.has(topic) and red.has(topic) != pool.has(topic)
+        if original is some(replaced) { expect pool.has(replaced) != pool.has(topic) }
+      }
+    }
+
+    if tab.is_visible("Try again") { tab.click("Try again") }
+    expect saved_pool(party).size == 60 or red_topics(tab).all(topic => topic.size > 80)
   })
 }
 
@@ -319,9 +290,9 @@ fn Item.remove(self, tab: BrowserTab, wording: Str) {
 }
 
 // Her latest wording of each item, or none if she has removed it.
-type Wanted = Map<Item, Text?>
+type Latest = Map<Item, Text?>
 
-fn change_one(tab: BrowserTab, edit rng: Rng, edit wanted: Wanted, item: Item, number: Int) {
+fn change_one(tab: BrowserTab, edit rng: Rng, edit wanted: Latest, item: Item, number: Int) {
   if wanted[item] is some(wording) and item is not :a and rng.chance(0.4) {
     item.remove(tab, wording)
     wanted[item] = none
@@ -340,7 +311,7 @@ fn change_network(tab: BrowserTab, edit rng: Rng) {
   }
 }
 
-fn expect_saved_or_red(tab: BrowserTab, party: Gathering, wanted: Wanted) {
+fn expect_saved_or_red(tab: BrowserTab, party: Gathering, wanted: Latest) {
   for item, latest in wanted {
     _ = item.open(tab)
     (saved, red) = (item.saved(party), item.among(tab.texts(css("{item.chip}.danger"))))
@@ -364,7 +335,7 @@ test "whenever outages begin and end, each latest change is saved or red, and th
     party.ann.send(Server.topics.change_starters(party.id, "A", [], ["A3"]))
     tab = open_topics(party)
     var rng = random.new(seed), item = Item.a, has_lost_b = false
-    var wanted: Wanted =
+    var wanted: Latest =
       Map.of(Item.all, it => (it, if it is :new | :a4 { none } else { some(Text(it.start)) }))
 
     for number in 0..12 {

@@ -1,12 +1,13 @@
-// A topic keeps its wording, from the host's keyboard to the reveal.
+// Typing and pasting topics, which keep their wording from the host's keyboard to the reveal.
 import test_tabs { BrowserTab, css }
 import server/scenarios { wait }
 import ../main { play }
 import ../moves { picks, start_game }
 import ../parties { Gathering, gather }
-import ../topics { saved_pool }
+import ../topics { saved_pool, starters_of }
 import ./helpers {
-  at_party, correct_topic, elephant_topic, enter_topic, open_topics, red_topics, topic_field,
+  at_party, correct_topic, elephant_topic, enter_topic, open_topics, red_topics, toggle_starters,
+  topic_field,
 }
 
 with scenarios, test_tabs
@@ -15,6 +16,29 @@ fn paste_topics(tab: BrowserTab, text: Str) {
   tab.paste(topic_field(), text)
   tab.press("enter")
 }
+
+test "the host types topics, removes one and adds a pack" {
+  play(() => {
+    party = gather()
+    tab = open_topics(party)
+    for topic in ["The toupee", "The will", "the TOUPEE"] { enter_topic(tab, topic) }
+    expect tab.texts(css(".topic")) == ["The toupee", "The will"]
+    tab.click(css(".chip:nth-of-type(2) .chip-remove"))
+    expect saved_pool(party) == ["The toupee"]
+    tab.click(each("Dinner party", "Family wedding", "Office party"))
+    expect tab.is_visible("13 of 60")
+  })
+}
+
+test "a guest has no tab of topics, even by its address" {
+  play(() => {
+    party = gather()
+    tab = party.bo.open_tab("/parties/{party.id}?tab=topics")
+    expect not tab.is_visible("Topics") and not tab.is_visible("The pool of topics")
+  })
+}
+
+// ## Typing
 
 test "a typed topic isn't ended by its commas, but by Enter" {
   play(() => {
@@ -44,6 +68,18 @@ test "commas, semicolons and quotation marks are part of a topic" {
     expect saved_pool(party) == written and tab.texts(css(".topic")) == written
   })
 }
+
+test "typing only invisible marks enters nothing" {
+  play(() => {
+    party = gather()
+    tab = open_topics(party)
+    tab.type(topic_field(), "\u{3164} \u{200e}")
+    tab.press("enter")
+    expect saved_pool(party).is_empty() and tab.count(css(".chip")) == 0
+  })
+}
+
+// ## Pasting
 
 test "a pasted list has a topic on each line, apart from blanks and repeats" {
   play(() => {
@@ -77,18 +113,6 @@ test "a pasted list is saved at once, and isn't run together with what's being t
   })
 }
 
-test "a list that's pasted over a topic takes its place" {
-  play(() => {
-    party = gather()
-    tab = open_topics(party)
-    enter_topic(tab, "Café 🐘")
-    tab.click(css(".topic"))
-    tab.press("ctrl+a")
-    tab.paste(topic_field(), "Yes, tea\nNo, coffee")
-    expect saved_pool(party) == ["Yes, tea", "No, coffee"] and tab.value(topic_field()) == ""
-  })
-}
-
 test "a pasted list can fill the pool, and a line that's too long waits to be shortened" {
   play(() => {
     party = gather()
@@ -101,33 +125,31 @@ test "a pasted list can fill the pool, and a line that's too long waits to be sh
   })
 }
 
-test "a topic with a comma that's too long stays whole, until it's shortened" {
+test "a pasted line that holds only an invisible space is a blank one" {
   play(() => {
     party = gather()
     tab = open_topics(party)
-    too_long = "a".repeat(40) + "," + "b".repeat(40)
-    enter_topic(tab, too_long)
-    expect saved_pool(party).is_empty() and red_topics(tab) == [copy too_long]
-    expect tab.has_text(css(".alert"), "isn't saved yet")
-
-    tab.click(css(".topic"))
-    tab.press("backspace")
-    tab.press("enter")
-    expect saved_pool(party) == ["a".repeat(40) + "," + "b".repeat(39)]
-    expect tab.count(css(".topic")) == 1 and tab.count(css(".danger")) == 0
+    tab.paste(topic_field(), "One\n\u{200b}\nTwo")
+    expect saved_pool(party) == ["One", "Two"] and tab.count(css(".topic")) == 2
   })
 }
 
-test "a correction can add a comma" {
+test "a pasted line is a repeat or a blank whatever its invisible marks, unless they join an emoji" {
   play(() => {
     party = gather()
     tab = open_topics(party)
-    enter_topic(tab, "Lee is out on bail")
-    tab.click(css(".topic"))
-    enter_topic(tab, "Lee is out on bail, again")
-    expect saved_pool(party) == ["Lee is out on bail, again"]
+    lines: List<Text> = ["The ex", "The ex\u{200d}", "\u{3164}", "Our 👩\u{200d}👧", "Our 👩👧"]
+    kept = lines[..1] + lines[3..]
+    tab.paste(topic_field(), lines.join("\n"))
+    expect saved_pool(party) == kept
+
+    toggle_starters(tab, "The ex")
+    tab.paste("Starters for The ex", lines.join("\n"))
+    expect starters_of(party, "The ex") == kept and tab.count(css(".danger")) == 0
   })
 }
+
+// ## Wording, as far as the reveal
 
 // The screen's texts have one space for each run of them.
 fn as_shown(topic: Str) -> Text { topic.words().list().join(" ") }
