@@ -18,6 +18,16 @@ fn expect_listed(tab: BrowserTab, party: Gathering, name: Str) {
   expect (name, tab.value("Who's late?")) == (name, party.guest(name).id)
 }
 
+test "the host chooses another latecomer" {
+  play(() => {
+    party = ready_party()
+    tab = party.ann.open_tab("/parties/{party.id}")
+    tab.type("Who's late?", "Ann")
+    tab.click("Start the game")
+    expect tab.is_visible("You're late")
+  })
+}
+
 test "her choice lasts through changes of tab, until its game starts or they sit out" {
   play(() => {
     party = ready_party()

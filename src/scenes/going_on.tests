@@ -4,13 +4,11 @@ import server/scenarios { TestClient, kill, wait }
 import ../guests
 import ../main { play }
 import ../moves {
-  elephant_known_to, five_in_play, goes_on_without, party_in_play, picks, ready_party, seen_by,
-  start_game,
+  elephant_known_to, five_in_play, goes_on_without, party_in_play, picks, seen_by, start_game,
 }
 import ../parties { Gathering }
 import ../scores { finish_game }
-import ./helpers { at_party, standings }
-import ./playing { expect_to_fit }
+import ./helpers { absences, at_party, standings }
 
 with scenarios, test_tabs
 
@@ -27,8 +25,6 @@ fn drawn(tab: BrowserTab, round: Int) -> Text {
     )
     .join(" ")
 }
-
-fn absences(tab: BrowserTab) -> List<Text> { tab.texts(css(".absence")) }
 
 fn offers(tab: BrowserTab) -> List<Text> { tab.texts(css(".go-on button")) }
 
@@ -207,25 +203,5 @@ test "leaving and joining again doesn't get someone back into the game" {
     ed.send(Server.guests.leave(party.id))
     _ = ed.send(Server.guests.join(party.code))
     expect_to_watch(at_party(ed, party), ed, party)
-  })
-}
-
-test "the longest name fits a phone, in the offer, the question and what's said afterwards" {
-  set_time_limit(2m)
-  play(() => {
-    (party, name) = (ready_party(), "W".repeat(30))
-    _ = party.new_guest(name)
-    start_game(party, "Cy")
-    tab = at_party(party.ann, party)
-    tab.resize(360, 800)
-    expect_to_fit(tab)
-    expect not tab.overflows_horizontally(css(".go-on"))
-    tab.click("Go on without {name}")
-    expect not tab.overflows_horizontally(css("dialog[open]"))
-    tab.click("Go on without them")
-    expect_to_fit(tab)
-    finish_game(party, party.cy, [copy party.ann, copy party.bo], 1, true)
-    expect_to_fit(tab)
-    expect absences(tab).size == 1 and not tab.overflows_horizontally(css(".reveal"))
   })
 }

@@ -52,6 +52,8 @@ pub fn elephant_topic(party: Gathering) -> Text {
   copy seen_by(party.ann, party).candidates[elephant_known_to(party.ann, party)]
 }
 
+pub fn absences(tab: BrowserTab) -> List<Text> { tab.texts(css(".absence")) }
+
 pub fn standings(tab: BrowserTab) -> List<Text> {
   (names, totals) = (tab.texts(css(".standings strong")), tab.texts(css(".standings .number")))
   List.filled_by(names.size, place => "{names[place]} {totals[place]}")

@@ -1,9 +1,9 @@
-// What the host does to get a game going, through the page.
+// Starting a game and calling one off, through the page.
 import test_tabs { css }
 import server/scenarios { wait }
 import ../guests
 import ../main { play }
-import ../moves { party_in_play, ready_party, seen_by }
+import ../moves { party_in_play, seen_by }
 import ../parties { gather }
 
 with scenarios, test_tabs
@@ -27,16 +27,6 @@ test "the lobby says what a game still needs, and only the host is offered the s
       and not bo.is_visible("Start the game")
     ann.click("Start the game")
     expect seen_by(party.ann, party).latecomer == "Di"
-  })
-}
-
-test "the host chooses another latecomer" {
-  play(() => {
-    party = ready_party()
-    tab = party.ann.open_tab("/parties/{party.id}")
-    tab.type("Who's late?", "Ann")
-    tab.click("Start the game")
-    expect tab.is_visible("You're late")
   })
 }
 

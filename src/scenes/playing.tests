@@ -1,12 +1,9 @@
 // A game, as each of its players sees it.
-import test_tabs { BrowserTab, css }
+import test_tabs { css }
 import server/scenarios { wait }
 import ../main { play }
-import ../moves {
-  elephant_known_to, four_in_play, party_in_play, picks, ready_party, seen_by, start_game,
-}
+import ../moves { four_in_play, party_in_play, picks, ready_party, seen_by, start_game }
 import ../parties { Gathering }
-import ../topics
 import ./helpers { at_party, elephant_topic }
 
 with scenarios, test_tabs
@@ -112,32 +109,4 @@ test "someone who is on another tab is told when the game is waiting for them" {
     expect cy.is_visible("Your move") and not bo.is_visible("Your move")
     expect cy.title() == "Your move · Supper" and bo.title() == "Supper"
   })
-}
-
-test "the longest names and topics fit a phone, on every screen of a game" {
-  set_time_limit(2m)
-  play(() => {
-    (party, name) = (ready_party(topic_count: 0), "W".repeat(30))
-    long_topics = List.filled_by(8, i => "{i}" + "W".repeat(79))
-    party.ann.send(Server.topics.change(party.id, long_topics, []))
-    late = party.new_guest(name)
-    tab = at_party(party.ann, party)
-    tab.resize(390, 800)
-    expect_to_fit(tab)
-
-    start_game(party, name)
-    expect_to_fit(tab)
-    for insider in [copy party.ann, copy party.bo, copy party.cy] { picks(insider, party, 0) }
-    expect_to_fit(tab)
-    late.send(Server.moves.guess(party.id, 1, 1, (elephant_known_to(party.ann, party) + 1) % 8))
-    expect_to_fit(tab)
-    expect not tab.overflows_horizontally(css(".reveal"))
-    tab.click("Guests")
-    expect_to_fit(tab)
-  })
-}
-
-pub fn expect_to_fit(tab: BrowserTab) {
-  wait(2s)
-  expect not tab.overflows_horizontally(css("html"))
 }

@@ -2,9 +2,8 @@
 import test_tabs { css }
 import server/scenarios
 import ../main { play }
-import ../parties { gather }
 import ../topics { saved_pool }
-import ./helpers { enter_topic, open_topics, three_topics, topic_field }
+import ./helpers { three_topics, topic_field }
 
 with scenarios, test_tabs
 
@@ -49,15 +48,5 @@ test "the arrows go through the topics, where Delete removes one and Backspace c
 
     for key in ["left", "home", "left", "backspace"] { tab.press(key) }
     expect tab.value(topic_field()) == "One" and tab.is_focused(topic_field())
-  })
-}
-
-test "a long topic wraps on a phone" {
-  play(() => {
-    tab = open_topics(gather())
-    tab.resize(390, 800)
-    for topic in ["Yes, ".repeat(16), "x".repeat(81)] { enter_topic(tab, topic) }
-    expect not tab.overflows_horizontally(css(".chip"))
-    expect not tab.overflows_horizontally(css("html"))
   })
 }

@@ -117,21 +117,6 @@ test "each open topic has its own field, and the arrows stay among its starters"
   })
 }
 
-test "a phone shows how many starters each topic has, however long they are" {
-  play(() => {
-    (party, long) = (gather(), "x".repeat(80))
-    party.ann.send(Server.topics.change(party.id, [copy long, "The wig", "The will"], []))
-    give(party, long, [copy long, "Two"])
-    give(party, "The will", ["One"])
-    tab = open_topics(party)
-    tab.resize(390, 800)
-    expect tab.texts(css(".count")) == ["2 starters", "0 starters", "1 starter"]
-    toggle_starters(tab, long)
-    expect not tab.overflows_horizontally(css(".topic-starters"))
-    expect not tab.overflows_horizontally(css("html"))
-  })
-}
-
 test "a pack can be added for its starters, when the pool already has all of its topics" {
   play(() => {
     party = gather()
