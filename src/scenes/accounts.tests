@@ -1,10 +1,11 @@
 // Signing up, signing in and out, and someone's own account.
 import test_tabs { css, open_tab }
-import server/scenarios
+import server/scenarios { wait }
 import ../account { signed_up }
 import ../main { play }
+import ../moves { party_in_play, seen_by }
 import ../topics { letters }
-import ./helpers { sign_in_by_form, sign_up_by_form }
+import ./helpers { at_party, elephant_topic, sign_in_by_form, sign_up_by_form }
 
 with scenarios, test_tabs
 
@@ -22,6 +23,25 @@ test "signing in takes the right password, which its owner can change" {
     tab.click("Sign out")
     sign_in_by_form(tab, "ann", "another-password")
     expect tab.has_text(css("h1"), "Hello, Ann")
+  })
+}
+
+test "a session that's ended from elsewhere hides the game, until they sign in again" {
+  play(() => {
+    party = party_in_play()
+    (tab, starter) = (at_party(party.bo, party), seen_by(party.bo, party).rounds[0].starters[0])
+    expect party.bo.post("/_calls/sign_out", "").status() == 204
+
+    // The page may notice by itself first.
+    wait(each(0s, 1m))
+    if tab.is_visible(starter) { tab.click(starter) }
+    expect tab.is_visible("Your session has ended.") and tab.title() == "Sign in again"
+    expect not tab.is_visible("Peek at the elephant")
+
+    sign_in_by_form(tab, "Bo", "a-password")
+    expect tab.address() == "/parties/{party.id}" and not tab.is_visible("Your session has ended.")
+    tab.click("Peek at the elephant")
+    expect tab.texts(css(".secret")) == [elephant_topic(party)]
   })
 }
 

@@ -47,6 +47,35 @@ test "a wrong code is explained, and the right one lists the party" {
   })
 }
 
+test "Back skips an invitation that has been accepted, and its link then leads to the party" {
+  play(() => {
+    (party, tab) = (gather(), signed_up("Di").open_tab("/how-to-play"))
+    tab.visit("/join/{party.code}")
+    tab.click("Join the party")
+    expect tab.address() == "/parties/{party.id}"
+    tab.back()
+    expect tab.address() == "/how-to-play" and tab.texts(css("h1")) == ["How to play"]
+
+    tab.visit("/join/{party.code}")
+    expect tab.is_visible("4 guests so far, and one elephant.")
+    tab.click("Back to the party")
+    expect tab.address() == "/parties/{party.id}"
+    tab.click("Guests")
+    expect guest_names(tab) == ["Ann", "Bo", "Cy", "Di (you)"]
+  })
+}
+
+test "after joining by the code, Back leads to the first screen, with its field empty" {
+  play(() => {
+    (party, tab) = (gather(), signed_up("Ed").open_tab("/"))
+    tab.type("Invitation code", party.code)
+    tab.click("Join")
+    expect tab.address() == "/parties/{party.id}"
+    tab.back()
+    expect tab.address() == "/" and tab.value("Invitation code") == ""
+  })
+}
+
 test "a guest sits out and leaves, and is offered nothing that's the host's" {
   play(() => {
     party = gather()

@@ -9,7 +9,7 @@ import ../main { play }
 import ../moves { ready_party, seen_by, start_game }
 import ../parties { Gathering }
 import ../scores { finish_game }
-import ../topics
+import ../topics { lettered_party }
 import ./helpers { at_party }
 
 with scenarios, test_tabs
@@ -49,6 +49,19 @@ test "her choice lasts through changes of tab, until its game starts or they sit
     }
 
     expect_listed(tab, party, "Di")
+  })
+}
+
+test "a reload forgets her choice" {
+  play(() => {
+    party = lettered_party()
+    tab = at_party(party.ann, party)
+    tab.type("Who's late?", "Bo")
+    expect_listed(tab, party, "Bo")
+    tab.reload()
+    expect_listed(tab, party, "Cy")
+    tab.click("Start the game")
+    expect seen_by(party.ann, party).latecomer == "Cy"
   })
 }
 

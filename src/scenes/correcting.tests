@@ -78,6 +78,18 @@ test "a list that's pasted over a topic takes its place" {
   })
 }
 
+test "the first line of a list that's pasted over a topic gets its starters" {
+  play(() => {
+    party = lettered_party()
+    tab = open_topics(party)
+    tab.click(css(".topic", text: "B"))
+    tab.press("ctrl+a")
+    tab.paste(topic_field(), "Kiwi\nLime")
+    expect saved_pool(party) == ["A", "C", "D", "E", "F", "G", "H", "Kiwi", "Lime"]
+    expect starters_of(party, "Kiwi") == three_of("B") and starters_of(party, "Lime") == []
+  })
+}
+
 test "a topic keeps its starters if it's one line of a list that's pasted over it" {
   play(() => {
     party = lettered_party()
@@ -285,6 +297,20 @@ test "a topic that's corrected twice stays until its latest correction is saved"
 
     correct_topic(tab, "Topic 0", "x".repeat(81))
     expect saved_pool(party) == ["Topic 0", "First try"] and red_topics(tab) == ["x".repeat(81)]
+  })
+}
+
+test "a red correction becomes a new topic if its original is corrected to other words" {
+  play(() => {
+    party = lettered_party()
+    tab = open_topics(party)
+    in_an_outage(tab, () => correct_topic(tab, "B", "Kiwi"))
+    expect red_topics(tab) == ["Kiwi"]
+
+    correct_topic(tab, "B", "Lime")
+    expect saved_pool(party) == ["A", "C", "D", "E", "F", "G", "H", "Kiwi", "Lime"]
+    expect starters_of(party, "Lime") == three_of("B") and starters_of(party, "Kiwi") == []
+    expect tab.count(css(".danger")) == 0
   })
 }
 

@@ -2,8 +2,9 @@
 import test_tabs { BrowserTab, css }
 import server/scenarios { wait }
 import ../main { play }
-import ../moves { party_in_play, picks, seen_by }
+import ../moves { party_in_play, picks, seen_by, start_game }
 import ../parties { Gathering }
+import ../topics { lettered_party }
 import ./helpers { at_party, elephant_topic }
 
 with scenarios, test_tabs
@@ -78,6 +79,18 @@ test "ruling a candidate out unchooses it, and Not yet keeps the guess" {
     expect cy.texts(css(".ruled-out .candidate")) == [copy wrong]
     cy.click("Bring back {wrong}")
     expect cy.count(css(".ruled-out")) == 0
+  })
+}
+
+test "a reload brings back the candidates that were ruled out" {
+  play(() => {
+    party = lettered_party()
+    start_game(party, "Cy")
+    cy = at_party(party.cy, party)
+    cy.click("Rule out A")
+    expect cy.texts(css(".ruled-out .candidate")) == ["A"]
+    cy.reload()
+    expect cy.count(css(".candidate")) == 8 and cy.count(css(".ruled-out")) == 0
   })
 }
 

@@ -29,6 +29,38 @@ test "an insider peeks at the elephant, and nobody else can" {
   })
 }
 
+test "a reload covers the elephant again" {
+  play(() => {
+    party = party_in_play()
+    ann = at_party(party.ann, party)
+    ann.click("Peek at the elephant")
+    expect ann.texts(css(".secret")) == [elephant_topic(party)]
+    ann.reload()
+    expect ann.texts(css(".secret")) == ["You're in on the secret"]
+  })
+}
+
+test "an insider, an onlooker and the latecomer are each told whom the game is waiting for" {
+  play(() => {
+    party = party_in_play()
+    (bo, cy) = (at_party(party.bo, party), at_party(party.cy, party))
+    di = at_party(party.new_guest("Di"), party)
+    expect di.is_visible("Cy has just walked in")
+      and di.is_visible("You know no more than they do.")
+
+    bo.click(latest_starters(party)[0])
+    wait(2s)
+    expect bo.is_visible("Still to pick: Ann. You can change your mind until everyone has.")
+    expect di.texts(css(".waiting")) == ["Still to pick: Ann."]
+
+    picks(party.ann, party, 0)
+    wait(2s)
+    thinking = "Cy is thinking. Keep a straight face."
+    expect bo.is_visible(thinking) and di.is_visible(thinking)
+    expect cy.is_visible("Name it for 10") and not cy.is_visible(thinking)
+  })
+}
+
 test "the tallies appear with the last pick, and the least picked are highlighted" {
   play(() => {
     (party, di) = four_in_play()

@@ -4,7 +4,7 @@ import server/scenarios { kill }
 import ../../share/topic_packs { Pack }
 import ../main { play }
 import ../parties { Gathering, gather }
-import ../topics { give, lettered_party, saved_pool, starters_of, three_of }
+import ../topics { give, lettered_party, letters, saved_pool, starters_of, three_of }
 import ./helpers {
   correct_topic, enter_starter, enter_topic, in_an_outage, open_topics, red_starters,
   toggle_starters, twenty_seconds_apart,
@@ -102,6 +102,23 @@ test "a starter that's typed and removed in an outage doesn't come back" {
 
     expect tab.texts(css(".own-starter")) == ["D1", "D2"] and tab.count(css(".danger")) == 0
     expect starters_of(party, "D") == ["D1", "D2"]
+  })
+}
+
+test "a starter's red removal waits for a change to that topic's starters, and not to the pool" {
+  play(() => {
+    party = lettered_party()
+    tab = open_topics(party)
+    toggle_starters(tab, "A")
+    in_an_outage(tab, () => tab.click("Remove: A1"))
+    expect red_starters(tab) == ["A1"]
+
+    enter_topic(tab, "Pear")
+    expect saved_pool(party) == letters + ["Pear"]
+    expect red_starters(tab) == ["A1"] and starters_of(party, "A") == three_of("A")
+
+    enter_starter(tab, "A", "Tea?")
+    expect starters_of(party, "A") == ["A2", "A3", "Tea?"] and tab.count(css(".danger")) == 0
   })
 }
 
