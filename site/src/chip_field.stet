@@ -3,7 +3,7 @@
 import unicode
 import widgets/list_keys
 import ../../share/sameness
-import ./list_changes { Change, Chip }
+import ./outbox { Change, Chip }
 
 pub view ChipField(
   field_id: HtmlName,

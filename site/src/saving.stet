@@ -2,9 +2,8 @@
 // so a failure after a change of tab loses nothing.
 import calls { CallError }
 import ../../src/topics
-import ./list_changes {
-  Change, Chip, Edit, Outbox, Saved, originals, saved_starters, saved_topics, texts,
-}
+import ./list_edits { ListEdit, corrections, originals, texts }
+import ./outbox { Change, Chip, Outbox, Saved, saved_starters, saved_topics }
 
 // A party's pool, or one topic's starters.
 pub data ListId { party_id: Text, topic: Text? = none }
@@ -14,22 +13,22 @@ var outboxes = Map<ListId, Outbox>()
 // A call is tried for 30 s. A change that has waited behind one for most of that has had its try.
 const longest_wait = 25s
 
-fn outbox(list: ListId, saved: Saved) -> Outbox {
+fn outbox_of(list: ListId, saved: Saved) -> Outbox {
   var found = @outboxes.get(list) else Outbox(if list.topic is none { :topic } else { :starter })
   found.see(saved)
   found
 }
 
 // In each of these, `saved` is the list as the server last gave it.
-pub fn chips(list: ListId, saved: Saved) -> List<Chip> { outbox(list, saved).chips() }
+pub fn chips(list: ListId, saved: Saved) -> List<Chip> { outbox_of(list, saved).chips() }
 
 pub fn apply(list: ListId, saved: Saved, change: Change) {
-  @outboxes[list] = outbox(list, saved)
+  @outboxes[list] = outbox_of(list, saved)
   @outboxes[list].apply(change, Clock.now())
 }
 
 pub fn discard_red(list: ListId, saved: Saved) {
-  @outboxes[list] = outbox(list, saved)
+  @outboxes[list] = outbox_of(list, saved)
   @outboxes[list].discard_red()
   apply(list, saved, Change {})
 }
@@ -98,7 +97,7 @@ fn send(list: ListId) {
   if list.topic is none { follow_topics(list.party_id, edits) }
 }
 
-fn call(list: ListId, edits: List<Edit>) {
+fn call(list: ListId, edits: List<ListEdit>) {
   (added, removed) = (texts(edits), originals(edits))
   if list.topic is some(topic) {
     await Server.topics.change_starters(list.party_id, topic, added, removed)
@@ -123,16 +122,6 @@ fn was_saved(list: ListId) -> Bool {
   }
 }
 
-// Each correction's original.
-fn corrections(edits: [Edit]) -> Map<Text, Text> {
-  var found = Map<Text, Text>()
-  for next in edits {
-    if (next.text, next.original) is (some(text), some(original)) { found[text] = original }
-  }
-
-  found
-}
-
 // Turns red the changes that were waiting behind a call that failed, unless they're recent.
 fn give_up_waiting(party_id: Text) {
   now = Clock.now()
@@ -144,13 +133,13 @@ fn give_up_waiting(party_id: Text) {
 
 // Once a change to the pool is saved, the unsaved starters go the way of the saved ones. They
 // follow a corrected topic, go with a removed one, and aren't inherited by a new one.
-fn follow_topics(party_id: Text, edits: [Edit]) {
+fn follow_topics(party_id: Text, edits: [ListEdit]) {
   before = copy @outboxes
   for next in edits {
-    list = ListId { party_id, topic: next.original else continue }
+    list = ListId { party_id, topic: next.original() else continue }
 
     // What she wrote while its topic was being removed is sent, to be refused and shown in red.
-    if next.text is not none or before.get(list)?.due_since is none {
+    if next is :correction(_, _) or before.get(list)?.due_since is none {
       _ = @outboxes.swap_remove(list)
     }
   }

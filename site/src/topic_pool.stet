@@ -4,7 +4,7 @@ import ../../share/limits { candidate_count, max_topics }
 import ../../share/topic_packs { Pack }
 import ../../src/topics { TopicView }
 import ./chip_field { ChipField }
-import ./list_changes { Change, saved_topics }
+import ./outbox { Change, saved_topics }
 import ./saving
 import ./saving { ListId }
 import ./unsaved_notice { UnsavedNotice }

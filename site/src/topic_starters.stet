@@ -4,7 +4,7 @@ import page
 import ../../share/limits { max_starters }
 import ../../src/topics { TopicView }
 import ./chip_field { ChipField }
-import ./list_changes { Change, Chip, saved_starters }
+import ./outbox { Change, Chip, saved_starters }
 import ./saving
 import ./saving { ListId }
 import ./unsaved_notice { UnsavedNotice }

@@ -1,6 +1,6 @@
 // Says why some topics or starters are red, and what the host can do about them.
 import ../../share/sameness
-import ./list_changes { Chip, Kind }
+import ./outbox { Chip, Kind }
 
 pub view UnsavedNotice(kind: Kind, chips: List<Chip>, on.retry, on.discard) {
   live texts = chips.filter(chip => chip.state is :unsaved).map(chip => copy chip.text)

@@ -8,13 +8,13 @@ const words: List<Text> = ["A", "a", "B", "C", "X", "Y"]
 fn first_pool() -> Saved { Map.of(["A", "B", "C"], text => (Text(text), ["{text}1"])) }
 
 // As the server makes a change.
-fn changed(pool: Saved, edits: [Edit]) -> Saved {
+fn changed(pool: Saved, edits: [ListEdit]) -> Saved {
   var after = copy pool
-  after.retain((text, _) => not edits.any(it => it.original == text))
+  after.retain((text, _) => not edits.any(it => it.original() == text))
   for next in edits {
-    text = next.text else continue
+    text = next.text() else continue
     if after.any((other, _) => other.equals_no_case_ascii(text)) { continue }
-    after[text] = pool.get(next.original else "") else []
+    after[text] = if next is :correction(original, _) { pool.get(original) else [] } else { [] }
   }
 
   after
@@ -25,7 +25,7 @@ data Desk {
   outbox: Outbox = Outbox(:topic),
   server: Saved = first_pool(),
   wanted: Saved = first_pool(),
-  call: List<Edit> = [],
+  call: List<ListEdit> = [],
 }
 
 fn Desk.apply(edit self, change: Change) {
@@ -46,14 +46,14 @@ fn Desk.make_change(edit self, edit rng: Rng) {
   original = rng.choice(@wanted.keys())
   if original is none or rng.chance(0.25) {
     @apply(Change { added: [copy text] })
-    @wanted = changed(@wanted, [Edit { text }])
+    @wanted = changed(@wanted, [:addition(text)])
   } else if rng.chance(0.8) {
     @apply(Change { corrected: (@chip(original else never), text) })
-    @wanted = changed(@wanted, [Edit { original, text }])
+    @wanted = changed(@wanted, [:correction(original else never, text)])
   } else {
     @apply(Change {})  // or removing a red correction would leave its original
     @apply(Change { removed: [@chip(original else never)] })
-    @wanted = changed(@wanted, [Edit { original }])
+    @wanted = changed(@wanted, [:removal(original else never)])
   }
 }
 

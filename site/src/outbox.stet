@@ -2,6 +2,10 @@
 import ../../share/limits { max_starter_length, max_starters, max_topic_length, max_topics }
 import ../../share/sameness
 import ../../src/topics { TopicView }
+import ./list_edits {
+  ListEdit, combined, find_repeat, keys_of, once_saved, originals, texts, without_originals,
+  writing,
+}
 
 // What a list holds.
 pub table Kind | max_count: Int | max_length: Int {
@@ -25,22 +29,6 @@ pub data Change {
   added: List<Text> = [],
 }
 
-// An addition has no original, a removal has no text, and a correction has both.
-pub data Edit { original: Text? = none, text: Text? = none }
-
-pub fn originals(edits: [Edit]) -> List<Text> { edits.filter_map(it => it.original) }
-
-pub fn texts(edits: [Edit]) -> List<Text> { edits.filter_map(it => it.text) }
-
-fn keys_of(list: [Text]) -> Set<Text> { Set.of(list.map(text => sameness.key(text))) }
-
-// Returns the list as it will be once these edits have been saved, which happens all at once.
-pub fn once_saved(list: [Text], edits: [Edit]) -> List<Text> {
-  removed = originals(edits)
-  kept = list.filter(text => not removed.has(text))
-  kept + texts(edits).filter(text => not kept.has(text))
-}
-
 // A list as the server has it, with each text's starters if it's a topic.
 pub type Saved = Map<Text, List<Text>>
 
@@ -57,8 +45,8 @@ pub fn saved_starters(starters: [Text]) -> Saved {
 pub type Outbox {
   kind: Kind,
   saved: Saved = Map(),
-  sent: List<Edit> = [],
-  waiting: List<Edit> = [],
+  sent: List<ListEdit> = [],
+  waiting: List<ListEdit> = [],
 
   // When she last changed the list, unless that has had its try.
   pub due_since: Moment? = none,
@@ -72,19 +60,24 @@ fn Outbox.expected(self) -> List<Text> { once_saved(@saved.keys(), @sent) }
 
 fn Outbox.expected_with_starters(self) -> Saved {
   Map.of(@expected(), text => {
-    source = if @sent.first_where(it => it.text == text) is some(it) { it.original } else { text }
-    (copy text, @saved.get(source else "") else [])
+    source = if @sent.first_where(it => it.text() == text) is some(it) {
+      it.original()
+    } else {
+      text
+    }
+
+    (copy text, if source is some(original) { @saved.get(original) else [] } else { [] })
   })
 }
 
 pub fn Outbox.chips(self) -> List<Chip> {
-  (ready, red) = if @due_since is none { (List<Edit>(), copy @waiting) } else { @sort_out() }
+  (ready, red) = if @due_since is none { (List<ListEdit>(), copy @waiting) } else { @sort_out() }
   on_their_way = texts(@sent) + texts(ready)
   shown = once_saved(@expected(), ready).map(text => Chip {
     text,
     state: if on_their_way.has(text) {
       :sending
-    } else if red.has(Edit { original: text }) {
+    } else if red.has(:removal(text)) {
       :unremoved
     } else {
       :saved
@@ -111,55 +104,71 @@ pub fn Outbox.discard_red(edit self) {
 // For topics that she has added again in another way, which an earlier removal mustn't undo.
 pub fn Outbox.keep(edit self, wanted: [Text]) {
   keys = keys_of(wanted)
-  @sent.retain(it => not it.removes_one_of(keys))
-  @waiting.retain(it => not it.removes_one_of(keys))
+  @sent.retain(it => not removes_one_of(it, keys))
+  @waiting.retain(it => not removes_one_of(it, keys))
 }
 
-fn Edit.removes_one_of(self, keys: Set<Text>) -> Bool {
-  @text is none and @original is some(original) and keys.has(sameness.key(original))
+fn removes_one_of(unsaved: ListEdit, keys: Set<Text>) -> Bool {
+  unsaved is :removal(original) and keys.has(sameness.key(original))
 }
 
 // Returns none if the chip is one of `expected`.
 fn Outbox.edit_behind(self, chip: Chip) -> Size? {
   if chip.state is :saved | :unremoved { return none }
-  @waiting.find_where(it => it.text == chip.text)
+  @waiting.find_where(it => it.text() == chip.text)
 }
 
 // Removing a red correction leaves its original.
 fn Outbox.remove(edit self, chip: Chip) {
   if chip.state is :unsaved {
-    @waiting.retain(it => it.text != chip.text)
+    @waiting.retain(it => it.text() != chip.text)
   } else if @edit_behind(chip) is some(position) {
-    @waiting[position].text = none
+    withdrawn = @waiting.remove(position)
+    if withdrawn.original() is some(original) { @waiting.insert(position, :removal(original)) }
   } else if chip.state is not :unremoved {
-    @waiting.push(Edit { original: chip.text })
+    @waiting.push(:removal(chip.text))
   }
 }
 
 fn Outbox.correct(edit self, chip: Chip, text: Text) {
   if chip.text == text { return }  // It was opened, and left as it was.
-  (key, sendable) = (sameness.key(text), @sendable_given_room())
-  var correction = Edit { original: chip.text, text }, place = @waiting.size
-  if @edit_behind(chip) is some(position) {
-    correction.original = @waiting.remove(position).original
-    place = position
-  } else {
-    // Only the latest correction of an original takes its place.
-    for edit earlier in @waiting {
-      if earlier.original == chip.text { earlier.original = none }
-    }
-  }
+  acceptable = @sendable_given_room()
+  place = @edit_behind(chip) else @waiting.size
+  original = @take_over(chip)
 
   // It has starters to keep, so it isn't a repeat of what has only been typed.
-  if correction.original is not none {
-    @waiting.retain(it => it.original is not none or it.text.map(sameness.key) != key)
-  }
+  if original is not none { @drop_additions_like(text) }
 
   // One that's corrected into another is just removed.
-  removal = Edit { original: correction.original }
-  others = once_saved(@expected(), sendable.filter(it => @waiting.has(it)) + [copy removal])
-  is_merged = @kind.fits(text) and keys_of(others).has(key)
-  @waiting.insert(min(place, @waiting.size), if is_merged { removal } else { correction })
+  is_merged = @repeats_another(text, original, acceptable.filter(it => @waiting.has(it)))
+  correction = if is_merged {
+    ListEdit.removal(original else return)
+  } else {
+    writing(text, original)
+  }
+
+  @waiting.insert(min(place, @waiting.size), correction)
+}
+
+// Makes way for a new correction of this chip, and returns the text that it will replace on the
+// server. That's none if the chip is only an addition.
+fn Outbox.take_over(edit self, chip: Chip) -> Text? {
+  if @edit_behind(chip) is some(position) { return @waiting.remove(position).original() }
+
+  // Only the latest correction of an original takes its place.
+  @waiting = without_originals(@waiting, [copy chip.text])
+  chip.text
+}
+
+fn Outbox.drop_additions_like(edit self, text: Str) {
+  key = sameness.key(text)
+  @waiting.retain(it => it is not :addition(added) or sameness.key(added) != key)
+}
+
+// Whether it reads the same as anything but its original, once these edits have been saved.
+fn Outbox.repeats_another(self, text: Str, original: Text?, edits: [ListEdit]) -> Bool {
+  others = once_saved(@expected().filter(it => it != original), edits)
+  @kind.fits(text) and keys_of(others).has(sameness.key(text))
 }
 
 // A repeat is skipped.
@@ -169,38 +178,35 @@ fn Outbox.add(edit self, added: [Text]) {
     is_new = if @kind.fits(text) {
       keys.add(sameness.key(text))
     } else {
-      not @waiting.has(Edit { text })
+      not @waiting.has(:addition(text))
     }
 
-    if is_new { @waiting.push(Edit { text }) }
+    if is_new { @waiting.push(:addition(text)) }
   }
 }
 
 // Drops the edits that would change nothing.
 fn Outbox.drop_needless(edit self) {
-  restored = originals(@waiting.filter(it => it.original == it.text))
-  @waiting.retain(it => it.original is not some(original) or not restored.has(original))
+  restored =
+    originals(@waiting.filter(it => it is :correction(original, text) and text == original))
+  @waiting.retain(it => not it.replaces_one_of(restored))
 
   (list, leaving) = (@expected(), originals(@waiting))
   staying = keys_of(list.filter(text => not leaving.has(text)))
   @waiting.retain(it => {
-    it.replaces_one_of(list) or (it.text is some(text) and not staying.has(sameness.key(text)))
+    it.replaces_one_of(list) or (it.text() is some(text) and not staying.has(sameness.key(text)))
   })
-}
-
-fn Edit.replaces_one_of(self, list: [Text]) -> Bool {
-  @original is some(original) and list.has(original)
 }
 
 // ## Sending
 
 // The server refuses a whole change if one text is too long or has no room, and drops a repeat with
 // its starters. So this returns the waiting edits that can be sent, and those that can't.
-fn Outbox.sort_out(self) -> (List<Edit>, List<Edit>) {
+fn Outbox.sort_out(self) -> (List<ListEdit>, List<ListEdit>) {
   list = @expected()
   ready = @sendable_given_room()
   var room = @kind.max_count - once_saved(list, ready.filter(it => it.replaces_one_of(list))).size
-  var sendable = List<Edit>(), held = List<Edit>()
+  var sendable = List<ListEdit>(), held = List<ListEdit>()
   for waiting in @waiting {
     needs_room = not waiting.replaces_one_of(list)
     if ready.has(waiting) and (room > 0 or not needs_room) {
@@ -214,29 +220,16 @@ fn Outbox.sort_out(self) -> (List<Edit>, List<Edit>) {
   (sendable, held)
 }
 
-fn Outbox.sendable_given_room(self) -> List<Edit> {
-  var edits = @waiting.filter(it => @kind.fits(it.text else ""))
+fn Outbox.sendable_given_room(self) -> List<ListEdit> {
+  var edits = @waiting.filter(it => it.text() is not some(text) or @kind.fits(text))
   while find_repeat(@expected(), edits) is some(position) { _ = edits.remove(position) }
   edits
 }
 
-// A text wasn't a repeat when it was entered, but becomes one if what gave up those words stays.
-// Of two edits to the same words, it's the earlier that has to wait.
-fn find_repeat(list: [Text], edits: [Edit]) -> Size? {
-  removed = originals(edits)
-  var keys = keys_of(list.filter(text => not removed.has(text)))
-  for position, next in reverse edits {
-    if next.text is some(text) and not keys.add(sameness.key(text)) { return position }
-  }
-
-  none
-}
-
 // Returns the edits for the server, if there are any. Call `end_send` before sending more.
-pub fn Outbox.send(edit self) -> List<Edit> {
+pub fn Outbox.send(edit self) -> List<ListEdit> {
   (ready, held) = @sort_out()
-  removed = originals(ready)
-  @waiting = held.map(it => if it.replaces_one_of(removed) { Edit { text: it.text } } else { it })
+  @waiting = without_originals(held, originals(ready))
   @sent = copy ready
   @due_since = none
   ready
@@ -261,14 +254,4 @@ pub fn Outbox.shows_in(self, now: Saved) -> Bool {
 pub fn Outbox.see(edit self, saved: Saved) {
   @saved = saved
   @drop_needless()
-}
-
-// Returns edits that do at once what these do in turn.
-fn combined(first: [Edit], second: [Edit]) -> List<Edit> {
-  changed_again = originals(second)
-  first.filter(it => it.text is not some(text) or not changed_again.has(text))
-    + second.map(later => {
-      earlier = first.first_where(it => it.text is not none and it.text == later.original)
-      if earlier is some(found) { Edit { ..later, original: found.original } } else { later }
-    })
 }
