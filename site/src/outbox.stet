@@ -40,6 +40,13 @@ pub fn saved_starters(starters: [Text]) -> Saved {
   Map.of(starters, text => (copy text, List<Text>()))
 }
 
+// Waiting edits are due to be sent from when she changes the list. Once they've had their try,
+// they stay in red until she changes it again.
+type Turn = due(since: Moment) | tried
+
+// The waiting edits that will be sent next, and those that are red.
+data Queue { ready: List<ListEdit> = [], red: List<ListEdit> = [] }
+
 // One list's unsaved changes. `sent` edits `saved`, and `waiting` edits what that will give. A
 // topic that's changed twice has just one edit in `waiting`, so no earlier one is left to undo it.
 pub type Outbox {
@@ -47,14 +54,14 @@ pub type Outbox {
   saved: Saved = Map(),
   sent: List<ListEdit> = [],
   waiting: List<ListEdit> = [],
-
-  // When she last changed the list, unless that has had its try.
-  pub due_since: Moment? = none,
+  turn: Turn = :tried,
 }
 
 pub fn Outbox.new(kind: Kind) -> Outbox { Outbox { kind } }
 
 pub fn Outbox.is_empty(self) -> Bool { @sent.is_empty() and @waiting.is_empty() }
+
+pub fn Outbox.is_due(self) -> Bool { @turn is :due(_) }
 
 fn Outbox.expected(self) -> List<Text> { once_saved(@saved.keys(), @sent) }
 
@@ -71,7 +78,7 @@ fn Outbox.expected_with_starters(self) -> Saved {
 }
 
 pub fn Outbox.chips(self) -> List<Chip> {
-  (ready, red) = if @due_since is none { (List<ListEdit>(), copy @waiting) } else { @sort_out() }
+  Queue { ready, red } = @queue()
   on_their_way = texts(@sent) + texts(ready)
   shown = once_saved(@expected(), ready).map(text => Chip {
     text,
@@ -94,11 +101,15 @@ pub fn Outbox.apply(edit self, change: Change, now: Moment) {
   if change.corrected is some((chip, text)) { @correct(chip, text) }
   @add(change.added)
   @drop_needless()
-  @due_since = now
+  @retry(now)
 }
 
-pub fn Outbox.discard_red(edit self) {
-  @waiting = if @due_since is none { [] } else { @sort_out().0 }
+pub fn Outbox.retry(edit self, now: Moment) { @turn = :due(now) }
+
+pub fn Outbox.discard_red(edit self, now: Moment) {
+  @waiting = @queue().ready
+  @drop_needless()
+  @retry(now)
 }
 
 // For topics that she has added again in another way, which an earlier removal mustn't undo.
@@ -132,7 +143,7 @@ fn Outbox.remove(edit self, chip: Chip) {
 
 fn Outbox.correct(edit self, chip: Chip, text: Text) {
   if chip.text == text { return }  // It was opened, and left as it was.
-  acceptable = @sendable_given_room()
+  well_worded = @well_worded()
   place = @edit_behind(chip) else @waiting.size
   original = @take_over(chip)
 
@@ -140,7 +151,7 @@ fn Outbox.correct(edit self, chip: Chip, text: Text) {
   if original is not none { @drop_additions_like(text) }
 
   // One that's corrected into another is just removed.
-  is_merged = @repeats_another(text, original, acceptable.filter(it => @waiting.has(it)))
+  is_merged = @repeats_another(text, original, well_worded.filter(it => @waiting.has(it)))
   correction = if is_merged {
     ListEdit.removal(original else return)
   } else {
@@ -173,7 +184,7 @@ fn Outbox.repeats_another(self, text: Str, original: Text?, edits: [ListEdit]) -
 
 // A repeat is skipped.
 fn Outbox.add(edit self, added: [Text]) {
-  var keys = keys_of(once_saved(@expected(), @sendable_given_room()))
+  var keys = keys_of(once_saved(@expected(), @well_worded()))
   for text in added {
     is_new = if @kind.fits(text) {
       keys.add(sameness.key(text))
@@ -201,26 +212,27 @@ fn Outbox.drop_needless(edit self) {
 // ## Sending
 
 // The server refuses a whole change if one text is too long or has no room, and drops a repeat with
-// its starters. So this returns the waiting edits that can be sent, and those that can't.
-fn Outbox.sort_out(self) -> (List<ListEdit>, List<ListEdit>) {
-  list = @expected()
-  ready = @sendable_given_room()
-  var room = @kind.max_count - once_saved(list, ready.filter(it => it.replaces_one_of(list))).size
-  var sendable = List<ListEdit>(), held = List<ListEdit>()
+// its starters. So those edits are red even when the rest are due.
+fn Outbox.queue(self) -> Queue {
+  if @turn is :tried { return Queue { red: @waiting } }
+  (list, well_worded) = (@expected(), @well_worded())
+  replacements = well_worded.filter(it => it.replaces_one_of(list))
+  var queue = Queue {}, room = @kind.max_count - once_saved(list, replacements).size
   for waiting in @waiting {
     needs_room = not waiting.replaces_one_of(list)
-    if ready.has(waiting) and (room > 0 or not needs_room) {
-      sendable.push(waiting)
+    if well_worded.has(waiting) and (room > 0 or not needs_room) {
+      queue.ready.push(waiting)
       if needs_room { room -= 1 }
     } else {
-      held.push(waiting)
+      queue.red.push(waiting)
     }
   }
 
-  (sendable, held)
+  queue
 }
 
-fn Outbox.sendable_given_room(self) -> List<ListEdit> {
+// The waiting edits, apart from those whose text is too long or would be a repeat.
+fn Outbox.well_worded(self) -> List<ListEdit> {
   var edits = @waiting.filter(it => it.text() is not some(text) or @kind.fits(text))
   while find_repeat(@expected(), edits) is some(position) { _ = edits.remove(position) }
   edits
@@ -228,10 +240,10 @@ fn Outbox.sendable_given_room(self) -> List<ListEdit> {
 
 // Returns the edits for the server, if there are any. Call `end_send` before sending more.
 pub fn Outbox.send(edit self) -> List<ListEdit> {
-  (ready, held) = @sort_out()
-  @waiting = without_originals(held, originals(ready))
+  Queue { ready, red } = @queue()
+  @waiting = without_originals(red, originals(ready))
   @sent = copy ready
-  @due_since = none
+  @turn = :tried
   ready
 }
 
@@ -239,6 +251,11 @@ pub fn Outbox.end_send(edit self, is_saved: Bool) {
   if is_saved { @saved = @expected_with_starters() } else { @waiting = combined(@sent, @waiting) }
   @sent = []
   @drop_needless()
+}
+
+// Turns the waiting edits red, unless she has changed the list since `cutoff`.
+pub fn Outbox.give_up_if_older(edit self, cutoff: Moment) {
+  if @turn is :due(since) and since < cutoff { @turn = :tried }
 }
 
 // Whether what was sent has been saved, to judge by the list as the server now has it.

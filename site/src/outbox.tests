@@ -33,6 +33,11 @@ fn Desk.apply(edit self, change: Change) {
   @outbox.apply(change, Moment.epoch())
 }
 
+fn Desk.retry(edit self) {
+  @outbox.see(@server)
+  @outbox.retry(Moment.epoch())
+}
+
 // A correction into what has only been typed takes its place, so the capitals may differ.
 fn Desk.chip(self, text: Str) -> Chip {
   var shown = copy @outbox
@@ -51,7 +56,7 @@ fn Desk.make_change(edit self, edit rng: Rng) {
     @apply(Change { corrected: (@chip(original else never), text) })
     @wanted = changed(@wanted, [:correction(original else never, text)])
   } else {
-    @apply(Change {})  // or removing a red correction would leave its original
+    @retry()  // or removing a red correction would leave its original
     @apply(Change { removed: [@chip(original else never)] })
     @wanted = changed(@wanted, [:removal(original else never)])
   }
@@ -65,7 +70,7 @@ fn Desk.end_call(edit self, is_saved: Bool, is_answered: Bool) {
 }
 
 fn Desk.send(edit self) {
-  if @call.is_empty() and @outbox.due_since is not none { @call = @outbox.send() }
+  if @call.is_empty() and @outbox.is_due() { @call = @outbox.send() }
 }
 
 test "whichever calls fail, the pool ends as if each change had been saved at once" (seed: u32) {
@@ -75,12 +80,12 @@ test "whichever calls fail, the pool ends as if each change had been saved at on
     for _ in 0..8 {
       desk.make_change(edit rng)
       if rng.chance(0.5) { desk.end_call(rng.chance(0.4), rng.chance(0.7)) }
-      if rng.chance(0.3) { desk.outbox.due_since = none }
+      if rng.chance(0.3) { desk.outbox.give_up_if_older(Moment.epoch() + 1s) }
       desk.send()
     }
 
     desk.end_call(false, true)
-    desk.apply(Change {})
+    desk.retry()
     desk.send()
     desk.end_call(true, true)
     expect desk.outbox.is_empty()

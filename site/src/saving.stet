@@ -27,10 +27,14 @@ pub fn apply(list: ListId, saved: Saved, change: Change) {
   @outboxes[list].apply(change, Clock.now())
 }
 
+pub fn retry(list: ListId, saved: Saved) {
+  @outboxes[list] = outbox_of(list, saved)
+  @outboxes[list].retry(Clock.now())
+}
+
 pub fn discard_red(list: ListId, saved: Saved) {
   @outboxes[list] = outbox_of(list, saved)
-  @outboxes[list].discard_red()
-  apply(list, saved, Change {})
+  @outboxes[list].discard_red(Clock.now())
 }
 
 // For the starters of a topic that has left the pool.
@@ -65,7 +69,7 @@ action save(party_id: Text) {
   while next_due(party_id) is some(list) {
     await send(list) catch error {
       give_up_waiting(party_id)
-      if @outboxes[list].due_since is none { failure = error }
+      if not @outboxes[list].is_due() { failure = error }
     }
 
     if @outboxes.get(list)?.is_empty() == true { _ = @outboxes.swap_remove(list) }
@@ -76,9 +80,7 @@ action save(party_id: Text) {
 
 // Starters go first, while their topic still has the name that they know it by.
 fn next_due(party_id: Text) -> ListId? {
-  due = @outboxes.keys().filter(list => {
-    list.party_id == party_id and @outboxes[list].due_since is not none
-  })
+  due = @outboxes.keys().filter(list => { list.party_id == party_id and @outboxes[list].is_due() })
 
   due.min_by(list => list.topic is none)
 }
@@ -124,10 +126,9 @@ fn was_saved(list: ListId) -> Bool {
 
 // Turns red the changes that were waiting behind a call that failed, unless they're recent.
 fn give_up_waiting(party_id: Text) {
-  now = Clock.now()
+  cutoff = Clock.now() - longest_wait
   for list in @outboxes.keys().filter(list => list.party_id == party_id) {
-    since = @outboxes[list].due_since else continue
-    if now - since > longest_wait { @outboxes[list].due_since = none }
+    @outboxes[list].give_up_if_older(cutoff)
   }
 }
 
@@ -139,7 +140,7 @@ fn follow_topics(party_id: Text, edits: [ListEdit]) {
     list = ListId { party_id, topic: next.original() else continue }
 
     // What she wrote while its topic was being removed is sent, to be refused and shown in red.
-    if next is :correction(_, _) or before.get(list)?.due_since is none {
+    if next is :correction(_, _) or before.get(list)?.is_due() != true {
       _ = @outboxes.swap_remove(list)
     }
   }

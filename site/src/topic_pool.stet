@@ -4,7 +4,7 @@ import ../../share/limits { candidate_count, max_topics }
 import ../../share/topic_packs { Pack }
 import ../../src/topics { TopicView }
 import ./chip_field { ChipField }
-import ./outbox { Change, saved_topics }
+import ./outbox { saved_topics }
 import ./saving
 import ./saving { ListId }
 import ./unsaved_notice { UnsavedNotice }
@@ -47,7 +47,7 @@ pub view TopicPool(party_id: Text, pool: List<TopicView>) {
       <UnsavedNotice
         kind={:topic}
         chips={@chips}
-        on.retry={saving.apply(@list, @saved, Change {})}
+        on.retry={saving.retry(@list, @saved)}
         on.discard={saving.discard_red(@list, @saved)}
       />
     }

@@ -4,7 +4,7 @@ import page
 import ../../share/limits { max_starters }
 import ../../src/topics { TopicView }
 import ./chip_field { ChipField }
-import ./outbox { Change, Chip, saved_starters }
+import ./outbox { Chip, saved_starters }
 import ./saving
 import ./saving { ListId }
 import ./unsaved_notice { UnsavedNotice }
@@ -62,7 +62,7 @@ view TopicRow(party_id: Text, topic: TopicView) {
       <UnsavedNotice
         kind={:starter}
         chips={@chips}
-        on.retry={saving.apply(@list, @saved, Change {})}
+        on.retry={saving.retry(@list, @saved)}
         on.discard={saving.discard_red(@list, @saved)}
       />
     }
