@@ -1,19 +1,10 @@
 // The host's changes to the pool or to one topic's starters, from the field until they're saved.
-import ../../share/limits { max_starter_length, max_starters, max_topic_length, max_topics }
 import ../../share/sameness
-import ../../src/topics { TopicView }
+import ./host_lists { Limits, SavedList }
 import ./list_edits {
   ListEdit, combined, find_repeat, keys_of, once_saved, originals, texts, without_originals,
   writing,
 }
-
-// What a list holds.
-pub table Kind | max_count: Int | max_length: Int {
-  topic        | max_topics     | max_topic_length
-  starter      | max_starters   | max_starter_length
-}
-
-pub fn Kind.fits(self, text: Str) -> Bool { text.char_count() <= @max_length }
 
 // One that's `sending` looks as if it were saved. The last two are red.
 pub type ChipState = saved | sending | unsaved | unremoved
@@ -29,17 +20,6 @@ pub data Change {
   added: List<Text> = [],
 }
 
-// A list as the server has it, with each text's starters if it's a topic.
-pub type Saved = Map<Text, List<Text>>
-
-pub fn saved_topics(pool: [TopicView]) -> Saved {
-  Map.of(pool, topic => (copy topic.text, copy topic.starters))
-}
-
-pub fn saved_starters(starters: [Text]) -> Saved {
-  Map.of(starters, text => (copy text, List<Text>()))
-}
-
 // Waiting edits are due to be sent from when she changes the list. Once they've had their try,
 // they stay in red until she changes it again.
 type Turn = due(since: Moment) | tried
@@ -50,32 +30,20 @@ data Queue { ready: List<ListEdit> = [], red: List<ListEdit> = [] }
 // One list's unsaved changes. `sent` edits `saved`, and `waiting` edits what that will give. A
 // topic that's changed twice has just one edit in `waiting`, so no earlier one is left to undo it.
 pub type Outbox {
-  kind: Kind,
-  saved: Saved = Map(),
+  limits: Limits,
+  saved: SavedList = SavedList {},
   sent: List<ListEdit> = [],
   waiting: List<ListEdit> = [],
   turn: Turn = :tried,
 }
 
-pub fn Outbox.new(kind: Kind) -> Outbox { Outbox { kind } }
+pub fn Outbox.new(limits: Limits) -> Outbox { Outbox { limits } }
 
 pub fn Outbox.is_empty(self) -> Bool { @sent.is_empty() and @waiting.is_empty() }
 
 pub fn Outbox.is_due(self) -> Bool { @turn is :due(_) }
 
-fn Outbox.expected(self) -> List<Text> { once_saved(@saved.keys(), @sent) }
-
-fn Outbox.expected_with_starters(self) -> Saved {
-  Map.of(@expected(), text => {
-    source = if @sent.first_where(it => it.text() == text) is some(it) {
-      it.original()
-    } else {
-      text
-    }
-
-    (copy text, if source is some(original) { @saved.get(original) else [] } else { [] })
-  })
-}
+fn Outbox.expected(self) -> List<Text> { once_saved(@saved.texts, @sent) }
 
 pub fn Outbox.chips(self) -> List<Chip> {
   Queue { ready, red } = @queue()
@@ -179,14 +147,14 @@ fn Outbox.drop_additions_like(edit self, text: Str) {
 // Whether it reads the same as anything but its original, once these edits have been saved.
 fn Outbox.repeats_another(self, text: Str, original: Text?, edits: [ListEdit]) -> Bool {
   others = once_saved(@expected().filter(it => it != original), edits)
-  @kind.fits(text) and keys_of(others).has(sameness.key(text))
+  @limits.fits(text) and keys_of(others).has(sameness.key(text))
 }
 
 // A repeat is skipped.
 fn Outbox.add(edit self, added: [Text]) {
   var keys = keys_of(once_saved(@expected(), @well_worded()))
   for text in added {
-    is_new = if @kind.fits(text) {
+    is_new = if @limits.fits(text) {
       keys.add(sameness.key(text))
     } else {
       not @waiting.has(:addition(text))
@@ -217,7 +185,7 @@ fn Outbox.queue(self) -> Queue {
   if @turn is :tried { return Queue { red: @waiting } }
   (list, well_worded) = (@expected(), @well_worded())
   replacements = well_worded.filter(it => it.replaces_one_of(list))
-  var queue = Queue {}, room = @kind.max_count - once_saved(list, replacements).size
+  var queue = Queue {}, room = @limits.max_count - once_saved(list, replacements).size
   for waiting in @waiting {
     needs_room = not waiting.replaces_one_of(list)
     if well_worded.has(waiting) and (room > 0 or not needs_room) {
@@ -233,7 +201,7 @@ fn Outbox.queue(self) -> Queue {
 
 // The waiting edits, apart from those whose text is too long or would be a repeat.
 fn Outbox.well_worded(self) -> List<ListEdit> {
-  var edits = @waiting.filter(it => it.text() is not some(text) or @kind.fits(text))
+  var edits = @waiting.filter(it => it.text() is not some(text) or @limits.fits(text))
   while find_repeat(@expected(), edits) is some(position) { _ = edits.remove(position) }
   edits
 }
@@ -248,7 +216,7 @@ pub fn Outbox.send(edit self) -> List<ListEdit> {
 }
 
 pub fn Outbox.end_send(edit self, is_saved: Bool) {
-  if is_saved { @saved = @expected_with_starters() } else { @waiting = combined(@sent, @waiting) }
+  if is_saved { @saved = @saved.after(@sent) } else { @waiting = combined(@sent, @waiting) }
   @sent = []
   @drop_needless()
 }
@@ -259,16 +227,19 @@ pub fn Outbox.give_up_if_older(edit self, cutoff: Moment) {
 }
 
 // Whether what was sent has been saved, to judge by the list as the server now has it.
-pub fn Outbox.shows_in(self, now: Saved) -> Bool {
-  (added, removed, expected) = (texts(@sent), originals(@sent), @expected_with_starters())
+pub fn Outbox.shows_in(self, now: SavedList) -> Bool {
+  (added, removed, expected) = (texts(@sent), originals(@sent), @saved.after(@sent))
 
   // If topics only traded their words, it takes their starters to tell.
-  if added.sorted() == removed.sorted() { return added.all(it => now.get(it) == expected.get(it)) }
-  (added + removed).all(text => now.has(text) == expected.has(text))
+  if added.sorted() == removed.sorted() {
+    return added.all(it => now.starters_of(it) == expected.starters_of(it))
+  }
+
+  (added + removed).all(text => now.texts.has(text) == expected.texts.has(text))
 }
 
 // Catches up with the list on the screen.
-pub fn Outbox.see(edit self, saved: Saved) {
+pub fn Outbox.see(edit self, saved: SavedList) {
   @saved = saved
   @drop_needless()
 }

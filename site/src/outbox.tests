@@ -2,13 +2,17 @@
 // change often takes those that another gave up.
 import random
 import random { Rng }
+import ./host_lists { ListId }
 
 const words: List<Text> = ["A", "a", "B", "C", "X", "Y"]
 
-fn first_pool() -> Saved { Map.of(["A", "B", "C"], text => (Text(text), ["{text}1"])) }
+// Each topic's starters.
+type Pool = Map<Text, List<Text>>
+
+fn first_pool() -> Pool { Map.of(["A", "B", "C"], text => (Text(text), ["{text}1"])) }
 
 // As the server makes a change.
-fn changed(pool: Saved, edits: [ListEdit]) -> Saved {
+fn changed(pool: Pool, edits: [ListEdit]) -> Pool {
   var after = copy pool
   after.retain((text, _) => not edits.any(it => it.original() == text))
   for next in edits {
@@ -22,26 +26,30 @@ fn changed(pool: Saved, edits: [ListEdit]) -> Saved {
 
 // `wanted` is the plain list, and `call` is on its way to `server`.
 data Desk {
-  outbox: Outbox = Outbox(:topic),
-  server: Saved = first_pool(),
-  wanted: Saved = first_pool(),
+  outbox: Outbox = Outbox(ListId.pool("p").limits()),
+  server: Pool = first_pool(),
+  wanted: Pool = first_pool(),
   call: List<ListEdit> = [],
 }
 
+fn Desk.saved(self) -> SavedList {
+  SavedList { texts: @server.keys(), starters_by_topic: @server }
+}
+
 fn Desk.apply(edit self, change: Change) {
-  @outbox.see(@server)
+  @outbox.see(@saved())
   @outbox.apply(change, Moment.epoch())
 }
 
 fn Desk.retry(edit self) {
-  @outbox.see(@server)
+  @outbox.see(@saved())
   @outbox.retry(Moment.epoch())
 }
 
 // A correction into what has only been typed takes its place, so the capitals may differ.
 fn Desk.chip(self, text: Str) -> Chip {
   var shown = copy @outbox
-  shown.see(@server)
+  shown.see(@saved())
   shown.chips().last_where(chip => chip.text.equals_no_case_ascii(text))
     else panic("{text} isn't on the screen")
 }
@@ -65,7 +73,7 @@ fn Desk.make_change(edit self, edit rng: Rng) {
 fn Desk.end_call(edit self, is_saved: Bool, is_answered: Bool) {
   if @call.is_empty() { return }
   if is_saved { @server = changed(@server, @call) }
-  @outbox.end_send(if is_answered { is_saved } else { @outbox.shows_in(@server) })
+  @outbox.end_send(if is_answered { is_saved } else { @outbox.shows_in(@saved()) })
   @call = []
 }
 

@@ -2,37 +2,35 @@
 // so a failure after a change of tab loses nothing.
 import calls { CallError }
 import ../../src/topics
+import ./host_lists { ListId, SavedList, saved_starters, saved_topics }
 import ./list_edits { ListEdit, corrections, originals, texts }
-import ./outbox { Change, Chip, Outbox, Saved, saved_starters, saved_topics }
-
-// A party's pool, or one topic's starters.
-pub data ListId { party_id: Text, topic: Text? = none }
+import ./outbox { Change, Chip, Outbox }
 
 var outboxes = Map<ListId, Outbox>()
 
 // A call is tried for 30 s. A change that has waited behind one for most of that has had its try.
 const longest_wait = 25s
 
-fn outbox_of(list: ListId, saved: Saved) -> Outbox {
-  var found = @outboxes.get(list) else Outbox(if list.topic is none { :topic } else { :starter })
+fn outbox_of(list: ListId, saved: SavedList) -> Outbox {
+  var found = @outboxes.get(list) else Outbox(list.limits())
   found.see(saved)
   found
 }
 
 // In each of these, `saved` is the list as the server last gave it.
-pub fn chips(list: ListId, saved: Saved) -> List<Chip> { outbox_of(list, saved).chips() }
+pub fn chips(list: ListId, saved: SavedList) -> List<Chip> { outbox_of(list, saved).chips() }
 
-pub fn apply(list: ListId, saved: Saved, change: Change) {
+pub fn apply(list: ListId, saved: SavedList, change: Change) {
   @outboxes[list] = outbox_of(list, saved)
   @outboxes[list].apply(change, Clock.now())
 }
 
-pub fn retry(list: ListId, saved: Saved) {
+pub fn retry(list: ListId, saved: SavedList) {
   @outboxes[list] = outbox_of(list, saved)
   @outboxes[list].retry(Clock.now())
 }
 
-pub fn discard_red(list: ListId, saved: Saved) {
+pub fn discard_red(list: ListId, saved: SavedList) {
   @outboxes[list] = outbox_of(list, saved)
   @outboxes[list].discard_red(Clock.now())
 }
@@ -43,11 +41,16 @@ pub fn red_chips(list: ListId) -> List<Chip> {
 }
 
 pub fn keep_topics(party_id: Text, wanted: List<Text>) {
-  if edit @outboxes.get(ListId { party_id }) is some(pool) { pool.keep(wanted) }
+  if edit @outboxes.get(:pool(party_id)) is some(pool) { pool.keep(wanted) }
 }
 
 pub fn topics_with_unsaved_starters(party_id: Text) -> List<Text> {
-  @outboxes.keys().filter(list => list.party_id == party_id).filter_map(list => list.topic)
+  lists_of(party_id).filter_map(list => if list is :starters(_, topic) { topic } else { none })
+}
+
+// Those that have an outbox.
+fn lists_of(party_id: Text) -> List<ListId> {
+  @outboxes.keys().filter(list => list.party_id() == party_id)
 }
 
 pub fn is_saving(party_id: Text) -> Bool { save.running_for(party_id) }
@@ -57,7 +60,7 @@ pub fn is_saving(party_id: Text) -> Bool { save.running_for(party_id) }
 task start_saving {
   restart on @outboxes
 
-  for list in @outboxes.keys() { save(list.party_id) }
+  for list in @outboxes.keys() { save(list.party_id()) }
 }
 
 // A party has one call on its way at a time, since what the next should say depends on whether
@@ -80,9 +83,7 @@ action save(party_id: Text) {
 
 // Starters go first, while their topic still has the name that they know it by.
 fn next_due(party_id: Text) -> ListId? {
-  due = @outboxes.keys().filter(list => { list.party_id == party_id and @outboxes[list].is_due() })
-
-  due.min_by(list => list.topic is none)
+  lists_of(party_id).filter(list => @outboxes[list].is_due()).min_by(list => list is :pool(_))
 }
 
 fn send(list: ListId) {
@@ -96,40 +97,42 @@ fn send(list: ListId) {
   }
 
   @outboxes[list].end_send(true)
-  if list.topic is none { follow_topics(list.party_id, edits) }
+  if list is :pool(party_id) { follow_topics(party_id, edits) }
 }
 
 fn call(list: ListId, edits: List<ListEdit>) {
   (added, removed) = (texts(edits), originals(edits))
-  if list.topic is some(topic) {
-    await Server.topics.change_starters(list.party_id, topic, added, removed)
-  } else {
-    await Server.topics.change(list.party_id, added, removed, corrections(edits))
+  match list {
+    :pool(party_id) => await Server.topics.change(party_id, added, removed, corrections(edits))
+    :starters(party_id, topic) =>
+      await Server.topics.change_starters(party_id, topic, added, removed)
   }
 }
 
 // For a call whose answer was lost. The screen may be from before it, so this waits for the server.
 fn was_saved(list: ListId) -> Bool {
   loop {
-    pool = await Server.topics.pool(list.party_id) catch error {
+    pool = await Server.topics.pool(list.party_id()) catch error {
       if error.kind is :forbidden | :not_found { return false }
       await sleep(2s)
       continue
     }
 
     Server.refresh()
-    if list.topic is none { return @outboxes[list].shows_in(saved_topics(pool)) }
-    topic = pool.first_where(it => it.text == list.topic) else return false
-    return @outboxes[list].shows_in(saved_starters(topic.starters))
+    saved = match list {
+      :pool(_) => saved_topics(pool)
+      :starters(_, topic) =>
+        saved_starters(pool.first_where(it => it.text == topic) else return false)
+    }
+
+    return @outboxes[list].shows_in(saved)
   }
 }
 
 // Turns red the changes that were waiting behind a call that failed, unless they're recent.
 fn give_up_waiting(party_id: Text) {
   cutoff = Clock.now() - longest_wait
-  for list in @outboxes.keys().filter(list => list.party_id == party_id) {
-    @outboxes[list].give_up_if_older(cutoff)
-  }
+  for list in lists_of(party_id) { @outboxes[list].give_up_if_older(cutoff) }
 }
 
 // Once a change to the pool is saved, the unsaved starters go the way of the saved ones. They
@@ -137,7 +140,7 @@ fn give_up_waiting(party_id: Text) {
 fn follow_topics(party_id: Text, edits: [ListEdit]) {
   before = copy @outboxes
   for next in edits {
-    list = ListId { party_id, topic: next.original() else continue }
+    list = ListId.starters(party_id, next.original() else continue)
 
     // What she wrote while its topic was being removed is sent, to be refused and shown in red.
     if next is :correction(_, _) or before.get(list)?.is_due() != true {
@@ -145,10 +148,10 @@ fn follow_topics(party_id: Text, edits: [ListEdit]) {
     }
   }
 
-  for topic in texts(edits) { _ = @outboxes.swap_remove(ListId { party_id, topic }) }
+  for topic in texts(edits) { _ = @outboxes.swap_remove(:starters(party_id, topic)) }
   for topic, original in corrections(edits) {
-    if before.get(ListId { party_id, topic: original }) is some(starters) {
-      @outboxes[ListId { party_id, topic }] = starters
+    if before.get(:starters(party_id, original)) is some(starters) {
+      @outboxes[:starters(party_id, topic)] = starters
     }
   }
 }

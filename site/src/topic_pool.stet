@@ -4,9 +4,8 @@ import ../../share/limits { candidate_count, max_topics }
 import ../../share/topic_packs { Pack }
 import ../../src/topics { TopicView }
 import ./chip_field { ChipField }
-import ./outbox { saved_topics }
+import ./host_lists { ListId, saved_topics }
 import ./saving
-import ./saving { ListId }
 import ./unsaved_notice { UnsavedNotice }
 
 pub view TopicPool(party_id: Text, pool: List<TopicView>) {
@@ -15,13 +14,13 @@ pub view TopicPool(party_id: Text, pool: List<TopicView>) {
     var upcoming = saved_topics(pool)
     for call in Server.topics.add_pack.pending {
       if call.args.party_id != party_id { continue }
-      for topic in call.args.pack.topics() { _ = upcoming.get_or_insert(topic, []) }
+      upcoming.texts += call.args.pack.topics().filter(topic => not upcoming.texts.has(topic))
     }
 
     upcoming
   }
 
-  live list = ListId { party_id }
+  live list = ListId.pool(party_id)
   live chips = saving.chips(@list, @saved)
 
   <div class="card stack pool">
@@ -45,7 +44,7 @@ pub view TopicPool(party_id: Text, pool: List<TopicView>) {
     </ChipField>
     if @chips.any(chip => chip.is_red()) {
       <UnsavedNotice
-        kind={:topic}
+        list={@list}
         chips={@chips}
         on.retry={saving.retry(@list, @saved)}
         on.discard={saving.discard_red(@list, @saved)}

@@ -4,9 +4,9 @@ import page
 import ../../share/limits { max_starters }
 import ../../src/topics { TopicView }
 import ./chip_field { ChipField }
-import ./outbox { Chip, saved_starters }
+import ./host_lists { ListId, SavedList, saved_starters }
+import ./outbox { Chip }
 import ./saving
-import ./saving { ListId }
 import ./unsaved_notice { UnsavedNotice }
 
 pub view TopicStarters(party_id: Text, pool: List<TopicView>) {
@@ -29,8 +29,8 @@ pub view TopicStarters(party_id: Text, pool: List<TopicView>) {
 view TopicRow(party_id: Text, topic: TopicView) {
   var id = page.uuid()
   var is_open = saving.topics_with_unsaved_starters(party_id).has(topic.text)
-  live list = ListId { party_id, topic: topic.text }
-  live saved = saved_starters(topic.starters)
+  live list = ListId.starters(party_id, topic.text)
+  live saved = saved_starters(topic)
   live chips = saving.chips(@list, @saved)
 
   <li>
@@ -60,7 +60,7 @@ view TopicRow(party_id: Text, topic: TopicView) {
     }
     if @chips.any(chip => chip.is_red()) {
       <UnsavedNotice
-        kind={:starter}
+        list={@list}
         chips={@chips}
         on.retry={saving.retry(@list, @saved)}
         on.discard={saving.discard_red(@list, @saved)}
@@ -70,7 +70,7 @@ view TopicRow(party_id: Text, topic: TopicView) {
 }
 
 view Stranded(party_id: Text, topic: Text) {
-  live list = ListId { party_id, topic }
+  live list = ListId.starters(party_id, topic)
   live red = saving.red_chips(@list)
 
   if not @red.is_empty() {
@@ -78,7 +78,7 @@ view Stranded(party_id: Text, topic: Text) {
       <p>"“{topic}” is no longer in the pool, so these starters weren't saved."</p>
       for position, starter in @red key position { <RedStarter starter={starter}/> }
       <div class="row">
-        <button on.click={saving.discard_red(@list, Map())}>"Discard them"</button>
+        <button on.click={saving.discard_red(@list, SavedList {})}>"Discard them"</button>
       </div>
     </div>
   }
