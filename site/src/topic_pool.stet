@@ -3,10 +3,9 @@ import icons { Icon }
 import ../../share/limits { candidate_count, max_topics }
 import ../../share/topic_packs { Pack }
 import ../../src/topics { TopicView }
-import ./chip_field { ChipField }
-import ./host_lists { ListId, saved_topics }
+import ./host_lists { saved_topics }
+import ./list_editor { ListEditor }
 import ./saving
-import ./unsaved_notice { UnsavedNotice }
 
 pub view TopicPool(party_id: Text, pool: List<TopicView>) {
   // A pack's topics show while it's on its way.
@@ -20,9 +19,6 @@ pub view TopicPool(party_id: Text, pool: List<TopicView>) {
     upcoming
   }
 
-  live list = ListId.pool(party_id)
-  live chips = saving.chips(@list, @saved)
-
   <div class="card stack pool">
     <div class="row">
       <h2>"The pool of topics"</h2>
@@ -31,25 +27,11 @@ pub view TopicPool(party_id: Text, pool: List<TopicView>) {
     <p class="muted">
       "Write things that nobody would want brought up. Each game draws {candidate_count} of them, and one is the elephant. Only you can see the whole pool. You can paste a list, with one topic to a line."
     </p>
-    <ChipField
-      field_id="topic-field"
-      label="Topics"
-      placeholder="Type a topic and press Enter"
-      items={@chips}
-      on.change={saving.apply(@list, @saved, value)}
-    >
+    <ListEditor list={:pool(party_id)} saved={@saved} field_id="topic-field" label="Topics">
       view chip(topic) {
         <span class="topic" class.danger={topic.is_red()}>{topic.text}</span>
       }
-    </ChipField>
-    if @chips.any(chip => chip.is_red()) {
-      <UnsavedNotice
-        list={@list}
-        chips={@chips}
-        on.retry={saving.retry(@list, @saved)}
-        on.discard={saving.discard_red(@list, @saved)}
-      />
-    }
+    </ListEditor>
     <Packs party_id={party_id} pool={pool}/>
     if pool.size >= candidate_count {
       <div><a class="button primary" href="/parties/{party_id}">"On to the game"</a></div>

@@ -3,11 +3,10 @@ import icons { Icon }
 import page
 import ../../share/limits { max_starters }
 import ../../src/topics { TopicView }
-import ./chip_field { ChipField }
 import ./host_lists { ListId, SavedList, saved_starters }
+import ./list_editor { ListEditor }
 import ./outbox { Chip }
 import ./saving
-import ./unsaved_notice { UnsavedNotice }
 
 pub view TopicStarters(party_id: Text, pool: List<TopicView>) {
   // These were removed or corrected before their starters reached the server.
@@ -29,9 +28,6 @@ pub view TopicStarters(party_id: Text, pool: List<TopicView>) {
 view TopicRow(party_id: Text, topic: TopicView) {
   var id = page.uuid()
   var is_open = saving.topics_with_unsaved_starters(party_id).has(topic.text)
-  live list = ListId.starters(party_id, topic.text)
-  live saved = saved_starters(topic)
-  live chips = saving.chips(@list, @saved)
 
   <li>
     <button class="plain opener" aria-expanded={@is_open} on.click={@is_open = not @is_open}>
@@ -41,31 +37,18 @@ view TopicRow(party_id: Text, topic: TopicView) {
         {topic.starters.size.with_noun("starter", "starters")}
       </span>
     </button>
-    if @is_open {
-      <ChipField
-        field_id="starter-field-{@id}"
-        label="Starters for {topic.text}"
-        placeholder="Type a starter and press Enter"
-        items={@chips}
-        on.change={saving.apply(@list, @saved, value)}
-      >
-        view chip(starter) {
-          <span class="own-starter" class.danger={starter.is_red()}>{starter.text}</span>
-        }
-      </ChipField>
-    } else {
-      for position, starter in @chips.filter(chip => chip.is_red()) key position {
-        <RedStarter starter={starter}/>
+    <ListEditor
+      list={:starters(party_id, topic.text)}
+      saved={saved_starters(topic)}
+      field_id="starter-field-{@id}"
+      label="Starters for {topic.text}"
+      is_open={@is_open}
+      closed_chip={RedStarter}
+    >
+      view chip(starter) {
+        <span class="own-starter" class.danger={starter.is_red()}>{starter.text}</span>
       }
-    }
-    if @chips.any(chip => chip.is_red()) {
-      <UnsavedNotice
-        list={@list}
-        chips={@chips}
-        on.retry={saving.retry(@list, @saved)}
-        on.discard={saving.discard_red(@list, @saved)}
-      />
-    }
+    </ListEditor>
   </li>
 }
 
