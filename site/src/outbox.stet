@@ -14,6 +14,7 @@ pub data Chip { text: Text, state: ChipState }
 
 pub fn Chip.is_red(self) -> Bool { @state is :unsaved | :unremoved }
 
+// What she did with one key, click or paste.
 pub data Change {
   removed: List<Chip> = [],
   corrected: (Chip, Text)? = none,
@@ -43,6 +44,7 @@ pub fn Outbox.is_empty(self) -> Bool { @sent.is_empty() and @waiting.is_empty() 
 
 pub fn Outbox.is_due(self) -> Bool { @turn is :due(_) }
 
+// The list as it will be if the call that's on its way is saved.
 fn Outbox.expected(self) -> List<Text> { once_saved(@saved.texts, @sent) }
 
 pub fn Outbox.chips(self) -> List<Chip> {
@@ -119,14 +121,12 @@ fn Outbox.correct(edit self, chip: Chip, text: Text) {
   if original is not none { @drop_additions_like(text) }
 
   // One that's corrected into another is just removed.
-  is_merged = @repeats_another(text, original, well_worded.filter(it => @waiting.has(it)))
-  correction = if is_merged {
-    ListEdit.removal(original else return)
-  } else {
-    writing(text, original)
+  position = min(place, @waiting.size)
+  if not @repeats_another(text, original, well_worded.filter(it => @waiting.has(it))) {
+    @waiting.insert(position, writing(text, original))
+  } else if original is some(merged) {
+    @waiting.insert(position, :removal(merged))
   }
-
-  @waiting.insert(min(place, @waiting.size), correction)
 }
 
 // Makes way for a new correction of this chip, and returns the text that it will replace on the

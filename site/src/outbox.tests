@@ -54,19 +54,31 @@ fn Desk.chip(self, text: Str) -> Chip {
     else panic("{text} isn't on the screen")
 }
 
+fn Desk.add(edit self, text: Text) {
+  @apply(Change { added: [copy text] })
+  @wanted = changed(@wanted, [:addition(text)])
+}
+
+fn Desk.correct(edit self, original: Text, text: Text) {
+  @apply(Change { corrected: (@chip(original), text) })
+  @wanted = changed(@wanted, [:correction(original, text)])
+}
+
+fn Desk.remove(edit self, original: Text) {
+  @retry()  // or removing a red correction would leave its original
+  @apply(Change { removed: [@chip(original)] })
+  @wanted = changed(@wanted, [:removal(original)])
+}
+
 fn Desk.make_change(edit self, edit rng: Rng) {
   text = copy words[rng.below(words.size)]
   original = rng.choice(@wanted.keys())
   if original is none or rng.chance(0.25) {
-    @apply(Change { added: [copy text] })
-    @wanted = changed(@wanted, [:addition(text)])
+    @add(text)
   } else if rng.chance(0.8) {
-    @apply(Change { corrected: (@chip(original else never), text) })
-    @wanted = changed(@wanted, [:correction(original else never, text)])
+    @correct(original else never, text)
   } else {
-    @retry()  // or removing a red correction would leave its original
-    @apply(Change { removed: [@chip(original else never)] })
-    @wanted = changed(@wanted, [:removal(original else never)])
+    @remove(original else never)
   }
 }
 

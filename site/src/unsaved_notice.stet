@@ -21,11 +21,10 @@ pub view UnsavedNotice(list: ListId, chips: List<Chip>, on.retry, on.discard) {
         " One that reads the same as another waits until that one is changed or removed."
       }
       if @has_short_ones and @keys.size >= @limits.max_count {
-        match list {
-          :pool(_) => " The pool is full, so remove a topic to make room."
-          :starters(
-            _, _,
-          ) => " A topic holds {@limits.max_count} starters, so remove one to make room."
+        if list is :pool(_) {
+          " The pool is full, so remove a topic to make room."
+        } else {
+          " A topic holds {@limits.max_count} starters, so remove one to make room."
         }
       }
     </p>
