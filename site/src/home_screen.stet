@@ -1,11 +1,10 @@
 // The first screen, which lists someone's parties and lets them throw or join another.
 import router
-import ../../share/refusals
 import ../../src/account
 import ../../src/guests
 import ../../src/parties { PartyCard }
 import ./elephant { Elephant }
-import ./invitation { NewNameField }
+import ./invitation { NewNameField, name_prompt }
 import ./layout { Field, Shell }
 
 view HomeScreen() at "/" in Shell {
@@ -49,17 +48,13 @@ view ThrowForm() {
 }
 
 view CodeForm() {
-  var is_name_taken = false
+  live new_name = name_prompt()
 
   <form
     class="card"
     on.submit={
       id = await Server.guests.join(form) catch error {
-        if error.code == refusals.name_taken {
-          @is_name_taken = true
-          _ = await Window.next_frame()  // so that the field is there to show the reason
-        }
-
+        await @new_name.ask_if_taken(error)
         fail error
       }
 
@@ -75,9 +70,9 @@ view CodeForm() {
       required
       autocomplete="off"
       autocapitalize="characters"
-      on.input={@is_name_taken = false}
+      on.input={@new_name.dismiss()}
     />
-    if @is_name_taken { <NewNameField/> }
+    if @new_name.is_asking { <NewNameField/> }
     <button>"Join"</button>
   </form>
 }

@@ -1,5 +1,6 @@
 // Inviting friends, and the screen that an invitation's link opens.
 import browser
+import calls { CallError }
 import icons { Icon }
 import router
 import widgets/dialog
@@ -60,30 +61,38 @@ view InvitationScreen(code: Text) at "/join/{code}" in Shell {
 }
 
 view AcceptForm(code: Text, is_accepted: Bool) {
-  var is_name_taken = false
+  live new_name = name_prompt()
 
   <form
     on.submit={
       id = await Server.guests.join(code, form) catch error {
-        if error.code == refusals.name_taken {
-          @is_name_taken = true
-          _ = await Window.next_frame()  // so that the field is there to show the reason
-        }
-
+        await @new_name.ask_if_taken(error)
         fail error
       }
 
       router.replace("/parties/{id}")
     }
   >
-    if @is_name_taken and not is_accepted { <div class="card"><NewNameField/></div> }
+    if @new_name.is_asking and not is_accepted { <div class="card"><NewNameField/></div> }
     <button class="cheerful">
       if is_accepted { "Back to the party" } else { "Join the party" }
     </button>
   </form>
 }
 
-// For someone who has tried to join, and found their name taken.
+// For a form that joins a party, which draws a NewNameField once their name turns out to be taken.
+pub helper name_prompt() {
+  pub var is_asking = false
+
+  pub fn ask_if_taken(refusal: CallError) {
+    if refusal.code != refusals.name_taken { return }
+    @is_asking = true
+    _ = await Window.next_frame()  // so that the field is there to show the reason
+  }
+
+  pub fn dismiss() { @is_asking = false }
+}
+
 pub view NewNameField() {
   <div class="stack new-name">
     <Field label="Another name" name="name" required autofocus autocomplete="nickname"/>
