@@ -3,7 +3,7 @@ import calls
 import calls { Edit }
 import unicode
 import server/backend { Password, Session, User }
-import ./legibility
+import ./names
 import ./state { database, State }
 
 pub type UserName = state.UserName
@@ -26,7 +26,7 @@ export mutation join(
   username: Text,
   password: Password,
 ) by anyone {
-  legibility.check_new_name(name)
+  names.check_legible(name)
   backend.sign_up(edit session, unicode.trim(username), password, database, (draft, user) => {
     draft.state.names.insert(user.id, name)
   }) catch calls.CallError(refusal) {
@@ -45,12 +45,11 @@ export mutation sign_in(edit session: Session, username: Text, password: Passwor
 
 export mutation rename(user: User, edit db: State, name: Edit<UserName>) -> UserName {
   claim if succeeds {
-    db.names.row(user.id) == result and db.has_no_new_namesakes(old db)
+    db.names.row(user.id) == result and names.has_no_new_namesakes(db, old db)
   }
 
   new_name = name.over(name_of(db, user.id))
-  if new_name != name_of(db, user.id) { legibility.check_new_name(new_name) }
-  db.set_name(user.id, new_name)
+  names.change(edit db, user.id, new_name)
   new_name
 }
 

@@ -1,10 +1,11 @@
 // Joining a party, and the changes to its guest list.
 import calls
 import server/backend { Tx, User }
+import ../share/limits { max_guests, max_parties }
 import ./access
 import ./account
 import ./invitation_code
-import ./legibility
+import ./names
 import ./parties
 import ./state { Party, Seat, State, UserName }
 
@@ -50,19 +51,32 @@ export mutation join(
     db.names.row(user.id) == if name is none { old db.names.row(user.id) } else { name }
   }
 
-  claim if succeeds { db.has_no_new_namesakes(old db) }
+  claim if succeeds { names.has_no_new_namesakes(db, old db) }
 
   (id, _) = access.inviting_party(db, code)
-  if name is some(new_name) and new_name != account.name_of(db, user.id) {
-    legibility.check_new_name(new_name)
-  }
 
+  // A name that would do nowhere is refused before the party is said to be full.
+  if name is some(wanted) { names.check_legible_if_new(db, user.id, wanted) }
   if not db.seats.has((id, user.id)) {
-    db.add_guest(id, user.id, name else account.name_of(db, user.id), tx.now)
+    admit(edit db, id, user.id, name else account.name_of(db, user.id), tx.now)
   }
 
-  if name is some(new_name) { db.set_name(user.id, new_name) }
+  if name is some(wanted) { names.change(edit db, user.id, wanted) }
   id
+}
+
+// `name` is the one that they'll have there. It's tested last, since another wouldn't make room.
+pub fn admit(edit db: State, party_id: Str, guest_id: Str, name: Str, now: Moment) {
+  if db.seats.count_under(party_id) >= max_guests {
+    fail calls.invalid("That party is full. It has room for {max_guests}.")
+  }
+
+  if db.seats.count_by(it => it.guest, guest_id) >= max_parties {
+    fail calls.invalid("You're already at {max_parties} parties. Leave or end one to make room.")
+  }
+
+  names.check_free(db, party_id, guest_id, name)
+  db.seats.insert((party_id, guest_id), Seat { joined_at: now })
 }
 
 export mutation set_sitting_out(

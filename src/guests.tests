@@ -90,6 +90,16 @@ test "a second Bo can't join, and a guest can't become one" with scenarios {
   })
 }
 
+test "a new name that would do nowhere is refused first, even at a party that's full"
+    with scenarios {
+  play(() => {
+    party = gather()
+    for number in 4..=12 { _ = party.new_guest("Guest {number}") }
+    expect signed_up("Di").send(Server.guests.join(party.code, UserName("One\nTwo"))) fails e
+      and e.message == "A name can't have a line break."
+  })
+}
+
 test "of two who want one name at the same moment, just one gets it" (_order: sim.Seed)
     with scenarios {
   set_time_limit(2m)

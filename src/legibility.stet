@@ -1,13 +1,6 @@
 // What a new name may have in it. An older one is kept as it is, so this isn't part of UserName.
-import calls
 import unicode
 import ../share/sameness
-
-pub fn check_new_name(name: Str) {
-  claim succeeds == (fault_in(name) is none)
-
-  if fault_in(name) is some(reason) { fail calls.invalid(reason, field: "name") }
-}
 
 // Returns what to tell someone whose new name won't do, or none if it will.
 pub fn fault_in(name: Str) -> Text? {

@@ -3,6 +3,7 @@ import calls { Edit }
 import server/backend { Tx, User }
 import ./access
 import ./account
+import ./guests
 import ./invitation_code
 import ./state { Party, State }
 
@@ -66,7 +67,7 @@ export query show(user: User, db: State, id: Text) -> PartyView {
 export mutation create(user: User, edit db: State, edit tx: Tx, name: PartyName) -> Text {
   id = tx.new_id()
   db.parties.insert(id, Party { name, host_id: user.id, code: unused_code(db) })
-  db.add_guest(id, user.id, account.name_of(db, user.id), tx.now)
+  guests.admit(edit db, id, user.id, account.name_of(db, user.id), tx.now)
   id
 }
 

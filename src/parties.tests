@@ -2,7 +2,6 @@ import server/scenarios { TestClient, anonymous }
 import ./account { signed_up }
 import ./main { play }
 import ./moves { party_in_play }
-import ./guests
 
 // Ann hosts, and Bo and Cy are her guests.
 pub data Gathering { id: Text, code: Text, ann: TestClient, bo: TestClient, cy: TestClient }

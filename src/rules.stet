@@ -239,8 +239,9 @@ fn State.is_host(self, party_id: Str, user_id: Str) -> Bool {
   @parties.get(party_id) is some(party) and party.host_id == user_id
 }
 
-// Whether this guest has a name, and nobody else's at the party reads the same.
-fn State.stands_out(self, party_id: Str, guest_id: Str) -> Bool {
+// Whether this guest has a name, and nobody else's at the party reads the same. It's `pub` for a
+// claim in names.stet.
+pub fn State.stands_out(self, party_id: Str, guest_id: Str) -> Bool {
   name = @names.get(guest_id) else return false
   @seats.keys_in(:under(party_id)).all(((_, id)) => {
     id == guest_id or @names.get(id) is not some(other) or sameness.key(other) != sameness.key(name)

@@ -2,7 +2,6 @@
 // the reply is sent. access.stet says who may see a row, and rules.stet how one may change.
 part rules
 
-import calls
 import server/members
 import server/private_rows
 import server/private_rows { Private }
@@ -11,7 +10,6 @@ import server/store
 import ../share/limits {
   max_games, max_guests, max_parties, max_starter_length, max_starters, max_topic_length,
 }
-import ../share/refusals
 import ../share/scoring { prize }
 import ./game { Candidate, Game, every_candidate }
 import ./legibility
@@ -124,86 +122,6 @@ pub fn State.player_ids(self, party_id: Str) -> List<Text> {
 pub fn State.game_in_progress(self, party_id: Str) -> Game? {
   latest = try @games.get((party_id, @games.count_under(party_id)))
   if latest.status is :playing { latest } else { none }
-}
-
-// `name` is the one that they'll have there. It's tested last, since another wouldn't make room.
-pub fn State.add_guest(edit self, party_id: Str, guest_id: Str, name: Str, now: Moment) {
-  if @seats.count_under(party_id) >= max_guests {
-    fail calls.invalid("That party is full. It has room for {max_guests}.")
-  }
-
-  if @seats.count_by(it => it.guest, guest_id) >= max_parties {
-    fail calls.invalid("You're already at {max_parties} parties. Leave or end one to make room.")
-  }
-
-  @check_name_is_free(party_id, guest_id, name)
-  @seats.insert((party_id, guest_id), Seat { joined_at: now })
-}
-
-pub fn State.set_name(edit self, user_id: Str, name: UserName) {
-  claim succeeds
-    == (old @names.row(user_id) == name or every party_id: Text {
-      @seats.row((party_id, user_id)) is none or (old self).is_name_free(party_id, user_id, name)
-    })
-
-  // This is how rules.stet puts it, and the proof of that rule needs it.
-  claim if succeeds and old @names.row(user_id) != name {
-    every key in @seats.all_with_key(it => it.guest, user_id).keys() { @stands_out(key.0, user_id) }
-  }
-
-  // An older party may have two guests of one name, and keeping it isn't a change.
-  if @names.get(user_id) == name { return }
-  keys = @seats.all_with_key(it => it.guest, user_id).keys()
-  for done, key in keys {
-    invariant every earlier in keys[..done] { @is_name_free(earlier.0, user_id, name) }
-
-    @check_name_is_free(key.0, user_id, name)
-  }
-
-  @names.put(user_id, name)
-}
-
-// For claims. No other guest at the party has a name that reads the same.
-pub spec fn State.is_name_free(self, party_id: Str, user_id: Str, name: Str) -> Bool {
-  every id: Text {
-    if id != user_id and @seats.row((party_id, id)) is not none and @names.row(id) is some(other) {
-      sameness.key(other) != sameness.key(name)
-    }
-  }
-}
-
-// For claims. Any two guests who can't be told apart at a party couldn't be before, either.
-pub spec fn State.has_no_new_namesakes(self, before: State) -> Bool {
-  every party_id: Text {
-    every one: Text {
-      every other: Text {
-        if @are_namesakes(party_id, one, other) { before.are_namesakes(party_id, one, other) }
-      }
-    }
-  }
-}
-
-spec fn State.are_namesakes(self, party_id: Str, one: Str, other: Str) -> Bool {
-  one != other
-    and @seats.row((party_id, one)) is not none
-    and @seats.row((party_id, other)) is not none
-    and @names.row(one) is some(name)
-    and @names.row(other) is some(other_name)
-    and sameness.key(name) == sameness.key(other_name)
-}
-
-fn State.check_name_is_free(self, party_id: Str, user_id: Str, name: Str) {
-  claim succeeds == @is_name_free(party_id, user_id, name)
-
-  wanted = sameness.key(name)
-  is_taken = @seats.keys_in(:under(party_id)).any(((_, id)) => {
-    id != user_id and @names.get(id) is some(other) and sameness.key(other) == wanted
-  })
-
-  if not is_taken { return }
-  party = @parties.get(party_id) else panic("a party that ends leaves no seats")
-  reason = "The name “{name}” is taken at {party.name}. Choose another."
-  fail calls.invalid(reason, field: "name").with_code(refusals.name_taken)
 }
 
 // ## Games and their elephants

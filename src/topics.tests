@@ -7,6 +7,7 @@ import server/two_worlds
 import ./dealer
 import ./legibility { all_with }
 import ./main { play }
+import ./names
 import ./parties { Gathering, gather }
 import ./state { UserName, supper }
 
@@ -274,11 +275,11 @@ test "two guests' names count as the same just when they would as topics" (seed:
     for second in subjects {
       (taken, wanted) = (disguised(edit rng, first), disguised(edit rng, second))
       var db = supper()
-      db.set_name("bo", UserName(taken))
+      db.names.put("bo", UserName(taken))
       if first == second {
-        expect db.set_name("cy", UserName(wanted)) fails e and e.message.contains("is taken")
+        expect names.check_free(db, "p", "cy", wanted) fails e and e.message.contains("is taken")
       } else {
-        db.set_name("cy", UserName(wanted))
+        names.check_free(db, "p", "cy", wanted)
       }
     }
   }
