@@ -1,5 +1,6 @@
 // The sizes that the server enforces and the page explains.
 pub const max_guests = 12
+pub const max_name_length = 30  // of a guest's
 pub const max_topics = 60
 pub const max_topic_length = 80
 pub const max_starters = 3  // of one topic's own

@@ -18,7 +18,7 @@ pub fn key(text: Str) -> Text {
 }
 
 // Unlike `Str.is_blank`, this is true of any text with nothing visible.
-pub fn is_blank(text: Str) -> Bool { key(text).is_empty() }
+pub fn looks_blank(text: Str) -> Bool { key(text).is_empty() }
 
 const blank_braille: Char = '\u{2800}'
 

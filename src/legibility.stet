@@ -1,10 +1,21 @@
 // What a new name may have in it. An older one is kept as it is, so this isn't part of UserName.
+import json
 import unicode
 import ../share/sameness
+import ./state { UserName }
+
+// A name that only looks blank gets the same message as an empty one. A `where` can't name a
+// constant for its message, so this reads it from the type, as the program is built.
+const name_needed = reason_for_empty_name()
+
+fn reason_for_empty_name() -> Text {
+  _ = json.decode<UserName>(`""`) catch refusal { return refusal.reason }
+  panic("a name can't be empty")
+}
 
 // Returns what to tell someone whose new name won't do, or none if it will.
 pub fn fault_in(name: Str) -> Text? {
-  if sameness.is_blank(name) { return "Enter a name of up to 30 characters." }
+  if sameness.looks_blank(name) { return name_needed }
   for character in name.chars {
     if disruption(character) is some(kind) { return "A name can't have {kind}." }
   }

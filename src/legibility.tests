@@ -1,3 +1,5 @@
+import ../share/limits { max_name_length }
+
 // Every character that has one of these Unicode properties.
 pub fn all_with(properties: [Str]) -> List<Char> {
   var found = List<Char>()
@@ -22,4 +24,8 @@ test "a name that has only invisible marks and spaces is refused as blank" {
   for mark in all_with(["Default_Ignorable_Code_Point", "Cc", "White_Space"]) {
     expect (mark, fault_in("{mark} {mark}")) == (mark, "Enter a name of up to 30 characters.")
   }
+}
+
+test "the message for a blank name gives the real limit" {
+  expect fault_in("") == "Enter a name of up to {max_name_length} characters."
 }

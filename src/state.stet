@@ -8,16 +8,20 @@ import server/private_rows { Private }
 import server/saved_state
 import server/store
 import ../share/limits {
-  max_games, max_guests, max_parties, max_starter_length, max_starters, max_topic_length,
+  max_games, max_guests, max_name_length, max_parties, max_starter_length, max_starters,
+  max_topic_length,
 }
 import ../share/scoring { prize }
 import ./game { Candidate, Game, every_candidate }
 import ./legibility
 import ../share/sameness
 
-// A form shows the message that follows each `where`.
+// A form shows the message that follows each `where`. Older rows have to fit these types too, so
+// `is_blank` only rules out white space here. names.stet and topics.stet also refuse a new text
+// that has nothing visible, by `sameness.looks_blank`.
 pub type UserName = Text
-  where not it.is_blank() and it.char_count() <= 30, "Enter a name of up to 30 characters."
+  where not it.is_blank() and it.char_count() <= max_name_length,
+    "Enter a name of up to 30 characters."
 
 pub type PartyName = Text
   where not it.is_blank() and it.char_count() <= 60, "Name the party, in up to 60 characters."

@@ -56,13 +56,21 @@ export mutation add_pack(user: User, edit db: State, party_id: Text, pack: Pack)
   db.parties.put(party_id, Party { ..party, topics })
 }
 
+// The types let in a text that has only invisible marks, since an older pool may have one. These
+// two refuse a new one.
 fn topic_text(typed: Str) -> TopicText {
-  if TopicText.of(unicode.trim(typed)) is some(text) and not sameness.is_blank(text) { return text }
+  if TopicText.of(unicode.trim(typed)) is some(text) and not sameness.looks_blank(text) {
+    return text
+  }
+
   fail calls.invalid("Write each topic in up to {max_topic_length} characters.")
 }
 
 fn starter_text(typed: Str) -> Starter {
-  if Starter.of(unicode.trim(typed)) is some(text) and not sameness.is_blank(text) { return text }
+  if Starter.of(unicode.trim(typed)) is some(text) and not sameness.looks_blank(text) {
+    return text
+  }
+
   fail calls.invalid("Write each starter in up to {max_starter_length} characters.")
 }
 

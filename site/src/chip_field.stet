@@ -45,7 +45,7 @@ pub view ChipField(
   // Enters what's in the field, in the same change as anything else that's added or removed.
   fn enter(take added: List<Text> = [], take removed: List<Chip> = []) {
     // An older topic may have nothing visible, and opening it mustn't remove it.
-    if not sameness.is_blank(@typed) or @correcting?.text == @typed {
+    if not sameness.looks_blank(@typed) or @correcting?.text == @typed {
       added.push(unicode.trim(@typed))
     }
 
@@ -85,11 +85,12 @@ pub view ChipField(
   // The browser would run a list's lines together, so it's only left to paste part of one item.
   fn paste(event: TextEvent) {
     text = event.text.replace("\r", "\n")
-    lines =
-      text.lines().map(line => Text(unicode.trim(line))).filter(line => not sameness.is_blank(line))
+    lines = text.lines()
+      .map(line => Text(unicode.trim(line)))
+      .filter(line => not sameness.looks_blank(line))
     (start, end) = event.selection else (@typed.size, @typed.size)
     unselected = "{@typed[..start]}{@typed[end..]}"
-    is_alone = sameness.is_blank(unselected)
+    is_alone = sameness.looks_blank(unselected)
     if lines.size > 1 or (is_alone and text.has('\n')) {
       event.prevent_default()
       @typed = unselected
