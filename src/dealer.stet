@@ -4,9 +4,9 @@ import random
 import random { Rng }
 import ../share/limits { candidate_count }
 import ../share/sameness
+import ./deck { by_theme }
 import ./game { Candidate, OwnStarters, every_candidate }
 import ./round { Round }
-import ./starters { by_theme }
 
 // Returns a generator for one deal. Its output can be predicted, so it never picks the elephant.
 pub fn shuffler() -> Rng { random.new(Random.bytes(8).load_le64(0)) }

@@ -2,7 +2,7 @@
 // that way, however alike the two look.
 import random
 import random { Rng }
-import ./starters { by_theme }
+import ./deck { by_theme }
 
 pub type Person = ann | bo | cy | di
 

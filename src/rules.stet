@@ -340,7 +340,7 @@ fn keep_fixed_game_rules(before: State, after: State, edit tx: saved_state.Tx) {
 
   setup_is_fixed = tx.keeps_rule(
     "a game's latecomer, candidates and their starters never change",
-    all_moves(before, after, (_, was, now) => has_same_cast(was, now)),
+    all_moves(before, after, (_, was, now) => has_same_setup(was, now)),
   )
   proved require setup_is_fixed
 
@@ -363,7 +363,8 @@ fn keep_fixed_game_rules(before: State, after: State, edit tx: saved_state.Tx) {
   proved require tallies_are_fixed
 }
 
-fn has_same_cast(was: Game, now: Game) -> Bool {
+// The insiders aren't part of it, since a game can go on without one.
+fn has_same_setup(was: Game, now: Game) -> Bool {
   now.latecomer_id == was.latecomer_id
     and now.candidates == was.candidates
     and now.own_starters == was.own_starters

@@ -7,9 +7,10 @@ import ../../src/parties { Guest, PartyView }
 import ./saving
 
 // Whom the host has chosen to be late, and for which game.
-data Choice { game_number: Int, guest_id: Text }
+data ChosenLatecomer { game_number: Int, guest_id: Text }
 
-var choices = Map<Text, Choice>()  // by party, so that it lasts through a change of tab or screen
+// By party, so that it lasts through a change of tab or screen.
+var choices = Map<Text, ChosenLatecomer>()
 
 // For good, so that they aren't late after all if they come back.
 pub fn forget_choice_unless_playing(party: PartyView) {
@@ -79,7 +80,7 @@ view StartForm(party_id: Text, game_number: Int, players: List<Guest>, suggested
       "Who's late?"
       <select
         value={@latecomer_id}
-        on.change={@choices[party_id] = Choice { game_number, guest_id: value }}
+        on.change={@choices[party_id] = ChosenLatecomer { game_number, guest_id: value }}
       >
         for player in players { <option value={player.id}>{player.name}</option> }
       </select>

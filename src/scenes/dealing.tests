@@ -7,7 +7,7 @@ import ../main { play }
 import ../moves { elephant_known_to, picks, seen_by, start_game }
 import ../parties { Gathering, gather }
 import ../scores { finish_game }
-import ../starters { by_theme }
+import ../deck { by_theme }
 import ../topics { give, lettered_party, letters, three_of }
 import ./helpers { at_party, standings }
 
