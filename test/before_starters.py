@@ -4,10 +4,8 @@
 before_starters/ is that build's data folder. Ann hosts Bo and Cy, with the Dinner party's twelve
 topics. Cy is late for a finished game, and for one that's in round 2.
 """
-import pathlib
-import shutil
-
-from built_server import running, signed_in
+from built_server import older_party, running
+from playing import Game
 
 TOUPEE = "Martin's new toupee"
 
@@ -30,22 +28,7 @@ def starters_by_topic(ann, party_id):
     return {topic["text"]: topic["starters"] for topic in pool}
 
 
-def finish_second_game(ann, bo, cy, party_id):
-    for round_number in range(2, 7):
-        move = {"party_id": party_id, "number": 2, "round_number": round_number}
-        for insider in ann, bo:
-            insider.call("moves/pick", **move, choice=0)
-        if round_number < 6:
-            cy.call("moves/ask_for_more", **move)
-
-    cy.call("moves/guess", **move, candidate=0)
-    return cy.call("games/latest", party_id=party_id)
-
-
-shutil.copytree(pathlib.Path(__file__).with_suffix(""), "data")
-with running():
-    ann, bo, cy = signed_in("ann"), signed_in("bo"), signed_in("cy")
-    party_id = ann.call("parties/mine")[0]["id"]
+with older_party(__file__, "ann", "bo", "cy") as (party_id, ann, bo, cy):
     old_pool = starters_by_topic(ann, party_id)
     assert list(old_pool.values()) == [[]] * 12
 
@@ -58,7 +41,11 @@ with running():
     assert list(pool) == list(old_pool) and pool[TOUPEE] == ["Hats!"]
     assert [len(starters) for topic, starters in pool.items() if topic != TOUPEE] == [3] * 11
 
-    rounds = finish_second_game(ann, bo, cy, party_id)["rounds"]
+    game = Game(party_id, latecomer=cy, insiders=[ann, bo])
+    assert (game.number, game.round_number) == (2, 2)
+    game.play_every_round()
+    game.guess_right()
+    rounds = game.seen_by(cy)["rounds"]
     dealt = {starter for played in rounds for starter in played["starters"]}
     assert len(dealt) == 24 and not any(dealt & set(starters) for starters in pool.values())
     assert [played["owners"] for played in rounds] == [[[]] * 4] * 6
@@ -67,8 +54,6 @@ with running():
     assert finished["rounds"] == [{**OLD_ROUND, "owners": [[]] * 4}]
     assert finished["candidates"][finished["elephant"]] == "Lee is out on bail"
 
-    cy_id = ann.call("parties/show", id=party_id)["guests"][2]["id"]
-    ann.call("moves/start", party_id=party_id, latecomer_id=cy_id)
-    started = cy.call("games/latest", party_id=party_id)
+    started = Game.start(ann, party_id, latecomer=cy, insiders=[ann, bo]).seen_by(cy)
     own = {starter for candidate in started["candidates"] for starter in pool[candidate]}
     assert set(started["rounds"][0]["starters"]) <= own

@@ -3,6 +3,8 @@ import contextlib
 import http.cookiejar
 import json
 import os
+import pathlib
+import shutil
 import subprocess
 import time
 import urllib.request
@@ -52,3 +54,15 @@ def running():
     finally:
         server.terminate()
         server.wait()
+
+
+@contextlib.contextmanager
+def older_party(script, *usernames):
+    """Runs the server on a copy of the data folder that's named after this script.
+
+    Gives its party's id, and then each of these guests, signed in.
+    """
+    shutil.copytree(pathlib.Path(script).with_suffix(""), "data")
+    with running():
+        guests = [signed_in(username) for username in usernames]
+        yield guests[0].call("parties/mine")[0]["id"], *guests

@@ -5,14 +5,14 @@ Each topic has three long starters. The insiders pick at the same time, and ever
 look back is compared with one worked out here. One more game goes on without nine of its insiders.
 """
 import random
-from concurrent.futures import ThreadPoolExecutor
 
 from built_server import Guest, running
+from playing import Game, guest_list, totals
 
-GAMES, ROUNDS = 40, 6
+GAMES = 40
 
 
-def joined(name):
+def signed_up(name):
     guest = Guest()
     guest.call("account/join", name=name, username=name, password="a-long-password")
     return guest
@@ -22,30 +22,23 @@ def starters_of(topic):
     return [topic[:-1] + mark for mark in "🥇🥈🥉"]
 
 
-def play_round(latecomer, insiders, move):
-    choices = [random.randrange(4) for _ in insiders]
-    with ThreadPoolExecutor(len(insiders)) as pool:
-        list(pool.map(lambda guest, i: guest.call("moves/pick", **move, choice=i), insiders, choices))
+def play_round(game):
+    """Returns the tallies."""
+    choices = [random.randrange(4) for _ in game.insiders]
+    game.pick(choices)
 
-    seen = latecomer.call("games/latest", party_id=move["party_id"])
+    seen = game.seen_by(game.latecomer)
     votes = [choices.count(choice) for choice in range(4)]
-    assert seen.get("elephant") is None
-    assert seen["rounds"][-1]["tallies"] == [
-        {"votes": count, "is_neglected": count == min(votes)} for count in votes
-    ]
+    tallies = [{"votes": count, "is_neglected": count == min(votes)} for count in votes]
+    assert seen.get("elephant") is None and seen["rounds"][-1]["tallies"] == tallies
+    return tallies
 
 
-def play_game(latecomer, insiders, party_id, number):
-    for round_number in range(1, ROUNDS + 1):
-        move = {"party_id": party_id, "number": number, "round_number": round_number}
-        play_round(latecomer, insiders, move)
-        if round_number < ROUNDS:
-            latecomer.call("moves/ask_for_more", **move)
+def play_game(game):
+    game.play_every_round(play_round)
+    game.guess_right()
 
-    elephant = insiders[0].call("games/latest", party_id=party_id)["elephant"]
-    latecomer.call("moves/guess", **move, candidate=elephant)
-
-    seen = latecomer.call("games/latest", party_id=party_id)
+    seen = game.seen_by(game.latecomer)
     named = {
         starter: [seen["candidates"][owner] for owner in owners]
         for played in seen["rounds"]
@@ -54,34 +47,29 @@ def play_game(latecomer, insiders, party_id, number):
     assert named == {own: [topic] for topic in seen["candidates"] for own in starters_of(topic)}
 
 
-def play_dwindling_game(guests, ids, party_id):
-    host, number = guests[0], GAMES + 1
-    host.call("moves/start", party_id=party_id, latecomer_id=ids[0])
-    tallies, absences, present = [], [], len(guests)
-    for round_number, leaver_count in enumerate([0, 1, 2, 3, 2, 1], start=1):
-        move = {"party_id": party_id, "number": number, "round_number": round_number}
-        for _ in range(leaver_count):
-            present -= 1
-            host.call("moves/go_on_without", **move, insider_id=ids[present])
-            absences.append((ids[present], round_number))
+def play_dwindling_game(guests, party_id):
+    host, ids = guests[0], [listed["id"] for listed in guest_list(guests[0], party_id)]
+    tallies, absences = [], []
 
-        play_round(host, guests[1:present], move)
-        tallies.append(host.call("games/latest", party_id=party_id)["rounds"][-1]["tallies"])
-        if round_number < ROUNDS:
-            host.call("moves/ask_for_more", **move)
+    def lose_some_and_play(game):
+        for _ in range([0, 1, 2, 3, 2, 1][game.round_number - 1]):
+            leaver = game.insiders[-1]
+            game.go_on_without(host, leaver)
+            absences.append((ids[guests.index(leaver)], game.round_number))
+        tallies.append(play_round(game))
 
-    elephant = guests[1].call("games/latest", party_id=party_id)["elephant"]
-    host.call("moves/guess", **move, candidate=elephant)
-    seen = guests[-1].call("games/latest", party_id=party_id)
+    game = Game.start(host, party_id, latecomer=host, insiders=guests[1:])
+    game.play_every_round(lose_some_and_play)
+    game.guess_right()
+
+    seen = game.seen_by(guests[-1])
     assert [played["tallies"] for played in seen["rounds"]] == tallies
     assert [(gone["id"], gone["from_round"]) for gone in seen["absentees"]] == absences
-
-    totals = host.call("scores/board", party_id=party_id)["peanuts_by_guest"]
-    assert [totals[id] for id in ids] == [GAMES + 1] * 3 + [GAMES] * 9
+    assert totals(host, party_id) == [GAMES + 1] * 3 + [GAMES] * 9
 
 
 def play_party():
-    guests = [joined(f"guest{i}") for i in range(12)]
+    guests = [signed_up(f"guest{i}") for i in range(12)]
     host = guests[0]
     party_id = host.call("parties/create", name="Full house")
     topics = [f"{i:02}" + "🐘" * 78 for i in range(60)]
@@ -94,16 +82,15 @@ def play_party():
     for guest in guests[1:]:
         guest.call("guests/join", code=code)
 
-    ids = [guest["id"] for guest in host.call("parties/show", id=party_id)["guests"]]
     for number in range(1, GAMES + 1):
-        late = number % len(guests)
-        host.call("moves/start", party_id=party_id, latecomer_id=ids[late])
-        play_game(guests[late], guests[:late] + guests[late + 1 :], party_id, number)
+        latecomer = guests[number % len(guests)]
+        insiders = [guest for guest in guests if guest is not latecomer]
+        play_game(Game.start(host, party_id, latecomer, insiders))
 
-    board = host.call("scores/board", party_id=party_id)
-    assert board["peanuts_by_guest"] == {id: GAMES for id in ids}
-    assert len({game["elephant"] for game in board["results"]}) == GAMES
-    play_dwindling_game(guests, ids, party_id)
+    assert totals(host, party_id) == [GAMES] * 12
+    results = host.call("scores/board", party_id=party_id)["results"]
+    assert len({result["elephant"] for result in results}) == GAMES
+    play_dwindling_game(guests, party_id)
 
 
 with running():

@@ -1,15 +1,15 @@
 #!/usr/bin/env python3
 """Opens a party that an older build saved, from before names had to differ and codes grew.
 
-old_party/ is that build's data folder. Ann hosts two Sams, with eight topics and the code below.
+before_distinct_names/ is that build's data folder. Ann hosts two Sams, with eight topics and the
+code below.
 """
 import json
-import pathlib
 import re
-import shutil
 import urllib.error
 
-from built_server import running, signed_in
+from built_server import older_party
+from playing import Game, guest_list, totals
 
 OLD_CODE = "TBTH-MWVD"
 
@@ -22,25 +22,12 @@ def refusal(guest, export, **arguments):
     raise AssertionError(f"{export} was accepted")
 
 
-def play_game(ann, sam, late_sam, party):
-    ann.call("moves/start", party_id=party["id"], latecomer_id=party["guests"][2]["id"])
-    move = {"party_id": party["id"], "number": 1, "round_number": 1}
-    for insider in ann, sam:
-        insider.call("moves/pick", **move, choice=0)
-
-    elephant = sam.call("games/latest", party_id=party["id"])["elephant"]
-    late_sam.call("moves/guess", **move, candidate=elephant)
-    board = ann.call("scores/board", party_id=party["id"])
-    assert list(board["peanuts_by_guest"].values()) == [10, 10, 10]
-
-
-shutil.copytree(pathlib.Path(__file__).with_suffix(""), "data")
-with running():
-    ann, sam, other_sam = signed_in("ann"), signed_in("sam1"), signed_in("sam2")
-    party_id = ann.call("parties/mine")[0]["id"]
-    party = ann.call("parties/show", id=party_id)
-    assert [guest["name"] for guest in party["guests"]] == ["Ann", "Sam", "Sam"]
-    play_game(ann, sam, other_sam, party)
+with older_party(__file__, "ann", "sam1", "sam2") as (party_id, ann, sam, other_sam):
+    assert [guest["name"] for guest in guest_list(ann, party_id)] == ["Ann", "Sam", "Sam"]
+    game = Game.start(ann, party_id, latecomer=other_sam, insiders=[ann, sam])
+    game.pick()
+    game.guess_right()
+    assert totals(ann, party_id) == [10, 10, 10]
 
     for guest in sam, other_sam:
         assert guest.call("guests/invitation", code=OLD_CODE)["is_accepted"]
