@@ -32,10 +32,9 @@ Topics and starters:
 
 ## Other rules that a user would notice
 Accounts and names:
-- An account is a username and a password, with no email address, so a forgotten password can't be reset.
 - A username is 1 to 64 bytes, without the spaces around it. It has no slash or invisible character, and isn't "." or "..". One that won't do is refused at its field, which says what it may be.
 - Someone has one name, of up to 30 characters, at all of their parties. It's taken at a party while another guest there has one that reads the same, even if they're sitting out. People who share no party may share one.
-- A new name is refused at its field, with the reason, if it won't do or is taken at any of their parties, and the refusal then names one of those. A tab or a left-to-right mark is enough for it not to do.
+- A new name is refused at its field, with the reason, if it won't do or is taken at any of their parties, and the refusal then names one of those. That includes one with a tab, or a left-to-right or right-to-left mark.
 - Someone who tries to join under a taken name, by the link or by the code, is asked for another. If the party is full, or they're at too many, they're told that instead.
 - An older name that would now be refused stays until its owner changes it, and they can join any party where it isn't taken. Two older guests who share a name play on, but neither can change to another spelling of it.
 - A party's name has up to 60 characters, and isn't checked for invisible or direction marks.
@@ -46,9 +45,8 @@ Texts that read the same:
 - Of the topics in a pool that read the same, or of one topic's starters, the first is kept. Two topics may share a starter. An older pool keeps those that now count as blanks or repeats, and they can still be dealt.
 
 Parties:
-- A party holds up to 12 guests and 60 topics. A game needs three guests who aren't sitting out, and eight topics.
-- Someone can be at up to 50 parties at a time, and a party has up to 500 games, counting those that were called off.
-- An invitation code has twelve letters, though an older one of eight works until it's changed. The host can change it at any time, even during a game. Removing a guest changes it too, but leaving doesn't.
+- A party holds up to 12 guests and 60 topics, and a topic up to three starters of its own. A game needs three guests who aren't sitting out, and eight topics.
+- An invitation code has twelve letters, though an older one of eight works until it's changed. The host can change it at any time, even during a game, and nothing else changes with it. Removing a guest changes it too, but leaving doesn't.
 - A guest can sit out, or be sat out by the host, from the next game. Someone who joins during a game watches it, and plays from the next.
 - Nobody leaves or is removed while they're playing in a game. The host has to hand the party over before leaving.
 - Ending a party deletes its topics, games and scores for everyone, even during a game.
@@ -75,12 +73,11 @@ The deal:
 
 Playing:
 - The host is offered, as latecomer, the last to arrive among those who have never been late, or else whoever has waited longest for a turn. Another choice lasts through changes of tab and screen, until she reloads, that party's next game starts, or her page shows that they're no longer playing, even if they come back.
-- An insider's screen keeps the elephant covered until they peek, and the candidates that the latecomer rules out are only notes on their own screen. A reload covers the one and clears the others.
+- An insider's screen keeps the elephant covered until they peek, and the candidates that the latecomer rules out are only notes on their own screen. A reload covers the elephant again, and clears those notes.
 - Before a round's tallies, the latecomer and onlookers see its starters and who has yet to pick.
 - While a round is open, the host can go on without any insider who has yet to pick, herself included, and is asked to confirm. If just two insiders are left, she's told why she can't instead.
 - Someone whom a game goes on without is marked as sitting out, watches the rest, and can leave or be removed. Their earlier votes still count, and they still see their own picks. The game's screen, result and look back name them and the first round that didn't wait for them, even once they've left.
 
 Scores:
-- A game has up to six rounds. A right guess scores 10, 7, 5, 3, 2 or 1 peanuts, by the round that it follows, and a wrong one scores none.
-- A game that's called off scores nothing.
+- A game that's called off scores nothing, but counts toward its party's 500.
 - The Scores tab lists the present guests with their totals, highest first, and ties in the guest list's order, even before the first game. A guest who leaves has their peanuts again if they come back.
