@@ -116,6 +116,11 @@ pub fn Game.without(self, seen_round: Int, insider_id: Str) -> Game {
       and @round.picks.get(insider_id) is none
       and @insider_ids.count(id => id != insider_id) >= 2)
 
+  // The rule about taking an insider out, in rules.stet, relies on this.
+  claim if succeeds {
+    result.absences.last() is some(added) and result.absences == @absences + [copy added]
+  }
+
   @check_current(seen_round)
   if not @insider_ids.has(insider_id) {
     fail calls.invalid("They aren't an insider, so the game isn't waiting for their pick.")
